@@ -1,0 +1,2 @@
+# twochoice
+A load balancer that draws two of your endpoints at random and picks the less loaded one.

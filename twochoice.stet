@@ -1,14 +1,25 @@
 // A load balancer that draws two endpoints at random and picks the less loaded one.
 //
-// It does no input or output. You pass in random numbers, do the work, and report how it ended.
+// It does no input or output. You pass in the time and random numbers, do the work, and report how
+// it ended.
 
 pub module
 
 import random
+import ./choice
 import ./member { Member }
+import ./settings as config
+
+pub type Settings = config.Settings
+pub type Percent = config.Percent
+pub type Period = config.Period
 
 // An Id is whatever you call an endpoint by: a name, a number, an address or a record.
-pub type Balancer<Id: Key + Copy + Owned> { members: Map<Id, Member>, next_job: Int }
+pub type Balancer<Id: Key + Copy + Owned> {
+  pub readonly settings: Settings,
+  members: Map<Id, Member>,
+  next_job: Int,
+}
 
 // A piece of work that was given to an endpoint. Hand it back to `finish`, on the balancer that it
 // came from.
@@ -33,11 +44,14 @@ Problem is Shown {
   }
 }
 
-pub fn Balancer.new() -> Balancer<Id> { Balancer { members: Map(), next_job: 0 } }
+pub fn Balancer.new(settings: Settings = Settings {}) -> Balancer<Id> {
+  Balancer { settings, members: Map(), next_job: 0 }
+}
 
-pub fn Balancer.add(edit self, id: Id) fails Problem {
+// Adds an endpoint, which starts to warm up.
+pub fn Balancer.add(edit self, id: Id, now: MonotonicTime) fails Problem {
   if @members.has(id) { fail :already_added }
-  @members[id] = Member.new()
+  @members[id] = Member.new(now)
 }
 
 // Forgets an endpoint at once. Later reports of its jobs are ignored, even if it's added again.
@@ -47,27 +61,18 @@ pub fn Balancer.remove(edit self, id: Id) fails Problem {
 
 // Assigns one piece of work, or returns none if no endpoint is eligible. Pass a new random number
 // each time. All of the call's draws are made from it.
-pub fn Balancer.pick(edit self, random_number: u64) -> Job<Id>? {
+pub fn Balancer.pick(edit self, now: MonotonicTime, random_number: u64) -> Job<Id>? {
   if @members.is_empty() { return none }
   var rng = random.new(random_number)
-  (first, second) = draw_two(@members.size, edit rng)
-  is_second_less_loaded = @members.value_at(second).jobs.size < @members.value_at(first).jobs.size
-  chosen = if is_second_less_loaded { second } else { first }
+  (first, second) = choice.draw_two(@members.size, edit rng)
+  first_load = @members.value_at(first).load(@settings, now)
+  second_load = @members.value_at(second).load(@settings, now)
+  chosen = if choice.is_lighter(second_load, first_load, edit rng) { second } else { first }
 
   job = Job<Id> { endpoint: @members.key_at(chosen), number: @next_job }
   @members.value_at(chosen).assign(job.number)
   @next_job += 1
   job
-}
-
-// Returns two positions below `size`, which differ unless there's only one.
-fn draw_two(size: Size, edit rng: random.Rng) -> (Int, Int) {
-  require size > 0
-
-  if size == 1 { return (0, 0) }
-  first = rng.below(size)
-  other = rng.below(size - 1)
-  (first, if other < first { other } else { other + 1 })
 }
 
 // Reports that a job has ended. Only a job's first report counts.

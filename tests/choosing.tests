@@ -1,9 +1,9 @@
 import twochoice { Balancer, Status }
-import ./helpers { is_near, pool, shares, start_jobs, status }
+import ./helpers { is_near, pool, shares, start, start_jobs, status }
 
 test "an empty balancer assigns nothing" {
   var balancer = pool(0)
-  expect balancer.pick(1) is none
+  expect balancer.pick(start, 1) is none
 }
 
 test "a lone endpoint gets all of the work" { expect shares(pool(1))[0] == 10_000 }
@@ -11,7 +11,7 @@ test "a lone endpoint gets all of the work" { expect shares(pool(1))[0] == 10_00
 test "of two endpoints, the less loaded always gets the work" (numbers: List<u64>) {
   var balancer = pool(2)
   for number in numbers {
-    expect balancer.pick(number) is not none
+    expect balancer.pick(start, number) is not none
     expect (status(balancer, 0).outstanding - status(balancer, 1).outstanding).abs() <= 1
   }
 }
@@ -48,7 +48,7 @@ test "a late report doesn't count against an endpoint that was added again" {
   late = start_jobs(edit balancer, 1)
   balancer.remove(0)
   expect balancer.finish(late[0]) == :ignored
-  balancer.add(0)
+  balancer.add(0, start)
   _ = start_jobs(edit balancer, 1)
   expect balancer.finish(late[0]) == :ignored
   expect status(balancer, 0) is Status { outstanding: 1, assigned: 1, completed: 0, .. }
@@ -56,7 +56,7 @@ test "a late report doesn't count against an endpoint that was added again" {
 
 test "adding an endpoint twice, or removing a stranger, is refused" {
   var balancer = pool(1)
-  expect balancer.add(0) fails :already_added
+  expect balancer.add(0, start) fails :already_added
   expect balancer.remove(7) fails :unknown_endpoint
 }
 
@@ -64,6 +64,6 @@ data Address { host: Text, port: u16 }
 
 test "an endpoint's id can be a record" {
   var balancer = Balancer<Address>.new()
-  balancer.add(Address { host: "api", port: 80 })
-  expect balancer.pick(1)?.endpoint == Address { host: "api", port: 80 }
+  balancer.add(Address { host: "api", port: 80 }, start)
+  expect balancer.pick(start, 1)?.endpoint == Address { host: "api", port: 80 }
 }

@@ -1,9 +1,13 @@
-import twochoice { Balancer, Job, Status }
+import twochoice { Balancer, Job, Settings, Status }
 
-// A balancer whose endpoints are the numbers below `size`.
-pub fn pool(size: Int) -> Balancer<Int> {
-  var balancer = Balancer<Int>.new()
-  for id in 0..size { balancer.add(id) }
+// Any reading of the clock would do, since only differences matter.
+pub const start = MonotonicTime.distant_past() + 24h
+
+// A balancer whose endpoints are the numbers below `size`, added long enough ago to be warm at
+// `start`.
+pub fn pool(size: Int, settings: Settings = Settings {}) -> Balancer<Int> {
+  var balancer = Balancer<Int>.new(settings)
+  for id in 0..size { balancer.add(id, start - 1h) }
   balancer
 }
 
@@ -12,20 +16,24 @@ pub fn status(balancer: Balancer<Int>, id: Int) -> Status {
 }
 
 // Assigns some jobs, and leaves them running.
-pub fn start_jobs(edit balancer: Balancer<Int>, count: Int) -> List<Job<Int>> {
+pub fn start_jobs(
+  edit balancer: Balancer<Int>,
+  count: Int,
+  now: MonotonicTime = start,
+) -> List<Job<Int>> {
   var jobs = List<Job<Int>>()
   for n in 0..count {
-    jobs.push(balancer.pick(u64(n)) else panic("nothing is eligible"))
+    jobs.push(balancer.pick(now, u64(n)) else panic("nothing is eligible"))
   }
 
   jobs
 }
 
 // Runs 10,000 jobs one after another, and returns how many each endpoint got.
-pub fn shares(take balancer: Balancer<Int>) -> Map<Int, Int> {
+pub fn shares(take balancer: Balancer<Int>, now: MonotonicTime = start) -> Map<Int, Int> {
   var counts = Map.of(balancer.endpoints(), id => (id, 0))
   for n in 0..10_000 {
-    job = balancer.pick(u64(n)) else panic("nothing is eligible")
+    job = balancer.pick(now, u64(n)) else panic("nothing is eligible")
     counts.increment(job.endpoint)
     balancer.finish(job)
   }

@@ -1,0 +1,29 @@
+// Draws two candidates, and decides between them.
+
+import random
+import ./settings { Warmth }
+
+// A job is split into this many parts, so that a random piece of one can be added to a load.
+const parts_per_job = 1000
+
+pub data Load { outstanding: Size, warmth: Warmth }
+
+// Returns two positions below `size`, which differ unless there's only one.
+pub fn draw_two(size: Size, edit rng: random.Rng) -> (Int, Int) {
+  require size > 0
+
+  if size == 1 { return (0, 0) }
+  first = rng.below(size)
+  other = rng.below(size - 1)
+  (first, if other < first { other } else { other + 1 })
+}
+
+// Compares outstanding work divided by warmth, after adding a random piece of one job to each side.
+// That piece is what warms up an idle pool: without it, idle endpoints would all tie at 0, and a
+// newcomer would get a full share at once. It's less than a job, so between endpoints that are
+// equally warm it only breaks ties.
+pub fn is_lighter(a: Load, b: Load, edit rng: random.Rng) -> Bool {
+  a_parts = i128(a.outstanding) * parts_per_job + rng.below(parts_per_job)
+  b_parts = i128(b.outstanding) * parts_per_job + rng.below(parts_per_job)
+  a_parts * b.warmth < b_parts * a.warmth
+}

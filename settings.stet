@@ -1,0 +1,25 @@
+// The balancer's settings, and the rules that depend only on them.
+
+pub type Percent = Int where 0 <= it <= 100
+pub type Period = Duration where it >= 0s
+
+pub data Settings {
+  // How long a newcomer takes to reach a full share of the work. 0s turns warm-up off.
+  warm_up: Period = 30s,
+  // The part of a full share that a newcomer starts with.
+  initial_percent: Percent = 10,
+}
+
+// How much of a full share an endpoint is ready for, in thousandths.
+pub type Warmth = Int where 1 <= it <= fully_warm
+
+pub const fully_warm = 1000
+
+// Warmth rises in a straight line with an endpoint's time in service. It's never 0, since loads are
+// divided by it. The age is negative if the caller's clock readings arrive out of order.
+internal fn Settings.warmth(self, age: Duration) -> Warmth {
+  elapsed = max(age, 0s)
+  if elapsed >= @warm_up { return fully_warm }
+  initial = max(@initial_percent * 10, 1)
+  initial + Int(i128(fully_warm - initial) * elapsed.micros() / @warm_up.micros())
+}

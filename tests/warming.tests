@@ -1,0 +1,32 @@
+import twochoice { Settings }
+import ./helpers { is_near, pool, shares, start, start_jobs, status }
+
+// A full share of 10,000 jobs is 2,500.
+test "in an idle pool, a newcomer's share follows its warmth" {
+  (age, expected) = each((0s, 250), (10s, 1000), (20s, 1750), (30s, 2500), (1h, 2500))
+  var balancer = pool(3)
+  balancer.add(3, start)
+  expect is_near(shares(balancer, start + age)[3], expected)
+}
+
+// Each of the others ends up with about 1,000 jobs.
+test "in a busy pool, a newcomer's load follows its warmth" {
+  (age, expected) = each((0s, 100), (10s, 400), (20s, 700), (30s, 1000))
+  var balancer = pool(3)
+  balancer.add(3, start)
+  _ = start_jobs(edit balancer, 3000 + expected, start + age)
+  expect (status(balancer, 3).outstanding - expected).abs() <= 3
+}
+
+test "endpoints that start together share the work evenly while they warm up" {
+  var balancer = pool(0, Settings { initial_percent: each(0, 10) })
+  for id in 0..4 { balancer.add(id, start) }
+  expect shares(balancer).all((_, count) => is_near(count, 2500))
+}
+
+test "a cold endpoint is preferred to a warm one that's stuck" {
+  var balancer = pool(1)
+  _ = start_jobs(edit balancer, 10)
+  balancer.add(1, start)
+  expect shares(balancer)[1] == 10_000
+}

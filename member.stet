@@ -3,19 +3,23 @@
 import ./choice { Load }
 import ./settings { Settings }
 
+pub type State =
+  | active(MonotonicTime)  // It has been eligible, and warming up, since this time.
+  | draining
+
 pub type Member {
-  // When it entered service, and so began to warm up.
-  pub readonly since: MonotonicTime,
+  pub state: State,
   // The numbers of the jobs that it has been given and that haven't been reported.
   pub readonly jobs: Set<Int> = Set(),
   pub readonly assigned: Int = 0,
   pub readonly completed: Int = 0,
 }
 
-pub fn Member.new(now: MonotonicTime) -> Member { Member { since: now } }
+pub fn Member.new(now: MonotonicTime) -> Member { Member { state: :active(now) } }
 
 pub fn Member.load(self, settings: Settings, now: MonotonicTime) -> Load {
-  Load { outstanding: @jobs.size, warmth: settings.warmth(now - @since) }
+  :active(since) = @state else panic("only an active endpoint is a candidate")
+  Load { outstanding: @jobs.size, warmth: settings.warmth(now - since) }
 }
 
 pub fn Member.assign(edit self, job: Int) {

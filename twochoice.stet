@@ -7,17 +7,19 @@ pub module
 
 import random
 import ./choice
-import ./member { Member }
+import ./member as membership
+import ./roster { Roster }
 import ./settings as config
 
 pub type Settings = config.Settings
 pub type Percent = config.Percent
 pub type Period = config.Period
+pub type State = membership.State
 
 // An Id is whatever you call an endpoint by: a name, a number, an address or a record.
 pub type Balancer<Id: Key + Copy + Owned> {
   pub readonly settings: Settings,
-  members: Map<Id, Member>,
+  roster: Roster<Id>,
   next_job: Int,
 }
 
@@ -28,10 +30,11 @@ pub type Job<Id: Key + Copy + Owned> { pub readonly endpoint: Id, number: Int }
 // What a report led to.
 pub type Report =
   | recorded
+  | drained  // That was the last job of a draining endpoint, which is now safe to remove.
   | ignored  // The job had been reported already, or its endpoint was removed.
 
-// An endpoint's counts, since it was added.
-pub data Status { outstanding: Size, assigned: Int, completed: Int }
+// An endpoint's state, and its counts since it was added.
+pub data Status { state: State, outstanding: Size, assigned: Int, completed: Int }
 
 pub type Problem = already_added | unknown_endpoint
 
@@ -45,47 +48,75 @@ Problem is Shown {
 }
 
 pub fn Balancer.new(settings: Settings = Settings {}) -> Balancer<Id> {
-  Balancer { settings, members: Map(), next_job: 0 }
+  Balancer { settings, roster: Roster.new(), next_job: 0 }
 }
 
 // Adds an endpoint, which starts to warm up.
 pub fn Balancer.add(edit self, id: Id, now: MonotonicTime) fails Problem {
-  if @members.has(id) { fail :already_added }
-  @members[id] = Member.new(now)
+  if @roster.members.has(id) { fail :already_added }
+  @roster.add(id, now)
 }
 
-// Forgets an endpoint at once. Later reports of its jobs are ignored, even if it's added again.
+// Forgets an endpoint at once. Later reports of its jobs are ignored, even if it's added again. To
+// let them finish, drain it first.
 pub fn Balancer.remove(edit self, id: Id) fails Problem {
-  if @members.swap_remove(id) is none { fail :unknown_endpoint }
+  if not @roster.members.has(id) { fail :unknown_endpoint }
+  @roster.remove(id)
+}
+
+// Stops giving an endpoint work, and returns how many jobs it still has. If that's 0, it's safe to
+// remove now. Otherwise `finish` returns :drained for the last one.
+pub fn Balancer.drain(edit self, id: Id) -> Size fails Problem {
+  if not @roster.members.has(id) { fail :unknown_endpoint }
+  @roster.set_state(id, :draining)
+  @roster.members[id].jobs.size
+}
+
+// Puts a draining endpoint back in service, where it warms up again. Any other is left as it is.
+pub fn Balancer.resume(edit self, id: Id, now: MonotonicTime) fails Problem {
+  member = @roster.members.get(id) else fail :unknown_endpoint
+  if member.state is :draining { @roster.set_state(id, :active(now)) }
 }
 
 // Assigns one piece of work, or returns none if no endpoint is eligible. Pass a new random number
 // each time. All of the call's draws are made from it.
 pub fn Balancer.pick(edit self, now: MonotonicTime, random_number: u64) -> Job<Id>? {
-  if @members.is_empty() { return none }
-  var rng = random.new(random_number)
-  (first, second) = choice.draw_two(@members.size, edit rng)
-  first_load = @members.value_at(first).load(@settings, now)
-  second_load = @members.value_at(second).load(@settings, now)
-  chosen = if choice.is_lighter(second_load, first_load, edit rng) { second } else { first }
-
-  job = Job<Id> { endpoint: @members.key_at(chosen), number: @next_job }
-  @members.value_at(chosen).assign(job.number)
+  job = Job<Id> { endpoint: try @choose(now, random_number), number: @next_job }
+  @roster.assign(job.endpoint, job.number)
   @next_job += 1
   job
 }
 
+fn Balancer.choose(self, now: MonotonicTime, random_number: u64) -> Id? {
+  eligible = @roster.eligible
+  if eligible.is_empty() { return none }
+  var rng = random.new(random_number)
+  (first_at, second_at) = choice.draw_two(eligible.size, edit rng)
+  first = eligible.key_at(first_at)
+  second = eligible.key_at(second_at)
+
+  first_load = @roster.members[first].load(@settings, now)
+  second_load = @roster.members[second].load(@settings, now)
+  if choice.is_lighter(second_load, first_load, edit rng) { second } else { first }
+}
+
 // Reports that a job has ended. Only a job's first report counts.
 pub fn Balancer.finish(edit self, job: Job<Id>) -> ignorable Report {
-  edit member = @members.get(job.endpoint) else return :ignored
-  if member.complete(job.number) { :recorded } else { :ignored }
+  if not @roster.complete(job.endpoint, job.number) { return :ignored }
+  member = @roster.members[job.endpoint]
+  if member.state is :draining and member.jobs.is_empty() { :drained } else { :recorded }
 }
 
 // Returns none if the endpoint was never added, or has been removed.
 pub fn Balancer.status(self, id: Id) -> Status? {
-  member = try @members.get(id)
-  Status { outstanding: member.jobs.size, assigned: member.assigned, completed: member.completed }
+  member = try @roster.members.get(id)
+  Status {
+    state: member.state,
+    outstanding: member.jobs.size,
+    assigned: member.assigned,
+    completed: member.completed,
+  }
 }
 
 // Lists every endpoint, in no particular order.
-pub fn Balancer.endpoints(self) -> List<Id> { @members.keys() }
+pub fn Balancer.endpoints(self) -> List<Id> { @roster.members.keys() }

@@ -8,6 +8,7 @@ pub type State =
   | draining
 
 pub type Member {
+  pub readonly priority: Int,
   pub state: State,
   // The numbers of the jobs that it has been given and that haven't been reported.
   pub readonly jobs: Set<Int> = Set(),
@@ -15,7 +16,9 @@ pub type Member {
   pub readonly completed: Int = 0,
 }
 
-pub fn Member.new(now: MonotonicTime) -> Member { Member { state: :active(now) } }
+pub fn Member.new(priority: Int, now: MonotonicTime) -> Member {
+  Member { priority, state: :active(now) }
+}
 
 pub fn Member.load(self, settings: Settings, now: MonotonicTime) -> Load {
   :active(since) = @state else panic("only an active endpoint is a candidate")

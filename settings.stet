@@ -8,6 +8,9 @@ pub data Settings {
   warm_up: Period = 30s,
   // The part of a full share that a newcomer starts with.
   initial_percent: Percent = 10,
+  // A tier keeps all of its work while at least this much of it is eligible. With 0, it keeps it
+  // while any member is.
+  failover_percent: Percent = 70,
 }
 
 // How much of a full share an endpoint is ready for, in thousandths.

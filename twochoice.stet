@@ -34,7 +34,7 @@ pub type Report =
   | ignored  // The job had been reported already, or its endpoint was removed.
 
 // An endpoint's state, and its counts since it was added.
-pub data Status { state: State, outstanding: Size, assigned: Int, completed: Int }
+pub data Status { priority: Int, state: State, outstanding: Size, assigned: Int, completed: Int }
 
 pub type Problem = already_added | unknown_endpoint
 
@@ -51,10 +51,11 @@ pub fn Balancer.new(settings: Settings = Settings {}) -> Balancer<Id> {
   Balancer { settings, roster: Roster.new(), next_job: 0 }
 }
 
-// Adds an endpoint, which starts to warm up.
-pub fn Balancer.add(edit self, id: Id, now: MonotonicTime) fails Problem {
+// Adds an endpoint, which starts to warm up. Those of one priority form a tier, and the tier with
+// the smallest number is preferred.
+pub fn Balancer.add(edit self, id: Id, now: MonotonicTime, priority: Int = 0) fails Problem {
   if @roster.members.has(id) { fail :already_added }
-  @roster.add(id, now)
+  @roster.add(id, priority, now)
 }
 
 // Forgets an endpoint at once. Later reports of its jobs are ignored, even if it's added again. To
@@ -88,9 +89,9 @@ pub fn Balancer.pick(edit self, now: MonotonicTime, random_number: u64) -> Job<I
 }
 
 fn Balancer.choose(self, now: MonotonicTime, random_number: u64) -> Id? {
-  eligible = @roster.eligible
-  if eligible.is_empty() { return none }
   var rng = random.new(random_number)
+  tier = try @roster.tiers.draw(@settings.failover_percent, edit rng)
+  eligible = tier.eligible
   (first_at, second_at) = choice.draw_two(eligible.size, edit rng)
   first = eligible.key_at(first_at)
   second = eligible.key_at(second_at)
@@ -111,6 +112,7 @@ pub fn Balancer.finish(edit self, job: Job<Id>) -> ignorable Report {
 pub fn Balancer.status(self, id: Id) -> Status? {
   member = try @roster.members.get(id)
   Status {
+    priority: member.priority,
     state: member.state,
     outstanding: member.jobs.size,
     assigned: member.assigned,

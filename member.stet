@@ -4,8 +4,13 @@ import ./choice { Load }
 import ./settings { Settings }
 
 pub type State =
-  | active(MonotonicTime)  // It has been eligible, and warming up, since this time.
+  | active(MonotonicTime)   // It has been eligible, and warming up, since this time.
+  | ejected(MonotonicTime)  // It's out until this time, unless the cap brings it back sooner.
   | draining
+
+// How a job ended. Use :canceled for an end that says nothing about the endpoint, such as a client
+// that hung up.
+pub type Outcome = succeeded | failed | canceled
 
 pub type Member {
   pub readonly priority: Int,
@@ -14,6 +19,10 @@ pub type Member {
   pub readonly jobs: Set<Int> = Set(),
   pub readonly assigned: Int = 0,
   pub readonly completed: Int = 0,
+  pub readonly failures_in_a_row: Int = 0,
+  // Jobs before this one were assigned before its latest ejection. They aren't held against it, or
+  // one bad spell could eject it twice.
+  first_judged_job: Int = 0,
 }
 
 pub fn Member.new(priority: Int, now: MonotonicTime) -> Member {
@@ -30,9 +39,25 @@ pub fn Member.assign(edit self, job: Int) {
   @assigned += 1
 }
 
-// Returns false if the job isn't outstanding here.
-pub fn Member.complete(edit self, job: Int) -> Bool {
-  if not @jobs.swap_remove(job) { return false }
+// Ends an outstanding job. Returns true if the outcome was counted as a failure.
+pub fn Member.complete(edit self, job: Int, outcome: Outcome) -> Bool {
+  require @jobs.has(job)
+
+  @jobs.swap_remove(job)
   @completed += 1
-  true
+
+  if @state is not :active(_) or job < @first_judged_job { return false }
+  match outcome {
+    :succeeded => @failures_in_a_row = 0
+    :failed => @failures_in_a_row += 1
+    :canceled => {}
+  }
+
+  outcome is :failed
+}
+
+// Wipes the slate as an ejection begins.
+pub fn Member.note_ejection(edit self, next_job: Int) {
+  @failures_in_a_row = 0
+  @first_judged_job = next_job
 }

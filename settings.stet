@@ -1,6 +1,7 @@
 // The balancer's settings, and the rules that depend only on them.
 
 pub type Percent = Int where 0 <= it <= 100
+pub type Positive = Int where it >= 1
 pub type Period = Duration where it >= 0s
 
 pub data Settings {
@@ -11,6 +12,13 @@ pub data Settings {
   // A tier keeps all of its work while at least this much of it is eligible. With 0, it keeps it
   // while any member is.
   failover_percent: Percent = 70,
+  // How many failures in a row earn an ejection.
+  failures_to_eject: Positive = 5,
+  // How long an ejection lasts.
+  ejection: Period = 30s,
+  // The most that may be ejected at once, of the endpoints that aren't draining. 0 turns ejection
+  // off, and with 100 it can leave nothing eligible.
+  max_ejected_percent: Percent = 50,
 }
 
 // How much of a full share an endpoint is ready for, in thousandths.
@@ -25,4 +33,9 @@ internal fn Settings.warmth(self, age: Duration) -> Warmth {
   if elapsed >= @warm_up { return fully_warm }
   initial = max(@initial_percent * 10, 1)
   initial + Int(i128(fully_warm - initial) * elapsed.micros() / @warm_up.micros())
+}
+
+// How many endpoints may be ejected, out of those that aren't draining.
+internal fn Settings.ejection_cap(self, pool_size: Size) -> Size {
+  pool_size * @max_ejected_percent / 100
 }

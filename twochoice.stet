@@ -14,6 +14,8 @@ import ./settings as config
 pub type Settings = config.Settings
 pub type Percent = config.Percent
 pub type Period = config.Period
+pub type Positive = config.Positive
+pub type Outcome = membership.Outcome
 pub type State = membership.State
 
 // An Id is whatever you call an endpoint by: a name, a number, an address or a record.
@@ -30,6 +32,7 @@ pub type Job<Id: Key + Copy + Owned> { pub readonly endpoint: Id, number: Int }
 // What a report led to.
 pub type Report =
   | recorded
+  | ejected  // That failure got the endpoint ejected.
   | drained  // That was the last job of a draining endpoint, which is now safe to remove.
   | ignored  // The job had been reported already, or its endpoint was removed.
 
@@ -59,17 +62,21 @@ pub fn Balancer.add(edit self, id: Id, now: MonotonicTime, priority: Int = 0) fa
 }
 
 // Forgets an endpoint at once. Later reports of its jobs are ignored, even if it's added again. To
-// let them finish, drain it first.
-pub fn Balancer.remove(edit self, id: Id) fails Problem {
+// let them finish, drain it first. Ejected endpoints return early if the smaller pool needs them
+// to.
+pub fn Balancer.remove(edit self, id: Id, now: MonotonicTime) fails Problem {
   if not @roster.members.has(id) { fail :unknown_endpoint }
   @roster.remove(id)
+  @roster.readmit_down_to(@ejection_cap(), now)
 }
 
 // Stops giving an endpoint work, and returns how many jobs it still has. If that's 0, it's safe to
-// remove now. Otherwise `finish` returns :drained for the last one.
-pub fn Balancer.drain(edit self, id: Id) -> Size fails Problem {
+// remove now. Otherwise `finish` returns :drained for the last one. Like a removal, it can end
+// other endpoints' ejections early.
+pub fn Balancer.drain(edit self, id: Id, now: MonotonicTime) -> Size fails Problem {
   if not @roster.members.has(id) { fail :unknown_endpoint }
   @roster.set_state(id, :draining)
+  @roster.readmit_down_to(@ejection_cap(), now)
   @roster.members[id].jobs.size
 }
 
@@ -82,6 +89,7 @@ pub fn Balancer.resume(edit self, id: Id, now: MonotonicTime) fails Problem {
 // Assigns one piece of work, or returns none if no endpoint is eligible. Pass a new random number
 // each time. All of the call's draws are made from it.
 pub fn Balancer.pick(edit self, now: MonotonicTime, random_number: u64) -> Job<Id>? {
+  @roster.readmit_due(now)
   job = Job<Id> { endpoint: try @choose(now, random_number), number: @next_job }
   @roster.assign(job.endpoint, job.number)
   @next_job += 1
@@ -101,11 +109,46 @@ fn Balancer.choose(self, now: MonotonicTime, random_number: u64) -> Id? {
   if choice.is_lighter(second_load, first_load, edit rng) { second } else { first }
 }
 
-// Reports that a job has ended. Only a job's first report counts.
-pub fn Balancer.finish(edit self, job: Job<Id>) -> ignorable Report {
-  if not @roster.complete(job.endpoint, job.number) { return :ignored }
+// Reports how a job ended. Only a job's first report counts.
+pub fn Balancer.finish(
+  edit self,
+  job: Job<Id>,
+  outcome: Outcome,
+  now: MonotonicTime,
+) -> ignorable Report {
+  if not @is_outstanding(job) { return :ignored }
+  is_failure = @roster.complete(job.endpoint, job.number, outcome)
+  if is_failure and @eject_if_earned(job.endpoint, now) { return :ejected }
+
   member = @roster.members[job.endpoint]
   if member.state is :draining and member.jobs.is_empty() { :drained } else { :recorded }
+}
+
+// If the cap leaves no room, the endpoint keeps its run of failures, and the next one tries again.
+fn Balancer.eject_if_earned(edit self, id: Id, now: MonotonicTime) -> Bool {
+  require @roster.members.has(id)
+
+  if @roster.members[id].failures_in_a_row < @settings.failures_to_eject { return false }
+
+  // An ejection that has run out mustn't take up room.
+  @roster.readmit_due(now)
+  if @roster.ejected >= @ejection_cap() { return false }
+  @roster.eject(id, now + @settings.ejection, @next_job)
+  true
+}
+
+fn Balancer.ejection_cap(self) -> Size { @settings.ejection_cap(@roster.pool_size()) }
+
+// Ends the ejections that have run out. `pick` does this itself, so it's only needed to bring
+// `status` up to date while there's no work.
+pub fn Balancer.readmit_due(edit self, now: MonotonicTime) { @roster.readmit_due(now) }
+
+// When the next ejection runs out, which is a good time to try again if nothing was eligible.
+pub fn Balancer.next_readmission(self) -> MonotonicTime? { @roster.ejections.first()?.1 }
+
+// Whether a job is still waiting for its report.
+pub fn Balancer.is_outstanding(self, job: Job<Id>) -> Bool {
+  @roster.members.get(job.endpoint) is some(member) and member.jobs.has(job.number)
 }
 
 // Returns none if the endpoint was never added, or has been removed.

@@ -31,14 +31,14 @@ test "a job counts until its first report" {
   var balancer = pool(1)
   jobs = start_jobs(edit balancer, 2)
   expect status(balancer, 0) is Status { outstanding: 2, assigned: 2, completed: 0, .. }
-  expect balancer.finish(jobs[0]) == :recorded
-  expect balancer.finish(jobs[0]) == :ignored
+  expect balancer.finish(jobs[0], :succeeded, start) == :recorded
+  expect balancer.finish(jobs[0], :succeeded, start) == :ignored
   expect status(balancer, 0) is Status { outstanding: 1, assigned: 2, completed: 1, .. }
 }
 
 test "a removed endpoint gets no work" {
   var balancer = pool(3)
-  balancer.remove(1)
+  balancer.remove(1, start)
   expect balancer.status(1) is none
   expect shares(balancer).keys().sorted() == [0, 2]
 }
@@ -46,18 +46,18 @@ test "a removed endpoint gets no work" {
 test "a late report doesn't count against an endpoint that was added again" {
   var balancer = pool(1)
   late = start_jobs(edit balancer, 1)
-  balancer.remove(0)
-  expect balancer.finish(late[0]) == :ignored
+  balancer.remove(0, start)
+  expect balancer.finish(late[0], :succeeded, start) == :ignored
   balancer.add(0, start)
   _ = start_jobs(edit balancer, 1)
-  expect balancer.finish(late[0]) == :ignored
+  expect balancer.finish(late[0], :succeeded, start) == :ignored
   expect status(balancer, 0) is Status { outstanding: 1, assigned: 1, completed: 0, .. }
 }
 
 test "adding an endpoint twice, or removing a stranger, is refused" {
   var balancer = pool(1)
   expect balancer.add(0, start) fails :already_added
-  expect balancer.remove(7) fails :unknown_endpoint
+  expect balancer.remove(7, start) fails :unknown_endpoint
 }
 
 data Address { host: Text, port: u16 }

@@ -7,7 +7,7 @@ fn tiers(healthy: [Int], failover_percent: Int) -> Balancer<Int> {
   var balancer = pool(0, Settings { failover_percent })
   for id in reverse 0..healthy.size * 10 {
     balancer.add(id, start - 1h, priority: id / 10 * 5 - 5)
-    if id % 10 >= healthy[id / 10] { _ = balancer.drain(id) }
+    if id % 10 >= healthy[id / 10] { _ = balancer.drain(id, start) }
   }
 
   balancer
@@ -49,8 +49,8 @@ test "a tier takes its work back when its members return" {
 
 test "a removed endpoint no longer counts against its tier" {
   var balancer = tiers([2, 10], 70)
-  for id in 2..10 { balancer.remove(id) }
+  for id in 2..10 { balancer.remove(id, start) }
   expect is_split(balancer, [10_000, 0])
-  for id in 0..2 { balancer.remove(id) }
+  for id in 0..2 { balancer.remove(id, start) }
   expect is_split(balancer, [0, 10_000])
 }

@@ -1,4 +1,4 @@
-import twochoice { Balancer, Job, Settings, Status }
+import twochoice { Balancer, Job, Outcome, Report, Settings, Status }
 
 // Any reading of the clock would do, since only differences matter.
 pub const start = MonotonicTime.distant_past() + 24h
@@ -35,7 +35,7 @@ pub fn shares(take balancer: Balancer<Int>, now: MonotonicTime = start) -> Map<I
   for n in 0..10_000 {
     job = balancer.pick(now, u64(n)) else panic("nothing is eligible")
     counts.increment(job.endpoint)
-    balancer.finish(job)
+    balancer.finish(job, :succeeded, now)
   }
 
   counts
@@ -44,4 +44,26 @@ pub fn shares(take balancer: Balancer<Int>, now: MonotonicTime = start) -> Map<I
 // Whether a count from `shares` is within three standard deviations of what's expected.
 pub fn is_near(count: Int, expected: Int) -> Bool {
   (count - expected).pow(2) * 10_000 <= 9 * expected * (10_000 - expected)
+}
+
+// Gets one job for this endpoint, by canceling any that go elsewhere.
+pub fn job_for(edit balancer: Balancer<Int>, id: Int, now: MonotonicTime = start) -> Job<Int> {
+  for n in 0..10_000 {
+    job = balancer.pick(now, u64(n)) else break
+    if job.endpoint == id { return job }
+    balancer.finish(job, :canceled, now)
+  }
+
+  panic("endpoint {id} gets no work")
+}
+
+// Runs one job on this endpoint.
+pub fn run_on(
+  edit balancer: Balancer<Int>,
+  id: Int,
+  outcome: Outcome,
+  now: MonotonicTime = start,
+) -> Report {
+  job = job_for(edit balancer, id, now)
+  balancer.finish(job, outcome, now)
 }

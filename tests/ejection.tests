@@ -1,0 +1,98 @@
+import twochoice { Balancer, Outcome, Settings }
+import ./helpers { is_near, job_for, pool, run_on, shares, start, start_jobs, status }
+
+const strict = Settings { failures_to_eject: 1 }
+
+fn ejected(balancer: Balancer<Int>) -> List<Int> {
+  balancer.endpoints().filter(id => status(balancer, id).state is :ejected(_)).sorted()
+}
+
+test "five failures in a row earn an ejection, and only a success breaks the run" {
+  var balancer = pool(2)
+  outcomes: List<Outcome> = [:failed, :succeeded, :failed, :failed, :canceled, :failed, :failed]
+  for outcome in outcomes { expect run_on(edit balancer, 0, outcome) == :recorded }
+  expect run_on(edit balancer, 0, :failed) == :ejected
+  expect status(balancer, 0).state == :ejected(start + 30s)
+}
+
+test "one failure that's reported again and again earns nothing" {
+  var balancer = pool(2)
+  job = job_for(edit balancer, 0)
+  for _ in 0..10 { balancer.finish(job, :failed, start) }
+  expect ejected(balancer).is_empty()
+}
+
+test "an ejected endpoint gets no work until its time is up, and then warms up" {
+  var balancer = pool(4, strict)
+  expect run_on(edit balancer, 3, :failed) == :ejected
+  expect shares(balancer, start + 30s - 1us)[3] == 0
+  expect is_near(shares(balancer, start + 30s)[3], 250)
+}
+
+test "with everything ejected, the balancer says when to try again" {
+  var balancer = pool(1, Settings { ..strict, max_ejected_percent: 100 })
+  expect balancer.next_readmission() is none
+  expect run_on(edit balancer, 0, :failed) == :ejected
+  expect balancer.pick(start, 1) is none
+  expect balancer.next_readmission() == start + 30s
+  balancer.readmit_due(start + 31s)
+  expect status(balancer, 0).state == :active(start + 31s)
+}
+
+test "the cap is rounded down" {
+  (size, percent, cap) = each((1, 50, 0), (3, 50, 1), (4, 50, 2), (10, 29, 2), (4, 0, 0))
+  var balancer = pool(size, Settings { ..strict, max_ejected_percent: percent })
+  for id in 0..size { _ = run_on(edit balancer, id, :failed) }
+  expect ejected(balancer).size == cap
+}
+
+test "an endpoint that the cap spared is ejected by its next failure, once there's room" {
+  var balancer = pool(2, Settings { failures_to_eject: 2 })
+  for id in [0, 0, 1, 1] { _ = run_on(edit balancer, id, :failed) }
+  expect ejected(balancer) == [0]
+  job = job_for(edit balancer, 1)
+  expect balancer.finish(job, :failed, start + 30s) == :ejected
+  expect ejected(balancer) == [1]
+}
+
+test "a smaller pool readmits the endpoint that's due back soonest" {
+  var balancer = pool(4, strict)
+  _ = run_on(edit balancer, 1, :failed)
+  _ = run_on(edit balancer, 0, :failed, start + 1s)
+  if each(true, false) { balancer.remove(3, start + 2s) } else { _ = balancer.drain(3, start + 2s) }
+  expect ejected(balancer) == [0]
+  expect status(balancer, 1).state == :active(start + 2s)
+}
+
+test "an ejected endpoint that's drained or removed doesn't come back" {
+  var balancer = pool(2, strict)
+  _ = run_on(edit balancer, 0, :failed)
+  if each(true, false) { balancer.remove(0, start) } else { _ = balancer.drain(0, start) }
+  expect balancer.next_readmission() is none
+  expect shares(balancer, start + 1h)[1] == 10_000
+}
+
+test "jobs from before an ejection don't earn another" {
+  var balancer = pool(2, strict)
+  jobs = start_jobs(edit balancer, 6).filter(job => job.endpoint == 0)
+  expect balancer.finish(jobs[0], :failed, start) == :ejected
+  expect balancer.finish(jobs[1], :failed, start + 1s) == :recorded
+  balancer.readmit_due(start + 30s)
+  expect balancer.finish(jobs[2], :failed, start + 30s) == :recorded
+  expect status(balancer, 0).outstanding == 0
+}
+
+test "a draining endpoint's failures don't eject it" {
+  var balancer = pool(3, strict)
+  job = job_for(edit balancer, 0)
+  _ = balancer.drain(0, start)
+  expect balancer.finish(job, :failed, start) == :drained
+}
+
+test "a backup takes over from an ejected tier, until that returns" {
+  var balancer = pool(1, strict)
+  balancer.add(1, start, priority: 1)
+  expect run_on(edit balancer, 0, :failed) == :ejected
+  expect shares(balancer)[1] == 10_000
+  expect shares(balancer, start + 30s)[0] == 10_000
+}

@@ -1,7 +1,7 @@
 // What the balancer knows about one endpoint.
 
 import ./choice { Load }
-import ./settings { Settings }
+import ./settings { Period, Settings }
 
 pub type State =
   | active(MonotonicTime)   // It has been eligible, and warming up, since this time.
@@ -23,6 +23,7 @@ pub type Member {
   // Jobs before this one were assigned before its latest ejection. They aren't held against it, or
   // one bad spell could eject it twice.
   first_judged_job: Int = 0,
+  last_ejection: Period = 0s,
 }
 
 pub fn Member.new(priority: Int, now: MonotonicTime) -> Member {
@@ -30,8 +31,12 @@ pub fn Member.new(priority: Int, now: MonotonicTime) -> Member {
 }
 
 pub fn Member.load(self, settings: Settings, now: MonotonicTime) -> Load {
-  :active(since) = @state else panic("only an active endpoint is a candidate")
-  Load { outstanding: @jobs.size, warmth: settings.warmth(now - since) }
+  Load { outstanding: @jobs.size, warmth: settings.warmth(@time_in_service(now)) }
+}
+
+fn Member.time_in_service(self, now: MonotonicTime) -> Duration {
+  :active(since) = @state else panic("only an active endpoint is drawn or ejected")
+  now - since
 }
 
 pub fn Member.assign(edit self, job: Int) {
@@ -56,8 +61,15 @@ pub fn Member.complete(edit self, job: Int, outcome: Outcome) -> Bool {
   outcome is :failed
 }
 
-// Wipes the slate as an ejection begins.
-pub fn Member.note_ejection(edit self, next_job: Int) {
+// Puts an ejection on its record, and returns the time that it should end.
+pub fn Member.sentence(
+  edit self,
+  settings: Settings,
+  now: MonotonicTime,
+  next_job: Int,
+) -> MonotonicTime {
+  @last_ejection = settings.ejection_period(@last_ejection, @time_in_service(now))
   @failures_in_a_row = 0
   @first_judged_job = next_job
+  now + @last_ejection
 }

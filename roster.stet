@@ -1,6 +1,7 @@
 // The endpoints, with the indexes and counts that save every call from searching them.
 
 import ./member { Member, Outcome, State }
+import ./settings { Settings }
 import ./tiers { Tiers }
 import ./timers { Timers }
 
@@ -75,10 +76,10 @@ pub fn Roster.complete(edit self, id: Id, job: Int, outcome: Outcome) -> Bool {
 // The number of endpoints that aren't draining, which is what the ejected share is a share of.
 pub fn Roster.pool_size(self) -> Size { @members.size - @draining }
 
-pub fn Roster.eject(edit self, id: Id, until: MonotonicTime, next_job: Int) {
+pub fn Roster.eject(edit self, id: Id, settings: Settings, now: MonotonicTime, next_job: Int) {
   require @members.has(id)
 
-  @members[id].note_ejection(next_job)
+  until = @members[id].sentence(settings, now, next_job)
   @set_state(id, :ejected(until))
 }
 

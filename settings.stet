@@ -14,8 +14,12 @@ pub data Settings {
   failover_percent: Percent = 70,
   // How many failures in a row earn an ejection.
   failures_to_eject: Positive = 5,
-  // How long an ejection lasts.
-  ejection: Period = 30s,
+  // How long a first ejection lasts.
+  first_ejection: Period = 30s,
+  // Each further ejection lasts twice as long, up to this. It never shortens one below the first.
+  max_ejection: Period = 5m,
+  // After this long back in service, an endpoint's next ejection counts as a first one.
+  forgive_after: Period = 5m,
   // The most that may be ejected at once, of the endpoints that aren't draining. 0 turns ejection
   // off, and with 100 it can leave nothing eligible.
   max_ejected_percent: Percent = 50,
@@ -33,6 +37,13 @@ internal fn Settings.warmth(self, age: Duration) -> Warmth {
   if elapsed >= @warm_up { return fully_warm }
   initial = max(@initial_percent * 10, 1)
   initial + Int(i128(fully_warm - initial) * elapsed.micros() / @warm_up.micros())
+}
+
+// How long to eject an endpoint for, given how long its previous ejection was for (0s if there was
+// none), and how long it has been in service since.
+internal fn Settings.ejection_period(self, previous: Period, in_service: Duration) -> Period {
+  if max(in_service, 0s) >= @forgive_after { return @first_ejection }
+  max(@first_ejection, min(previous * 2, @max_ejection))
 }
 
 // How many endpoints may be ejected, out of those that aren't draining.

@@ -11,3 +11,7 @@ test "with no warm-up, an endpoint is warm even if the clock steps back" {
 test "an endpoint never cools as it ages" (settings: Settings, a: Duration, b: Duration) {
   expect settings.warmth(min(a, b)) <= settings.warmth(max(a, b))
 }
+
+test "a first ejection that's longer than the maximum is served in full, and never grows" {
+  expect Settings { first_ejection: 1h }.ejection_period(each(0s, 1h), 0s) == 1h
+}

@@ -133,7 +133,7 @@ fn Balancer.eject_if_earned(edit self, id: Id, now: MonotonicTime) -> Bool {
   // An ejection that has run out mustn't take up room.
   @roster.readmit_due(now)
   if @roster.ejected >= @ejection_cap() { return false }
-  @roster.eject(id, now + @settings.ejection, @next_job)
+  @roster.eject(id, @settings, now, @next_job)
   true
 }
 

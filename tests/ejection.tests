@@ -96,3 +96,16 @@ test "a backup takes over from an ejected tier, until that returns" {
   expect shares(balancer)[1] == 10_000
   expect shares(balancer, start + 30s)[0] == 10_000
 }
+
+test "ejections double up to the maximum, and start over after a good spell" {
+  var balancer = pool(1, Settings { ..strict, max_ejected_percent: 100 }), now = start
+  spells = [0s, 0s, 1s, 5m - 1us, 0s, 0s, 5m, 0s]
+  periods = [30s, 1m, 2m, 4m, 5m, 5m, 30s, 1m]
+  for at, spell in spells {
+    now += spell
+    expect run_on(edit balancer, 0, :failed, now) == :ejected
+    expect balancer.next_readmission() == now + periods[at]
+    now += periods[at]
+    balancer.readmit_due(now)
+  }
+}

@@ -1,0 +1,225 @@
+// Runs the balancer beside a slow, plain model that has no indexes or running counts. The model
+// doesn't draw candidates. It checks that each choice was allowed, and then follows it.
+
+import random
+import twochoice { Balancer, Job, Outcome, Report, Settings, State, Status }
+import ./helpers { start }
+
+type Id = Int where 0 <= it < 6
+type Priority = Int where 0 <= it < 3
+type Seconds = Int where -3 <= it <= 12  // The clock may step back.
+
+type Step =
+  | add(Id, Priority)
+  | remove(Id)
+  | drain(Id)
+  | resume(Id)
+  | pick(u64)
+  | finish(u8, Outcome)  // This counts back from the latest job, whether or not it has ended.
+  | wait(Seconds)
+
+type Endpoint { priority: Int, state: State, failures: Int = 0, period: Duration = 0s }
+type Stage = running | reported | abandoned
+type Entry { job: Job<Int>, stage: Stage = :running, is_judged: Bool = true }
+
+type Model {
+  settings: Settings,
+  endpoints: Map<Int, Endpoint> = Map(),
+  ledger: List<Entry> = [],
+  ejection_order: List<Int> = [],
+  now: MonotonicTime = start,
+}
+
+fn Model.count(self, id: Int, stage: Stage) -> Int {
+  @ledger.count(entry => entry.job.endpoint == id and entry.stage == stage)
+}
+
+fn Model.status(self, id: Int) -> Status? {
+  endpoint = try @endpoints.get(id)
+  Status {
+    priority: endpoint.priority,
+    state: endpoint.state,
+    outstanding: @count(id, :running),
+    assigned: @count(id, :running) + @count(id, :reported),
+    completed: @count(id, :reported),
+  }
+}
+
+// The ejected endpoints, with the one that's due back soonest first.
+fn Model.ejected(self) -> List<(Int, MonotonicTime)> {
+  var found = List<(Int, MonotonicTime)>()
+  for id in @ejection_order {
+    if @endpoints.get(id)?.state is some(:ejected(until)) { found.push((id, until)) }
+  }
+
+  found.sorted_by(pair => pair.1)
+}
+
+fn Model.is_within_cap(self, ejected: Int) -> Bool {
+  pool = @endpoints.count((_, endpoint) => endpoint.state is not :draining)
+  ejected * 100 <= pool * @settings.max_ejected_percent
+}
+
+fn Model.readmit_due(edit self) {
+  for (id, until) in @ejected() {
+    if until <= @now { @endpoints[id].state = :active(@now) }
+  }
+}
+
+fn Model.restore_cap(edit self) {
+  while not @is_within_cap(@ejected().size) { @endpoints[@ejected()[0].0].state = :active(@now) }
+}
+
+fn Model.may_choose(self, id: Int) -> Bool {
+  chosen = @endpoints[id]
+  chosen.state is :active(_) and every priority in 0..chosen.priority {
+    tier = @endpoints.values().filter(endpoint => endpoint.priority == priority)
+    healthy = tier.count(endpoint => endpoint.state is :active(_))
+    healthy == 0 or healthy * 100 < tier.size * @settings.failover_percent
+  }
+}
+
+fn Model.finish(edit self, at: Int, outcome: Outcome) -> Report {
+  if @ledger[at].stage is not :running { return :ignored }
+  @ledger[at].stage = :reported
+  id = @ledger[at].job.endpoint
+  if @endpoints[id].state is :draining and @count(id, :running) == 0 { return :drained }
+  :active(since) = @endpoints[id].state else return :recorded
+  if outcome is :canceled or not @ledger[at].is_judged { return :recorded }
+
+  @endpoints[id].failures = if outcome is :failed { @endpoints[id].failures + 1 } else { 0 }
+  if @endpoints[id].failures < @settings.failures_to_eject { return :recorded }
+  @readmit_due()
+  if not @is_within_cap(@ejected().size + 1) { return :recorded }
+
+  edit endpoint = @endpoints[id]
+  endpoint.period = if endpoint.period == 0s or @now - since >= @settings.forgive_after {
+    @settings.first_ejection
+  } else {
+    min(endpoint.period * 2, @settings.max_ejection)
+  }
+
+  endpoint.state = :ejected(@now + endpoint.period)
+  endpoint.failures = 0
+  for edit entry in @ledger {
+    if entry.job.endpoint == id { entry.is_judged = false }
+  }
+
+  @ejection_order.retain(other => other != id)
+  @ejection_order.push(id)
+  :ejected
+}
+
+fn take_step(edit balancer: Balancer<Int>, edit model: Model, step: Step) {
+  now = model.now
+  match step {
+    :add(id, priority) => if model.endpoints.has(id) {
+      expect balancer.add(id, now, priority) fails :already_added
+    } else {
+      balancer.add(id, now, priority)
+      model.endpoints[id] = Endpoint { priority, state: :active(now) }
+    }
+    :remove(id) => if model.endpoints.swap_remove(id) is none {
+      expect balancer.remove(id, now) fails :unknown_endpoint
+    } else {
+      balancer.remove(id, now)
+      for edit entry in model.ledger {
+        if entry.job.endpoint == id { entry.stage = :abandoned }
+      }
+
+      model.restore_cap()
+    }
+    :drain(id) => if model.endpoints.has(id) {
+      expect balancer.drain(id, now) == model.count(id, :running)
+      model.endpoints[id].state = :draining
+      model.restore_cap()
+    }
+    :resume(id) => if edit model.endpoints.get(id) is some(endpoint) {
+      balancer.resume(id, now)
+      if endpoint.state is :draining { endpoint.state = :active(now) }
+    }
+    :pick(number) => {
+      model.readmit_due()
+      if balancer.pick(now, number) is some(job) {
+        expect model.may_choose(job.endpoint)
+        model.ledger.push(Entry { job })
+      } else {
+        expect model.endpoints.all((_, endpoint) => endpoint.state is not :active(_))
+      }
+    }
+    :finish(back, outcome) => if not model.ledger.is_empty() {
+      at = model.ledger.size - 1 - Int(back) % model.ledger.size
+      expect balancer.finish(model.ledger[at].job, outcome, now) == model.finish(at, outcome)
+    }
+    :wait(seconds) => model.now += seconds * 1s
+  }
+}
+
+// Returns the endpoints that were chosen, in order.
+fn run(settings: Settings, steps: [Step]) -> List<Int> {
+  var balancer = Balancer<Int>.new(settings), model = Model { settings }
+  for step in steps {
+    take_step(edit balancer, edit model, step)
+    for id in 0..6 { expect balancer.status(id) == model.status(id) }
+    expect balancer.next_readmission() == model.ejected().first()?.1
+  }
+
+  model.ledger.map(entry => entry.job.endpoint)
+}
+
+const brisk = Settings { warm_up: 8s, first_ejection: 4s, max_ejection: 20s, forgive_after: 10s }
+
+test "the balancer agrees with the model" (steps: List<Step>) {
+  _ = run(Settings { ..brisk, failures_to_eject: 1, max_ejected_percent: each(50, 100) }, steps)
+}
+
+// Generated lists are too short to get far, so these are mostly picks and failures.
+fn stormy_steps(seed: u64) -> List<Step> {
+  var rng = random.new(seed), steps = List<Step>()
+  for _ in 0..400 {
+    id = rng.below(6)
+    steps.push(match rng.below(30) {
+      0..=2 => :add(id, rng.below(3))
+      3 => :remove(id)
+      4 => :drain(id)
+      5..=6 => :resume(id)
+      7..=8 => :wait(rng.between(-3, 12))
+      9..=18 => :pick(rng.next())
+      19..=26 => :finish(u8(rng.below(3)), :failed)
+      else => :finish(u8(rng.below(20)), Outcome.all[rng.below(3)])
+    })
+  }
+
+  steps
+}
+
+test "the balancer agrees with the model through a storm" {
+  settings = Settings {
+    ..brisk,
+    failures_to_eject: each(1, 2),
+    max_ejected_percent: each(34, 50, 100),
+    failover_percent: each(0, 70, 100),
+  }
+
+  _ = run(settings, stormy_steps(u64(each(0..20))))
+}
+
+test "the same inputs give the same choices" (seed: u64) {
+  steps = stormy_steps(seed)
+  expect run(brisk, steps) == run(brisk, steps)
+}
+
+test "no settings or times make it panic" (settings: Settings, steps: List<(Step, MonotonicTime)>) {
+  var balancer = Balancer<Int>.new(settings), jobs = List<Job<Int>>()
+  for (step, now) in steps {
+    match step {
+      :add(id, priority) => balancer.add(id, now, priority) catch :already_added {}
+      :remove(id) => balancer.remove(id, now) catch :unknown_endpoint {}
+      :drain(id) => _ = balancer.drain(id, now) catch :unknown_endpoint { continue }
+      :resume(id) => balancer.resume(id, now) catch :unknown_endpoint {}
+      :pick(number) => if balancer.pick(now, number) is some(job) { jobs.push(job) }
+      :finish(_, outcome) => if jobs.pop() is some(job) { balancer.finish(job, outcome, now) }
+      :wait(_) => balancer.readmit_due(now)
+    }
+  }
+}

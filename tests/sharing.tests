@@ -1,0 +1,59 @@
+// A Balancer is a plain value, so tasks share one through a port of their own, as this proxy does.
+
+import tasks
+import twochoice { Balancer, Job, Outcome, Report, Settings }
+
+shared port Servers = ServerPool { pick, finish, drain, counts }
+
+type ServerPool { balancer: Balancer<Int> }
+
+fn ServerPool.pick(edit self, now: MonotonicTime, number: u64) -> Job<Int>? {
+  @balancer.pick(now, number)
+}
+
+fn ServerPool.finish(edit self, job: Job<Int>, outcome: Outcome, now: MonotonicTime) -> Report {
+  @balancer.finish(job, outcome, now)
+}
+
+fn ServerPool.drain(edit self, id: Int, now: MonotonicTime) -> Int {
+  _ = @balancer.drain(id, now) catch _ { panic("no server {id}") }
+  @counts(id).0
+}
+
+// A server's assignments and completions.
+fn ServerPool.counts(self, id: Int) -> (Int, Int) {
+  status = @balancer.status(id) else panic("no server {id}")
+  (status.assigned, status.completed)
+}
+
+// Each job is reported by two tasks that race, as a reply and its timeout would. Server 0 always
+// fails.
+fn send_request(number: Int) {
+  job = Servers.pick(Clock.monotonic(), u64(number)) else panic("nothing is eligible")
+  outcome: Outcome = if job.endpoint == 0 { :failed } else { :succeeded }
+  reports = tasks.map([10ms, number % 3 * 10ms], max_tasks: 2, delay => {
+    _ = Timer.sleep(delay)
+    Servers.finish(job, outcome, Clock.monotonic())
+  })
+
+  expect reports.count(report => report is :ignored) == 1
+}
+
+test "tasks that pick, report and drain at the same time keep the counts right" {
+  var balancer = Balancer<Int>.new(Settings { failures_to_eject: 2 })
+  for id in 0..4 { balancer.add(id, Clock.monotonic()) }
+
+  with Servers = ServerPool { balancer } {
+    simulate(() => {
+      assigned_at_drain = tasks.map(List.filled_by(25, n => n), max_tasks: 8, number => {
+        send_request(number)
+        if number == 6 { Servers.drain(3, Clock.monotonic()) } else { 0 }
+      })[6]
+
+      counts = [0, 1, 2, 3].map(id => Servers.counts(id))
+      expect counts[3].0 == assigned_at_drain
+      expect counts.all(((assigned, completed)) => assigned == completed)
+      expect counts.sum(((assigned, _)) => assigned) == 25
+    })
+  }
+}

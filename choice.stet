@@ -12,6 +12,9 @@ pub data Load { outstanding: Size, warmth: Warmth }
 pub fn draw_two(size: Size, edit rng: random.Rng) -> (Int, Int) {
   require size > 0
 
+  claim 0 <= result.0 < size and 0 <= result.1 < size
+  claim size == 1 or result.0 != result.1
+
   if size == 1 { return (0, 0) }
   first = rng.below(size)
   other = rng.below(size - 1)
@@ -23,7 +26,16 @@ pub fn draw_two(size: Size, edit rng: random.Rng) -> (Int, Int) {
 // newcomer would get a full share at once. It's less than a job, so between endpoints that are
 // equally warm it only breaks ties.
 pub fn is_lighter(a: Load, b: Load, edit rng: random.Rng) -> Bool {
+  claim if result { may_beat(a, b) } else { may_beat(b, a) }
+
   a_parts = i128(a.outstanding) * parts_per_job + rng.below(parts_per_job)
   b_parts = i128(b.outstanding) * parts_per_job + rng.below(parts_per_job)
   a_parts * b.warmth < b_parts * a.warmth
+}
+
+// For its warmth, the winner has less work than the loser would have with one more job. If they're
+// equally warm, that means that it has no more than the loser.
+pub spec fn may_beat(winner: Load, loser: Load) -> Bool {
+  winner.outstanding * loser.warmth < (loser.outstanding + 1) * winner.warmth
+    and if winner.warmth == loser.warmth { winner.outstanding <= loser.outstanding }
 }

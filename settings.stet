@@ -33,6 +33,9 @@ pub const fully_warm = 1000
 // Warmth rises in a straight line with an endpoint's time in service. It's never 0, since loads are
 // divided by it. The age is negative if the caller's clock readings arrive out of order.
 internal fn Settings.warmth(self, age: Duration) -> Warmth {
+  claim never panics
+  claim (result == fully_warm) == (max(age, 0s) >= @warm_up or @initial_percent == 100)
+
   elapsed = max(age, 0s)
   if elapsed >= @warm_up { return fully_warm }
   initial = max(@initial_percent * 10, 1)
@@ -42,11 +45,15 @@ internal fn Settings.warmth(self, age: Duration) -> Warmth {
 // How long to eject an endpoint for, given how long its previous ejection was for (0s if there was
 // none), and how long it has been in service since.
 internal fn Settings.ejection_period(self, previous: Period, in_service: Duration) -> Period {
+  claim @first_ejection <= result <= max(@first_ejection, @max_ejection)
+
   if max(in_service, 0s) >= @forgive_after { return @first_ejection }
   max(@first_ejection, min(previous * 2, @max_ejection))
 }
 
 // How many endpoints may be ejected, out of those that aren't draining.
 internal fn Settings.ejection_cap(self, pool_size: Size) -> Size {
+  claim result * 100 <= pool_size * @max_ejected_percent < (result + 1) * 100
+
   pool_size * @max_ejected_percent / 100
 }

@@ -1,7 +1,7 @@
 // Groups endpoints by priority, and decides which group gets a job.
 
 import random
-import sorted { SortedMap }
+import sorted { Entry, SortedMap }
 import ./settings { Percent }
 
 // Shares of the work are counted in millionths.
@@ -13,11 +13,22 @@ pub type Tier<Id: Key + Copy + Owned> {
 }
 
 pub type Tiers<Id: Key + Copy + Owned> { by_priority: SortedMap<Int, Tier<Id>> }
+  claim @by_priority.is_valid()
 
-pub fn Tiers.new() -> Tiers<Id> { Tiers { by_priority: SortedMap.new() } }
+pub fn Tiers.new() -> Tiers<Id> {
+  claim every priority: Int {
+    result.eligible_count(priority) == 0 and result.sidelined_count(priority) == 0
+  }
+
+  Tiers { by_priority: SortedMap.new() }
+}
 
 // Adds an endpoint to a tier, or changes whether it's eligible there.
 pub fn Tiers.put(edit self, priority: Int, id: Id, is_eligible: Bool) {
+  claim @has_eligible(priority, id) == is_eligible
+    and @has_sidelined(priority, id) == not is_eligible
+  claim @differs_only_in(old self, priority, id)
+
   edit tier = @by_priority.get_or_insert(priority, Tier {})
   if is_eligible {
     tier.sidelined.swap_remove(id)
@@ -29,6 +40,9 @@ pub fn Tiers.put(edit self, priority: Int, id: Id, is_eligible: Bool) {
 }
 
 pub fn Tiers.remove(edit self, priority: Int, id: Id) {
+  claim not @has_eligible(priority, id) and not @has_sidelined(priority, id)
+  claim @differs_only_in(old self, priority, id)
+
   edit tier = @by_priority.get(priority) else return
   tier.eligible.swap_remove(id)
   tier.sidelined.swap_remove(id)
@@ -38,14 +52,35 @@ pub fn Tiers.remove(edit self, priority: Int, id: Id) {
 // Draws a tier that has an eligible endpoint, if there is one. Each takes the share that it can
 // carry, and leaves the rest to those below it. If together they can't carry everything, the work
 // is divided in proportion to what they can.
-pub fn Tiers.draw(self, threshold: Percent, edit rng: random.Rng) -> read Tier<Id>? {
+pub fn Tiers.draw(self, threshold: Percent, edit rng: random.Rng) -> read Entry<Int, Tier<Id>>? {
+  claim if result is some(tier) {
+    identical(@by_priority.get(tier.key), some(tier.value)) and tier.value.eligible.size > 0
+  }
+
+  claim if result is none {
+    every priority: Int { @eligible_count(priority) == 0 }
+  }
+
+  claim if result is some(tier) {
+    every priority: Int {
+      if priority < tier.key { @is_short(priority, threshold) }
+    }
+  }
+
   total = @total_capacity(threshold)
   if total == 0 { return none }
 
   var roll = rng.below(total)
   for entry in @by_priority.iter() {
+    invariant 0 <= roll < all_work
+    invariant every passed in @by_priority.entries()[
+      ..@by_priority.entries().size - _rest.entries().size
+    ] {
+      passed.value.is_short(threshold)
+    }
+
     share = entry.value.capacity(threshold)
-    if roll < share { return entry.value }
+    if roll < share { return entry }
     roll -= share
   }
 
@@ -54,6 +89,11 @@ pub fn Tiers.draw(self, threshold: Percent, edit rng: random.Rng) -> read Tier<I
 
 // The share of the work that all of the tiers can carry.
 fn Tiers.total_capacity(self, threshold: Percent) -> Int {
+  claim 0 <= result <= all_work
+  claim if result == 0 {
+    every entry in @by_priority.entries() { entry.value.eligible.size == 0 }
+  }
+
   var total = 0
   for entry in @by_priority.iter() {
     total += entry.value.capacity(threshold)
@@ -66,6 +106,10 @@ fn Tiers.total_capacity(self, threshold: Percent) -> Int {
 // The share of the work that a tier can carry. That's all of it down to the threshold, and below
 // there it shrinks in step with the eligible members, so that each one's load stops growing.
 fn Tier.capacity(self, threshold: Percent) -> Int {
+  claim 0 <= result <= all_work
+  claim (result == 0) == (@eligible.size == 0)
+  claim (result < all_work) == @is_short(threshold)
+
   if @eligible.is_empty() { return 0 }
   healthy = i128(@eligible.size) * 100
   needed = i128(@eligible.size + @sidelined.size) * threshold
@@ -73,4 +117,48 @@ fn Tier.capacity(self, threshold: Percent) -> Int {
 
   // The last eligible member of a huge tier mustn't be rounded away.
   max(Int(healthy * all_work / needed), 1)
+}
+
+// The claims above are written in terms of these definitions.
+
+spec fn Tier.is_short(self, threshold: Int) -> Bool {
+  @eligible.size == 0 or @eligible.size * 100 < (@eligible.size + @sidelined.size) * threshold
+}
+
+pub spec fn Tiers.is_short(self, priority: Int, threshold: Int) -> Bool {
+  if @by_priority.get(priority) is some(tier) { tier.is_short(threshold) } else { true }
+}
+
+pub spec fn Tiers.has_eligible(self, priority: Int, id: Id) -> Bool {
+  @by_priority.get(priority) is some(tier) and tier.eligible.has(id)
+}
+
+pub spec fn Tiers.has_sidelined(self, priority: Int, id: Id) -> Bool {
+  @by_priority.get(priority) is some(tier) and tier.sidelined.has(id)
+}
+
+pub spec fn Tiers.eligible_count(self, priority: Int) -> Int {
+  if @by_priority.get(priority) is some(tier) { tier.eligible.size } else { 0 }
+}
+
+pub spec fn Tiers.sidelined_count(self, priority: Int) -> Int {
+  if @by_priority.get(priority) is some(tier) { tier.sidelined.size } else { 0 }
+}
+
+// Nothing has changed but where one endpoint stands in one tier.
+pub spec fn Tiers.differs_only_in(self, before: Tiers<Id>, priority: Int, id: Id) -> Bool {
+  gained_eligible = Int(@has_eligible(priority, id)) - Int(before.has_eligible(priority, id))
+  gained_sidelined = Int(@has_sidelined(priority, id)) - Int(before.has_sidelined(priority, id))
+  every at: Int {
+    @eligible_count(at)
+        == before.eligible_count(at) + (if at == priority { gained_eligible } else { 0 })
+      and @sidelined_count(at)
+        == before.sidelined_count(at) + (if at == priority { gained_sidelined } else { 0 })
+      and every other: Id {
+        if at != priority or other != id {
+          @has_eligible(at, other) == before.has_eligible(at, other)
+            and @has_sidelined(at, other) == before.has_sidelined(at, other)
+        }
+      }
+  }
 }

@@ -11,10 +11,22 @@ pub type Timers<Id: Key + Copy + Owned> {
   queue: SortedMap<Place, Id>,
   next_number: Int = 0,
 }
+  claim @queue.is_valid()
+  claim every id, place in @places { place.1 < @next_number and @queue.get(place) == id }
+  claim every entry in @queue.entries() { @places.get(entry.value) == entry.key }
 
-pub fn Timers.new() -> Timers<Id> { Timers { queue: SortedMap.new() } }
+pub spec fn Timers.due(self, id: Id) -> MonotonicTime? { @places.get(id)?.0 }
+
+pub fn Timers.new() -> Timers<Id> {
+  claim every id: Id { result.due(id) is none }
+
+  Timers { queue: SortedMap.new() }
+}
 
 pub fn Timers.set(edit self, id: Id, due: MonotonicTime) {
+  claim @due(id) == due
+  claim every other: Id { other == id or @due(other) == (old self).due(other) }
+
   @cancel(id)
   place = (due, @next_number)
   @places[id] = place
@@ -23,11 +35,19 @@ pub fn Timers.set(edit self, id: Id, due: MonotonicTime) {
 }
 
 pub fn Timers.cancel(edit self, id: Id) {
+  claim @due(id) is none
+  claim every other: Id { other == id or @due(other) == (old self).due(other) }
+
   if @places.swap_remove(id) is some(place) { _ = @queue.remove(place) }
 }
 
 // The timer that falls due first.
 pub fn Timers.first(self) -> (Id, MonotonicTime)? {
+  claim if result is some((id, due)) { @due(id) == due }
+  claim every id: Id {
+    if @due(id) is some(due) { result is some((_, earliest)) and earliest <= due }
+  }
+
   entry = try @queue.first()
   (entry.value, entry.key.0)
 }

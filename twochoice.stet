@@ -99,7 +99,7 @@ pub fn Balancer.pick(edit self, now: MonotonicTime, random_number: u64) -> Job<I
 fn Balancer.choose(self, now: MonotonicTime, random_number: u64) -> Id? {
   var rng = random.new(random_number)
   tier = try @roster.tiers.draw(@settings.failover_percent, edit rng)
-  eligible = tier.eligible
+  eligible = tier.value.eligible
   (first_at, second_at) = choice.draw_two(eligible.size, edit rng)
   first = eligible.key_at(first_at)
   second = eligible.key_at(second_at)

@@ -25,6 +25,7 @@ pub type Member {
   first_judged_job: Int = 0,
   last_ejection: Period = 0s,
 }
+  claim @jobs.size == @assigned - @completed
 
 pub fn Member.new(priority: Int, now: MonotonicTime) -> Member {
   Member { priority, state: :active(now) }
@@ -40,6 +41,8 @@ fn Member.time_in_service(self, now: MonotonicTime) -> Duration {
 }
 
 pub fn Member.assign(edit self, job: Int) {
+  proved require not @jobs.has(job)
+
   @jobs.add(job)
   @assigned += 1
 }
@@ -72,4 +75,12 @@ pub fn Member.sentence(
   @failures_in_a_row = 0
   @first_judged_job = next_job
   now + @last_ejection
+}
+
+// Whether it's the same member with the same work, whatever its state and its record of failures.
+pub spec fn Member.has_work_of(self, other: Member) -> Bool {
+  @priority == other.priority
+    and identical(@jobs, other.jobs)
+    and @assigned == other.assigned
+    and @completed == other.completed
 }

@@ -8,10 +8,26 @@ import ./timers { Timers }
 pub type Roster<Id: Key + Copy + Owned> {
   pub readonly members: Map<Id, Member> = Map(),
   pub readonly tiers: Tiers<Id>,
-  pub readonly ejections: Timers<Id>,
+  ejections: Timers<Id>,
   pub readonly ejected: Size = 0,
   pub readonly draining: Size = 0,
 }
+  // The counts and the indexes agree with the members' own states.
+  claim @ejected == @members.values().count(member => member.state is :ejected(_))
+  claim @members.size - @draining
+    == @members.values().count(member => member.state is not :draining)
+  claim @draining <= @members.size
+  claim every id: Id { @ejections.due(id) == @ejected_until(id) }
+  claim every priority: Int {
+    every id: Id {
+      @tiers.has_eligible(priority, id) == (@is_in_tier(id, priority) and @is_active(id))
+        and @tiers.has_sidelined(priority, id) == (@is_in_tier(id, priority) and not @is_active(id))
+    }
+  }
+  claim every priority: Int {
+    @tiers.eligible_count(priority) == @active_in_tier(priority)
+      and @tiers.sidelined_count(priority) == @inactive_in_tier(priority)
+  }
 
 pub fn Roster.new() -> Roster<Id> { Roster { tiers: Tiers.new(), ejections: Timers.new() } }
 
@@ -36,6 +52,19 @@ pub fn Roster.remove(edit self, id: Id) {
 // Every change of state goes through here, which keeps the indexes and counts up to date.
 pub fn Roster.set_state(edit self, id: Id, state: State) {
   require @members.has(id)
+
+  claim @members.size == old @members.size
+  claim @members.has(id)
+    and @members[id].state == state
+    and @members[id].has_work_of((old @members)[id])
+  claim every other: Id {
+    other == id or identical(@members.get(other), (old @members).get(other))
+  }
+
+  claim @ejected
+    == old @ejected - Int((old @members)[id].state is :ejected(_)) + Int(state is :ejected(_))
+  claim @draining
+    == old @draining - Int((old @members)[id].state is :draining) + Int(state is :draining)
 
   edit member = @members[id]
   match member.state {
@@ -62,6 +91,14 @@ pub fn Roster.set_state(edit self, id: Id, state: State) {
 
 pub fn Roster.assign(edit self, id: Id, job: Int) {
   require @members.has(id)
+  proved require not @members[id].jobs.has(job)
+
+  claim @differs_only_in_work_of(old self, id)
+  claim @members[id].assigned == (old @members)[id].assigned + 1
+  claim @members[id].completed == (old @members)[id].completed
+  claim every number: Int {
+    @has_job(id, number) == (number == job or (old self).has_job(id, number))
+  }
 
   @members[id].assign(job)
 }
@@ -70,24 +107,142 @@ pub fn Roster.assign(edit self, id: Id, job: Int) {
 pub fn Roster.complete(edit self, id: Id, job: Int, outcome: Outcome) -> Bool {
   require @members.has(id) and @members[id].jobs.has(job)
 
+  claim @differs_only_in_work_of(old self, id)
+  claim @members[id].assigned == (old @members)[id].assigned
+  claim @members[id].completed == (old @members)[id].completed + 1
+  claim every number: Int {
+    @has_job(id, number) == (number != job and (old self).has_job(id, number))
+  }
+
+  claim if result { @is_active(id) }
+
   @members[id].complete(job, outcome)
 }
 
-// The number of endpoints that aren't draining, which is what the ejected share is a share of.
-pub fn Roster.pool_size(self) -> Size { @members.size - @draining }
+// Draining endpoints can't take work, so they mustn't make room for more ejections.
+pub fn Roster.ejection_cap(self, settings: Settings) -> Size {
+  claim result * 100 <= (@members.size - @draining) * settings.max_ejected_percent
+
+  settings.ejection_cap(@members.size - @draining)
+}
 
 pub fn Roster.eject(edit self, id: Id, settings: Settings, now: MonotonicTime, next_job: Int) {
   require @members.has(id)
+  proved require @is_active(id)
+
+  claim @members.size == old @members.size and @draining == old @draining
+  claim @ejected == old @ejected + 1
+  claim @ejected_until(id) is not none and @members[id].has_work_of((old @members)[id])
+  claim every other: Id {
+    other == id or identical(@members.get(other), (old @members).get(other))
+  }
 
   until = @members[id].sentence(settings, now, next_job)
   @set_state(id, :ejected(until))
 }
 
-pub fn Roster.readmit_due(edit self, now: MonotonicTime) {
-  while @ejections.first() is some((id, until)) and until <= now { @set_state(id, :active(now)) }
+// The ejected endpoint that's due back soonest, and when.
+pub fn Roster.next_due(self) -> (Id, MonotonicTime)? {
+  claim if result is some((id, until)) { @ejected_until(id) == until }
+  claim if result is none { @ejected == 0 } by {
+    if @members.entry_list().first_where(entry => entry.value.state is :ejected(_)) is some(entry) {
+      prove @ejections.due(entry.key) is not none
+    }
+  }
+
+  @ejections.first()
 }
 
-// Readmits the endpoints that are due back soonest, until at most `cap` are ejected.
-pub fn Roster.readmit_down_to(edit self, cap: Size, now: MonotonicTime) {
-  while @ejected > cap and @ejections.first() is some((id, _)) { @set_state(id, :active(now)) }
+pub fn Roster.readmit_due(edit self, now: MonotonicTime) {
+  claim terminates
+  claim @only_readmitted_since(old self, now)
+  claim every id: Id {
+    if (old self).ejected_until(id) is some(until) { @is_active(id) == (until <= now) }
+  }
+
+  while @next_due() is some((id, until)) and until <= now {
+    invariant @only_readmitted_since(old self, now)
+    invariant every other: Id {
+      if (old self).ejected_until(other) is some(due) and @is_active(other) { due <= now }
+    }
+
+    decreases @ejected
+
+    @set_state(id, :active(now))
+  }
+}
+
+// Readmits the endpoints that are due back soonest, until the rest fit under the cap.
+pub fn Roster.enforce_cap(edit self, settings: Settings, now: MonotonicTime) {
+  claim terminates
+  claim @only_readmitted_since(old self, now)
+  claim @ejected == min(old @ejected, (old self).ejection_cap(settings))
+  claim @ejected * 100 <= (@members.size - @draining) * settings.max_ejected_percent
+
+  cap = @ejection_cap(settings)
+  while @ejected > cap and @next_due() is some((id, _)) {
+    invariant @only_readmitted_since(old self, now)
+    invariant @ejected >= min(old @ejected, cap)
+    decreases @ejected
+
+    @set_state(id, :active(now))
+  }
+}
+
+// The claims above are written in terms of these definitions.
+
+pub spec fn Roster.is_active(self, id: Id) -> Bool {
+  @members.get(id) is some(member) and member.state is :active(_)
+}
+
+pub spec fn Roster.ejected_until(self, id: Id) -> MonotonicTime? {
+  if @members.get(id) is some(member) and member.state is :ejected(until) { until } else { none }
+}
+
+pub spec fn Roster.has_job(self, id: Id, number: Int) -> Bool {
+  @members.get(id) is some(member) and member.jobs.has(number)
+}
+
+pub spec fn Roster.is_in_tier(self, id: Id, priority: Int) -> Bool {
+  @members.get(id) is some(member) and member.priority == priority
+}
+
+pub spec fn Roster.active_in_tier(self, priority: Int) -> Int {
+  @members.values().count(member => member.priority == priority and member.state is :active(_))
+}
+
+pub spec fn Roster.inactive_in_tier(self, priority: Int) -> Int {
+  @members.values().count(member => member.priority == priority and member.state is not :active(_))
+}
+
+// Nothing has changed but one member's jobs, counts and record of failures.
+pub spec fn Roster.differs_only_in_work_of(self, before: Roster<Id>, id: Id) -> Bool {
+  @members.size == before.members.size
+    and @draining == before.draining
+    and @ejected == before.ejected
+    and identical(@tiers, before.tiers)
+    and @members.get(id) is some(member)
+    and before.members.get(id) is some(was)
+    and member.state == was.state
+    and member.priority == was.priority
+    and every other: Id {
+      other == id or identical(@members.get(other), before.members.get(other))
+    }
+}
+
+// The only change is that some endpoints that were ejected are active.
+pub spec fn Roster.only_readmitted_since(self, before: Roster<Id>, now: MonotonicTime) -> Bool {
+  @members.size == before.members.size
+    and @draining == before.draining
+    and @ejected <= before.ejected
+    and every id: Id {
+      if before.members.get(id) is some(was) {
+        @members.get(id) is some(member)
+          and member.has_work_of(was)
+          and (member.state == was.state
+            or (was.state is :ejected(_) and member.state == :active(now)))
+      } else {
+        not @members.has(id)
+      }
+    }
 }

@@ -58,7 +58,9 @@ pub fn Tiers.draw(self, threshold: Percent, edit rng: random.Rng) -> read Entry<
   }
 
   claim if result is none {
-    every priority: Int { @eligible_count(priority) == 0 }
+    every priority: Int {
+      every id: Id { not @has_eligible(priority, id) }
+    }
   }
 
   claim if result is some(tier) {

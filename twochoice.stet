@@ -24,6 +24,16 @@ pub type Balancer<Id: Key + Copy + Owned> {
   roster: Roster<Id>,
   next_job: Int,
 }
+  // The ejected share never exceeds the configured fraction of the endpoints that aren't draining.
+  claim @roster.members.values().count(member => member.state is :ejected(_)) * 100
+    <= @roster.members.values().count(member => member.state is not :draining)
+      * @settings.max_ejected_percent
+  // No job's number is used again.
+  claim every id: Id {
+    every number: Int {
+      if @roster.has_job(id, number) { number < @next_job }
+    }
+  }
 
 // A piece of work that was given to an endpoint. Hand it back to `finish`, on the balancer that it
 // came from.
@@ -67,7 +77,7 @@ pub fn Balancer.add(edit self, id: Id, now: MonotonicTime, priority: Int = 0) fa
 pub fn Balancer.remove(edit self, id: Id, now: MonotonicTime) fails Problem {
   if not @roster.members.has(id) { fail :unknown_endpoint }
   @roster.remove(id)
-  @roster.readmit_down_to(@ejection_cap(), now)
+  @roster.enforce_cap(@settings, now)
 }
 
 // Stops giving an endpoint work, and returns how many jobs it still has. If that's 0, it's safe to
@@ -76,7 +86,7 @@ pub fn Balancer.remove(edit self, id: Id, now: MonotonicTime) fails Problem {
 pub fn Balancer.drain(edit self, id: Id, now: MonotonicTime) -> Size fails Problem {
   if not @roster.members.has(id) { fail :unknown_endpoint }
   @roster.set_state(id, :draining)
-  @roster.readmit_down_to(@ejection_cap(), now)
+  @roster.enforce_cap(@settings, now)
   @roster.members[id].jobs.size
 }
 
@@ -97,8 +107,22 @@ pub fn Balancer.pick(edit self, now: MonotonicTime, random_number: u64) -> Job<I
 }
 
 fn Balancer.choose(self, now: MonotonicTime, random_number: u64) -> Id? {
+  claim if result is some(id) { @roster.is_active(id) }
+  claim if result is none {
+    every id: Id { not @roster.is_active(id) }
+  }
+
   var rng = random.new(random_number)
-  tier = try @roster.tiers.draw(@settings.failover_percent, edit rng)
+  tier = @roster.tiers.draw(@settings.failover_percent, edit rng) else {
+    prove every id: Id { not @roster.is_active(id) } by {
+      if @roster.members.get(id) is some(member) {
+        prove not @roster.tiers.has_eligible(member.priority, id)
+      }
+    }
+
+    return none
+  }
+
   eligible = tier.value.eligible
   (first_at, second_at) = choice.draw_two(eligible.size, edit rng)
   first = eligible.key_at(first_at)
@@ -127,24 +151,23 @@ pub fn Balancer.finish(
 // If the cap leaves no room, the endpoint keeps its run of failures, and the next one tries again.
 fn Balancer.eject_if_earned(edit self, id: Id, now: MonotonicTime) -> Bool {
   require @roster.members.has(id)
+  proved require @roster.is_active(id)
 
   if @roster.members[id].failures_in_a_row < @settings.failures_to_eject { return false }
 
   // An ejection that has run out mustn't take up room.
   @roster.readmit_due(now)
-  if @roster.ejected >= @ejection_cap() { return false }
+  if @roster.ejected >= @roster.ejection_cap(@settings) { return false }
   @roster.eject(id, @settings, now, @next_job)
   true
 }
-
-fn Balancer.ejection_cap(self) -> Size { @settings.ejection_cap(@roster.pool_size()) }
 
 // Ends the ejections that have run out. `pick` does this itself, so it's only needed to bring
 // `status` up to date while there's no work.
 pub fn Balancer.readmit_due(edit self, now: MonotonicTime) { @roster.readmit_due(now) }
 
 // When the next ejection runs out, which is a good time to try again if nothing was eligible.
-pub fn Balancer.next_readmission(self) -> MonotonicTime? { @roster.ejections.first()?.1 }
+pub fn Balancer.next_readmission(self) -> MonotonicTime? { @roster.next_due()?.1 }
 
 // Whether a job is still waiting for its report.
 pub fn Balancer.is_outstanding(self, job: Job<Id>) -> Bool {

@@ -34,6 +34,12 @@ pub type Balancer<Id: Key + Copy + Owned> {
       if @roster.has_job(id, number) { number < @next_job }
     }
   }
+  // Once a job has been reported, or its endpoint removed, it's never outstanding again.
+  claim every pub method { @revives_no_job_of(old self) }
+  // An endpoint keeps draining until it's resumed or removed.
+  claim every pub method except [resume, remove] { @ends_no_drain_of(old self) }
+  // Only these calls change an endpoint's counts.
+  claim every pub method except [add, remove, pick, finish] { @keeps_all_counts_of(old self) }
 
 // A piece of work that was given to an endpoint. Hand it back to `finish`, on the balancer that it
 // came from.
@@ -61,12 +67,23 @@ Problem is Shown {
 }
 
 pub fn Balancer.new(settings: Settings = Settings {}) -> Balancer<Id> {
+  claim result.settings == settings and every id: Id { result.status(id) is none }
+
   Balancer { settings, roster: Roster.new(), next_job: 0 }
 }
 
 // Adds an endpoint, which starts to warm up. Those of one priority form a tier, and the tier with
 // the smallest number is preferred.
 pub fn Balancer.add(edit self, id: Id, now: MonotonicTime, priority: Int = 0) fails Problem {
+  claim fails == ((old self).status(id) is not none)
+  claim if fails { identical(self, old self) }
+  claim if succeeds {
+    @status(id)
+      == Status { priority, state: :active(now), outstanding: 0, assigned: 0, completed: 0 }
+  }
+
+  claim every other: Id { other == id or @keeps_counts_of(other, old self) }
+
   if @roster.members.has(id) { fail :already_added }
   @roster.add(id, priority, now)
 }
@@ -75,6 +92,13 @@ pub fn Balancer.add(edit self, id: Id, now: MonotonicTime, priority: Int = 0) fa
 // let them finish, drain it first. Ejected endpoints return early if the smaller pool needs them
 // to.
 pub fn Balancer.remove(edit self, id: Id, now: MonotonicTime) fails Problem {
+  claim fails == ((old self).status(id) is none)
+  claim @status(id) is none
+  claim every other: Id { other == id or @keeps_counts_of(other, old self) }
+  claim every other: Id {
+    if other != id and (old self).is_draining(other) { @is_draining(other) }
+  }
+
   if not @roster.members.has(id) { fail :unknown_endpoint }
   @roster.remove(id)
   @roster.enforce_cap(@settings, now)
@@ -84,6 +108,9 @@ pub fn Balancer.remove(edit self, id: Id, now: MonotonicTime) fails Problem {
 // remove now. Otherwise `finish` returns :drained for the last one. Like a removal, it can end
 // other endpoints' ejections early.
 pub fn Balancer.drain(edit self, id: Id, now: MonotonicTime) -> Size fails Problem {
+  claim fails == ((old self).status(id) is none)
+  claim if succeeds { @is_draining(id) and @status(id)?.outstanding == result }
+
   if not @roster.members.has(id) { fail :unknown_endpoint }
   @roster.set_state(id, :draining)
   @roster.enforce_cap(@settings, now)
@@ -92,6 +119,12 @@ pub fn Balancer.drain(edit self, id: Id, now: MonotonicTime) -> Size fails Probl
 
 // Puts a draining endpoint back in service, where it warms up again. Any other is left as it is.
 pub fn Balancer.resume(edit self, id: Id, now: MonotonicTime) fails Problem {
+  claim fails == ((old self).status(id) is none)
+  claim if (old self).is_draining(id) { @roster.is_active(id) } else { identical(self, old self) }
+  claim every other: Id {
+    other == id or @is_draining(other) == (old self).is_draining(other)
+  }
+
   member = @roster.members.get(id) else fail :unknown_endpoint
   if member.state is :draining { @roster.set_state(id, :active(now)) }
 }
@@ -99,6 +132,27 @@ pub fn Balancer.resume(edit self, id: Id, now: MonotonicTime) fails Problem {
 // Assigns one piece of work, or returns none if no endpoint is eligible. Pass a new random number
 // each time. All of the call's draws are made from it.
 pub fn Balancer.pick(edit self, now: MonotonicTime, random_number: u64) -> Job<Id>? {
+  // Work only goes to an eligible endpoint, and is only refused if there's none.
+  claim if result is some(job) {
+    (old self).is_eligible(job.endpoint, now) and @roster.is_active(job.endpoint)
+  }
+
+  claim if result is none {
+    every id: Id { not (old self).is_eligible(id, now) }
+  }
+
+  // A lower tier only gets work while all of those above it are short of healthy members.
+  claim if result is some(job) { @is_short_above(job.endpoint) }
+
+  // The chosen endpoint gets one new job, and no other count changes.
+  claim if result is some(job) {
+    @is_outstanding(job)
+      and not (old self).is_outstanding(job)
+      and @counts_rose(job.endpoint, old self, assigned: 1, completed: 0)
+  }
+
+  claim every id: Id { result?.endpoint == id or @keeps_counts_of(id, old self) }
+
   @roster.readmit_due(now)
   job = Job<Id> { endpoint: try @choose(now, random_number), number: @next_job }
   @roster.assign(job.endpoint, job.number)
@@ -107,7 +161,14 @@ pub fn Balancer.pick(edit self, now: MonotonicTime, random_number: u64) -> Job<I
 }
 
 fn Balancer.choose(self, now: MonotonicTime, random_number: u64) -> Id? {
-  claim if result is some(id) { @roster.is_active(id) }
+  claim if result is some(id) { @roster.is_active(id) and @is_short_above(id) }
+
+  // The choice beat another active member of its tier, unless it's the only one.
+  claim if result is some(id) {
+    @roster.active_in_tier(@roster.members[id].priority) == 1
+      or any rival: Id { @may_beat(id, rival, now) }
+  }
+
   claim if result is none {
     every id: Id { not @roster.is_active(id) }
   }
@@ -140,6 +201,20 @@ pub fn Balancer.finish(
   outcome: Outcome,
   now: MonotonicTime,
 ) -> ignorable Report {
+  // A second report changes nothing, and a first one completes just its own job.
+  claim (result is :ignored) == not (old self).is_outstanding(job)
+  claim if result is :ignored {
+    identical(self, old self)
+  } else {
+    @is_over(job) and @counts_rose(job.endpoint, old self, assigned: 0, completed: 1)
+  }
+
+  claim every other: Job<Id> {
+    other == job or @is_outstanding(other) == (old self).is_outstanding(other)
+  }
+
+  claim every other: Id { other == job.endpoint or @keeps_counts_of(other, old self) }
+
   if not @is_outstanding(job) { return :ignored }
   is_failure = @roster.complete(job.endpoint, job.number, outcome)
   if is_failure and @eject_if_earned(job.endpoint, now) { return :ejected }
@@ -152,6 +227,11 @@ pub fn Balancer.finish(
 fn Balancer.eject_if_earned(edit self, id: Id, now: MonotonicTime) -> Bool {
   require @roster.members.has(id)
   proved require @roster.is_active(id)
+
+  claim @next_job == old @next_job
+  claim every other: Id {
+    @keeps_counts_of(other, old self) and @is_draining(other) == (old self).is_draining(other)
+  }
 
   if @roster.members[id].failures_in_a_row < @settings.failures_to_eject { return false }
 
@@ -176,6 +256,8 @@ pub fn Balancer.is_outstanding(self, job: Job<Id>) -> Bool {
 
 // Returns none if the endpoint was never added, or has been removed.
 pub fn Balancer.status(self, id: Id) -> Status? {
+  claim if result is some(status) { status.outstanding == status.assigned - status.completed }
+
   member = try @roster.members.get(id)
   Status {
     priority: member.priority,
@@ -188,3 +270,81 @@ pub fn Balancer.status(self, id: Id) -> Status? {
 
 // Lists every endpoint, in no particular order.
 pub fn Balancer.endpoints(self) -> List<Id> { @roster.members.keys() }
+
+// The claims above are written in terms of these definitions.
+
+// Whether an endpoint is active, or has served its ejection.
+pub spec fn Balancer.is_eligible(self, id: Id, now: MonotonicTime) -> Bool {
+  @roster.is_active(id) or (@roster.ejected_until(id) is some(until) and until <= now)
+}
+
+pub spec fn Balancer.is_draining(self, id: Id) -> Bool {
+  @roster.members.get(id) is some(member) and member.state is :draining
+}
+
+// Whether a job's number has been given out, and it's no longer outstanding.
+pub spec fn Balancer.is_over(self, job: Job<Id>) -> Bool {
+  job.number < @next_job and not @roster.has_job(job.endpoint, job.number)
+}
+
+pub spec fn Balancer.revives_no_job_of(self, before: Balancer<Id>) -> Bool {
+  every job: Job<Id> {
+    if before.is_over(job) { @is_over(job) }
+  }
+}
+
+pub spec fn Balancer.ends_no_drain_of(self, before: Balancer<Id>) -> Bool {
+  every id: Id {
+    if before.is_draining(id) { @is_draining(id) }
+  }
+}
+
+pub spec fn Balancer.keeps_all_counts_of(self, before: Balancer<Id>) -> Bool {
+  every id: Id { @keeps_counts_of(id, before) }
+}
+
+// Whether an endpoint has the jobs and counts that it had, or else is still absent.
+pub spec fn Balancer.keeps_counts_of(self, id: Id, before: Balancer<Id>) -> Bool {
+  if before.roster.members.get(id) is some(was) {
+    @roster.members.get(id) is some(member) and member.has_work_of(was)
+  } else {
+    not @roster.members.has(id)
+  }
+}
+
+pub spec fn Balancer.counts_rose(
+  self,
+  id: Id,
+  before: Balancer<Id>,
+  assigned: Int,
+  completed: Int,
+) -> Bool {
+  before.roster.members.get(id) is some(was)
+    and @roster.members.get(id) is some(member)
+    and member.assigned == was.assigned + assigned
+    and member.completed == was.completed + completed
+}
+
+// Whether every tier above an endpoint's has no active members, or too few.
+pub spec fn Balancer.is_short_above(self, id: Id) -> Bool {
+  @roster.members.get(id) is some(member) and every priority: Int {
+    if priority < member.priority { @is_short(priority) }
+  }
+}
+
+pub spec fn Balancer.is_short(self, priority: Int) -> Bool {
+  healthy = @roster.active_in_tier(priority)
+  size = healthy + @roster.inactive_in_tier(priority)
+  healthy == 0 or healthy * 100 < size * @settings.failover_percent
+}
+
+spec fn Balancer.may_beat(self, id: Id, rival: Id, now: MonotonicTime) -> Bool {
+  rival != id
+    and @roster.is_active(id)
+    and @roster.is_active(rival)
+    and @roster.members[id].priority == @roster.members[rival].priority
+    and choice.may_beat(
+      @roster.members[id].load(@settings, now),
+      @roster.members[rival].load(@settings, now),
+    )
+}

@@ -26,7 +26,8 @@ pub fn draw_two(size: Size, edit rng: random.Rng) -> (Int, Int) {
 // newcomer would get a full share at once. It's less than a job, so between endpoints that are
 // equally warm it only breaks ties.
 pub fn is_lighter(a: Load, b: Load, edit rng: random.Rng) -> Bool {
-  claim if result { may_beat(a, b) } else { may_beat(b, a) }
+  claim if result { may_beat(a.outstanding, a.warmth, b.outstanding, b.warmth) }
+  claim if not result { may_beat(b.outstanding, b.warmth, a.outstanding, a.warmth) }
 
   a_parts = i128(a.outstanding) * parts_per_job + rng.below(parts_per_job)
   b_parts = i128(b.outstanding) * parts_per_job + rng.below(parts_per_job)
@@ -35,7 +36,7 @@ pub fn is_lighter(a: Load, b: Load, edit rng: random.Rng) -> Bool {
 
 // For its warmth, the winner has less work than the loser would have with one more job. If they're
 // equally warm, that means that it has no more than the loser.
-pub spec fn may_beat(winner: Load, loser: Load) -> Bool {
-  winner.outstanding * loser.warmth < (loser.outstanding + 1) * winner.warmth
-    and if winner.warmth == loser.warmth { winner.outstanding <= loser.outstanding }
+pub spec fn may_beat(jobs: Int, warmth: Int, loser_jobs: Int, loser_warmth: Int) -> Bool {
+  jobs * loser_warmth < (loser_jobs + 1) * warmth
+    and if warmth == loser_warmth { jobs <= loser_jobs }
 }

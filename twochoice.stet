@@ -5,6 +5,9 @@
 
 pub module
 
+// A panic in a balancer that tasks share would end the whole program.
+must only panic explicitly
+
 import random
 import ./choice
 import ./member as membership
@@ -28,6 +31,7 @@ pub type Balancer<Id: Key + Copy + Owned> {
   claim @roster.members.values().count(member => member.state is :ejected(_)) * 100
     <= @roster.members.values().count(member => member.state is not :draining)
       * @settings.max_ejected_percent
+  claim every pub method { @settings == old @settings }
   // No job's number is used again.
   claim every id: Id {
     every number: Int {
@@ -144,6 +148,9 @@ pub fn Balancer.pick(edit self, now: MonotonicTime, random_number: u64) -> Job<I
   // A lower tier only gets work while all of those above it are short of healthy members.
   claim if result is some(job) { @is_short_above(job.endpoint) }
 
+  // The choice beat another active member of its tier, unless it's the only one.
+  claim if result is some(job) { @has_beaten_a_rival(job.endpoint, now, new_jobs: 1) }
+
   // The chosen endpoint gets one new job, and no other count changes.
   claim if result is some(job) {
     @is_outstanding(job)
@@ -155,20 +162,22 @@ pub fn Balancer.pick(edit self, now: MonotonicTime, random_number: u64) -> Job<I
 
   @roster.readmit_due(now)
   job = Job<Id> { endpoint: try @choose(now, random_number), number: @next_job }
+  spec at_choice = self
   @roster.assign(job.endpoint, job.number)
   @next_job += 1
+
+  prove every rival: Id {
+    if rival != job.endpoint and at_choice.may_beat(job.endpoint, rival, now, 0) {
+      @may_beat(job.endpoint, rival, now, 1)
+    }
+  }
+
   job
 }
 
 fn Balancer.choose(self, now: MonotonicTime, random_number: u64) -> Id? {
   claim if result is some(id) { @roster.is_active(id) and @is_short_above(id) }
-
-  // The choice beat another active member of its tier, unless it's the only one.
-  claim if result is some(id) {
-    @roster.active_in_tier(@roster.members[id].priority) == 1
-      or any rival: Id { @may_beat(id, rival, now) }
-  }
-
+  claim if result is some(id) { @has_beaten_a_rival(id, now, new_jobs: 0) }
   claim if result is none {
     every id: Id { not @roster.is_active(id) }
   }
@@ -338,13 +347,23 @@ pub spec fn Balancer.is_short(self, priority: Int) -> Bool {
   healthy == 0 or healthy * 100 < size * @settings.failover_percent
 }
 
-spec fn Balancer.may_beat(self, id: Id, rival: Id, now: MonotonicTime) -> Bool {
-  rival != id
-    and @roster.is_active(id)
-    and @roster.is_active(rival)
-    and @roster.members[id].priority == @roster.members[rival].priority
+// `new_jobs` is how many the endpoint has been given since the comparison.
+pub spec fn Balancer.has_beaten_a_rival(self, id: Id, now: MonotonicTime, new_jobs: Int) -> Bool {
+  @roster.members.get(id) is some(member)
+    and (@roster.active_in_tier(member.priority) == 1
+      or any rival: Id { rival != id and @may_beat(id, rival, now, new_jobs) })
+}
+
+spec fn Balancer.may_beat(self, id: Id, rival: Id, now: MonotonicTime, new_jobs: Int) -> Bool {
+  winner = @roster.members.get(id) else return false
+  loser = @roster.members.get(rival) else return false
+  :active(winner_since) = winner.state else return false
+  :active(loser_since) = loser.state else return false
+  winner.priority == loser.priority
     and choice.may_beat(
-      @roster.members[id].load(@settings, now),
-      @roster.members[rival].load(@settings, now),
+      winner.jobs.size - new_jobs,
+      @settings.warmth(now - winner_since),
+      loser.jobs.size,
+      @settings.warmth(now - loser_since),
     )
 }

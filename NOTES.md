@@ -17,3 +17,19 @@
 5. Of two candidates that are equally warm, the busier one never gets the work.
 6. A lower tier gets work only while every tier above it is short of healthy members.
 7. The same calls, times and random numbers always give the same choices.
+
+## Other rules
+- Draining and ejected endpoints count as missing members of their tier, even once they're idle.
+  Removed ones don't count at all.
+- An endpoint that has earned an ejection, but for which the cap has no room, stays in service and
+  keeps its run of failures. Its next failure tries again.
+- A report doesn't affect an endpoint's run of failures if the endpoint isn't active, or if the job
+  was assigned before its latest ejection. It still counts as a completion.
+- Draining an ejected endpoint ends its ejection, so resuming it puts it straight back in service.
+  Its record of ejections is kept, and only removal wipes that.
+- An ejection that has run out ends at the next `pick` or `readmit_due`, or when another endpoint
+  earns one. Warm-up starts then, and until then `status` still says that it's ejected.
+- If `max_ejection` is shorter than `first_ejection`, every ejection lasts `first_ejection`.
+- Times may arrive out of order. One from before an endpoint entered service counts as that moment.
+- Draining a draining endpoint, or resuming one that isn't draining, changes nothing.
+- To change an endpoint's priority, remove it and add it again.

@@ -1,2 +1,110 @@
 # twochoice
-A load balancer that draws two of your endpoints at random and picks the less loaded one.
+A load balancer for Stet programs. For each piece of work it draws two of your endpoints at random,
+and picks the less loaded. Newcomers warm up, draining endpoints finish what they have, repeated
+failures earn a temporary ejection, and lower tiers take over when higher ones run short.
+
+It does no input or output. You pass in the time and random numbers, do the work, and report how it
+ended. Add it with `stet add DIR lb/twochoice`, where DIR is this folder.
+
+```stet
+import random
+import lb/twochoice { Balancer, Outcome, Settings }
+
+fn send_request(server: Str) -> Outcome {
+  Console.print("sent to {server}")
+  :succeeded
+}
+
+fn main() {
+  var rng = random.new(Random.bytes(8).load_le64(0))
+  var servers = Balancer<Text>.new(Settings { failures_to_eject: 3 })
+  servers.add("web-1", Clock.monotonic())
+  servers.add("web-2", Clock.monotonic())
+  servers.add("standby", Clock.monotonic(), priority: 1)
+
+  for _ in 0..5 {
+    job = servers.pick(Clock.monotonic(), rng.next()) else {
+      Log.line("no server is eligible")
+      continue
+    }
+
+    // Report every job, however it ends, or it counts as outstanding for good.
+    outcome = send_request(job.endpoint)
+    servers.finish(job, outcome, Clock.monotonic())
+  }
+}
+```
+
+demo/main.stet is a render farm whose workers break, join and leave. A balancer is a plain value,
+and tests/sharing.tests shows how tasks share one.
+
+## Calls
+An id can be of any type that a Map's key can, such as a number, a Text or a record. `now` is a
+MonotonicTime.
+
+| Call | What it does |
+|-|-|
+| `add(id, now, priority = 0)` | Adds an endpoint. A smaller priority is preferred. |
+| `pick(now, random_number)` | Returns a Job, whose `endpoint` should do the work, or none if nothing is eligible. Pass a new u64 each time. |
+| `finish(job, outcome, now)` | Reports that a job `:succeeded`, `:failed` or was `:canceled`. Returns `:recorded`, `:ejected`, `:drained` (a draining endpoint's last job) or `:ignored` (a repeat, or its endpoint was removed). |
+| `drain(id, now)` | Stops giving an endpoint work, and returns how many jobs it still has. It stays until you remove or resume it. |
+| `resume(id, now)` | Puts a draining endpoint back in service. |
+| `remove(id, now)` | Forgets an endpoint and its jobs at once. |
+| `status(id)` | Returns its priority, its state, and its outstanding, assigned and completed counts. |
+| `endpoints()`, `is_outstanding(job)` | List the ids, and say whether a job still needs its report. |
+| `next_readmission()` | Says when the next ejection runs out. |
+| `readmit_due(now)` | Ends the ejections that have run out. `pick` does that too. |
+
+`add` fails with `:already_added`, and `drain`, `resume` and `remove` with `:unknown_endpoint`.
+Report a job only to the balancer that it came from, since another can't tell it from its own.
+
+No call but `endpoints` searches the pool. In bench/main.stet, a pick and its report take about
+80 ns with 1,000 endpoints, and 600 ns with a million.
+
+## How it decides
+| Setting | Default | Meaning |
+|-|-|-|
+| `warm_up` | 30s | How long a newcomer takes to reach a full share |
+| `initial_percent` | 10 | The part of a full share that it starts with |
+| `failover_percent` | 70 | How much of a tier has to be eligible for it to keep all of its work |
+| `failures_to_eject` | 5 | How many failures in a row earn an ejection |
+| `first_ejection` | 30s | How long a first ejection lasts |
+| `max_ejection` | 5m | Repeats double in length, up to this |
+| `forgive_after` | 5m | The time back in service after which an ejection counts as a first one again |
+| `max_ejected_percent` | 50 | The most that may be ejected, of the endpoints that aren't draining |
+
+- **Failover.** A tier is drawn first. Below the threshold, its share shrinks in step with its
+  eligible members, so by default one with 35% of them left keeps half of the work, and the rest
+  goes to the next tier. If all are short, they divide the work by what each can carry.
+- **Warm-up.** Two different endpoints are drawn from that tier, and compared by outstanding work
+  divided by warmth. Warmth rises in a straight line after an endpoint is added, resumed or
+  readmitted, and its share follows, whether the pool is idle or busy. That's relative to its own
+  tier, so an endpoint that's alone there gets all of the tier's work at once.
+- **Ejection.** A success ends a run of failures, and a canceled job doesn't affect it. The cap is
+  rounded down, so by default a pool of one never ejects. If removing or draining an endpoint would
+  break the cap, those that are due back soonest return early.
+
+## What's proved
+These are proved for Int and Text ids, with any settings, times and random numbers.
+- Work only goes to an endpoint that's active, or whose ejection has run out. `pick` returns none
+  only if there's no such endpoint, and then assigns nothing.
+- A draining endpoint keeps draining until it's resumed or removed.
+- After every call, the ejected share is within the cap.
+- An endpoint's outstanding count is its assignments minus its completions. A pick adds one
+  assignment, a job's first report adds one completion, and nothing else changes them while the
+  endpoint remains.
+- A second report of a job changes nothing, whatever happened in between.
+- Unless the chosen endpoint is the only eligible one in its tier, there's another that it could
+  fairly beat: one that would be busier for its warmth with one more job, and that has at least as
+  many jobs if they're equally warm.
+- A tier gets work only if each one above it is below the threshold, or has nobody eligible.
+- No index or sum can fail, short of a count that overflows.
+
+## What's only tested
+- When an ejection is earned, how long it lasts, who returns early, and whether a report returns
+  `:recorded`, `:ejected` or `:drained`. These are compared with a plain model.
+- The warm-up curve, the tiers' shares and the evenness of load, which are statistical.
+- That the same inputs give the same choices. The package reads no clock or random source.
+
+Two things are checked at run time, and would panic: that a draw lands in some tier, and that only
+an active endpoint is weighed or ejected.

@@ -49,6 +49,9 @@ pub type Balancer<Id: Key + Copy + Owned> {
 // came from.
 pub type Job<Id: Key + Copy + Owned> { pub readonly endpoint: Id, number: Int }
 
+// This lets a caller keep its own record of each job in a Map.
+pub Job is Equal
+
 // What a report led to.
 pub type Report =
   | recorded

@@ -67,3 +67,9 @@ test "an endpoint's id can be a record" {
   balancer.add(Address { host: "api", port: 80 }, start)
   expect balancer.pick(start, 1)?.endpoint == Address { host: "api", port: 80 }
 }
+
+test "jobs of one endpoint are distinct keys" {
+  var balancer = pool(1)
+  jobs = start_jobs(edit balancer, 2)
+  expect Set.of([jobs[0], jobs[1], jobs[0]]).size == 2
+}

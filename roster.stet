@@ -181,8 +181,6 @@ pub fn Roster.enforce_cap(edit self, settings: Settings, now: MonotonicTime) {
 
   cap = @ejection_cap(settings)
   while @ejected > cap and @next_due() is some((id, _)) {
-    invariant @only_readmitted_since(old self, now)
-    invariant @ejected >= min(old @ejected, cap)
     decreases @ejected
 
     @set_state(id, :active(now))

@@ -29,21 +29,22 @@ pub fn start_jobs(
   jobs
 }
 
-// Runs 10,000 jobs one after another, and returns how many each endpoint got.
+// Runs 10,000 jobs one after another, and returns how many each endpoint got. They're canceled, so
+// that no endpoint's health changes along the way.
 pub fn shares(take balancer: Balancer<Int>, now: MonotonicTime = start) -> Map<Int, Int> {
   var counts = Map.of(balancer.endpoints(), id => (id, 0))
   for n in 0..10_000 {
     job = balancer.pick(now, u64(n)) else panic("nothing is eligible")
     counts.increment(job.endpoint)
-    balancer.finish(job, :succeeded, now)
+    balancer.finish(job, :canceled, now)
   }
 
   counts
 }
 
-// Whether a count from `shares` is within three standard deviations of what's expected.
-pub fn is_near(count: Int, expected: Int) -> Bool {
-  (count - expected).pow(2) * 10_000 <= 9 * expected * (10_000 - expected)
+// Whether a count from `shares` is within a few standard deviations of what's expected.
+pub fn is_near(count: Int, expected: Int, deviations: Int = 3) -> Bool {
+  (count - expected).pow(2) * 10_000 <= deviations.pow(2) * expected * (10_000 - expected)
 }
 
 // Gets one job for this endpoint, by canceling any that go elsewhere.

@@ -3,7 +3,7 @@
 
 import random
 import twochoice { Balancer, Job, Outcome, Report, Settings, State, Status }
-import ./helpers { start }
+import ./helpers { is_near, shares, start }
 
 type Id = Int where 0 <= it < 6
 type Priority = Int where 0 <= it < 3
@@ -70,13 +70,41 @@ fn Model.restore_cap(edit self) {
   while not @is_within_cap(@ejected().size) { @endpoints[@ejected()[0].0].state = :active(@now) }
 }
 
+fn Model.tier(self, priority: Int) -> List<Endpoint> {
+  @endpoints.values().filter(endpoint => endpoint.priority == priority)
+}
+
+fn Model.is_healthy(self, endpoint: Endpoint) -> Bool {
+  endpoint.state is :active(_) and endpoint.failures < @settings.failures_to_eject
+}
+
 fn Model.may_choose(self, id: Int) -> Bool {
   chosen = @endpoints[id]
   chosen.state is :active(_) and every priority in 0..chosen.priority {
-    tier = @endpoints.values().filter(endpoint => endpoint.priority == priority)
-    healthy = tier.count(endpoint => endpoint.state is :active(_))
+    tier = @tier(priority)
+    healthy = tier.count(endpoint => @is_healthy(endpoint))
     healthy == 0 or healthy * 100 < tier.size * @settings.failover_percent
   }
+}
+
+// The part of the work that a tier can carry, from 0 to 1.
+fn Model.capacity(self, priority: Int) -> F64 {
+  tier = @tier(priority)
+  healthy = tier.count(endpoint => @is_healthy(endpoint))
+  if healthy == 0 {
+    return if tier.any(endpoint => endpoint.state is :active(_)) { 0.01 } else { 0.0 }
+  }
+
+  needed = F64(tier.size * @settings.failover_percent) / 100.0
+  if F64(healthy) >= needed { 1.0 } else { F64(healthy) / needed }
+}
+
+// How many of 10,000 jobs each tier should get, or none if no tier can carry any.
+fn Model.tier_shares(self) -> List<Int>? {
+  var parts = List<F64>()
+  for priority in 0..3 { parts.push(min(@capacity(priority), 1.0 - parts.sum())) }
+  if parts.sum() == 0.0 { return none }
+  parts.map(part => (part / parts.sum() * 10_000.0).round().to_int() else panic("it's finite"))
 }
 
 fn Model.finish(edit self, at: Int, outcome: Outcome) -> Report {
@@ -197,11 +225,35 @@ test "the balancer agrees with the model through a storm" {
   settings = Settings {
     ..brisk,
     failures_to_eject: each(1, 2),
-    max_ejected_percent: each(34, 50, 100),
+    max_ejected_percent: each(0, 34, 50, 100),
     failover_percent: each(0, 70, 100),
   }
 
   _ = run(settings, stormy_steps(u64(each(0..20))))
+}
+
+test "at any point in a storm, each tier gets the share that the model gives it" {
+  settings = Settings {
+    ..brisk,
+    failures_to_eject: each(1, 2),
+    max_ejected_percent: each(0, 34, 100),
+    failover_percent: each(0, 70),
+  }
+
+  var balancer = Balancer<Int>.new(settings), model = Model { settings }
+  for at, step in stormy_steps(u64(each(0..3))) {
+    take_step(edit balancer, edit model, step)
+    if at % 50 != 49 { continue }
+
+    balancer.readmit_due(model.now)
+    model.readmit_due()
+    expected = model.tier_shares() else continue
+    var counts = [0; 3]
+    for id, count in shares(balancer, model.now) { counts[model.endpoints[id].priority] += count }
+
+    // Among this many comparisons, chance alone would put some three deviations out.
+    for tier, count in counts { expect is_near(count, expected[tier], deviations: 4) }
+  }
 }
 
 test "the same inputs give the same choices" (seed: u64) {

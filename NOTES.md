@@ -1,12 +1,9 @@
 # Notes
 
 ## Open questions about the spec
-- **The ejected share is a share of what?** It's taken of the endpoints that aren't draining, over
-  all tiers, and rounded down. That also keeps it under the same fraction of the whole pool, and
-  means that draining an endpoint, like removing one, can readmit another early.
-- **Does an endpoint that's removed and added again keep its count?** No, it's a new endpoint.
-  Removal gives up on its jobs, since a dead worker will never report them, and late reports are
-  ignored.
+- **Does every success make a failing endpoint healthy?** Only one that counts toward its run of
+  failures. So it stays failing if the success is reported while it drains, or is of a job from
+  before its latest ejection, which says little about it now.
 
 ## Rules that must always hold
 1. Work never goes to an endpoint that's draining, ejected or removed.
@@ -16,13 +13,20 @@
    twice changes nothing.
 5. Of two candidates that are equally warm, the busier one never gets the work.
 6. A lower tier gets work only while every tier above it is short of healthy members.
-7. The same calls, times and random numbers always give the same choices.
+7. A tier with no healthy member gets at most 1% of the work while a lower tier has enough healthy
+   members to carry it all.
+8. The same calls, times and random numbers always give the same choices.
 
 ## Other rules
+- The ejected share is of the endpoints that aren't draining, over all tiers, and is rounded down.
+  So draining an endpoint, like removing one, can readmit another early.
+- An endpoint that's removed and added again starts from zero. Removal gives up on its jobs, and
+  late reports of them are ignored.
 - Draining and ejected endpoints count as missing members of their tier, even once they're idle.
   Removed ones don't count at all.
-- An endpoint that has earned an ejection, but for which the cap has no room, stays in service and
-  keeps its run of failures. Its next failure tries again.
+- An ejection wipes an endpoint's run of failures, so it's healthy when it's readmitted, even early.
+- A tier with any healthy member has no 1% floor. So a large one with very few of them can carry
+  less than one whose members are all failing.
 - A report doesn't affect an endpoint's run of failures if the endpoint isn't active, or if the job
   was assigned before its latest ejection. It still counts as a completion.
 - Draining an ejected endpoint ends its ejection, so resuming it puts it straight back in service.

@@ -66,7 +66,7 @@ No call but `endpoints` searches the pool. In bench/main.stet, a pick and its re
 |-|-|-|
 | `warm_up` | 30s | How long a newcomer takes to reach a full share |
 | `initial_percent` | 10 | The part of a full share that it starts with |
-| `failover_percent` | 70 | How much of a tier has to be eligible for it to keep all of its work |
+| `failover_percent` | 70 | How much of a tier has to be healthy for it to keep all of its work |
 | `failures_to_eject` | 5 | How many failures in a row earn an ejection |
 | `first_ejection` | 30s | How long a first ejection lasts |
 | `max_ejection` | 5m | Repeats double in length, up to this |
@@ -74,8 +74,10 @@ No call but `endpoints` searches the pool. In bench/main.stet, a pick and its re
 | `max_ejected_percent` | 50 | The most that may be ejected, of the endpoints that aren't draining |
 
 - **Failover.** A tier is drawn first. Below the threshold, its share shrinks in step with its
-  eligible members, so by default one with 35% of them left keeps half of the work, and the rest
-  goes to the next tier. If all are short, they divide the work by what each can carry.
+  healthy members, so by default one with 35% of them left keeps half of the work, and the rest
+  goes to the next tier. One that has failing members and no healthy one can carry 1%, whatever the
+  threshold, so that a recovery gets noticed. If together they can't carry everything, they divide
+  the work by what each can carry.
 - **Warm-up.** Two different endpoints are drawn from that tier, and compared by outstanding work
   divided by warmth. Warmth rises in a straight line after an endpoint is added, resumed or
   readmitted, and its share follows, whether the pool is idle or busy. That's relative to its own
@@ -83,6 +85,12 @@ No call but `endpoints` searches the pool. In bench/main.stet, a pick and its re
 - **Ejection.** A success ends a run of failures, and a canceled job doesn't affect it. The cap is
   rounded down, so by default a pool of one never ejects. If removing or draining an endpoint would
   break the cap, those that are due back soonest return early.
+- **Failing endpoints.** An active endpoint is *failing* if it has earned an ejection that the cap
+  had no room for, and otherwise it's *healthy*. A failing one counts as missing from its tier, as
+  an ejected one does. But its status is still active, it doesn't count against the cap, and within
+  its tier it's drawn and compared like any other. Its next failure ejects it if there's room by
+  then. One success makes it healthy, with no new warm-up. A canceled job doesn't, and nor does
+  draining and resuming it.
 
 ## What's proved
 These are proved for Int and Text ids, with any settings, times and random numbers.

@@ -1,7 +1,8 @@
 // What the balancer knows about one endpoint.
 
 import ./choice { Load }
-import ./settings { Period, Settings }
+import ./settings { Period, Positive, Settings }
+import ./tiers { Standing }
 
 pub type State =
   | active(MonotonicTime)   // It has been eligible, and warming up, since this time.
@@ -29,6 +30,11 @@ pub type Member {
 
 pub fn Member.new(priority: Int, now: MonotonicTime) -> Member {
   Member { priority, state: :active(now) }
+}
+
+pub fn Member.standing(self, failures_to_eject: Positive) -> Standing {
+  if @state is not :active(_) { return :sidelined }
+  if @failures_in_a_row >= failures_to_eject { :failing } else { :healthy }
 }
 
 pub fn Member.load(self, settings: Settings, now: MonotonicTime) -> Load {

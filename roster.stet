@@ -1,11 +1,13 @@
 // The endpoints, with the indexes and counts that save every call from searching them.
 
 import ./member { Member, Outcome, State }
-import ./settings { Settings }
+import ./settings { Positive, Settings }
 import ./tiers { Tiers }
 import ./timers { Timers }
 
 pub type Roster<Id: Key + Copy + Owned> {
+  // The run of failures at which the tiers count a member as failing.
+  pub readonly failures_to_eject: Positive,
   pub readonly members: Map<Id, Member> = Map(),
   pub readonly tiers: Tiers<Id>,
   ejections: Timers<Id>,
@@ -29,13 +31,15 @@ pub type Roster<Id: Key + Copy + Owned> {
       and @tiers.sidelined_count(priority) == @inactive_in_tier(priority)
   }
 
-pub fn Roster.new() -> Roster<Id> { Roster { tiers: Tiers.new(), ejections: Timers.new() } }
+pub fn Roster.new(failures_to_eject: Positive) -> Roster<Id> {
+  Roster { failures_to_eject, tiers: Tiers.new(), ejections: Timers.new() }
+}
 
 pub fn Roster.add(edit self, id: Id, priority: Int, now: MonotonicTime) {
   require not @members.has(id)
 
   @members[id] = Member.new(priority, now)
-  @tiers.put(priority, id, is_eligible: true)
+  @tiers.put(priority, id, :healthy)
 }
 
 pub fn Roster.remove(edit self, id: Id) {
@@ -86,7 +90,7 @@ pub fn Roster.set_state(edit self, id: Id, state: State) {
   }
 
   member.state = state
-  @tiers.put(member.priority, id, is_eligible: state is :active(_))
+  @tiers.put(member.priority, id, member.standing(@failures_to_eject))
 }
 
 pub fn Roster.assign(edit self, id: Id, job: Int) {
@@ -116,7 +120,12 @@ pub fn Roster.complete(edit self, id: Id, job: Int, outcome: Outcome) -> Bool {
 
   claim if result { @is_active(id) }
 
-  @members[id].complete(job, outcome)
+  edit member = @members[id]
+  before = member.standing(@failures_to_eject)
+  is_failure = member.complete(job, outcome)
+  after = member.standing(@failures_to_eject)
+  if after != before { @tiers.put(member.priority, id, after) }
+  is_failure
 }
 
 // Draining endpoints can't take work, so they mustn't make room for more ejections.

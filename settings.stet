@@ -9,10 +9,10 @@ pub data Settings {
   warm_up: Period = 30s,
   // The part of a full share that a newcomer starts with.
   initial_percent: Percent = 10,
-  // A tier keeps all of its work while at least this much of it is eligible. With 0, it keeps it
+  // A tier keeps all of its work while at least this much of it is healthy. With 0, it keeps it
   // while any member is.
   failover_percent: Percent = 70,
-  // How many failures in a row earn an ejection.
+  // How many failures in a row earn an ejection, or make an endpoint failing if the cap is full.
   failures_to_eject: Positive = 5,
   // How long a first ejection lasts.
   first_ejection: Period = 30s,

@@ -7,8 +7,17 @@ import ./settings { Percent }
 // Shares of the work are counted in millionths.
 const all_work = 1_000_000
 
+// What a tier can carry when all of its eligible members are failing. Without some work, none of
+// them could show that it has recovered.
+const trickle = all_work / 100
+
+// Healthy and failing endpoints are both eligible, but only healthy ones add to a tier's capacity.
+pub type Standing = healthy | failing | sidelined
+
 pub type Tier<Id: Key + Copy + Owned> {
   pub readonly eligible: Set<Id> = Set(),
+  // Those of the eligible members that are failing.
+  failing: Set<Id> = Set(),
   pub readonly sidelined: Set<Id> = Set(),
 }
 
@@ -23,20 +32,22 @@ pub fn Tiers.new() -> Tiers<Id> {
   Tiers { by_priority: SortedMap.new() }
 }
 
-// Adds an endpoint to a tier, or changes whether it's eligible there.
-pub fn Tiers.put(edit self, priority: Int, id: Id, is_eligible: Bool) {
-  claim @has_eligible(priority, id) == is_eligible
-    and @has_sidelined(priority, id) == not is_eligible
+// Adds an endpoint to a tier, or changes its standing there.
+pub fn Tiers.put(edit self, priority: Int, id: Id, standing: Standing) {
+  claim @has_eligible(priority, id) == (standing is not :sidelined)
+    and @has_sidelined(priority, id) == (standing is :sidelined)
   claim @differs_only_in(old self, priority, id)
 
   edit tier = @by_priority.get_or_insert(priority, Tier {})
-  if is_eligible {
-    tier.sidelined.swap_remove(id)
-    tier.eligible.add(id)
-  } else {
+  if standing is :sidelined {
     tier.eligible.swap_remove(id)
     tier.sidelined.add(id)
+  } else {
+    tier.sidelined.swap_remove(id)
+    tier.eligible.add(id)
   }
+
+  if standing is :failing { tier.failing.add(id) } else { tier.failing.swap_remove(id) }
 }
 
 pub fn Tiers.remove(edit self, priority: Int, id: Id) {
@@ -45,6 +56,7 @@ pub fn Tiers.remove(edit self, priority: Int, id: Id) {
 
   edit tier = @by_priority.get(priority) else return
   tier.eligible.swap_remove(id)
+  tier.failing.swap_remove(id)
   tier.sidelined.swap_remove(id)
   if tier.eligible.is_empty() and tier.sidelined.is_empty() { _ = @by_priority.remove(priority) }
 }
@@ -106,18 +118,19 @@ fn Tiers.total_capacity(self, threshold: Percent) -> Int {
 }
 
 // The share of the work that a tier can carry. That's all of it down to the threshold, and below
-// there it shrinks in step with the eligible members, so that each one's load stops growing.
+// there it shrinks in step with the healthy members, so that each one's load stops growing.
 fn Tier.capacity(self, threshold: Percent) -> Int {
   claim 0 <= result <= all_work
   claim (result == 0) == (@eligible.size == 0)
   claim (result < all_work) == @is_short(threshold)
 
   if @eligible.is_empty() { return 0 }
-  healthy = i128(@eligible.size) * 100
+  if @failing.size == @eligible.size { return trickle }
+  healthy = i128(@eligible.size - @failing.size) * 100
   needed = i128(@eligible.size + @sidelined.size) * threshold
   if healthy >= needed { return all_work }
 
-  // The last eligible member of a huge tier mustn't be rounded away.
+  // The last healthy member of a huge tier mustn't be rounded away.
   max(Int(healthy * all_work / needed), 1)
 }
 

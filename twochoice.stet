@@ -76,7 +76,7 @@ Problem is Shown {
 pub fn Balancer.new(settings: Settings = Settings {}) -> Balancer<Id> {
   claim result.settings == settings and every id: Id { result.status(id) is none }
 
-  Balancer { settings, roster: Roster.new(), next_job: 0 }
+  Balancer { settings, roster: Roster.new(settings.failures_to_eject), next_job: 0 }
 }
 
 // Adds an endpoint, which starts to warm up. Those of one priority form a tier, and the tier with
@@ -235,7 +235,8 @@ pub fn Balancer.finish(
   if member.state is :draining and member.jobs.is_empty() { :drained } else { :recorded }
 }
 
-// If the cap leaves no room, the endpoint keeps its run of failures, and the next one tries again.
+// If the cap leaves no room, the endpoint stays in service as a failing one, and its next failure
+// tries again.
 fn Balancer.eject_if_earned(edit self, id: Id, now: MonotonicTime) -> Bool {
   require @roster.members.has(id)
   proved require @roster.is_active(id)

@@ -2,7 +2,7 @@
 
 import random
 import twochoice { Balancer, Percent, Settings }
-import ./helpers { is_near, pool, shares, start, status }
+import ./helpers { is_near, pool, run_on, shares, start, status }
 
 type Few = Int where 1 <= it <= 8
 
@@ -46,4 +46,87 @@ test "dead primaries get at most 1% of the work while the standbys are good" (
   lost =
     shares(balancer).entry_list().sum(share => if share.key < primaries { share.value } else { 0 })
   expect lost <= 100 or is_near(lost, 100)
+}
+
+const web_1 = 0
+const web_2 = 1
+const standby = 2
+
+fn fail_jobs(edit balancer: Balancer<Int>, ids: [Int], count: Int = 5) {
+  for id in ids {
+    for _ in 0..count { _ = run_on(edit balancer, id, :failed) }
+  }
+}
+
+// web-1 is ejected, and that leaves no room to eject web-2.
+fn outage() -> Balancer<Int> {
+  var balancer = with_standbys(2, 1)
+  fail_jobs(edit balancer, [web_1, web_2])
+  balancer
+}
+
+// Whether the endpoints get about this many of 10,000 jobs each.
+fn is_split(balancer: Balancer<Int>, expected: [Int]) -> Bool {
+  shares(balancer).all((id, count) => is_near(count, expected[id]))
+}
+
+test "a primary that the cap spares stays active, but drops to 1% at its fifth failure" {
+  var balancer = with_standbys(2, 1)
+  fail_jobs(edit balancer, [web_1])
+  expect status(balancer, web_1).state is :ejected(_)
+  fail_jobs(edit balancer, [web_2], count: 4)
+  expect is_split(balancer, [0, 7143, 2857])
+
+  expect run_on(edit balancer, web_2, :failed) == :recorded
+  expect status(balancer, web_2).state == :active(start - 1h)
+  expect is_split(balancer, [0, 100, 9900])
+}
+
+test "one success makes a failing endpoint healthy and no colder, and a canceled job doesn't" {
+  var balancer = outage()
+  _ = run_on(edit balancer, web_2, :canceled)
+  expect is_split(balancer, [0, 100, 9900])
+  _ = run_on(edit balancer, web_2, :succeeded)
+  expect is_split(balancer, [0, 7143, 2857])
+  expect status(balancer, web_2).state == :active(start - 1h)
+}
+
+test "a failing endpoint gets nothing while it drains, and is still failing when it resumes" {
+  var balancer = outage()
+  _ = balancer.drain(web_2, start)
+  expect is_split(balancer, [0, 0, 10_000])
+  balancer.resume(web_2, start)
+  expect is_split(balancer, [0, 100, 9900])
+}
+
+test "a failing endpoint gets every job when nothing else is eligible" {
+  var balancer = outage()
+  _ = balancer.drain(standby, start)
+  expect status(balancer, web_1).state is :ejected(_)
+  expect is_split(balancer, [0, 10_000, 0])
+}
+
+test "a failing endpoint that's removed and added again is healthy" {
+  var balancer = outage()
+  balancer.remove(web_2, start)
+  balancer.add(web_2, start)
+  expect is_split(balancer, [0, 7143, 2857])
+}
+
+test "failing members count as missing from their tier, but share its work equally" {
+  var balancer = with_standbys(10, 10, Settings { max_ejected_percent: 0 })
+  fail_jobs(edit balancer, [0, 1, 2])
+  expect is_split(balancer, List.filled(10, 1000) + List.filled(10, 0))
+  fail_jobs(edit balancer, [3])
+  expect is_split(balancer, List.filled(10, 857) + List.filled(10, 143))
+}
+
+test "a tier of failing members can carry 1%, even with a threshold of 0" {
+  var balancer = with_standbys(2, 1, Settings { failover_percent: 0, max_ejected_percent: 0 })
+  fail_jobs(edit balancer, [web_1])
+  expect is_split(balancer, [5000, 5000, 0])
+  fail_jobs(edit balancer, [web_2])
+  expect is_split(balancer, [50, 50, 9900])
+  fail_jobs(edit balancer, [standby])
+  expect is_split(balancer, [2500, 2500, 5000])
 }

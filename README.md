@@ -105,7 +105,7 @@ These are proved for Int and Text ids, with any settings, times and random numbe
 - Unless the chosen endpoint is the only eligible one in its tier, there's another that it could
   fairly beat: one that would be busier for its warmth with one more job, and that has at least as
   many jobs if they're equally warm.
-- A tier gets work only if each one above it is below the threshold, or has nobody eligible.
+- A tier gets work only if each one above it has no healthy member, or too few for the threshold.
 - No index or sum can fail, short of a count that overflows.
 
 ## What's only tested

@@ -70,17 +70,20 @@ pub fn Member.complete(edit self, job: Int, outcome: Outcome) -> Bool {
   outcome is :failed
 }
 
-// Puts an ejection on its record, and returns the time that it should end.
-pub fn Member.sentence(
-  edit self,
-  settings: Settings,
-  now: MonotonicTime,
-  next_job: Int,
-) -> MonotonicTime {
-  @last_ejection = settings.ejection_period(@last_ejection, @time_in_service(now))
+// How long an ejection that began now would last.
+pub fn Member.ejection_period(self, settings: Settings, now: MonotonicTime) -> Period {
+  settings.ejection_period(@last_ejection, @time_in_service(now))
+}
+
+// Puts an ejection on its record, which ends its run of failures.
+pub fn Member.sentence(edit self, period: Period, next_job: Int) {
+  @last_ejection = period
   @failures_in_a_row = 0
   @first_judged_job = next_job
-  now + @last_ejection
+}
+
+pub spec fn Member.is_failing(self, failures_to_eject: Int) -> Bool {
+  @state is :active(_) and @failures_in_a_row >= failures_to_eject
 }
 
 // Whether it's the same member with the same work, whatever its state and its record of failures.

@@ -27,6 +27,12 @@ pub type Roster<Id: Key + Copy + Owned> {
     }
   }
   claim every priority: Int {
+    every id: Id {
+      @tiers.has_failing(priority, id) == (@is_in_tier(id, priority) and @is_failing(id))
+    }
+  }
+  claim every priority: Int { @tiers.failing_count(priority) == @failing_in_tier(priority) }
+  claim every priority: Int {
     @tiers.eligible_count(priority) == @active_in_tier(priority)
       and @tiers.sidelined_count(priority) == @inactive_in_tier(priority)
   }
@@ -97,7 +103,7 @@ pub fn Roster.assign(edit self, id: Id, job: Int) {
   require @members.has(id)
   proved require not @members[id].jobs.has(job)
 
-  claim @differs_only_in_work_of(old self, id)
+  claim @differs_only_in_work_of(old self, id) and identical(@tiers, old @tiers)
   claim @members[id].assigned == (old @members)[id].assigned + 1
   claim @members[id].completed == (old @members)[id].completed
   claim every number: Int {
@@ -146,8 +152,10 @@ pub fn Roster.eject(edit self, id: Id, settings: Settings, now: MonotonicTime, n
     other == id or identical(@members.get(other), (old @members).get(other))
   }
 
-  until = @members[id].sentence(settings, now, next_job)
-  @set_state(id, :ejected(until))
+  // It leaves service first, since an active member's standing depends on its run of failures.
+  period = @members[id].ejection_period(settings, now)
+  @set_state(id, :ejected(now + period))
+  @members[id].sentence(period, next_job)
 }
 
 // The ejected endpoint that's due back soonest, and when.
@@ -202,6 +210,10 @@ pub spec fn Roster.is_active(self, id: Id) -> Bool {
   @members.get(id) is some(member) and member.state is :active(_)
 }
 
+spec fn Roster.is_failing(self, id: Id) -> Bool {
+  @members.get(id) is some(member) and member.is_failing(@failures_to_eject)
+}
+
 pub spec fn Roster.ejected_until(self, id: Id) -> MonotonicTime? {
   if @members.get(id) is some(member) and member.state is :ejected(until) { until } else { none }
 }
@@ -218,6 +230,11 @@ pub spec fn Roster.active_in_tier(self, priority: Int) -> Int {
   @members.values().count(member => member.priority == priority and member.state is :active(_))
 }
 
+pub spec fn Roster.failing_in_tier(self, priority: Int) -> Int {
+  @members.values()
+    .count(member => member.priority == priority and member.is_failing(@failures_to_eject))
+}
+
 pub spec fn Roster.inactive_in_tier(self, priority: Int) -> Int {
   @members.values().count(member => member.priority == priority and member.state is not :active(_))
 }
@@ -227,7 +244,6 @@ pub spec fn Roster.differs_only_in_work_of(self, before: Roster<Id>, id: Id) -> 
   @members.size == before.members.size
     and @draining == before.draining
     and @ejected == before.ejected
-    and identical(@tiers, before.tiers)
     and @members.get(id) is some(member)
     and before.members.get(id) is some(was)
     and member.state == was.state

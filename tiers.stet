@@ -20,13 +20,16 @@ pub type Tier<Id: Key + Copy + Owned> {
   failing: Set<Id> = Set(),
   pub readonly sidelined: Set<Id> = Set(),
 }
+  claim every id in @failing { @eligible.has(id) }
 
 pub type Tiers<Id: Key + Copy + Owned> { by_priority: SortedMap<Int, Tier<Id>> }
   claim @by_priority.is_valid()
 
 pub fn Tiers.new() -> Tiers<Id> {
   claim every priority: Int {
-    result.eligible_count(priority) == 0 and result.sidelined_count(priority) == 0
+    result.eligible_count(priority) == 0
+      and result.failing_count(priority) == 0
+      and result.sidelined_count(priority) == 0
   }
 
   Tiers { by_priority: SortedMap.new() }
@@ -35,29 +38,33 @@ pub fn Tiers.new() -> Tiers<Id> {
 // Adds an endpoint to a tier, or changes its standing there.
 pub fn Tiers.put(edit self, priority: Int, id: Id, standing: Standing) {
   claim @has_eligible(priority, id) == (standing is not :sidelined)
+    and @has_failing(priority, id) == (standing is :failing)
     and @has_sidelined(priority, id) == (standing is :sidelined)
   claim @differs_only_in(old self, priority, id)
 
   edit tier = @by_priority.get_or_insert(priority, Tier {})
+  if standing is not :failing { tier.failing.swap_remove(id) }
   if standing is :sidelined {
     tier.eligible.swap_remove(id)
     tier.sidelined.add(id)
   } else {
     tier.sidelined.swap_remove(id)
     tier.eligible.add(id)
+    if standing is :failing { tier.failing.add(id) }
   }
-
-  if standing is :failing { tier.failing.add(id) } else { tier.failing.swap_remove(id) }
 }
 
 pub fn Tiers.remove(edit self, priority: Int, id: Id) {
-  claim not @has_eligible(priority, id) and not @has_sidelined(priority, id)
+  claim not @has_eligible(priority, id)
+    and not @has_failing(priority, id)
+    and not @has_sidelined(priority, id)
   claim @differs_only_in(old self, priority, id)
 
   edit tier = @by_priority.get(priority) else return
-  tier.eligible.swap_remove(id)
   tier.failing.swap_remove(id)
+  tier.eligible.swap_remove(id)
   tier.sidelined.swap_remove(id)
+  proof pigeonhole(tier.failing.keys(), each => each, tier.eligible.keys())
   if tier.eligible.is_empty() and tier.sidelined.is_empty() { _ = @by_priority.remove(priority) }
 }
 
@@ -124,6 +131,7 @@ fn Tier.capacity(self, threshold: Percent) -> Int {
   claim (result == 0) == (@eligible.size == 0)
   claim (result < all_work) == @is_short(threshold)
 
+  proof pigeonhole(@failing.keys(), id => id, @eligible.keys())
   if @eligible.is_empty() { return 0 }
   if @failing.size == @eligible.size { return trickle }
   healthy = i128(@eligible.size - @failing.size) * 100
@@ -137,7 +145,8 @@ fn Tier.capacity(self, threshold: Percent) -> Int {
 // The claims above are written in terms of these definitions.
 
 spec fn Tier.is_short(self, threshold: Int) -> Bool {
-  @eligible.size == 0 or @eligible.size * 100 < (@eligible.size + @sidelined.size) * threshold
+  healthy = @eligible.size - @failing.size
+  healthy == 0 or healthy * 100 < (@eligible.size + @sidelined.size) * threshold
 }
 
 pub spec fn Tiers.is_short(self, priority: Int, threshold: Int) -> Bool {
@@ -148,12 +157,20 @@ pub spec fn Tiers.has_eligible(self, priority: Int, id: Id) -> Bool {
   @by_priority.get(priority) is some(tier) and tier.eligible.has(id)
 }
 
+pub spec fn Tiers.has_failing(self, priority: Int, id: Id) -> Bool {
+  @by_priority.get(priority) is some(tier) and tier.failing.has(id)
+}
+
 pub spec fn Tiers.has_sidelined(self, priority: Int, id: Id) -> Bool {
   @by_priority.get(priority) is some(tier) and tier.sidelined.has(id)
 }
 
 pub spec fn Tiers.eligible_count(self, priority: Int) -> Int {
   if @by_priority.get(priority) is some(tier) { tier.eligible.size } else { 0 }
+}
+
+pub spec fn Tiers.failing_count(self, priority: Int) -> Int {
+  if @by_priority.get(priority) is some(tier) { tier.failing.size } else { 0 }
 }
 
 pub spec fn Tiers.sidelined_count(self, priority: Int) -> Int {
@@ -163,15 +180,19 @@ pub spec fn Tiers.sidelined_count(self, priority: Int) -> Int {
 // Nothing has changed but where one endpoint stands in one tier.
 pub spec fn Tiers.differs_only_in(self, before: Tiers<Id>, priority: Int, id: Id) -> Bool {
   gained_eligible = Int(@has_eligible(priority, id)) - Int(before.has_eligible(priority, id))
+  gained_failing = Int(@has_failing(priority, id)) - Int(before.has_failing(priority, id))
   gained_sidelined = Int(@has_sidelined(priority, id)) - Int(before.has_sidelined(priority, id))
   every at: Int {
     @eligible_count(at)
         == before.eligible_count(at) + (if at == priority { gained_eligible } else { 0 })
+      and @failing_count(at)
+        == before.failing_count(at) + (if at == priority { gained_failing } else { 0 })
       and @sidelined_count(at)
         == before.sidelined_count(at) + (if at == priority { gained_sidelined } else { 0 })
       and every other: Id {
         if at != priority or other != id {
           @has_eligible(at, other) == before.has_eligible(at, other)
+            and @has_failing(at, other) == before.has_failing(at, other)
             and @has_sidelined(at, other) == before.has_sidelined(at, other)
         }
       }

@@ -32,6 +32,7 @@ pub type Balancer<Id: Key + Copy + Owned> {
     <= @roster.members.values().count(member => member.state is not :draining)
       * @settings.max_ejected_percent
   claim every pub method { @settings == old @settings }
+  claim @roster.failures_to_eject == @settings.failures_to_eject
   // No job's number is used again.
   claim every id: Id {
     every number: Int {
@@ -203,7 +204,13 @@ fn Balancer.choose(self, now: MonotonicTime, random_number: u64) -> Id? {
 
   first_load = @roster.members[first].load(@settings, now)
   second_load = @roster.members[second].load(@settings, now)
-  if choice.is_lighter(second_load, first_load, edit rng) { second } else { first }
+  if choice.is_lighter(second_load, first_load, edit rng) {
+    prove @may_beat(second, first, now, 0)
+    second
+  } else {
+    prove @may_beat(first, second, now, 0)
+    first
+  }
 }
 
 // Reports how a job ended. Only a job's first report counts.
@@ -338,7 +345,7 @@ pub spec fn Balancer.counts_rose(
     and member.completed == was.completed + completed
 }
 
-// Whether every tier above an endpoint's has no active members, or too few.
+// Whether every tier above an endpoint's has no healthy members, or too few.
 pub spec fn Balancer.is_short_above(self, id: Id) -> Bool {
   @roster.members.get(id) is some(member) and every priority: Int {
     if priority < member.priority { @is_short(priority) }
@@ -346,9 +353,13 @@ pub spec fn Balancer.is_short_above(self, id: Id) -> Bool {
 }
 
 pub spec fn Balancer.is_short(self, priority: Int) -> Bool {
-  healthy = @roster.active_in_tier(priority)
-  size = healthy + @roster.inactive_in_tier(priority)
+  healthy = @healthy_in_tier(priority)
+  size = @roster.active_in_tier(priority) + @roster.inactive_in_tier(priority)
   healthy == 0 or healthy * 100 < size * @settings.failover_percent
+}
+
+pub spec fn Balancer.healthy_in_tier(self, priority: Int) -> Int {
+  @roster.active_in_tier(priority) - @roster.failing_in_tier(priority)
 }
 
 // `new_jobs` is how many the endpoint has been given since the comparison.

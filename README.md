@@ -106,12 +106,17 @@ These are proved for Int and Text ids, with any settings, times and random numbe
   fairly beat: one that would be busier for its warmth with one more job, and that has at least as
   many jobs if they're equally warm.
 - A tier gets work only if each one above it has no healthy member, or too few for the threshold.
+- While some tier has enough healthy members to carry all of the work, one with no healthy member
+  gets at most 1% of it. That's at most 10,000 of the million values of the roll that draws a tier,
+  so it relies on your random numbers being random.
 - No index or sum can fail, short of a count that overflows.
 
 ## What's only tested
-- When an ejection is earned, how long it lasts, who returns early, and whether a report returns
-  `:recorded`, `:ejected` or `:drained`. These are compared with a plain model.
-- The warm-up curve, the tiers' shares and the evenness of load, which are statistical.
+- How reports add to or end a run of failures, and so when an endpoint becomes failing or healthy.
+  Also when an ejection is earned, how long it lasts, who returns early, and whether a report
+  returns `:recorded`, `:ejected` or `:drained`. These are compared with a plain model.
+- The warm-up curve, the tiers' exact shares and the evenness of load, which are statistical. That
+  includes that a tier of failing members does get its 1%.
 - That the same inputs give the same choices. The package reads no clock or random source.
 
 Two things are checked at run time, and would panic: that a draw lands in some tier, and that only

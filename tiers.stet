@@ -88,12 +88,23 @@ pub fn Tiers.draw(self, threshold: Percent, edit rng: random.Rng) -> read Entry<
     }
   }
 
+  // While some tier can carry everything, one with no healthy member gets at most 1% of the rolls.
+  claim if result is some(tier) and tier.value.failing.size == tier.value.eligible.size {
+    if any priority: Int { not @is_short(priority, threshold) } {
+      @is_one_in_a_hundred(old rng, tier.key, threshold)
+    }
+  }
+
   total = @total_capacity(threshold)
   if total == 0 { return none }
 
   var roll = rng.below(total)
+  spec first_roll = roll
   for entry in @by_priority.iter() {
     invariant 0 <= roll < all_work
+    invariant roll
+      == first_roll
+        - @capacity_of_first(@by_priority.entries().size - _rest.entries().size, threshold)
     invariant every passed in @by_priority.entries()[
       ..@by_priority.entries().size - _rest.entries().size
     ] {
@@ -115,6 +126,9 @@ fn Tiers.total_capacity(self, threshold: Percent) -> Int {
     every entry in @by_priority.entries() { entry.value.eligible.size == 0 }
   }
 
+  claim result == all_work
+    or every entry in @by_priority.entries() { entry.value.is_short(threshold) }
+
   var total = 0
   for entry in @by_priority.iter() {
     total += entry.value.capacity(threshold)
@@ -129,6 +143,7 @@ fn Tiers.total_capacity(self, threshold: Percent) -> Int {
 fn Tier.capacity(self, threshold: Percent) -> Int {
   claim 0 <= result <= all_work
   claim (result == 0) == (@eligible.size == 0)
+  claim if @failing.size == @eligible.size { result * 100 <= all_work }
   claim (result < all_work) == @is_short(threshold)
 
   proof pigeonhole(@failing.keys(), id => id, @eligible.keys())
@@ -151,6 +166,29 @@ spec fn Tier.is_short(self, threshold: Int) -> Bool {
 
 pub spec fn Tiers.is_short(self, priority: Int, threshold: Int) -> Bool {
   if @by_priority.get(priority) is some(tier) { tier.is_short(threshold) } else { true }
+}
+
+// Whether the generator's next roll is among the hundredth of all rolls that come just after those
+// of the tiers above this one. Which rolls those are doesn't depend on the generator.
+pub spec fn Tiers.is_one_in_a_hundred(
+  self,
+  rng: random.Rng,
+  priority: Int,
+  threshold: Percent,
+) -> Bool {
+  any at, entry in @by_priority.entries() {
+    entry.key == priority
+      and 0 <= next_roll(rng) - @capacity_of_first(at, threshold) < all_work / 100
+  }
+}
+
+spec fn next_roll(rng: random.Rng) -> Int {
+  var next = rng
+  next.below(all_work)
+}
+
+spec fn Tiers.capacity_of_first(self, count: Int, threshold: Percent) -> Int {
+  @by_priority.entries().first_items(count).sum(entry => entry.value.capacity(threshold))
 }
 
 pub spec fn Tiers.has_eligible(self, priority: Int, id: Id) -> Bool {

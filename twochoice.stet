@@ -152,6 +152,9 @@ pub fn Balancer.pick(edit self, now: MonotonicTime, random_number: u64) -> Job<I
   // A lower tier only gets work while all of those above it are short of healthy members.
   claim if result is some(job) { @is_short_above(job.endpoint) }
 
+  // A tier with no healthy member gets at most 1% of the work while another can carry it all.
+  claim if result is some(job) { @may_draw_tier_of(job.endpoint, random_number) }
+
   // The choice beat another active member of its tier, unless it's the only one.
   claim if result is some(job) { @has_beaten_a_rival(job.endpoint, now, new_jobs: 1) }
 
@@ -181,6 +184,7 @@ pub fn Balancer.pick(edit self, now: MonotonicTime, random_number: u64) -> Job<I
 
 fn Balancer.choose(self, now: MonotonicTime, random_number: u64) -> Id? {
   claim if result is some(id) { @roster.is_active(id) and @is_short_above(id) }
+  claim if result is some(id) { @may_draw_tier_of(id, random_number) }
   claim if result is some(id) { @has_beaten_a_rival(id, now, new_jobs: 0) }
   claim if result is none {
     every id: Id { not @roster.is_active(id) }
@@ -195,6 +199,12 @@ fn Balancer.choose(self, now: MonotonicTime, random_number: u64) -> Id? {
     }
 
     return none
+  }
+
+  prove @healthy_in_tier(tier.key)
+    == @roster.tiers.eligible_count(tier.key) - @roster.tiers.failing_count(tier.key)
+  prove every priority: Int {
+    @is_short(priority) == @roster.tiers.is_short(priority, @settings.failover_percent)
   }
 
   eligible = tier.value.eligible
@@ -356,6 +366,19 @@ pub spec fn Balancer.is_short(self, priority: Int) -> Bool {
   healthy = @healthy_in_tier(priority)
   size = @roster.active_in_tier(priority) + @roster.inactive_in_tier(priority)
   healthy == 0 or healthy * 100 < size * @settings.failover_percent
+}
+
+// Whether an endpoint's tier has a healthy member, or every tier is short, or else the random
+// number drew one of the 1% of rolls that are set aside for that tier.
+pub spec fn Balancer.may_draw_tier_of(self, id: Id, random_number: u64) -> Bool {
+  @roster.members.get(id) is some(member)
+    and (@healthy_in_tier(member.priority) > 0
+      or (every priority: Int { @is_short(priority) })
+      or @roster.tiers.is_one_in_a_hundred(
+        random.new(random_number),
+        member.priority,
+        @settings.failover_percent,
+      ))
 }
 
 pub spec fn Balancer.healthy_in_tier(self, priority: Int) -> Int {

@@ -161,11 +161,7 @@ pub fn Roster.eject(edit self, id: Id, settings: Settings, now: MonotonicTime, n
 // The ejected endpoint that's due back soonest, and when.
 pub fn Roster.next_due(self) -> (Id, MonotonicTime)? {
   claim if result is some((id, until)) { @ejected_until(id) == until }
-  claim if result is none { @ejected == 0 } by {
-    if @members.entry_list().first_where(entry => entry.value.state is :ejected(_)) is some(entry) {
-      prove @ejections.due(entry.key) is not none
-    }
-  }
+  claim if result is none { @ejected == 0 }
 
   @ejections.first()
 }

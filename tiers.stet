@@ -105,6 +105,8 @@ pub fn Tiers.draw(self, threshold: Percent, edit rng: random.Rng) -> read Entry<
     invariant roll
       == first_roll
         - @capacity_of_first(@by_priority.entries().size - _rest.entries().size, threshold)
+
+    // A tier that can carry everything takes any roll, so those that were passed are short.
     invariant every passed in @by_priority.entries()[
       ..@by_priority.entries().size - _rest.entries().size
     ] {
@@ -176,6 +178,7 @@ pub spec fn Tiers.is_one_in_a_hundred(
   priority: Int,
   threshold: Percent,
 ) -> Bool {
+  opaque
   any at, entry in @by_priority.entries() {
     entry.key == priority
       and 0 <= next_roll(rng) - @capacity_of_first(at, threshold) < all_work / 100

@@ -212,6 +212,10 @@ fn Balancer.choose(self, now: MonotonicTime, random_number: u64) -> Id? {
   first = eligible.key_at(first_at)
   second = eligible.key_at(second_at)
 
+  // Both candidates come from the tier that was drawn.
+  prove @roster.is_in_tier(first, tier.key) and @roster.is_in_tier(second, tier.key)
+  prove @may_draw_tier_of(first, random_number) and @may_draw_tier_of(second, random_number)
+
   first_load = @roster.members[first].load(@settings, now)
   second_load = @roster.members[second].load(@settings, now)
   if choice.is_lighter(second_load, first_load, edit rng) {

@@ -16,8 +16,11 @@
 7. A tier with no healthy member gets at most 1% of the work while a lower tier has enough healthy
    members to carry it all.
 8. The same calls, times and random numbers always give the same choices.
+9. A job that's reported to another balancer changes nothing there, unless that one made a pick with
+   the same time and random number.
 
 ## Other rules
+- A copy of a balancer takes reports of the jobs that were outstanding when it was made.
 - The ejected share is of the endpoints that aren't draining, over all tiers, and is rounded down.
   So draining an endpoint, like removing one, can readmit another early.
 - An endpoint that's removed and added again starts from zero. Removal gives up on its jobs, and

@@ -46,7 +46,7 @@ MonotonicTime.
 |-|-|
 | `add(id, now, priority = 0)` | Adds an endpoint. A smaller priority is preferred. |
 | `pick(now, random_number)` | Returns a Job, whose `endpoint` should do the work, or none if nothing is eligible. Pass a new u64 each time. |
-| `finish(job, outcome, now)` | Reports that a job `:succeeded`, `:failed` or was `:canceled`. Returns `:recorded`, `:ejected`, `:drained` (a draining endpoint's last job) or `:ignored` (a repeat, or its endpoint was removed). |
+| `finish(job, outcome, now)` | Reports that a job `:succeeded`, `:failed` or was `:canceled`. Returns `:recorded`, `:ejected`, `:drained` (a draining endpoint's last job) or `:ignored` (a repeat, another balancer's job, or one whose endpoint was removed). |
 | `drain(id, now)` | Stops giving an endpoint work, and returns how many jobs it still has. It stays until you remove or resume it. |
 | `resume(id, now)` | Puts a draining endpoint back in service. |
 | `remove(id, now)` | Forgets an endpoint and its jobs at once. |
@@ -56,7 +56,8 @@ MonotonicTime.
 | `readmit_due(now)` | Ends the ejections that have run out. `pick` does that too. |
 
 `add` fails with `:already_added`, and `drain`, `resume` and `remove` with `:unknown_endpoint`.
-Report a job only to the balancer that it came from, since another can't tell it from its own.
+A job remembers the time and the random number of its pick, and that's how a balancer knows its own.
+So don't give two balancers both the same time and the same random number.
 
 No call but `endpoints` searches the pool. In bench/main.stet, a pick and its report take about
 80 ns with 1,000 endpoints, and 600 ns with a million.
@@ -102,6 +103,8 @@ These are proved for Int and Text ids, with any settings, times and random numbe
   assignment, a job's first report adds one completion, and nothing else changes them while the
   endpoint remains.
 - A second report of a job changes nothing, whatever happened in between.
+- A report changes nothing unless that balancer's `pick` returned the job, or one just like it with
+  the same time and random number.
 - Unless the chosen endpoint is the only eligible one in its tier, there's another that it could
   fairly beat: one that would be busier for its warmth with one more job, and that has at least as
   many jobs if they're equally warm.

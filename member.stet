@@ -13,11 +13,15 @@ pub type State =
 // that hung up.
 pub type Outcome = succeeded | failed | canceled
 
+// What `pick` was given when it assigned a job. Every balancer numbers its jobs from 0, and as a
+// plain value it has no identity, so this is what tells its jobs from another's.
+pub data Stamp { now: MonotonicTime, random_number: u64 }
+
 pub type Member {
   pub readonly priority: Int,
   pub state: State,
-  // The numbers of the jobs that it has been given and that haven't been reported.
-  pub readonly jobs: Set<Int> = Set(),
+  // The jobs that it has been given and that haven't been reported, by their numbers.
+  pub readonly jobs: Map<Int, Stamp> = Map(),
   pub readonly assigned: Int = 0,
   pub readonly completed: Int = 0,
   pub readonly failures_in_a_row: Int = 0,
@@ -46,10 +50,10 @@ fn Member.time_in_service(self, now: MonotonicTime) -> Duration {
   now - since
 }
 
-pub fn Member.assign(edit self, job: Int) {
+pub fn Member.assign(edit self, job: Int, stamp: Stamp) {
   proved require not @jobs.has(job)
 
-  @jobs.add(job)
+  @jobs[job] = stamp
   @assigned += 1
 }
 

@@ -1,6 +1,6 @@
 // The endpoints, with the indexes and counts that save every call from searching them.
 
-import ./member { Member, Outcome, State }
+import ./member { Member, Outcome, Stamp, State }
 import ./settings { Positive, Settings }
 import ./tiers { Tiers }
 import ./timers { Timers }
@@ -99,7 +99,7 @@ pub fn Roster.set_state(edit self, id: Id, state: State) {
   @tiers.put(member.priority, id, member.standing(@failures_to_eject))
 }
 
-pub fn Roster.assign(edit self, id: Id, job: Int) {
+pub fn Roster.assign(edit self, id: Id, job: Int, stamp: Stamp) {
   require @members.has(id)
   proved require not @members[id].jobs.has(job)
 
@@ -107,10 +107,11 @@ pub fn Roster.assign(edit self, id: Id, job: Int) {
   claim @members[id].assigned == (old @members)[id].assigned + 1
   claim @members[id].completed == (old @members)[id].completed
   claim every number: Int {
-    @has_job(id, number) == (number == job or (old self).has_job(id, number))
+    @stamp_of(id, number)
+      == if number == job { some(stamp) } else { (old self).stamp_of(id, number) }
   }
 
-  @members[id].assign(job)
+  @members[id].assign(job, stamp)
 }
 
 // Ends an outstanding job. Returns true if the outcome was counted as a failure.
@@ -121,7 +122,7 @@ pub fn Roster.complete(edit self, id: Id, job: Int, outcome: Outcome) -> Bool {
   claim @members[id].assigned == (old @members)[id].assigned
   claim @members[id].completed == (old @members)[id].completed + 1
   claim every number: Int {
-    @has_job(id, number) == (number != job and (old self).has_job(id, number))
+    @stamp_of(id, number) == if number == job { none } else { (old self).stamp_of(id, number) }
   }
 
   claim if result { @is_active(id) }
@@ -214,8 +215,9 @@ pub spec fn Roster.ejected_until(self, id: Id) -> MonotonicTime? {
   if @members.get(id) is some(member) and member.state is :ejected(until) { until } else { none }
 }
 
-pub spec fn Roster.has_job(self, id: Id, number: Int) -> Bool {
-  @members.get(id) is some(member) and member.jobs.has(number)
+// This is none unless the endpoint has that job outstanding.
+pub spec fn Roster.stamp_of(self, id: Id, number: Int) -> Stamp? {
+  if @members.get(id) is some(member) { member.jobs.get(number) } else { none }
 }
 
 pub spec fn Roster.is_in_tier(self, id: Id, priority: Int) -> Bool {

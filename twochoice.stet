@@ -10,7 +10,7 @@ must only panic explicitly
 
 import random
 import ./choice
-import ./member as membership
+import ./member as membership { Stamp }
 import ./roster { Roster }
 import ./settings as config
 
@@ -36,19 +36,22 @@ pub type Balancer<Id: Key + Copy + Owned> {
   // No job's number is used again.
   claim every id: Id {
     every number: Int {
-      if @roster.has_job(id, number) { number < @next_job }
+      if @roster.stamp_of(id, number) is not none { number < @next_job }
     }
   }
   // Once a job has been reported, or its endpoint removed, it's never outstanding again.
   claim every pub method { @revives_no_job_of(old self) }
+  // A job is only outstanding here if this balancer's `pick` returned it.
+  claim every pub method except [pick] { @gains_no_job_since(old self) }
   // An endpoint keeps draining until it's resumed or removed.
   claim every pub method except [resume, remove] { @ends_no_drain_of(old self) }
   // Only these calls change an endpoint's counts.
   claim every pub method except [add, remove, pick, finish] { @keeps_all_counts_of(old self) }
 
 // A piece of work that was given to an endpoint. Hand it back to `finish`, on the balancer that it
-// came from.
-pub type Job<Id: Key + Copy + Owned> { pub readonly endpoint: Id, number: Int }
+// came from. Any other ignores it, unless it assigned a job just like it, with the same time and
+// the same random number.
+pub type Job<Id: Key + Copy + Owned> { pub readonly endpoint: Id, number: Int, stamp: Stamp }
 
 // This lets a caller keep its own record of each job in a Map.
 pub Job is Equal
@@ -58,7 +61,8 @@ pub type Report =
   | recorded
   | ejected  // That failure got the endpoint ejected.
   | drained  // That was the last job of a draining endpoint, which is now safe to remove.
-  | ignored  // The job had been reported already, or its endpoint was removed.
+  // The job had been reported already, is another balancer's, or its endpoint was removed.
+  | ignored
 
 // An endpoint's state, and its counts since it was added.
 pub data Status { priority: Int, state: State, outstanding: Size, assigned: Int, completed: Int }
@@ -165,12 +169,20 @@ pub fn Balancer.pick(edit self, now: MonotonicTime, random_number: u64) -> Job<I
       and @counts_rose(job.endpoint, old self, assigned: 1, completed: 0)
   }
 
+  claim every other: Job<Id> {
+    result == other or @is_outstanding(other) == (old self).is_outstanding(other)
+  }
+
   claim every id: Id { result?.endpoint == id or @keeps_counts_of(id, old self) }
 
+  // So picks that differ in their time or their random number never return the same job.
+  claim if result is some(job) { job.is_stamped(now, random_number) }
+
   @roster.readmit_due(now)
-  job = Job<Id> { endpoint: try @choose(now, random_number), number: @next_job }
+  endpoint = try @choose(now, random_number)
+  job = Job<Id> { endpoint, number: @next_job, stamp: Stamp { now, random_number } }
   spec at_choice = self
-  @roster.assign(job.endpoint, job.number)
+  @roster.assign(job.endpoint, job.number, job.stamp)
   @next_job += 1
 
   prove every rival: Id {
@@ -285,7 +297,9 @@ pub fn Balancer.next_readmission(self) -> MonotonicTime? { @roster.next_due()?.1
 
 // Whether a job is still waiting for its report.
 pub fn Balancer.is_outstanding(self, job: Job<Id>) -> Bool {
-  @roster.members.get(job.endpoint) is some(member) and member.jobs.has(job.number)
+  claim result == (@roster.stamp_of(job.endpoint, job.number) == job.stamp)
+
+  @roster.members.get(job.endpoint) is some(member) and member.jobs.get(job.number) == job.stamp
 }
 
 // Returns none if the endpoint was never added, or has been removed.
@@ -318,7 +332,17 @@ pub spec fn Balancer.is_draining(self, id: Id) -> Bool {
 
 // Whether a job's number has been given out, and it's no longer outstanding.
 pub spec fn Balancer.is_over(self, job: Job<Id>) -> Bool {
-  job.number < @next_job and not @roster.has_job(job.endpoint, job.number)
+  job.number < @next_job and not @is_outstanding(job)
+}
+
+pub spec fn Job.is_stamped(self, now: MonotonicTime, random_number: u64) -> Bool {
+  @stamp == Stamp { now, random_number }
+}
+
+pub spec fn Balancer.gains_no_job_since(self, before: Balancer<Id>) -> Bool {
+  every job: Job<Id> {
+    if @is_outstanding(job) { before.is_outstanding(job) }
+  }
 }
 
 pub spec fn Balancer.revives_no_job_of(self, before: Balancer<Id>) -> Bool {

@@ -5,6 +5,9 @@
 
 pub module
 
+// The definitions that the claims are written in.
+part terms
+
 // A panic in a balancer that tasks share would end the whole program.
 must only panic explicitly
 
@@ -318,118 +321,3 @@ pub fn Balancer.status(self, id: Id) -> Status? {
 
 // Lists every endpoint, in no particular order.
 pub fn Balancer.endpoints(self) -> List<Id> { @roster.members.keys() }
-
-// The claims above are written in terms of these definitions.
-
-// Whether an endpoint is active, or has served its ejection.
-pub spec fn Balancer.is_eligible(self, id: Id, now: MonotonicTime) -> Bool {
-  @roster.is_active(id) or (@roster.ejected_until(id) is some(until) and until <= now)
-}
-
-pub spec fn Balancer.is_draining(self, id: Id) -> Bool {
-  @roster.members.get(id) is some(member) and member.state is :draining
-}
-
-// Whether a job's number has been given out, and it's no longer outstanding.
-pub spec fn Balancer.is_over(self, job: Job<Id>) -> Bool {
-  job.number < @next_job and not @is_outstanding(job)
-}
-
-pub spec fn Job.is_stamped(self, now: MonotonicTime, random_number: u64) -> Bool {
-  @stamp == Stamp { now, random_number }
-}
-
-pub spec fn Balancer.gains_no_job_since(self, before: Balancer<Id>) -> Bool {
-  every job: Job<Id> {
-    if @is_outstanding(job) { before.is_outstanding(job) }
-  }
-}
-
-pub spec fn Balancer.revives_no_job_of(self, before: Balancer<Id>) -> Bool {
-  every job: Job<Id> {
-    if before.is_over(job) { @is_over(job) }
-  }
-}
-
-pub spec fn Balancer.ends_no_drain_of(self, before: Balancer<Id>) -> Bool {
-  every id: Id {
-    if before.is_draining(id) { @is_draining(id) }
-  }
-}
-
-pub spec fn Balancer.keeps_all_counts_of(self, before: Balancer<Id>) -> Bool {
-  every id: Id { @keeps_counts_of(id, before) }
-}
-
-// Whether an endpoint has the jobs and counts that it had, or else is still absent.
-pub spec fn Balancer.keeps_counts_of(self, id: Id, before: Balancer<Id>) -> Bool {
-  if before.roster.members.get(id) is some(was) {
-    @roster.members.get(id) is some(member) and member.has_work_of(was)
-  } else {
-    not @roster.members.has(id)
-  }
-}
-
-pub spec fn Balancer.counts_rose(
-  self,
-  id: Id,
-  before: Balancer<Id>,
-  assigned: Int,
-  completed: Int,
-) -> Bool {
-  before.roster.members.get(id) is some(was)
-    and @roster.members.get(id) is some(member)
-    and member.assigned == was.assigned + assigned
-    and member.completed == was.completed + completed
-}
-
-// Whether every tier above an endpoint's has no healthy members, or too few.
-pub spec fn Balancer.is_short_above(self, id: Id) -> Bool {
-  @roster.members.get(id) is some(member) and every priority: Int {
-    if priority < member.priority { @is_short(priority) }
-  }
-}
-
-pub spec fn Balancer.is_short(self, priority: Int) -> Bool {
-  healthy = @healthy_in_tier(priority)
-  size = @roster.active_in_tier(priority) + @roster.inactive_in_tier(priority)
-  healthy == 0 or healthy * 100 < size * @settings.failover_percent
-}
-
-// Whether an endpoint's tier has a healthy member, or every tier is short, or else the random
-// number drew one of the 1% of rolls that are set aside for that tier.
-pub spec fn Balancer.may_draw_tier_of(self, id: Id, random_number: u64) -> Bool {
-  @roster.members.get(id) is some(member)
-    and (@healthy_in_tier(member.priority) > 0
-      or (every priority: Int { @is_short(priority) })
-      or @roster.tiers.is_one_in_a_hundred(
-        random.new(random_number),
-        member.priority,
-        @settings.failover_percent,
-      ))
-}
-
-pub spec fn Balancer.healthy_in_tier(self, priority: Int) -> Int {
-  @roster.active_in_tier(priority) - @roster.failing_in_tier(priority)
-}
-
-// `new_jobs` is how many the endpoint has been given since the comparison.
-pub spec fn Balancer.has_beaten_a_rival(self, id: Id, now: MonotonicTime, new_jobs: Int) -> Bool {
-  @roster.members.get(id) is some(member)
-    and (@roster.active_in_tier(member.priority) == 1
-      or any rival: Id { rival != id and @may_beat(id, rival, now, new_jobs) })
-}
-
-spec fn Balancer.may_beat(self, id: Id, rival: Id, now: MonotonicTime, new_jobs: Int) -> Bool {
-  winner = @roster.members.get(id) else return false
-  loser = @roster.members.get(rival) else return false
-  :active(winner_since) = winner.state else return false
-  :active(loser_since) = loser.state else return false
-  winner.priority == loser.priority
-    and choice.may_beat(
-      winner.jobs.size - new_jobs,
-      @settings.warmth(now - winner_since),
-      loser.jobs.size,
-      @settings.warmth(now - loser_since),
-    )
-}

@@ -105,6 +105,9 @@ These are proved for Int and Text ids, with any settings, times and random numbe
 - A second report of a job changes nothing, whatever happened in between.
 - A report changes nothing unless that balancer's `pick` returned the job, or one just like it with
   the same time and random number.
+- An endpoint's run of failures starts at 0, and only a report of one of its own jobs changes it. A
+  failure adds one, and a success or an ejection ends it. A report leaves it alone if the job was
+  canceled or is from before its latest ejection, or if the endpoint isn't active.
 - Unless the chosen endpoint is the only eligible one in its tier, there's another that it could
   fairly beat: one that would be busier for its warmth with one more job, and that has at least as
   many jobs if they're equally warm.
@@ -115,8 +118,7 @@ These are proved for Int and Text ids, with any settings, times and random numbe
 - No index or sum can fail, short of a count that overflows.
 
 ## What's only tested
-- How reports add to or end a run of failures, and so when an endpoint becomes failing or healthy.
-  Also when an ejection is earned, how long it lasts, who returns early, and whether a report
+- When an ejection is earned, how long it lasts, who returns early, and whether a report
   returns `:recorded`, `:ejected` or `:drained`. These are compared with a plain model.
 - The warm-up curve, the tiers' exact shares and the evenness of load, which are statistical. That
   includes that a tier of failing members does get its 1%.

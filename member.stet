@@ -27,8 +27,8 @@ pub type Member {
   pub readonly failures_in_a_row: Int = 0,
   // Jobs before this one were assigned before its latest ejection. They aren't held against it, or
   // one bad spell could eject it twice.
-  first_judged_job: Int = 0,
-  last_ejection: Period = 0s,
+  pub readonly first_judged_job: Int = 0,
+  pub readonly last_ejection: Period = 0s,
 }
   claim @jobs.size == @assigned - @completed
 
@@ -96,4 +96,28 @@ pub spec fn Member.has_work_of(self, other: Member) -> Bool {
     and identical(@jobs, other.jobs)
     and @assigned == other.assigned
     and @completed == other.completed
+}
+
+// Whether it has the same run of failures, and the same record of ejections.
+pub spec fn Member.has_record_of(self, other: Member) -> Bool {
+  @failures_in_a_row == other.failures_in_a_row and @has_ejections_of(other)
+}
+
+pub spec fn Member.has_ejections_of(self, other: Member) -> Bool {
+  @first_judged_job == other.first_judged_job and @last_ejection == other.last_ejection
+}
+
+// Whether the outcome of this job would count toward its run of failures.
+pub spec fn Member.is_judged_by(self, job: Int) -> Bool {
+  @state is :active(_) and job >= @first_judged_job
+}
+
+// Its run of failures once this job has been reported, short of an ejection.
+pub spec fn Member.run_after(self, job: Int, outcome: Outcome) -> Int {
+  if not @is_judged_by(job) { return @failures_in_a_row }
+  match outcome {
+    :succeeded => 0
+    :failed => @failures_in_a_row + 1
+    :canceled => @failures_in_a_row
+  }
 }

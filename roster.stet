@@ -67,6 +67,7 @@ pub fn Roster.set_state(edit self, id: Id, state: State) {
   claim @members.has(id)
     and @members[id].state == state
     and @members[id].has_work_of((old @members)[id])
+    and @members[id].has_record_of((old @members)[id])
   claim every other: Id {
     other == id or identical(@members.get(other), (old @members).get(other))
   }
@@ -104,6 +105,7 @@ pub fn Roster.assign(edit self, id: Id, job: Int, stamp: Stamp) {
   proved require not @members[id].jobs.has(job)
 
   claim @differs_only_in_work_of(old self, id) and identical(@tiers, old @tiers)
+  claim @members[id].has_record_of((old @members)[id])
   claim @members[id].assigned == (old @members)[id].assigned + 1
   claim @members[id].completed == (old @members)[id].completed
   claim every number: Int {
@@ -125,7 +127,9 @@ pub fn Roster.complete(edit self, id: Id, job: Int, outcome: Outcome) -> Bool {
     @stamp_of(id, number) == if number == job { none } else { (old self).stamp_of(id, number) }
   }
 
-  claim if result { @is_active(id) }
+  claim result == (outcome is :failed and (old @members)[id].is_judged_by(job))
+  claim @members[id].failures_in_a_row == (old @members)[id].run_after(job, outcome)
+  claim @members[id].has_ejections_of((old @members)[id])
 
   edit member = @members[id]
   before = member.standing(@failures_to_eject)
@@ -148,6 +152,7 @@ pub fn Roster.eject(edit self, id: Id, settings: Settings, now: MonotonicTime, n
 
   claim @members.size == old @members.size and @draining == old @draining
   claim @ejected == old @ejected + 1
+  claim @members[id].failures_in_a_row == 0 and @members[id].first_judged_job == next_job
   claim @ejected_until(id) is not none and @members[id].has_work_of((old @members)[id])
   claim every other: Id {
     other == id or identical(@members.get(other), (old @members).get(other))
@@ -260,6 +265,7 @@ pub spec fn Roster.only_readmitted_since(self, before: Roster<Id>, now: Monotoni
       if before.members.get(id) is some(was) {
         @members.get(id) is some(member)
           and member.has_work_of(was)
+          and member.has_record_of(was)
           and (member.state == was.state
             or (was.state is :ejected(_) and member.state == :active(now)))
       } else {

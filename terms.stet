@@ -64,6 +64,49 @@ pub spec fn Balancer.counts_rose(
     and member.completed == was.completed + completed
 }
 
+pub spec fn Balancer.run_of_failures(self, id: Id) -> Int? {
+  @roster.members.get(id)?.failures_in_a_row
+}
+
+// How long an endpoint's latest ejection was for, or 0s if it has had none.
+pub spec fn Balancer.last_ejection(self, id: Id) -> Period? {
+  @roster.members.get(id)?.last_ejection
+}
+
+// Whether a job's endpoint is active, and hasn't been ejected since it was given the job.
+pub spec fn Balancer.is_judged(self, job: Job<Id>) -> Bool {
+  @roster.members.get(job.endpoint) is some(member) and member.is_judged_by(job.number)
+}
+
+pub spec fn Balancer.run_after(self, job: Job<Id>, outcome: Outcome) -> Int? {
+  @roster.members.get(job.endpoint)?.run_after(job.number, outcome)
+}
+
+// Whether an endpoint has no run of failures, and will only be judged by jobs that are yet to come.
+pub spec fn Balancer.has_clean_slate(self, id: Id) -> Bool {
+  @roster.members.get(id) is some(member)
+    and member.failures_in_a_row == 0
+    and member.first_judged_job == @next_job
+}
+
+pub spec fn Balancer.keeps_all_records_of(self, before: Balancer<Id>) -> Bool {
+  every id: Id { @keeps_record_of(id, before) }
+}
+
+// Whether an endpoint has the run of failures and the record of ejections that it had. That's true
+// of one that has just been added or removed.
+pub spec fn Balancer.keeps_record_of(self, id: Id, before: Balancer<Id>) -> Bool {
+  was = before.roster.members.get(id) else return true
+  member = @roster.members.get(id) else return true
+  member.has_record_of(was)
+}
+
+pub spec fn Balancer.keeps_ejections_of(self, id: Id, before: Balancer<Id>) -> Bool {
+  before.roster.members.get(id) is some(was)
+    and @roster.members.get(id) is some(member)
+    and member.has_ejections_of(was)
+}
+
 // Whether every tier above an endpoint's has no healthy members, or too few.
 pub spec fn Balancer.is_short_above(self, id: Id) -> Bool {
   @roster.members.get(id) is some(member) and every priority: Int {

@@ -50,6 +50,13 @@ pub type Balancer<Id: Key + Copy + Owned> {
   claim every pub method except [resume, remove] { @ends_no_drain_of(old self) }
   // Only these calls change an endpoint's counts.
   claim every pub method except [add, remove, pick, finish] { @keeps_all_counts_of(old self) }
+  // Only a report changes an endpoint's run of failures, or its record of ejections.
+  claim every pub method except [finish] { @keeps_all_records_of(old self) }
+  // No ejection excuses a job that's assigned after it.
+  claim @next_job >= 0
+  claim every id: Id {
+    if @roster.members.get(id) is some(member) { member.first_judged_job <= @next_job }
+  }
 
 // A piece of work that was given to an endpoint. Hand it back to `finish`, on the balancer that it
 // came from. Any other ignores it, unless it assigned a job just like it, with the same time and
@@ -97,6 +104,7 @@ pub fn Balancer.add(edit self, id: Id, now: MonotonicTime, priority: Int = 0) fa
       == Status { priority, state: :active(now), outstanding: 0, assigned: 0, completed: 0 }
   }
 
+  claim if succeeds { @run_of_failures(id) == 0 and @last_ejection(id) == 0s }
   claim every other: Id { other == id or @keeps_counts_of(other, old self) }
 
   if @roster.members.has(id) { fail :already_added }
@@ -168,6 +176,7 @@ pub fn Balancer.pick(edit self, now: MonotonicTime, random_number: u64) -> Job<I
   // The chosen endpoint gets one new job, and no other count changes.
   claim if result is some(job) {
     @is_outstanding(job)
+      and @is_judged(job)
       and not (old self).is_outstanding(job)
       and @counts_rose(job.endpoint, old self, assigned: 1, completed: 0)
   }
@@ -261,7 +270,19 @@ pub fn Balancer.finish(
     other == job or @is_outstanding(other) == (old self).is_outstanding(other)
   }
 
-  claim every other: Id { other == job.endpoint or @keeps_counts_of(other, old self) }
+  claim every other: Id {
+    other == job.endpoint
+      or (@keeps_counts_of(other, old self) and @keeps_record_of(other, old self))
+  }
+
+  // If the job is judged, a failure adds one to its endpoint's run and a success ends the run.
+  claim if result is :recorded | :drained {
+    @run_of_failures(job.endpoint) == (old self).run_after(job, outcome)
+      and @keeps_ejections_of(job.endpoint, old self)
+  }
+
+  // An ejection ends the run too, and excuses all of the jobs that were assigned before it.
+  claim if result is :ejected { @has_clean_slate(job.endpoint) }
 
   if not @is_outstanding(job) { return :ignored }
   is_failure = @roster.complete(job.endpoint, job.number, outcome)
@@ -280,6 +301,11 @@ fn Balancer.eject_if_earned(edit self, id: Id, now: MonotonicTime) -> Bool {
   claim @next_job == old @next_job
   claim every other: Id {
     @keeps_counts_of(other, old self) and @is_draining(other) == (old self).is_draining(other)
+  }
+
+  claim if result { @has_clean_slate(id) }
+  claim every other: Id {
+    (result and other == id) or @keeps_record_of(other, old self)
   }
 
   if @roster.members[id].failures_in_a_row < @settings.failures_to_eject { return false }

@@ -99,6 +99,13 @@ These are proved for Int and Text ids, with any settings, times and random numbe
   only if there's no such endpoint, and then assigns nothing.
 - A draining endpoint keeps draining until it's resumed or removed.
 - After every call, the ejected share is within the cap.
+- A report ejects an endpoint, and returns `:ejected`, just when it adds a failure to a run that's
+  then `failures_to_eject` or longer, and the cap has room. The period is as the settings describe.
+- An ejection lasts until its time, unless you drain or remove that endpoint, or doing so to another
+  leaves the cap no room for it. Then no more return than have to, and those are the ones due
+  soonest.
+- An active endpoint stays active, and keeps its warmth, until it's ejected, drained or removed.
+- A report returns `:drained` just when it ends the last job of a draining endpoint.
 - An endpoint's outstanding count is its assignments minus its completions. A pick adds one
   assignment, a job's first report adds one completion, and nothing else changes them while the
   endpoint remains.
@@ -118,8 +125,8 @@ These are proved for Int and Text ids, with any settings, times and random numbe
 - No index or sum can fail, short of a count that overflows.
 
 ## What's only tested
-- When an ejection is earned, how long it lasts, who returns early, and whether a report
-  returns `:recorded`, `:ejected` or `:drained`. These are compared with a plain model.
+- Which endpoint returns early if several are due back at the same time. That's compared with a
+  plain model, as every call is.
 - The warm-up curve, the tiers' exact shares and the evenness of load, which are statistical. That
   includes that a tier of failing members does get its 1%.
 - That the same inputs give the same choices. The package reads no clock or random source.

@@ -121,3 +121,14 @@ pub spec fn Member.run_after(self, job: Int, outcome: Outcome) -> Int {
     :canceled => @failures_in_a_row
   }
 }
+
+// How long an active member would be ejected for: the first period if it's new or forgiven, and
+// otherwise twice its last, within the limits.
+pub spec fn Member.next_ejection(self, settings: Settings, now: MonotonicTime) -> Duration {
+  is_forgiven = @state is :active(since) and max(now - since, 0s) >= settings.forgive_after
+  if @last_ejection == 0s or is_forgiven or settings.max_ejection <= settings.first_ejection {
+    return settings.first_ejection
+  }
+
+  min(max(@last_ejection * 2, settings.first_ejection), settings.max_ejection)
+}

@@ -51,6 +51,11 @@ pub fn Roster.add(edit self, id: Id, priority: Int, now: MonotonicTime) {
 pub fn Roster.remove(edit self, id: Id) {
   require @members.has(id)
 
+  claim not @members.has(id)
+  claim every other: Id {
+    other == id or identical(@members.get(other), (old @members).get(other))
+  }
+
   member = @members[id]
   @tiers.remove(member.priority, id)
   @ejections.cancel(id)
@@ -141,7 +146,9 @@ pub fn Roster.complete(edit self, id: Id, job: Int, outcome: Outcome) -> Bool {
 
 // Draining endpoints can't take work, so they mustn't make room for more ejections.
 pub fn Roster.ejection_cap(self, settings: Settings) -> Size {
-  claim result * 100 <= (@members.size - @draining) * settings.max_ejected_percent
+  claim result * 100
+    <= (@members.size - @draining) * settings.max_ejected_percent
+    < (result + 1) * 100
 
   settings.ejection_cap(@members.size - @draining)
 }
@@ -153,7 +160,9 @@ pub fn Roster.eject(edit self, id: Id, settings: Settings, now: MonotonicTime, n
   claim @members.size == old @members.size and @draining == old @draining
   claim @ejected == old @ejected + 1
   claim @members[id].failures_in_a_row == 0 and @members[id].first_judged_job == next_job
-  claim @ejected_until(id) is not none and @members[id].has_work_of((old @members)[id])
+  claim @members[id].last_ejection == (old @members)[id].next_ejection(settings, now)
+  claim @ejected_until(id) == now + @members[id].last_ejection
+  claim @members[id].has_work_of((old @members)[id])
   claim every other: Id {
     other == id or identical(@members.get(other), (old @members).get(other))
   }
@@ -168,6 +177,9 @@ pub fn Roster.eject(edit self, id: Id, settings: Settings, now: MonotonicTime, n
 pub fn Roster.next_due(self) -> (Id, MonotonicTime)? {
   claim if result is some((id, until)) { @ejected_until(id) == until }
   claim if result is none { @ejected == 0 }
+  claim every id: Id {
+    if @ejected_until(id) is some(until) { result is some((_, earliest)) and earliest <= until }
+  }
 
   @ejections.first()
 }
@@ -197,6 +209,9 @@ pub fn Roster.enforce_cap(edit self, settings: Settings, now: MonotonicTime) {
   claim @only_readmitted_since(old self, now)
   claim @ejected == min(old @ejected, (old self).ejection_cap(settings))
   claim @ejected * 100 <= (@members.size - @draining) * settings.max_ejected_percent
+  claim @readmitted_in_order_since(old self)
+  claim identical(@members, old @members)
+    or (@ejected + 1) * 100 > (@members.size - @draining) * settings.max_ejected_percent
 
   cap = @ejection_cap(settings)
   while @ejected > cap and @next_due() is some((id, _)) {
@@ -272,4 +287,17 @@ pub spec fn Roster.only_readmitted_since(self, before: Roster<Id>, now: Monotoni
         not @members.has(id)
       }
     }
+}
+
+// No endpoint that was readmitted was due back later than one that's still ejected.
+pub spec fn Roster.readmitted_in_order_since(self, before: Roster<Id>) -> Bool {
+  every back: Id {
+    every out: Id {
+      if before.ejected_until(back) is some(due)
+          and @is_active(back)
+          and @ejected_until(out) is some(until) {
+        due <= until
+      }
+    }
+  }
 }

@@ -11,6 +11,70 @@ pub spec fn Balancer.is_draining(self, id: Id) -> Bool {
   @roster.members.get(id) is some(member) and member.state is :draining
 }
 
+pub spec fn Balancer.state_of(self, id: Id) -> State? { @roster.members.get(id)?.state }
+
+// An endpoint's state once the ejections that have run out by `now` have ended.
+pub spec fn Balancer.state_at(self, id: Id, now: MonotonicTime) -> State? {
+  if @state_of(id) is some(:ejected(until)) and until <= now {
+    State.active(now)
+  } else {
+    @state_of(id)
+  }
+}
+
+// Whether each endpoint that's ejected in `other` is ejected here, until the same time.
+pub spec fn Balancer.has_every_ejection_of(self, other: Balancer<Id>) -> Bool {
+  every id: Id {
+    if other.state_of(id) is some(:ejected(_)) { @state_of(id) == other.state_of(id) }
+  }
+}
+
+// Whether one more ejection would exceed the configured fraction.
+pub spec fn Balancer.is_at_cap(self) -> Bool {
+  ejected = @roster.members.values().count(member => member.state is :ejected(_))
+  pool = @roster.members.values().count(member => member.state is not :draining)
+  (ejected + 1) * 100 > pool * @settings.max_ejected_percent
+}
+
+// Whether an endpoint's state is as it was, or else it was readmitted early because the cap has no
+// room for it, and none that's still ejected was due back sooner.
+pub spec fn Balancer.keeps_state_unless_capped(
+  self,
+  id: Id,
+  before: Balancer<Id>,
+  now: MonotonicTime,
+) -> Bool {
+  @state_of(id) == before.state_of(id)
+    or (before.state_of(id) is some(:ejected(due))
+      and @state_of(id) == State.active(now)
+      and @is_at_cap()
+      and every other: Id {
+        if @state_of(other) is some(:ejected(until)) { due <= until }
+      })
+}
+
+// Whether this report would count as a failure, and bring its endpoint's run to the limit or
+// beyond.
+pub spec fn Balancer.earns_ejection(self, job: Job<Id>, outcome: Outcome) -> Bool {
+  outcome is :failed
+    and @is_outstanding(job)
+    and @is_judged(job)
+    and @run_of_failures(job.endpoint) is some(run)
+    and run + 1 >= @settings.failures_to_eject
+}
+
+// Whether an endpoint is out from `now`, for the period that its record called for.
+pub spec fn Balancer.was_just_ejected(
+  self,
+  id: Id,
+  before: Balancer<Id>,
+  now: MonotonicTime,
+) -> Bool {
+  was = before.roster.members.get(id) else return false
+  period = was.next_ejection(@settings, now)
+  @state_of(id) == State.ejected(now + period) and @last_ejection(id) == period
+}
+
 // Whether a job's number has been given out, and it's no longer outstanding.
 pub spec fn Balancer.is_over(self, job: Job<Id>) -> Bool {
   job.number < @next_job and not @is_outstanding(job)

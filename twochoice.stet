@@ -50,6 +50,11 @@ pub type Balancer<Id: Key + Copy + Owned> {
   claim every pub method except [resume, remove] { @ends_no_drain_of(old self) }
   // Only these calls change an endpoint's counts.
   claim every pub method except [add, remove, pick, finish] { @keeps_all_counts_of(old self) }
+  // Only a report begins an ejection, and only these calls can end one.
+  claim every pub method except [finish] { (old self).has_every_ejection_of(self) }
+  claim every pub method except [remove, drain, pick, finish, readmit_due] {
+    @has_every_ejection_of(old self)
+  }
   // Only a report changes an endpoint's run of failures, or its record of ejections.
   claim every pub method except [finish] { @keeps_all_records_of(old self) }
   // No ejection excuses a job that's assigned after it.
@@ -106,6 +111,9 @@ pub fn Balancer.add(edit self, id: Id, now: MonotonicTime, priority: Int = 0) fa
 
   claim if succeeds { @run_of_failures(id) == 0 and @last_ejection(id) == 0s }
   claim every other: Id { other == id or @keeps_counts_of(other, old self) }
+  claim every other: Id {
+    other == id or @state_of(other) == (old self).state_of(other)
+  }
 
   if @roster.members.has(id) { fail :already_added }
   @roster.add(id, priority, now)
@@ -122,6 +130,11 @@ pub fn Balancer.remove(edit self, id: Id, now: MonotonicTime) fails Problem {
     if other != id and (old self).is_draining(other) { @is_draining(other) }
   }
 
+  claim if fails { identical(self, old self) }
+  claim every other: Id {
+    other == id or @keeps_state_unless_capped(other, old self, now)
+  }
+
   if not @roster.members.has(id) { fail :unknown_endpoint }
   @roster.remove(id)
   @roster.enforce_cap(@settings, now)
@@ -133,6 +146,10 @@ pub fn Balancer.remove(edit self, id: Id, now: MonotonicTime) fails Problem {
 pub fn Balancer.drain(edit self, id: Id, now: MonotonicTime) -> Size fails Problem {
   claim fails == ((old self).status(id) is none)
   claim if succeeds { @is_draining(id) and @status(id)?.outstanding == result }
+  claim if fails { identical(self, old self) }
+  claim every other: Id {
+    other == id or @keeps_state_unless_capped(other, old self, now)
+  }
 
   if not @roster.members.has(id) { fail :unknown_endpoint }
   @roster.set_state(id, :draining)
@@ -143,9 +160,14 @@ pub fn Balancer.drain(edit self, id: Id, now: MonotonicTime) -> Size fails Probl
 // Puts a draining endpoint back in service, where it warms up again. Any other is left as it is.
 pub fn Balancer.resume(edit self, id: Id, now: MonotonicTime) fails Problem {
   claim fails == ((old self).status(id) is none)
-  claim if (old self).is_draining(id) { @roster.is_active(id) } else { identical(self, old self) }
+  claim if (old self).is_draining(id) {
+    @state_of(id) == State.active(now)
+  } else {
+    identical(self, old self)
+  }
+
   claim every other: Id {
-    other == id or @is_draining(other) == (old self).is_draining(other)
+    other == id or @state_of(other) == (old self).state_of(other)
   }
 
   member = @roster.members.get(id) else fail :unknown_endpoint
@@ -163,6 +185,9 @@ pub fn Balancer.pick(edit self, now: MonotonicTime, random_number: u64) -> Job<I
   claim if result is none {
     every id: Id { not (old self).is_eligible(id, now) }
   }
+
+  // The ejections that have run out end, and no other endpoint's state changes.
+  claim every id: Id { @state_of(id) == (old self).state_at(id, now) }
 
   // A lower tier only gets work while all of those above it are short of healthy members.
   claim if result is some(job) { @is_short_above(job.endpoint) }
@@ -284,6 +309,36 @@ pub fn Balancer.finish(
   // An ejection ends the run too, and excuses all of the jobs that were assigned before it.
   claim if result is :ejected { @has_clean_slate(job.endpoint) }
 
+  // An endpoint is ejected just when it has earned that and the cap has room, and then it's out for
+  // its whole period.
+  claim if result is :ejected {
+    (old self).earns_ejection(job, outcome) and @was_just_ejected(job.endpoint, old self, now)
+  } else {
+    @state_of(job.endpoint) == (old self).state_of(job.endpoint)
+      and if (old self).earns_ejection(job, outcome) { @is_at_cap() }
+  }
+
+  claim if result is :ejected {
+    @state_of(job.endpoint) is some(:ejected(until)) and until >= now + @settings.first_ejection
+  }
+
+  // To make room, the ejections that have run out end. No other endpoint's state changes.
+  claim every other: Id {
+    other == job.endpoint
+      or @state_of(other)
+        == if (old self).earns_ejection(job, outcome) {
+          (old self).state_at(other, now)
+        } else {
+          (old self).state_of(other)
+        }
+  }
+
+  // A draining endpoint's last report says so, and no other does.
+  claim (result is :drained)
+    == ((old self).is_outstanding(job)
+      and @is_draining(job.endpoint)
+      and @status(job.endpoint)?.outstanding == 0)
+
   if not @is_outstanding(job) { return :ignored }
   is_failure = @roster.complete(job.endpoint, job.number, outcome)
   if is_failure and @eject_if_earned(job.endpoint, now) { return :ejected }
@@ -298,12 +353,20 @@ fn Balancer.eject_if_earned(edit self, id: Id, now: MonotonicTime) -> Bool {
   require @roster.members.has(id)
   proved require @roster.is_active(id)
 
-  claim @next_job == old @next_job
-  claim every other: Id {
-    @keeps_counts_of(other, old self) and @is_draining(other) == (old self).is_draining(other)
+  spec is_earned = (old @roster.members)[id].failures_in_a_row >= (old @settings).failures_to_eject
+
+  claim @next_job == old @next_job and @keeps_all_counts_of(old self)
+  claim if result {
+    is_earned and @has_clean_slate(id) and @was_just_ejected(id, old self, now)
   }
 
-  claim if result { @has_clean_slate(id) }
+  claim if is_earned and not result { @is_at_cap() }
+  claim every other: Id {
+    (result and other == id)
+      or @state_of(other)
+        == if is_earned { (old self).state_at(other, now) } else { (old self).state_of(other) }
+  }
+
   claim every other: Id {
     (result and other == id) or @keeps_record_of(other, old self)
   }
@@ -319,7 +382,11 @@ fn Balancer.eject_if_earned(edit self, id: Id, now: MonotonicTime) -> Bool {
 
 // Ends the ejections that have run out. `pick` does this itself, so it's only needed to bring
 // `status` up to date while there's no work.
-pub fn Balancer.readmit_due(edit self, now: MonotonicTime) { @roster.readmit_due(now) }
+pub fn Balancer.readmit_due(edit self, now: MonotonicTime) {
+  claim every id: Id { @state_of(id) == (old self).state_at(id, now) }
+
+  @roster.readmit_due(now)
+}
 
 // When the next ejection runs out, which is a good time to try again if nothing was eligible.
 pub fn Balancer.next_readmission(self) -> MonotonicTime? { @roster.next_due()?.1 }

@@ -119,16 +119,19 @@ These are proved for Int and Text ids, with any settings, times and random numbe
   fairly beat: one that would be busier for its warmth with one more job, and that has at least as
   many jobs if they're equally warm.
 - A tier gets work only if each one above it has no healthy member, or too few for the threshold.
+- A tier is drawn by a roll of up to a million values, and each tier gets the job for just as many
+  of them as its share under Failover. So a lower tier does take over from one that's partly
+  healthy, and a tier of failing members does get its 1% if those above leave that much.
 - While some tier has enough healthy members to carry all of the work, one with no healthy member
-  gets at most 1% of it. That's at most 10,000 of the million values of the roll that draws a tier,
-  so it relies on your random numbers being random.
+  gets at most 1% of the rolls. The first tier that has an active member gets at most 1% too, or
+  else no more for each healthy member than it would at the threshold.
 - No index or sum can fail, short of a count that overflows.
 
 ## What's only tested
 - Which endpoint returns early if several are due back at the same time. That's compared with a
   plain model, as every call is.
-- The warm-up curve, the tiers' exact shares and the evenness of load, which are statistical. That
-  includes that a tier of failing members does get its 1%.
+- The warm-up curve and the evenness of load, which are statistical. So is a tier's share of real
+  work, which only follows its share of the rolls if your random numbers are random.
 - That the same inputs give the same choices. The package reads no clock or random source.
 
 Two things are checked at run time, and would panic: that a draw lands in some tier, and that only

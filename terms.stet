@@ -180,8 +180,45 @@ pub spec fn Balancer.is_short_above(self, id: Id) -> Bool {
 
 pub spec fn Balancer.is_short(self, priority: Int) -> Bool {
   healthy = @healthy_in_tier(priority)
-  size = @roster.active_in_tier(priority) + @roster.inactive_in_tier(priority)
-  healthy == 0 or healthy * 100 < size * @settings.failover_percent
+  healthy == 0 or healthy * 100 < @size_of_tier(priority) * @settings.failover_percent
+}
+
+// The millionths of the work that a tier can carry.
+pub spec fn Balancer.share_of(self, priority: Int) -> Int {
+  tiers.share_for(
+    @roster.active_in_tier(priority),
+    @healthy_in_tier(priority),
+    @size_of_tier(priority),
+    @settings.failover_percent,
+  )
+}
+
+// Whether the random number's first roll is one of those that an endpoint's tier takes.
+pub spec fn Balancer.rolls_tier_of(self, id: Id, random_number: u64) -> Bool {
+  member = @roster.members.get(id) else return false
+  threshold = @settings.failover_percent
+  roll = tiers.next_roll(random.new(random_number), @roster.tiers.roll_count(threshold))
+  0 <= roll - @roster.tiers.rolls_above(member.priority, threshold) < @share_of(member.priority)
+}
+
+// While some tier could carry everything, the first tier's survivors mustn't be overloaded. So an
+// endpoint that's in it is only chosen by the first 1% of the rolls, or by as many as leave each
+// healthy member with the load that it would have at the threshold.
+pub spec fn Balancer.spares_first_tier(self, id: Id, random_number: u64) -> Bool {
+  opaque
+  member = @roster.members.get(id) else return false
+  is_first = every above: Int {
+    above >= member.priority or @roster.active_in_tier(above) == 0
+  }
+
+  roll = tiers.next_roll(random.new(random_number), 1_000_000)
+  if is_first and any priority: Int { not @is_short(priority) } {
+    roll < 10_000
+      or roll * @size_of_tier(member.priority) * @settings.failover_percent
+        < 1_000_000 * @healthy_in_tier(member.priority) * 100
+  } else {
+    true
+  }
 }
 
 // Whether an endpoint's tier has a healthy member, or every tier is short, or else the random
@@ -195,6 +232,10 @@ pub spec fn Balancer.may_draw_tier_of(self, id: Id, random_number: u64) -> Bool 
         member.priority,
         @settings.failover_percent,
       ))
+}
+
+pub spec fn Balancer.size_of_tier(self, priority: Int) -> Int {
+  @roster.active_in_tier(priority) + @roster.inactive_in_tier(priority)
 }
 
 pub spec fn Balancer.healthy_in_tier(self, priority: Int) -> Int {

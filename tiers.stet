@@ -1,5 +1,7 @@
 // Groups endpoints by priority, and decides which group gets a job.
 
+part proofs/tiers
+
 import random
 import sorted { Entry, SortedMap }
 import ./settings { Percent }
@@ -88,6 +90,13 @@ pub fn Tiers.draw(self, threshold: Percent, edit rng: random.Rng) -> read Entry<
     }
   }
 
+  // The roll is one of those that the tier takes.
+  claim if result is some(tier) {
+    0
+      <= next_roll(old rng, @roll_count(threshold)) - @rolls_above(tier.key, threshold)
+      < tier.value.share(threshold)
+  }
+
   // While some tier can carry everything, one with no healthy member gets at most 1% of the rolls.
   claim if result is some(tier) and tier.value.failing.size == tier.value.eligible.size {
     if any priority: Int { not @is_short(priority, threshold) } {
@@ -103,8 +112,7 @@ pub fn Tiers.draw(self, threshold: Percent, edit rng: random.Rng) -> read Entry<
   for entry in @by_priority.iter() {
     invariant 0 <= roll < all_work
     invariant roll
-      == first_roll
-        - @capacity_of_first(@by_priority.entries().size - _rest.entries().size, threshold)
+      == first_roll - @rolls_of_first(@by_priority.entries().size - _rest.entries().size, threshold)
 
     // A tier that can carry everything takes any roll, so those that were passed are short.
     invariant every passed in @by_priority.entries()[
@@ -114,7 +122,15 @@ pub fn Tiers.draw(self, threshold: Percent, edit rng: random.Rng) -> read Entry<
     }
 
     share = entry.value.capacity(threshold)
-    if roll < share { return entry }
+    if roll < share {
+      proof above_means_before(
+        self,
+        @by_priority.entries().size - _rest.entries().size - 1,
+        threshold,
+      )
+      return entry
+    }
+
     roll -= share
   }
 
@@ -124,6 +140,7 @@ pub fn Tiers.draw(self, threshold: Percent, edit rng: random.Rng) -> read Entry<
 // The share of the work that all of the tiers can carry.
 fn Tiers.total_capacity(self, threshold: Percent) -> Int {
   claim 0 <= result <= all_work
+  claim result == @roll_count(threshold)
   claim if result == 0 {
     every entry in @by_priority.entries() { entry.value.eligible.size == 0 }
   }
@@ -133,6 +150,9 @@ fn Tiers.total_capacity(self, threshold: Percent) -> Int {
 
   var total = 0
   for entry in @by_priority.iter() {
+    invariant total
+      == @rolls_of_first(@by_priority.entries().size - _rest.entries().size, threshold)
+
     total += entry.value.capacity(threshold)
     if total >= all_work { return all_work }
   }
@@ -144,6 +164,7 @@ fn Tiers.total_capacity(self, threshold: Percent) -> Int {
 // there it shrinks in step with the healthy members, so that each one's load stops growing.
 fn Tier.capacity(self, threshold: Percent) -> Int {
   claim 0 <= result <= all_work
+  claim result == @share(threshold)
   claim (result == 0) == (@eligible.size == 0)
   claim if @failing.size == @eligible.size { result * 100 <= all_work }
   claim (result < all_work) == @is_short(threshold)
@@ -170,6 +191,39 @@ pub spec fn Tiers.is_short(self, priority: Int, threshold: Int) -> Bool {
   if @by_priority.get(priority) is some(tier) { tier.is_short(threshold) } else { true }
 }
 
+// The millionths of the work that a tier of `size` members can carry, as README.md gives them.
+pub spec fn share_for(active: Int, healthy: Int, size: Int, threshold: Int) -> Int {
+  claim 0 <= result <= 1_000_000
+
+  if active == 0 { return 0 }
+  if healthy <= 0 { return 10_000 }
+  if healthy * 100 >= size * threshold { return 1_000_000 }
+  max(healthy * 100 * 1_000_000 / (size * threshold), 1)
+}
+
+pub spec fn Tier.share(self, threshold: Int) -> Int {
+  claim 0 <= result <= 1_000_000
+
+  share_for(
+    @eligible.size,
+    @eligible.size - @failing.size,
+    @eligible.size + @sidelined.size,
+    threshold,
+  )
+}
+
+// The tiers divide the rolls among them in order, each taking as many as its share. This is how
+// many are taken before a tier's turn.
+pub spec fn Tiers.rolls_above(self, priority: Int, threshold: Int) -> Int {
+  @by_priority.entries()
+    .sum(entry => if entry.key < priority { entry.value.share(threshold) } else { 0 })
+}
+
+// There are a million rolls, or as many as the tiers take if that's fewer.
+pub spec fn Tiers.roll_count(self, threshold: Int) -> Int {
+  min(@by_priority.entries().sum(entry => entry.value.share(threshold)), 1_000_000)
+}
+
 // Whether the generator's next roll is among the hundredth of all rolls that come just after those
 // of the tiers above this one. Which rolls those are doesn't depend on the generator.
 pub spec fn Tiers.is_one_in_a_hundred(
@@ -178,20 +232,17 @@ pub spec fn Tiers.is_one_in_a_hundred(
   priority: Int,
   threshold: Percent,
 ) -> Bool {
-  opaque
-  any at, entry in @by_priority.entries() {
-    entry.key == priority
-      and 0 <= next_roll(rng) - @capacity_of_first(at, threshold) < all_work / 100
-  }
+  0 <= next_roll(rng, 1_000_000) - @rolls_above(priority, threshold) < 10_000
 }
 
-spec fn next_roll(rng: random.Rng) -> Int {
+// The generator's next number below `count`, each of which is equally likely.
+pub spec fn next_roll(rng: random.Rng, count: Int) -> Int {
   var next = rng
-  next.below(all_work)
+  next.below(count.clamp(1, 1_000_000))
 }
 
-spec fn Tiers.capacity_of_first(self, count: Int, threshold: Percent) -> Int {
-  @by_priority.entries().first_items(count).sum(entry => entry.value.capacity(threshold))
+spec fn Tiers.rolls_of_first(self, count: Int, threshold: Int) -> Int {
+  @by_priority.entries().first_items(count).sum(entry => entry.value.share(threshold))
 }
 
 pub spec fn Tiers.has_eligible(self, priority: Int, id: Id) -> Bool {

@@ -5,8 +5,8 @@
 
 pub module
 
-// The definitions that the claims are written in.
-part terms
+// The definitions that the claims are written in, and their lemmas.
+part terms, proofs/twochoice
 
 // A panic in a balancer that tasks share would end the whole program.
 must only panic explicitly
@@ -16,6 +16,7 @@ import ./choice
 import ./member as membership { Stamp }
 import ./roster { Roster }
 import ./settings as config
+import ./tiers
 
 pub type Settings = config.Settings
 pub type Percent = config.Percent
@@ -192,6 +193,11 @@ pub fn Balancer.pick(edit self, now: MonotonicTime, random_number: u64) -> Job<I
   // A lower tier only gets work while all of those above it are short of healthy members.
   claim if result is some(job) { @is_short_above(job.endpoint) }
 
+  // Each tier gets exactly its share of the rolls, so a lower one does take over from one that's
+  // short.
+  claim if result is some(job) { @rolls_tier_of(job.endpoint, random_number) }
+  claim if result is some(job) { @spares_first_tier(job.endpoint, random_number) }
+
   // A tier with no healthy member gets at most 1% of the work while another can carry it all.
   claim if result is some(job) { @may_draw_tier_of(job.endpoint, random_number) }
 
@@ -234,6 +240,8 @@ pub fn Balancer.pick(edit self, now: MonotonicTime, random_number: u64) -> Job<I
 fn Balancer.choose(self, now: MonotonicTime, random_number: u64) -> Id? {
   claim if result is some(id) { @roster.is_active(id) and @is_short_above(id) }
   claim if result is some(id) { @may_draw_tier_of(id, random_number) }
+  claim if result is some(id) { @rolls_tier_of(id, random_number) }
+  claim if result is some(id) { @spares_first_tier(id, random_number) }
   claim if result is some(id) { @has_beaten_a_rival(id, now, new_jobs: 0) }
   claim if result is none {
     every id: Id { not @roster.is_active(id) }
@@ -256,6 +264,8 @@ fn Balancer.choose(self, now: MonotonicTime, random_number: u64) -> Id? {
     @is_short(priority) == @roster.tiers.is_short(priority, @settings.failover_percent)
   }
 
+  prove @share_of(tier.key) == tier.value.share(@settings.failover_percent)
+
   eligible = tier.value.eligible
   (first_at, second_at) = choice.draw_two(eligible.size, edit rng)
   first = eligible.key_at(first_at)
@@ -264,6 +274,10 @@ fn Balancer.choose(self, now: MonotonicTime, random_number: u64) -> Id? {
   // Both candidates come from the tier that was drawn.
   prove @roster.is_in_tier(first, tier.key) and @roster.is_in_tier(second, tier.key)
   prove @may_draw_tier_of(first, random_number) and @may_draw_tier_of(second, random_number)
+
+  prove @rolls_tier_of(first, random_number) and @rolls_tier_of(second, random_number)
+  proof rolls_spare_first_tier(self, first, random_number)
+  proof rolls_spare_first_tier(self, second, random_number)
 
   first_load = @roster.members[first].load(@settings, now)
   second_load = @roster.members[second].load(@settings, now)

@@ -115,9 +115,11 @@ These are proved for Int and Text ids, with any settings, times and random numbe
 - An endpoint's run of failures starts at 0, and only a report of one of its own jobs changes it. A
   failure adds one, and a success or an ejection ends it. A report leaves it alone if the job was
   canceled or is from before its latest ejection, or if the endpoint isn't active.
-- Unless the chosen endpoint is the only eligible one in its tier, there's another that it could
-  fairly beat: one that would be busier for its warmth with one more job, and that has at least as
-  many jobs if they're equally warm.
+- The work goes to one of the two endpoints that your random number draws from the tier, whatever
+  their loads. They're different unless the tier has only one that's eligible. If they're equally
+  warm, the busier one never wins. Otherwise the winner has less work for its warmth than the other
+  would with one more job.
+- Warmth rises in a straight line, from `initial_percent` to full at `warm_up`, in steps of 0.1%.
 - A tier gets work only if each one above it has no healthy member, or too few for the threshold.
 - A tier is drawn by a roll of up to a million values, and each tier gets the job for just as many
   of them as its share under Failover. So a lower tier does take over from one that's partly
@@ -130,7 +132,8 @@ These are proved for Int and Text ids, with any settings, times and random numbe
 ## What's only tested
 - Which endpoint returns early if several are due back at the same time. That's compared with a
   plain model, as every call is.
-- The warm-up curve and the evenness of load, which are statistical. So is a tier's share of real
+- How near ties are broken, a newcomer's share and the evenness of load, which are statistical.
+  So is a tier's share of real
   work, which only follows its share of the rolls if your random numbers are random.
 - That the same inputs give the same choices. The package reads no clock or random source.
 

@@ -14,6 +14,7 @@ pub fn draw_two(size: Size, edit rng: random.Rng) -> (Int, Int) {
 
   claim 0 <= result.0 < size and 0 <= result.1 < size
   claim size == 1 or result.0 != result.1
+  claim result == next_two(old rng, size)
 
   if size == 1 { return (0, 0) }
   first = rng.below(size)
@@ -32,6 +33,16 @@ pub fn is_lighter(a: Load, b: Load, edit rng: random.Rng) -> Bool {
   a_parts = i128(a.outstanding) * parts_per_job + rng.below(parts_per_job)
   b_parts = i128(b.outstanding) * parts_per_job + rng.below(parts_per_job)
   a_parts * b.warmth < b_parts * a.warmth
+}
+
+// The generator's next number is the first position, and the one after that counts through the
+// others. So every pair of different positions is equally likely.
+pub spec fn next_two(rng: random.Rng, size: Size) -> (Int, Int) {
+  if size < 2 { return (0, 0) }
+  var next = rng
+  first = next.below(size)
+  rank = next.below(size - 1)
+  (first, rank + Int(rank >= first))
 }
 
 // For its warmth, the winner has less work than the loser would have with one more job. If they're

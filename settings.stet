@@ -35,6 +35,12 @@ pub const fully_warm = 1000
 internal fn Settings.warmth(self, age: Duration) -> Warmth {
   claim never panics
   claim (result == fully_warm) == (max(age, 0s) >= @warm_up or @initial_percent == 100)
+  claim if max(age, 0s) < @warm_up {
+    start = max(@initial_percent * 10, 1)
+    (result - start) * @warm_up.micros()
+      <= (1000 - start) * max(age, 0s).micros()
+      < (result - start + 1) * @warm_up.micros()
+  }
 
   elapsed = max(age, 0s)
   if elapsed >= @warm_up { return fully_warm }

@@ -242,11 +242,36 @@ pub spec fn Balancer.healthy_in_tier(self, priority: Int) -> Int {
   @roster.active_in_tier(priority) - @roster.failing_in_tier(priority)
 }
 
-// `new_jobs` is how many the endpoint has been given since the comparison.
-pub spec fn Balancer.has_beaten_a_rival(self, id: Id, now: MonotonicTime, new_jobs: Int) -> Bool {
-  @roster.members.get(id) is some(member)
-    and (@roster.active_in_tier(member.priority) == 1
-      or any rival: Id { rival != id and @may_beat(id, rival, now, new_jobs) })
+// The two members of a tier that a random number draws, after the roll that draws a tier. Their
+// loads and warmth play no part in it.
+pub spec fn Balancer.candidates(self, priority: Int, random_number: u64) -> (Id, Id)? {
+  rng = tiers.after_roll(
+    random.new(random_number),
+    @roster.tiers.roll_count(@settings.failover_percent),
+  )
+  size = try Size.of(@roster.tiers.eligible_count(priority))
+  (first, second) = choice.next_two(rng, size)
+  (try @roster.tiers.eligible_at(priority, first), try @roster.tiers.eligible_at(priority, second))
+}
+
+// Whether an endpoint is one of the two that were drawn, and beat the other. They're the same only
+// if it's its tier's one active member. `new_jobs` is how many it has been given since.
+pub spec fn Balancer.won_its_draw(
+  self,
+  id: Id,
+  now: MonotonicTime,
+  random_number: u64,
+  new_jobs: Int,
+) -> Bool {
+  member = @roster.members.get(id) else return false
+  (first, second) = @candidates(member.priority, random_number) else return false
+  rival = if id == first { second } else { first }
+  (id == first or id == second)
+    and if rival == id {
+      @roster.active_in_tier(member.priority) == 1
+    } else {
+      @may_beat(id, rival, now, new_jobs)
+    }
 }
 
 spec fn Balancer.may_beat(self, id: Id, rival: Id, now: MonotonicTime, new_jobs: Int) -> Bool {

@@ -97,6 +97,8 @@ pub fn Tiers.draw(self, threshold: Percent, edit rng: random.Rng) -> read Entry<
       < tier.value.share(threshold)
   }
 
+  claim if result is not none { identical(rng, after_roll(old rng, @roll_count(threshold))) }
+
   // While some tier can carry everything, one with no healthy member gets at most 1% of the rolls.
   claim if result is some(tier) and tier.value.failing.size == tier.value.eligible.size {
     if any priority: Int { not @is_short(priority, threshold) } {
@@ -239,6 +241,18 @@ pub spec fn Tiers.is_one_in_a_hundred(
 pub spec fn next_roll(rng: random.Rng, count: Int) -> Int {
   var next = rng
   next.below(count.clamp(1, 1_000_000))
+}
+
+pub spec fn after_roll(rng: random.Rng, count: Int) -> random.Rng {
+  var next = rng
+  _ = next.below(count.clamp(1, 1_000_000))
+  next
+}
+
+// A tier keeps its eligible members in an order, and this is the one at a position.
+pub spec fn Tiers.eligible_at(self, priority: Int, at: Int) -> Id? {
+  tier = @by_priority.get(priority) else return none
+  if 0 <= at < tier.eligible.size { tier.eligible.key_at(at) } else { none }
 }
 
 spec fn Tiers.rolls_of_first(self, count: Int, threshold: Int) -> Int {

@@ -201,8 +201,8 @@ pub fn Balancer.pick(edit self, now: MonotonicTime, random_number: u64) -> Job<I
   // A tier with no healthy member gets at most 1% of the work while another can carry it all.
   claim if result is some(job) { @may_draw_tier_of(job.endpoint, random_number) }
 
-  // The choice beat another active member of its tier, unless it's the only one.
-  claim if result is some(job) { @has_beaten_a_rival(job.endpoint, now, new_jobs: 1) }
+  // The work goes to the less loaded of the two endpoints that the random number drew.
+  claim if result is some(job) { @won_its_draw(job.endpoint, now, random_number, new_jobs: 1) }
 
   // The chosen endpoint gets one new job, and no other count changes.
   claim if result is some(job) {
@@ -242,7 +242,7 @@ fn Balancer.choose(self, now: MonotonicTime, random_number: u64) -> Id? {
   claim if result is some(id) { @may_draw_tier_of(id, random_number) }
   claim if result is some(id) { @rolls_tier_of(id, random_number) }
   claim if result is some(id) { @spares_first_tier(id, random_number) }
-  claim if result is some(id) { @has_beaten_a_rival(id, now, new_jobs: 0) }
+  claim if result is some(id) { @won_its_draw(id, now, random_number, new_jobs: 0) }
   claim if result is none {
     every id: Id { not @roster.is_active(id) }
   }
@@ -273,8 +273,8 @@ fn Balancer.choose(self, now: MonotonicTime, random_number: u64) -> Id? {
 
   // Both candidates come from the tier that was drawn.
   prove @roster.is_in_tier(first, tier.key) and @roster.is_in_tier(second, tier.key)
+  prove @candidates(tier.key, random_number) == (first, second)
   prove @may_draw_tier_of(first, random_number) and @may_draw_tier_of(second, random_number)
-
   prove @rolls_tier_of(first, random_number) and @rolls_tier_of(second, random_number)
   proof rolls_spare_first_tier(self, first, random_number)
   proof rolls_spare_first_tier(self, second, random_number)

@@ -20,6 +20,21 @@ test "idle endpoints share the work evenly" {
   expect shares(pool(5)).all((_, count) => is_near(count, 2000))
 }
 
+// An endpoint wins the pairs that it makes with those that are busier, and all 10 are equally
+// likely.
+test "each endpoint's share is that of the pairs in which it's the less loaded" {
+  loads = each([0, 1, 2, 3, 4], [4, 3, 2, 1, 0], [2, 4, 0, 3, 1])
+  var balancer = pool(5)
+  jobs = start_jobs(edit balancer, 100)
+  for job in jobs {
+    if status(balancer, job.endpoint).outstanding > loads[job.endpoint] {
+      balancer.finish(job, :canceled, start)
+    }
+  }
+
+  expect shares(balancer).all((id, count) => is_near(count, (4 - loads[id]) * 1000))
+}
+
 // One random choice would leave the busiest of these about 25 above the mean.
 test "work that piles up stays level" {
   var balancer = pool(100)

@@ -127,7 +127,8 @@ These are proved for Int and Text ids, with any settings, times and random numbe
 - While some tier has enough healthy members to carry all of the work, one with no healthy member
   gets at most 1% of the rolls. The first tier that has an active member gets at most 1% too, or
   else no more for each healthy member than it would at the threshold.
-- No index or sum can fail, short of a count that overflows.
+- `status`, `endpoints`, `is_outstanding` and `next_readmission` tell the truth about all of that.
+- Nothing in the package's own code panics, short of a count that overflows.
 
 ## What's only tested
 - Which endpoint returns early if several are due back at the same time. That's compared with a
@@ -136,6 +137,3 @@ These are proved for Int and Text ids, with any settings, times and random numbe
   So is a tier's share of real
   work, which only follows its share of the rolls if your random numbers are random.
 - That the same inputs give the same choices. The package reads no clock or random source.
-
-Two things are checked at run time, and would panic: that a draw lands in some tier, and that only
-an active endpoint is weighed or ejected.

@@ -42,11 +42,15 @@ pub fn Member.standing(self, failures_to_eject: Positive) -> Standing {
 }
 
 pub fn Member.load(self, settings: Settings, now: MonotonicTime) -> Load {
+  proved require @state is :active(_)
+
   Load { outstanding: @jobs.size, warmth: settings.warmth(@time_in_service(now)) }
 }
 
 fn Member.time_in_service(self, now: MonotonicTime) -> Duration {
-  :active(since) = @state else panic("only an active endpoint is drawn or ejected")
+  proved require @state is :active(_)
+
+  :active(since) = @state else never
   now - since
 }
 
@@ -76,6 +80,8 @@ pub fn Member.complete(edit self, job: Int, outcome: Outcome) -> Bool {
 
 // How long an ejection that began now would last.
 pub fn Member.ejection_period(self, settings: Settings, now: MonotonicTime) -> Period {
+  proved require @state is :active(_)
+
   settings.ejection_period(@last_ejection, @time_in_service(now))
 }
 

@@ -136,7 +136,8 @@ pub fn Tiers.draw(self, threshold: Percent, edit rng: random.Rng) -> read Entry<
     roll -= share
   }
 
-  panic("the roll is below the tiers' total capacity")
+  // The roll is below the tiers' total capacity.
+  never
 }
 
 // The share of the work that all of the tiers can carry.

@@ -403,7 +403,17 @@ pub fn Balancer.readmit_due(edit self, now: MonotonicTime) {
 }
 
 // When the next ejection runs out, which is a good time to try again if nothing was eligible.
-pub fn Balancer.next_readmission(self) -> MonotonicTime? { @roster.next_due()?.1 }
+pub fn Balancer.next_readmission(self) -> MonotonicTime? {
+  claim if result is some(earliest) {
+    any id: Id { @state_of(id) == State.ejected(earliest) }
+  }
+
+  claim every id: Id {
+    if @state_of(id) is some(:ejected(until)) { result is some(earliest) and earliest <= until }
+  }
+
+  @roster.next_due()?.1
+}
 
 // Whether a job is still waiting for its report.
 pub fn Balancer.is_outstanding(self, job: Job<Id>) -> Bool {
@@ -416,6 +426,17 @@ pub fn Balancer.is_outstanding(self, job: Job<Id>) -> Bool {
 pub fn Balancer.status(self, id: Id) -> Status? {
   claim if result is some(status) { status.outstanding == status.assigned - status.completed }
 
+  // It shows what the other claims are about.
+  claim if @roster.members.get(id) is some(member) {
+    result is some(status)
+      and status.priority == member.priority
+      and status.state == member.state
+      and status.assigned == member.assigned
+      and status.completed == member.completed
+  } else {
+    result is none
+  }
+
   member = try @roster.members.get(id)
   Status {
     priority: member.priority,
@@ -427,4 +448,9 @@ pub fn Balancer.status(self, id: Id) -> Status? {
 }
 
 // Lists every endpoint, in no particular order.
-pub fn Balancer.endpoints(self) -> List<Id> { @roster.members.keys() }
+pub fn Balancer.endpoints(self) -> List<Id> {
+  claim every id: Id { result.has(id) == (@state_of(id) is not none) }
+  claim result.size == @roster.members.size
+
+  @roster.members.keys()
+}

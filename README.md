@@ -94,7 +94,10 @@ No call but `endpoints` searches the pool. In bench/main.stet, a pick and its re
   draining and resuming it.
 
 ## What's proved
-These are proved for Int and Text ids, with any settings, times and random numbers.
+These hold for any settings, times and random numbers. `stet prove` proves them for ids that are
+Ints, Texts, or a variant of records and lists. slow/any-id.sh proves them for ids of any type, but
+takes minutes and isn't part of CI, so run it before you publish. proved.stet has the rules that span
+several calls.
 - Work only goes to an endpoint that's active, or whose ejection has run out. `pick` returns none
   only if there's no such endpoint, and then assigns nothing.
 - A draining endpoint keeps draining until it's resumed or removed.

@@ -1,0 +1,109 @@
+// Rules about several calls. Each is a function that makes the real calls, and is only here for its
+// proof. Users can't import it.
+
+import ./twochoice { Balancer, Job, Outcome, Settings, State }
+
+// The demo and the benchmark have the claims proved for Text and Int. This adds an id that's made
+// of other types.
+pub type Id = socket(Address) | path(List<u8>) | slot(Int, Bool?) | local
+pub data Address { host: Text, port: u16 }
+
+pub data Call { action: Action, now: MonotonicTime }
+
+pub type Action =
+  | add(Id, Int)
+  | remove(Id)
+  | drain(Id)
+  | resume(Id)
+  | pick(u64)
+  | finish(Job<Id>, Outcome)
+  | readmit_due
+
+// Once a report returns :ejected, its endpoint gets no work until `first_ejection` has passed,
+// whatever else happens short of a removal or a drain.
+pub fn ejected_endpoint_rests(
+  edit balancer: Balancer<Id>,
+  job: Job<Id>,
+  now: MonotonicTime,
+  calls: [Call],
+) -> Bool {
+  claim result
+
+  if balancer.finish(job, :failed, now) is not :ejected { return true }
+  earliest = now + balancer.settings.first_ejection
+  for call in calls {
+    invariant balancer.state_of(job.endpoint) is some(:ejected(until)) and until >= earliest
+
+    if call.now >= earliest or call.action is :remove(_) | :drain(_) { break }
+    if make(edit balancer, call)?.endpoint == job.endpoint { return false }
+  }
+
+  true
+}
+
+// A second report of a job is ignored, whatever happened since its first.
+pub fn job_counts_once(
+  edit balancer: Balancer<Id>,
+  job: Job<Id>,
+  outcomes: (Outcome, Outcome),
+  now: MonotonicTime,
+  calls: [Call],
+) -> Bool {
+  claim result
+
+  if balancer.finish(job, outcomes.0, now) is :ignored { return true }
+  for call in calls {
+    invariant balancer.is_over(job)
+
+    _ = make(edit balancer, call)
+  }
+
+  balancer.finish(job, outcomes.1, now) is :ignored
+}
+
+// A balancer ignores another's job, unless it has made a pick with the same time and random number.
+pub fn foreign_job_is_ignored(
+  edit theirs: Balancer<Id>,
+  settings: Settings,
+  now: MonotonicTime,
+  random_number: u64,
+  outcome: Outcome,
+  calls: [Call],
+) -> Bool {
+  claim result
+
+  job = theirs.pick(now, random_number) else return true
+  var ours = Balancer<Id>.new(settings)
+  for call in calls {
+    invariant not ours.is_outstanding(job)
+
+    if call == Call { action: :pick(random_number), now } { return true }
+    _ = make(edit ours, call)
+  }
+
+  ours.finish(job, outcome, now) is :ignored
+}
+
+// Returns the job, if the call assigned one.
+fn make(edit balancer: Balancer<Id>, call: Call) -> Job<Id>? {
+  claim every id: Id {
+    if (old balancer).state_of(id) is some(:ejected(until))
+        and call.now < until
+        and call.action is not :remove(_) | :drain(_) {
+      balancer.state_of(id) == State.ejected(until) and result?.endpoint != id
+    }
+  }
+
+  now = call.now
+  match call.action {
+    :add(id, priority) => balancer.add(id, now, priority) catch _ {}
+    :remove(id) => balancer.remove(id, now) catch _ {}
+    :drain(id) => _ = balancer.drain(id, now) catch _ { return none }
+    :resume(id) => balancer.resume(id, now) catch _ {}
+    :pick(random_number) => return balancer.pick(now, random_number)
+    :finish(job, outcome) => balancer.finish(job, outcome, now)
+    :readmit_due => balancer.readmit_due(now)
+  }
+
+  none
+}

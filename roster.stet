@@ -123,7 +123,7 @@ pub fn Roster.assign(edit self, id: Id, job: Int, stamp: Stamp) {
 
 // Ends an outstanding job. Returns true if the outcome was counted as a failure.
 pub fn Roster.complete(edit self, id: Id, job: Int, outcome: Outcome) -> Bool {
-  require @members.has(id) and @members[id].jobs.has(job)
+  require @members.get(id) is some(owner) and owner.jobs.has(job)
 
   claim @differs_only_in_work_of(old self, id)
   claim @members[id].assigned == (old @members)[id].assigned

@@ -245,6 +245,7 @@ pub spec fn Balancer.healthy_in_tier(self, priority: Int) -> Int {
 // The two members of a tier that a random number draws, after the roll that draws a tier. Their
 // loads and warmth play no part in it.
 pub spec fn Balancer.candidates(self, priority: Int, random_number: u64) -> (Id, Id)? {
+  opaque
   rng = tiers.after_roll(
     random.new(random_number),
     @roster.tiers.roll_count(@settings.failover_percent),
@@ -275,6 +276,7 @@ pub spec fn Balancer.won_its_draw(
 }
 
 spec fn Balancer.may_beat(self, id: Id, rival: Id, now: MonotonicTime, new_jobs: Int) -> Bool {
+  opaque
   winner = @roster.members.get(id) else return false
   loser = @roster.members.get(rival) else return false
   :active(winner_since) = winner.state else return false

@@ -273,21 +273,26 @@ fn Balancer.choose(self, now: MonotonicTime, random_number: u64) -> Id? {
 
   // Both candidates come from the tier that was drawn.
   prove @roster.is_in_tier(first, tier.key) and @roster.is_in_tier(second, tier.key)
+  prove @roster.is_active(first) and @roster.is_active(second)
+  prove (first == second) == (@roster.active_in_tier(tier.key) == 1)
   prove @candidates(tier.key, random_number) == (first, second)
   prove @may_draw_tier_of(first, random_number) and @may_draw_tier_of(second, random_number)
   prove @rolls_tier_of(first, random_number) and @rolls_tier_of(second, random_number)
   proof rolls_spare_first_tier(self, first, random_number)
   proof rolls_spare_first_tier(self, second, random_number)
 
-  first_load = @roster.members[first].load(@settings, now)
-  second_load = @roster.members[second].load(@settings, now)
-  if choice.is_lighter(second_load, first_load, edit rng) {
-    prove @may_beat(second, first, now, 0)
-    second
-  } else {
-    prove @may_beat(first, second, now, 0)
-    first
-  }
+  if @is_lighter(second, first, now, edit rng) { second } else { first }
+}
+
+fn Balancer.is_lighter(self, a: Id, b: Id, now: MonotonicTime, edit rng: random.Rng) -> Bool {
+  proved require @roster.is_active(a) and @roster.is_active(b)
+  proved require @roster.members[a].priority == @roster.members[b].priority
+
+  claim if result { @may_beat(a, b, now, 0) } else { @may_beat(b, a, now, 0) }
+
+  a_load = @roster.members[a].load(@settings, now)
+  b_load = @roster.members[b].load(@settings, now)
+  choice.is_lighter(a_load, b_load, edit rng)
 }
 
 // Reports how a job ended. Only a job's first report counts.

@@ -130,6 +130,7 @@ several calls.
 - While some tier has enough healthy members to carry all of the work, one with no healthy member
   gets at most 1% of the rolls. The first tier that has an active member gets at most 1% too, or
   else no more for each healthy member than it would at the threshold.
+- The same settings and calls give the same choices. No call reads a clock or a random source.
 - `status`, `endpoints`, `is_outstanding` and `next_readmission` tell the truth about all of that.
 - Nothing in the package's own code panics, short of a count that overflows.
 
@@ -139,4 +140,3 @@ several calls.
 - How near ties are broken, a newcomer's share and the evenness of load, which are statistical.
   So is a tier's share of real
   work, which only follows its share of the rolls if your random numbers are random.
-- That the same inputs give the same choices. The package reads no clock or random source.

@@ -84,6 +84,21 @@ pub fn foreign_job_is_ignored(
   ours.finish(job, outcome, now) is :ignored
 }
 
+// The same settings and calls always give the same choices.
+pub proof fn choices_repeat(a: Settings, b: Settings, calls: [Call]) {
+  require a == b
+
+  claim choices(a, calls) == choices(b, calls)
+}
+
+// A claim can only call what gives the same result for the same arguments, so this stops compiling
+// if any of the balancer's calls reads a clock or a random source of its own.
+fn choices(settings: Settings, calls: [Call]) -> List<Job<Id>?> {
+  var balancer = Balancer<Id>.new(settings), jobs = List<Job<Id>?>()
+  for call in calls { jobs.push(make(edit balancer, call)) }
+  jobs
+}
+
 // Returns the job, if the call assigned one.
 fn make(edit balancer: Balancer<Id>, call: Call) -> Job<Id>? {
   claim every id: Id {

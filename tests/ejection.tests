@@ -109,3 +109,11 @@ test "ejections double up to the maximum, and start over after a good spell" {
     balancer.readmit_due(now)
   }
 }
+
+test "an ejection that's too long for the clock doesn't wrap around and end" {
+  forever = MonotonicTime.distant_future() - MonotonicTime.distant_past()
+  var balancer = pool(2, Settings { ..strict, first_ejection: forever })
+  expect run_on(edit balancer, 0, :failed) == :ejected
+  expect balancer.next_readmission() == MonotonicTime.distant_future()
+  expect shares(balancer, MonotonicTime.distant_future() - 1us)[0] == 0
+}

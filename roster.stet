@@ -191,6 +191,8 @@ pub fn Roster.readmit_due(edit self, now: MonotonicTime) {
     if (old self).ejected_until(id) is some(until) { @is_active(id) == (until <= now) }
   }
 
+  claim if not (old self).has_due_ejection(now) { identical(self, old self) }
+
   while @next_due() is some((id, until)) and until <= now {
     invariant @only_readmitted_since(old self, now)
     invariant every other: Id {
@@ -233,6 +235,10 @@ spec fn Roster.is_failing(self, id: Id) -> Bool {
 
 pub spec fn Roster.ejected_until(self, id: Id) -> MonotonicTime? {
   if @members.get(id) is some(member) and member.state is :ejected(until) { until } else { none }
+}
+
+pub spec fn Roster.has_due_ejection(self, now: MonotonicTime) -> Bool {
+  any id: Id { @ejected_until(id) is some(until) and until <= now }
 }
 
 // This is none unless the endpoint has that job outstanding.

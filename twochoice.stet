@@ -204,6 +204,9 @@ pub fn Balancer.pick(edit self, now: MonotonicTime, random_number: u64) -> Job<I
   // The work goes to the less loaded of the two endpoints that the random number drew.
   claim if result is some(job) { @won_its_draw(job.endpoint, now, random_number, new_jobs: 1) }
 
+  // The draw is from the tiers as they stood, so it can't be rigged by reordering their members.
+  claim if not (old @roster).has_due_ejection(now) { identical(@roster.tiers, old @roster.tiers) }
+
   // The chosen endpoint gets one new job, and no other count changes.
   claim if result is some(job) {
     @is_outstanding(job)

@@ -18,6 +18,11 @@
 8. The same calls, times and random numbers always give the same choices.
 9. A job that's reported to another balancer changes nothing there, unless that one made a pick with
    the same time and random number.
+10. A tier that's short of healthy members keeps only the share that it can carry, while a lower one
+    can take the rest.
+11. An ejection lasts until its time, unless the endpoint is drained or removed, or the cap needs it
+    back.
+12. Only reports of an endpoint's own jobs change its run of failures.
 
 ## Other rules
 - A copy of a balancer takes reports of the jobs that were outstanding when it was made.

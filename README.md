@@ -95,48 +95,60 @@ No call but `endpoints` searches the pool. In bench/main.stet, a pick and its re
 
 ## What's proved
 These hold for any settings, times and random numbers. `stet prove` proves them for ids that are
-Ints, Texts, or a variant of records and lists. slow/any-id.sh proves them for ids of any type, but
-takes minutes and isn't part of CI, so run it before you publish. proved.stet has the rules that span
-several calls.
+Ints, Texts, or a variant of records and lists. slow/any-id.sh proves them for ids of any type. It
+takes minutes and isn't part of CI, so run it before you publish. The rules that span several calls,
+in proved.stet, are only proved for the variant. All of the proofs assume the claims of Stet's own
+libraries, and that memory doesn't run out.
+
+**Choosing**
 - Work only goes to an endpoint that's active, or whose ejection has run out. `pick` returns none
   only if there's no such endpoint, and then assigns nothing.
-- A draining endpoint keeps draining until it's resumed or removed.
+- The work goes to one of the two endpoints that your random number draws from the tier, whatever
+  their loads. They're different unless the tier has only one that's eligible. If they're equally
+  warm, the busier one never wins. Otherwise the winner has less work for its warmth than the other
+  would with one more job.
+- Warmth rises in a straight line, in steps of 0.1%, from `initial_percent` (or one step, if that's
+  0) to full at `warm_up`.
+- The same settings and calls give the same choices. No call reads a clock or a random source.
+
+**Failover**
+- A tier gets work only if each one above it has no healthy member, or too few for the threshold.
+- A tier is drawn by a roll of up to a million values, and each tier gets the job for just as many
+  of them as its share, which is described above. So a lower tier does take over from one that's
+  partly healthy, and a tier of failing members does get its 1% if those above leave that much.
+- While some tier has enough healthy members to carry all of the work, one with no healthy member
+  gets at most 1% of the rolls. The first tier that has an active member gets at most 1% too, or
+  else no more for each healthy member than it would at the threshold.
+
+**Ejection and draining**
 - After every call, the ejected share is within the cap.
+- An endpoint's run of failures starts at 0, and only a report of one of its own jobs changes it. A
+  failure adds one, and a success or an ejection ends it. A report leaves it alone if the job was
+  canceled or is from before its latest ejection, or if the endpoint isn't active.
 - A report ejects an endpoint, and returns `:ejected`, just when it adds a failure to a run that's
   then `failures_to_eject` or longer, and the cap has room. The period is as the settings describe.
 - An ejection lasts until its time, unless you drain or remove that endpoint, or doing so to another
   leaves the cap no room for it. Then no more return than have to, and those are the ones due
   soonest.
-- An active endpoint stays active, and keeps its warmth, until it's ejected, drained or removed.
+- An active endpoint stays active, and its warm-up isn't restarted, until it's ejected, drained or
+  removed. A draining one keeps draining until it's resumed or removed.
 - A report returns `:drained` just when it ends the last job of a draining endpoint.
+
+**Counts**
 - An endpoint's outstanding count is its assignments minus its completions. A pick adds one
   assignment, a job's first report adds one completion, and nothing else changes them while the
   endpoint remains.
 - A second report of a job changes nothing, whatever happened in between.
 - A report changes nothing unless that balancer's `pick` returned the job, or one just like it with
   the same time and random number.
-- An endpoint's run of failures starts at 0, and only a report of one of its own jobs changes it. A
-  failure adds one, and a success or an ejection ends it. A report leaves it alone if the job was
-  canceled or is from before its latest ejection, or if the endpoint isn't active.
-- The work goes to one of the two endpoints that your random number draws from the tier, whatever
-  their loads. They're different unless the tier has only one that's eligible. If they're equally
-  warm, the busier one never wins. Otherwise the winner has less work for its warmth than the other
-  would with one more job.
-- Warmth rises in a straight line, from `initial_percent` to full at `warm_up`, in steps of 0.1%.
-- A tier gets work only if each one above it has no healthy member, or too few for the threshold.
-- A tier is drawn by a roll of up to a million values, and each tier gets the job for just as many
-  of them as its share under Failover. So a lower tier does take over from one that's partly
-  healthy, and a tier of failing members does get its 1% if those above leave that much.
-- While some tier has enough healthy members to carry all of the work, one with no healthy member
-  gets at most 1% of the rolls. The first tier that has an active member gets at most 1% too, or
-  else no more for each healthy member than it would at the threshold.
-- The same settings and calls give the same choices. No call reads a clock or a random source.
-- `status`, `endpoints`, `is_outstanding` and `next_readmission` tell the truth about all of that.
-- Nothing in the package's own code panics, short of a count that overflows.
+- `status`, `endpoints`, `is_outstanding` and `next_readmission` show the same states, counts and
+  jobs that these rules are about.
+
+Nothing in the package's own code panics, short of a count that overflows.
 
 ## What's only tested
+- How near ties are broken, a newcomer's share and the evenness of load, which are statistical. So
+  is a tier's share of real work, which only follows its rolls if your random numbers are random.
 - Which endpoint returns early if several are due back at the same time. That's compared with a
-  plain model, as every call is.
-- How near ties are broken, a newcomer's share and the evenness of load, which are statistical.
-  So is a tier's share of real
-  work, which only follows its share of the rolls if your random numbers are random.
+  plain model.
+- That tasks can share a balancer, and that its calls stay quick in a large pool.

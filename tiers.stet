@@ -112,7 +112,6 @@ pub fn Tiers.draw(self, threshold: Percent, edit rng: random.Rng) -> read Entry<
   var roll = rng.below(total)
   spec first_roll = roll
   for entry in @by_priority.iter() {
-    invariant 0 <= roll < all_work
     invariant roll
       == first_roll - @rolls_of_first(@by_priority.entries().size - _rest.entries().size, threshold)
 

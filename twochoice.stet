@@ -221,7 +221,7 @@ pub fn Balancer.pick(edit self, now: MonotonicTime, random_number: u64) -> Job<I
 
   claim every id: Id { result?.endpoint == id or @keeps_counts_of(id, old self) }
 
-  // So picks that differ in their time or their random number never return the same job.
+  // Picks that differ in their time or their random number never return the same job.
   claim if result is some(job) { job.is_stamped(now, random_number) }
 
   @roster.readmit_due(now)
@@ -231,6 +231,7 @@ pub fn Balancer.pick(edit self, now: MonotonicTime, random_number: u64) -> Job<I
   @roster.assign(job.endpoint, job.number, job.stamp)
   @next_job += 1
 
+  proof rolls_spare_first_tier(self, job.endpoint, random_number)
   prove every rival: Id {
     if rival != job.endpoint and at_choice.may_beat(job.endpoint, rival, now, 0) {
       @may_beat(job.endpoint, rival, now, 1)
@@ -244,7 +245,6 @@ fn Balancer.choose(self, now: MonotonicTime, random_number: u64) -> Id? {
   claim if result is some(id) { @roster.is_active(id) and @is_short_above(id) }
   claim if result is some(id) { @may_draw_tier_of(id, random_number) }
   claim if result is some(id) { @rolls_tier_of(id, random_number) }
-  claim if result is some(id) { @spares_first_tier(id, random_number) }
   claim if result is some(id) { @won_its_draw(id, now, random_number, new_jobs: 0) }
   claim if result is none {
     every id: Id { not @roster.is_active(id) }
@@ -281,8 +281,6 @@ fn Balancer.choose(self, now: MonotonicTime, random_number: u64) -> Id? {
   prove @candidates(tier.key, random_number) == (first, second)
   prove @may_draw_tier_of(first, random_number) and @may_draw_tier_of(second, random_number)
   prove @rolls_tier_of(first, random_number) and @rolls_tier_of(second, random_number)
-  proof rolls_spare_first_tier(self, first, random_number)
-  proof rolls_spare_first_tier(self, second, random_number)
 
   if @is_lighter(second, first, now, edit rng) { second } else { first }
 }

@@ -13,13 +13,6 @@ pub proof fn first_tier_takes_first_rolls<Id: Key + Copy + Owned>(
     prove every entry in tiers.by_priority.entries() {
       tiers.eligible_count(entry.key) == entry.value.eligible.size
     }
-
-    sum_bounds(
-      tiers.by_priority.entries(),
-      entry => if entry.key < priority { entry.value.share(threshold) } else { 0 },
-      0,
-      0,
-    )
   }
 }
 
@@ -29,8 +22,6 @@ pub proof fn full_tier_takes_all_rolls<Id: Key + Copy + Owned>(
 ) {
   claim if any priority: Int { not tiers.is_short(priority, threshold) } {
     tiers.roll_count(threshold) == 1_000_000
-  } by {
-    prove tiers.total_capacity(threshold) == 1_000_000
   }
 }
 

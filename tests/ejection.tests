@@ -110,6 +110,18 @@ test "ejections double up to the maximum, and start over after a good spell" {
   }
 }
 
+test "an endpoint that has served for a day is still forgiven after it's drained and resumed" {
+  var balancer = pool(2, strict)
+  expect run_on(edit balancer, 0, :failed) == :ejected
+  balancer.readmit_due(start + 30s)
+
+  deploy = start + 24h
+  _ = balancer.drain(0, deploy)
+  balancer.resume(0, deploy)
+  expect run_on(edit balancer, 0, :failed, deploy) == :ejected
+  expect balancer.next_readmission() == deploy + 30s
+}
+
 test "an ejection that's too long for the clock doesn't wrap around and end" {
   forever = MonotonicTime.distant_future() - MonotonicTime.distant_past()
   var balancer = pool(2, Settings { ..strict, first_ejection: forever })

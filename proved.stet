@@ -41,6 +41,32 @@ pub fn ejected_endpoint_rests(
   true
 }
 
+// Once an endpoint has been in service for `forgive_after`, its next ejection is a first one,
+// whatever happens to it until then, as long as the clock doesn't go back.
+pub fn forgiveness_lasts(
+  edit balancer: Balancer<Id>,
+  job: Job<Id>,
+  now: MonotonicTime,
+  calls: [Call],
+  later: MonotonicTime,
+) -> Bool {
+  claim result
+
+  id = job.endpoint
+  some(:active(since)) = balancer.status(id)?.state else return true
+  if now - since < balancer.settings.forgive_after or later < now { return true }
+  for call in calls {
+    invariant balancer.is_forgiven(id, now)
+
+    if call.now < now { return true }
+    _ = make(edit balancer, call)
+    if balancer.status(id)?.state is some(:ejected(_)) { return true }
+  }
+
+  balancer.finish(job, :failed, later) is not :ejected
+    or balancer.status(id)?.state == State.ejected(later + balancer.settings.first_ejection)
+}
+
 // A second report of a job is ignored, whatever happened since its first.
 pub fn job_counts_once(
   edit balancer: Balancer<Id>,

@@ -75,6 +75,14 @@ pub spec fn Balancer.was_just_ejected(
   @state_of(id) == State.ejected(now + period) and @last_ejection(id) == period
 }
 
+// Whether an endpoint isn't ejected, and an ejection at `now` would only be as long as a first one.
+// That's true of one that has been removed.
+pub spec fn Balancer.is_forgiven(self, id: Id, now: MonotonicTime) -> Bool {
+  member = @roster.members.get(id) else return true
+  member.state is not :ejected(_)
+    and member.next_ejection(@settings, now) == @settings.first_ejection
+}
+
 // Whether a job's number has been given out, and it's no longer outstanding.
 pub spec fn Balancer.is_over(self, job: Job<Id>) -> Bool {
   job.number < @next_job and not @is_outstanding(job)

@@ -122,6 +122,40 @@ test "an endpoint that has served for a day is still forgiven after it's drained
   expect balancer.next_readmission() == deploy + 30s
 }
 
+type Minutes = Int where 0 <= it <= 7
+
+// What happens to an endpoint between two ejections.
+type Spell = serves(Minutes) | drains(Minutes)
+
+test "an endpoint is forgiven just when it has served for five minutes since its last ejection" (
+  lives: List<List<Spell>>,
+) {
+  var balancer = pool(2, Settings { ..strict, max_ejection: 1h }), now = start, period = 0s
+  for spells in lives {
+    var served = 0s
+    for spell in spells {
+      match spell {
+        :serves(minutes) => {
+          now += minutes * 1m
+          served += minutes * 1m
+        }
+        :drains(minutes) => {
+          _ = balancer.drain(0, now)
+          now += minutes * 1m
+          _ = balancer.drain(0, now)  // A second drain changes nothing.
+          balancer.resume(0, now)
+        }
+      }
+    }
+
+    period = if period == 0s or served >= 5m { 30s } else { min(period * 2, 1h) }
+    expect run_on(edit balancer, 0, :failed, now) == :ejected
+    expect balancer.next_readmission() == now + period
+    now += period
+    balancer.readmit_due(now)
+  }
+}
+
 test "an ejection that's too long for the clock doesn't wrap around and end" {
   forever = MonotonicTime.distant_future() - MonotonicTime.distant_past()
   var balancer = pool(2, Settings { ..strict, first_ejection: forever })

@@ -18,7 +18,14 @@ type Step =
   | finish(u8, Outcome)  // This counts back from the latest job, whether or not it has ended.
   | wait(Seconds)
 
-type Endpoint { priority: Int, state: State, failures: Int = 0, period: Duration = 0s }
+type Endpoint {
+  priority: Int,
+  state: State,
+  failures: Int = 0,
+  period: Duration = 0s,
+  spells: List<Duration> = [],  // Its spells in service since its latest ejection.
+}
+
 type Stage = running | reported | abandoned
 type Entry { job: Job<Int>, stage: Stage = :running, is_judged: Bool = true }
 
@@ -121,7 +128,9 @@ fn Model.finish(edit self, at: Int, outcome: Outcome) -> Report {
   if not @is_within_cap(@ejected().size + 1) { return :recorded }
 
   edit endpoint = @endpoints[id]
-  endpoint.period = if endpoint.period == 0s or @now - since >= @settings.forgive_after {
+  var served = max(@now - since, 0s)
+  for spell in endpoint.spells { served += max(spell, 0s) }
+  endpoint.period = if endpoint.period == 0s or served >= @settings.forgive_after {
     @settings.first_ejection
   } else {
     min(endpoint.period * 2, @settings.max_ejection)
@@ -129,6 +138,7 @@ fn Model.finish(edit self, at: Int, outcome: Outcome) -> Report {
 
   endpoint.state = :ejected(@now + endpoint.period)
   endpoint.failures = 0
+  endpoint.spells.clear()
   for edit entry in @ledger {
     if entry.job.endpoint == id { entry.is_judged = false }
   }
@@ -159,7 +169,9 @@ fn take_step(edit balancer: Balancer<Int>, edit model: Model, step: Step) {
     }
     :drain(id) => if model.endpoints.has(id) {
       expect balancer.drain(id, now) == model.count(id, :running)
-      model.endpoints[id].state = :draining
+      edit endpoint = model.endpoints[id]
+      if endpoint.state is :active(since) { endpoint.spells.push(now - since) }
+      endpoint.state = :draining
       model.restore_cap()
     }
     :resume(id) => if edit model.endpoints.get(id) is some(endpoint) {

@@ -85,7 +85,8 @@ No call but `endpoints` searches the pool. In bench/main.stet, a pick and its re
   tier, so an endpoint that's alone there gets all of the tier's work at once.
 - **Ejection.** A success ends a run of failures, and a canceled job doesn't affect it. The cap is
   rounded down, so by default a pool of one never ejects. If removing or draining an endpoint would
-  break the cap, those that are due back soonest return early.
+  break the cap, those that are due back soonest return early. A drain pauses the time that counts
+  toward `forgive_after`, and it goes on from there when the endpoint resumes.
 - **Failing endpoints.** An active endpoint is *failing* if it has earned an ejection that the cap
   had no room for, and otherwise it's *healthy*. A failing one counts as missing from its tier, as
   an ejected one does. But its status is still active, it doesn't count against the cap, and within
@@ -127,6 +128,8 @@ libraries, and that memory doesn't run out.
   canceled or is from before its latest ejection, or if the endpoint isn't active.
 - A report ejects an endpoint, and returns `:ejected`, just when it adds a failure to a run that's
   then `failures_to_eject` or longer, and the cap has room. The period is as the settings describe.
+- Once an endpoint has served for `forgive_after`, its next ejection is a first one, however often
+  it's drained and resumed before then, as long as the times that you pass don't go back.
 - An ejection lasts until its time, unless you drain or remove that endpoint, or doing so to another
   leaves the cap no room for it. Then no more return than have to, and those are the ones due
   soonest.

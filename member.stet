@@ -29,6 +29,8 @@ pub type Member {
   // one bad spell could eject it twice.
   pub readonly first_judged_job: Int = 0,
   pub readonly last_ejection: Period = 0s,
+  // Its time in service since that ejection, in the spells that have ended with a drain.
+  pub readonly earlier_service: Period = 0s,
 }
   claim @jobs.size == @assigned - @completed
 
@@ -44,14 +46,29 @@ pub fn Member.standing(self, failures_to_eject: Positive) -> Standing {
 pub fn Member.load(self, settings: Settings, now: MonotonicTime) -> Load {
   proved require @state is :active(_)
 
-  Load { outstanding: @jobs.size, warmth: settings.warmth(@time_in_service(now)) }
+  Load { outstanding: @jobs.size, warmth: settings.warmth(@current_spell(now)) }
 }
 
-fn Member.time_in_service(self, now: MonotonicTime) -> Duration {
+// How long it has been in service without a break.
+fn Member.current_spell(self, now: MonotonicTime) -> Duration {
   proved require @state is :active(_)
 
   :active(since) = @state else never
   now - since
+}
+
+// How long it has been in service since its latest ejection, over all of its spells.
+fn Member.total_service(self, now: MonotonicTime) -> Period {
+  proved require @state is :active(_)
+
+  @earlier_service + max(@current_spell(now), 0s)
+}
+
+// Keeps the current spell on its record, so that it still counts toward being forgiven.
+pub fn Member.end_spell(edit self, now: MonotonicTime) {
+  proved require @state is :active(_)
+
+  @earlier_service = @total_service(now)
 }
 
 pub fn Member.assign(edit self, job: Int, stamp: Stamp) {
@@ -82,12 +99,13 @@ pub fn Member.complete(edit self, job: Int, outcome: Outcome) -> Bool {
 pub fn Member.ejection_period(self, settings: Settings, now: MonotonicTime) -> Period {
   proved require @state is :active(_)
 
-  settings.ejection_period(@last_ejection, @time_in_service(now))
+  settings.ejection_period(@last_ejection, @total_service(now))
 }
 
 // Puts an ejection on its record, which ends its run of failures.
 pub fn Member.sentence(edit self, period: Period, next_job: Int) {
   @last_ejection = period
+  @earlier_service = 0s
   @failures_in_a_row = 0
   @first_judged_job = next_job
 }
@@ -104,13 +122,32 @@ pub spec fn Member.has_work_of(self, other: Member) -> Bool {
     and @completed == other.completed
 }
 
-// Whether it has the same run of failures, and the same record of ejections.
+// Whether it has the same run of failures, and the same record of ejections and service.
 pub spec fn Member.has_record_of(self, other: Member) -> Bool {
   @failures_in_a_row == other.failures_in_a_row and @has_ejections_of(other)
 }
 
 pub spec fn Member.has_ejections_of(self, other: Member) -> Bool {
-  @first_judged_job == other.first_judged_job and @last_ejection == other.last_ejection
+  @first_judged_job == other.first_judged_job
+    and @last_ejection == other.last_ejection
+    and @earlier_service == other.earlier_service
+}
+
+// Whether it has the record that it had before a drain at `now`, with any spell that this ended.
+pub spec fn Member.has_drained_record_of(self, was: Member, now: MonotonicTime) -> Bool {
+  @failures_in_a_row == was.failures_in_a_row
+    and @first_judged_job == was.first_judged_job
+    and @last_ejection == was.last_ejection
+    and @earlier_service == was.served_by(now)
+}
+
+// Its time in service since its latest ejection. Time that it spent draining doesn't count.
+pub spec fn Member.served_by(self, now: MonotonicTime) -> Duration {
+  if @state is :active(since) and since < now {
+    @earlier_service + (now - since)
+  } else {
+    @earlier_service
+  }
 }
 
 // Whether the outcome of this job would count toward its run of failures.
@@ -128,10 +165,10 @@ pub spec fn Member.run_after(self, job: Int, outcome: Outcome) -> Int {
   }
 }
 
-// How long an active member would be ejected for: the first period if it's new or forgiven, and
+// How long a member would be ejected for: the first period if it's new or forgiven, and
 // otherwise twice its last, within the limits.
 pub spec fn Member.next_ejection(self, settings: Settings, now: MonotonicTime) -> Duration {
-  is_forgiven = @state is :active(since) and max(now - since, 0s) >= settings.forgive_after
+  is_forgiven = @served_by(now) >= settings.forgive_after
   if @last_ejection == 0s or is_forgiven or settings.max_ejection <= settings.first_ejection {
     return settings.first_ejection
   }

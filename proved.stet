@@ -135,6 +135,14 @@ fn make(edit balancer: Balancer<Id>, call: Call) -> Job<Id>? {
     }
   }
 
+  claim every id: Id {
+    every earlier: MonotonicTime {
+      if (old balancer).is_forgiven(id, earlier) and earlier <= call.now {
+        balancer.is_forgiven(id, earlier) or balancer.state_of(id) is some(:ejected(_))
+      }
+    }
+  }
+
   now = call.now
   match call.action {
     :add(id, priority) => balancer.add(id, now, priority) catch _ {}

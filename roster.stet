@@ -105,6 +105,21 @@ pub fn Roster.set_state(edit self, id: Id, state: State) {
   @tiers.put(member.priority, id, member.standing(@failures_to_eject))
 }
 
+pub fn Roster.drain(edit self, id: Id, now: MonotonicTime) {
+  require @members.has(id)
+
+  claim @members.has(id)
+    and @members[id].state is :draining
+    and @members[id].has_work_of((old @members)[id])
+    and @members[id].has_drained_record_of((old @members)[id], now)
+  claim every other: Id {
+    other == id or identical(@members.get(other), (old @members).get(other))
+  }
+
+  if @members[id].state is :active(_) { @members[id].end_spell(now) }
+  @set_state(id, :draining)
+}
+
 pub fn Roster.assign(edit self, id: Id, job: Int, stamp: Stamp) {
   require @members.has(id)
   proved require not @members[id].jobs.has(job)
@@ -160,6 +175,7 @@ pub fn Roster.eject(edit self, id: Id, settings: Settings, now: MonotonicTime, n
   claim @members.size == old @members.size and @draining == old @draining
   claim @ejected == old @ejected + 1
   claim @members[id].failures_in_a_row == 0 and @members[id].first_judged_job == next_job
+  claim @members[id].earlier_service == 0s
   claim @members[id].last_ejection == (old @members)[id].next_ejection(settings, now)
   claim @ejected_until(id) == now + @members[id].last_ejection
   claim @members[id].has_work_of((old @members)[id])

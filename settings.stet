@@ -18,7 +18,8 @@ pub data Settings {
   first_ejection: Period = 30s,
   // Each further ejection lasts twice as long, up to this. It never shortens one below the first.
   max_ejection: Period = 5m,
-  // After this long back in service, an endpoint's next ejection counts as a first one.
+  // After this long back in service, an endpoint's next ejection counts as a first one. A drain
+  // only pauses the count.
   forgive_after: Period = 5m,
   // The most that may be ejected at once, of the endpoints that aren't draining. 0 turns ejection
   // off, and with 100 it can leave nothing eligible.

@@ -154,10 +154,12 @@ pub spec fn Balancer.run_after(self, job: Job<Id>, outcome: Outcome) -> Int? {
   @roster.members.get(job.endpoint)?.run_after(job.number, outcome)
 }
 
-// Whether an endpoint has no run of failures, and will only be judged by jobs that are yet to come.
+// Whether an endpoint has no run of failures and no time in service, and will only be judged by
+// jobs that are yet to come.
 pub spec fn Balancer.has_clean_slate(self, id: Id) -> Bool {
   @roster.members.get(id) is some(member)
     and member.failures_in_a_row == 0
+    and member.earlier_service == 0s
     and member.first_judged_job == @next_job
 }
 
@@ -177,6 +179,19 @@ pub spec fn Balancer.keeps_ejections_of(self, id: Id, before: Balancer<Id>) -> B
   before.roster.members.get(id) is some(was)
     and @roster.members.get(id) is some(member)
     and member.has_ejections_of(was)
+}
+
+// Whether an endpoint that was drained at `now` has kept its record, and all of its time in
+// service.
+pub spec fn Balancer.keeps_service_of(
+  self,
+  id: Id,
+  before: Balancer<Id>,
+  now: MonotonicTime,
+) -> Bool {
+  before.roster.members.get(id) is some(was)
+    and @roster.members.get(id) is some(member)
+    and member.has_drained_record_of(was, now)
 }
 
 // Whether every tier above an endpoint's has no healthy members, or too few.

@@ -56,8 +56,9 @@ pub type Balancer<Id: Key + Copy + Owned> {
   claim every pub method except [remove, drain, pick, finish, readmit_due] {
     @has_every_ejection_of(old self)
   }
-  // Only a report changes an endpoint's run of failures, or its record of ejections.
-  claim every pub method except [finish] { @keeps_all_records_of(old self) }
+  // Only a report changes an endpoint's run of failures or its record of ejections. A drain adds to
+  // its record of service, and claims to leave the rest.
+  claim every pub method except [finish, drain] { @keeps_all_records_of(old self) }
   // No ejection excuses a job that's assigned after it.
   claim @next_job >= 0
   claim every id: Id {
@@ -147,13 +148,15 @@ pub fn Balancer.remove(edit self, id: Id, now: MonotonicTime) fails Problem {
 pub fn Balancer.drain(edit self, id: Id, now: MonotonicTime) -> Size fails Problem {
   claim fails == ((old self).status(id) is none)
   claim if succeeds { @is_draining(id) and @status(id)?.outstanding == result }
+  claim if succeeds { @keeps_service_of(id, old self, now) }
+  claim every other: Id { other == id or @keeps_record_of(other, old self) }
   claim if fails { identical(self, old self) }
   claim every other: Id {
     other == id or @keeps_state_unless_capped(other, old self, now)
   }
 
   if not @roster.members.has(id) { fail :unknown_endpoint }
-  @roster.set_state(id, :draining)
+  @roster.drain(id, now)
   @roster.enforce_cap(@settings, now)
   @roster.members[id].jobs.size
 }

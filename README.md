@@ -113,6 +113,7 @@ libraries, and that memory doesn't run out.
 - The same settings and calls give the same choices. No call reads a clock or a random source.
 
 **Failover**
+- An endpoint keeps the priority that it was added with, until it's removed.
 - A tier gets work only if each one above it has no healthy member, or too few for the threshold.
 - A tier is drawn by a roll of up to a million values, and each tier gets the job for just as many
   of them as its share, which is described above. So a lower tier does take over from one that's

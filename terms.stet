@@ -123,6 +123,7 @@ pub spec fn Balancer.keeps_counts_of(self, id: Id, before: Balancer<Id>) -> Bool
   }
 }
 
+// Whether an endpoint's counts rose by just this much, and it's still in the same tier.
 pub spec fn Balancer.counts_rose(
   self,
   id: Id,
@@ -132,6 +133,7 @@ pub spec fn Balancer.counts_rose(
 ) -> Bool {
   before.roster.members.get(id) is some(was)
     and @roster.members.get(id) is some(member)
+    and member.priority == was.priority
     and member.assigned == was.assigned + assigned
     and member.completed == was.completed + completed
 }

@@ -66,7 +66,7 @@ No call but `endpoints` searches the pool. In bench/main.stet, a pick and its re
 | Setting | Default | Meaning |
 |-|-|-|
 | `warm_up` | 30s | How long a newcomer takes to reach a full share |
-| `initial_percent` | 10 | The part of a full share that it starts with |
+| `initial_percent` | 10 | The part of a full share that it starts with, among warm and idle endpoints |
 | `failover_percent` | 70 | How much of a tier has to be healthy for it to keep all of its work |
 | `failures_to_eject` | 5 | How many failures in a row earn an ejection |
 | `first_ejection` | 30s | How long a first ejection lasts |
@@ -81,8 +81,11 @@ No call but `endpoints` searches the pool. In bench/main.stet, a pick and its re
   the work by what each can carry.
 - **Warm-up.** Two different endpoints are drawn from that tier, and compared by outstanding work
   divided by warmth. Warmth rises in a straight line after an endpoint is added, resumed or
-  readmitted, and its share follows, whether the pool is idle or busy. That's relative to its own
-  tier, so an endpoint that's alone there gets all of the tier's work at once.
+  readmitted. Among warm endpoints that are idle, its share follows that line. It's somewhat more
+  among busy ones: with about a job each, a newcomer starts at a quarter of a full share, and not a
+  tenth. If both of the two are newcomers, one still gets the job. So those that double a tier start
+  at about half of a full share, and one that's alone there gets all of the tier's work at once. To
+  warm up many gently, add a few at a time.
 - **Ejection.** A success ends a run of failures, and a canceled job doesn't affect it. The cap is
   rounded down, so by default a pool of one never ejects. If removing or draining an endpoint would
   break the cap, those that are due back soonest return early. A drain pauses the time that counts

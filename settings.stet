@@ -7,7 +7,7 @@ pub type Period = Duration where it >= 0s
 pub data Settings {
   // How long a newcomer takes to reach a full share of the work. 0s turns warm-up off.
   warm_up: Period = 30s,
-  // The part of a full share that a newcomer starts with.
+  // The part of a full share that a newcomer starts with, among warm and idle endpoints.
   initial_percent: Percent = 10,
   // A tier keeps all of its work while at least this much of it is healthy. With 0, it keeps it
   // while any member is.

@@ -24,6 +24,15 @@ test "endpoints that start together share the work evenly while they warm up" {
   expect shares(balancer).all((_, count) => is_near(count, 2500))
 }
 
+// Of the 190 pairs, newcomers get the 45 that have no warm endpoint, and a twentieth of the 100
+// that have one. A full share for all ten would be 5,000.
+test "newcomers that double a pool start with about half of a full share" {
+  var balancer = pool(10)
+  for id in 10..20 { balancer.add(id, start) }
+  counts = shares(balancer).entry_list()
+  expect is_near(counts.sum(share => if share.key >= 10 { share.value } else { 0 }), 2632)
+}
+
 test "a cold endpoint is preferred to a warm one that's stuck" {
   var balancer = pool(1)
   _ = start_jobs(edit balancer, 10)

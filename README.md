@@ -59,8 +59,10 @@ MonotonicTime.
 A job remembers the time and the random number of its pick, and that's how a balancer knows its own.
 So don't give two balancers both the same time and the same random number.
 
-No call but `endpoints` searches the pool. In bench/main.stet, a pick and its report take about
-80 ns with 1,000 endpoints, and 600 ns with a million.
+No call but `endpoints` searches the endpoints. In bench/main.stet, a pick and its report take about
+80 ns with 1,000 of them, and 600 ns with a million. But a pick does walk the tiers, down to the
+first that can carry all of the work. Each that's short adds 10 to 25 ns, so don't give thousands of
+endpoints a priority each.
 
 ## How it decides
 | Setting | Default | Meaning |

@@ -3,7 +3,20 @@
 ## Open questions about the spec
 - **Does every success make a failing endpoint healthy?** Only one that counts toward its run of
   failures. So it stays failing if the success is reported while it drains, or is of a job from
-  before its latest ejection, which says little about it now.
+  before its latest ejection, which says little about it now. In the same way, four failures, any
+  number of successes while it drains, and one failure after it resumes count as five in a row. The
+  alternative is that any success ends the run.
+- **Should draining and resuming an ejected endpoint end its ejection?** Today it comes straight
+  back as healthy, though a failing one stays failing. The alternative is that it serves the rest of
+  its time, if the cap has room.
+- **Should newcomers be drawn less often?** Today all are drawn evenly, and warmth only decides who
+  wins. So those that double a tier start at about half of a full share, and not at
+  `initial_percent`. The alternative is to weight the draw by warmth.
+- **Should tiers with no healthy member share one 1%?** Today each has its own. So ten dead tiers
+  take 10% of the work from a good one below them, and a hundred take all of it.
+- **Should a balancer have a name?** Two that are given the same calls, times and random numbers, as
+  in a simulation with one seed, take each other's jobs for their own, and can say `:drained` too
+  soon. The alternative is that `new` takes a name or a random number, which each job carries.
 
 ## Rules that must always hold
 1. Work never goes to an endpoint that's draining, ejected or removed.
@@ -23,6 +36,8 @@
 11. An ejection lasts until its time, unless the endpoint is drained or removed, or the cap needs it
     back.
 12. Only reports of an endpoint's own jobs change its run of failures.
+13. Draining and resuming an endpoint never takes away time that it has served toward being
+    forgiven.
 
 ## Other rules
 - A copy of a balancer takes reports of the jobs that were outstanding when it was made.
@@ -41,6 +56,7 @@
   Its record of ejections is kept, and only removal wipes that.
 - An ejection that has run out ends at the next `pick` or `readmit_due`, or when another endpoint
   earns one. Warm-up starts then, and until then `status` still says that it's ejected.
+- A failing endpoint is still in service, so that time counts toward `forgive_after`.
 - If `max_ejection` is shorter than `first_ejection`, every ejection lasts `first_ejection`.
 - Times may arrive out of order. One from before an endpoint entered service counts as that moment.
 - Draining a draining endpoint, or resuming one that isn't draining, changes nothing.

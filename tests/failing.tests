@@ -1,4 +1,4 @@
-// Endpoints that have earned an ejection, but that the cap keeps in service.
+// Endpoints that are in service, though they've earned an ejection and had no success since.
 
 import random
 import twochoice { Balancer, Percent, Settings }
@@ -129,4 +129,86 @@ test "a tier of failing members can carry 1%, even with a threshold of 0" {
   expect is_split(balancer, [50, 50, 9900])
   fail_jobs(edit balancer, [standby])
   expect is_split(balancer, [2500, 2500, 5000])
+}
+
+// How many of 10,000 jobs the endpoints at priority 0 get, with the clock standing still.
+fn primaries_share(balancer: Balancer<Int>, now: MonotonicTime) -> Int {
+  shares(balancer, now)
+    .entry_list()
+    .sum(share => if status(balancer, share.key).priority == 0 { share.value } else { 0 })
+}
+
+// The share of two primaries, if just one is healthy.
+const five_sevenths = 7143
+
+test "at a request a second, dead primaries get under 3%, and win it all back once they recover" {
+  var balancer = with_standbys(20, 5), rng = random.new(each(1, 2, 3)), now = start, lost = 0
+  while now < start + 8h {
+    job = balancer.pick(now, rng.next()) else panic("nothing is eligible")
+    is_dead = job.endpoint < 20
+    lost += Int(is_dead)
+    balancer.finish(job, if is_dead { :failed } else { :succeeded }, now)
+    now += 1s
+  }
+
+  expect lost < 28_800 * 3 / 100
+
+  while now < start + 8h + 30m {
+    job = balancer.pick(now, rng.next()) else panic("nothing is eligible")
+    balancer.finish(job, :succeeded, now)
+    now += 1s
+  }
+
+  expect primaries_share(balancer, now) == 10_000
+}
+
+test "an endpoint comes back from an ejection failing, until a job succeeds" {
+  var balancer = with_standbys(2, 1)
+  fail_jobs(edit balancer, [web_1])
+  back = start + 30s
+  expect status(balancer, web_1).state == :ejected(back)
+
+  balancer.readmit_due(back)
+  expect status(balancer, web_1).state == :active(back)
+  expect is_near(primaries_share(balancer, back), five_sevenths)
+  _ = run_on(edit balancer, web_1, :canceled, back)
+  expect is_near(primaries_share(balancer, back), five_sevenths)
+  _ = run_on(edit balancer, web_1, :succeeded, back)
+  expect primaries_share(balancer, back) == 10_000
+}
+
+test "an endpoint that comes back failing is ejected by its next failure" {
+  var balancer = with_standbys(2, 1)
+  fail_jobs(edit balancer, [web_1])
+  expect run_on(edit balancer, web_1, :failed, start + 30s) == :ejected
+  expect status(balancer, web_1).state == :ejected(start + 90s)
+}
+
+test "an ejected endpoint that's drained and resumed is failing, until it's removed and added" {
+  var balancer = with_standbys(2, 1)
+  fail_jobs(edit balancer, [web_1])
+  now = start + 10s
+  _ = balancer.drain(web_1, now)
+  balancer.resume(web_1, now)
+  expect status(balancer, web_1).state == :active(now)
+  expect is_near(primaries_share(balancer, now), five_sevenths)
+
+  expect run_on(edit balancer, web_1, :failed, now) == :ejected
+  expect status(balancer, web_1).state == :ejected(start + 70s)
+
+  balancer.remove(web_1, now)
+  balancer.add(web_1, now)
+  expect primaries_share(balancer, now) == 10_000
+}
+
+test "an endpoint that the cap brings back early is failing, but gets every job if it's alone" {
+  var balancer = with_standbys(2, 1)
+  fail_jobs(edit balancer, [web_1])
+  now = start + 10s
+  for id in [web_2, standby] { balancer.remove(id, now) }
+  expect status(balancer, web_1).state == :active(now)
+  expect shares(balancer, now)[web_1] == 10_000
+
+  balancer.add(standby, now, priority: 1)
+  expect is_near(shares(balancer, now)[web_1], 100)
 }

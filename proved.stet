@@ -41,6 +41,29 @@ pub fn ejected_endpoint_rests(
   true
 }
 
+// An endpoint that has earned an ejection never counts as healthy again, until one of its jobs
+// succeeds or it's removed. That's so whether or not the cap had room, and however it comes back.
+pub fn only_a_success_heals(
+  edit balancer: Balancer<Id>,
+  job: Job<Id>,
+  now: MonotonicTime,
+  calls: [Call],
+) {
+  proved require balancer.earns_ejection(job, :failed)
+
+  claim not balancer.counts_as_healthy(job.endpoint)
+
+  id = job.endpoint
+  balancer.finish(job, :failed, now)
+  for call in calls {
+    invariant balancer.run_of_failures(id) is some(run)
+      and run >= balancer.settings.failures_to_eject
+
+    if call.action == :remove(id) or outcome_for(id, balancer, call) is some(:succeeded) { break }
+    _ = make(edit balancer, call)
+  }
+}
+
 // Once an endpoint has been in service for `forgive_after`, its next ejection is a first one,
 // whatever happens to it until then, as long as the clock doesn't go back.
 pub fn forgiveness_lasts(
@@ -123,6 +146,12 @@ fn choices(settings: Settings, calls: [Call]) -> List<Job<Id>?> {
   var balancer = Balancer<Id>.new(settings), jobs = List<Job<Id>?>()
   for call in calls { jobs.push(make(edit balancer, call)) }
   jobs
+}
+
+// Returns the outcome, if the call would be the first report of one of this endpoint's jobs.
+fn outcome_for(id: Id, balancer: Balancer<Id>, call: Call) -> Outcome? {
+  :finish(job, outcome) = call.action else return none
+  if job.endpoint == id and balancer.is_outstanding(job) { outcome } else { none }
 }
 
 // Returns the job, if the call assigned one.

@@ -142,6 +142,13 @@ pub spec fn Balancer.run_of_failures(self, id: Id) -> Int? {
   @roster.members.get(id)?.failures_in_a_row
 }
 
+// Whether any tier counts an endpoint toward the share that it can carry.
+pub spec fn Balancer.counts_as_healthy(self, id: Id) -> Bool {
+  any priority: Int {
+    @roster.tiers.has_eligible(priority, id) and not @roster.tiers.has_failing(priority, id)
+  }
+}
+
 // How long an endpoint's latest ejection was for, or 0s if it has had none.
 pub spec fn Balancer.last_ejection(self, id: Id) -> Period? {
   @roster.members.get(id)?.last_ejection

@@ -137,7 +137,6 @@ fn Model.finish(edit self, at: Int, outcome: Outcome) -> Report {
   }
 
   endpoint.state = :ejected(@now + endpoint.period)
-  endpoint.failures = 0
   endpoint.spells.clear()
   for edit entry in @ledger {
     if entry.job.endpoint == id { entry.is_judged = false }

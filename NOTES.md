@@ -7,8 +7,7 @@
   number of successes while it drains, and one failure after it resumes count as five in a row. The
   alternative is that any success ends the run.
 - **Should draining and resuming an ejected endpoint end its ejection?** Today it comes straight
-  back as healthy, though a failing one stays failing. The alternative is that it serves the rest of
-  its time, if the cap has room.
+  back. The alternative is that it serves the rest of its time, if the cap has room.
 - **Should newcomers be drawn less often?** Today all are drawn evenly, and warmth only decides who
   wins. So those that double a tier start at about half of a full share, and not at
   `initial_percent`. The alternative is to weight the draw by warmth.
@@ -38,6 +37,8 @@
 12. Only reports of an endpoint's own jobs change its run of failures.
 13. Draining and resuming an endpoint never takes away time that it has served toward being
     forgiven.
+14. An endpoint that has earned an ejection never counts as healthy again until one of its jobs
+    succeeds, or I remove it and add it again.
 
 ## Other rules
 - A copy of a balancer takes reports of the jobs that were outstanding when it was made.
@@ -47,7 +48,6 @@
   late reports of them are ignored.
 - Draining and ejected endpoints count as missing members of their tier, even once they're idle.
   Removed ones don't count at all.
-- An ejection wipes an endpoint's run of failures, so it's healthy when it's readmitted, even early.
 - A tier with any healthy member has no 1% floor. So a large one with very few of them can carry
   less than one whose members are all failing.
 - A report doesn't affect an endpoint's run of failures if the endpoint isn't active, or if the job

@@ -92,12 +92,17 @@ endpoints a priority each.
   rounded down, so by default a pool of one never ejects. If removing or draining an endpoint would
   break the cap, those that are due back soonest return early. A drain pauses the time that counts
   toward `forgive_after`, and it goes on from there when the endpoint resumes.
-- **Failing endpoints.** An active endpoint is *failing* if it has earned an ejection that the cap
-  had no room for, and otherwise it's *healthy*. A failing one counts as missing from its tier, as
-  an ejected one does. But its status is still active, it doesn't count against the cap, and within
-  its tier it's drawn and compared like any other. Its next failure ejects it if there's room by
-  then. One success makes it healthy, with no new warm-up. A canceled job doesn't, and nor does
-  draining and resuming it.
+- **Failing endpoints.** An active endpoint is *failing* if it has earned an ejection and had no
+  success since, and otherwise it's *healthy*. Either the cap had no room for it, or it has come
+  back: at its time, early for the cap, or by being drained and resumed. A failing one counts as
+  missing from its tier, as an ejected one does. But its status is active, it doesn't count against
+  the cap, and within its tier it's drawn and compared like any other. Its next failure ejects it if
+  there's room by then. One success makes it healthy, with no new warm-up. A canceled job doesn't,
+  and nor does draining and resuming it.
+- **Recovery.** Primaries that have recovered take a while to win their work back, since each needs
+  a success, and their tier starts from 1% of the work if none is healthy. At one request a second,
+  20 of them typically have it all back in two or three minutes, and now and then it takes ten.
+  Fewer requests or a larger tier make that longer: 1,000 primaries need about 45 minutes.
 
 ## What's proved
 These hold for any settings, times and random numbers. `stet prove` proves them for ids that are
@@ -130,8 +135,10 @@ libraries, and that memory doesn't run out.
 **Ejection and draining**
 - After every call, the ejected share is within the cap.
 - An endpoint's run of failures starts at 0, and only a report of one of its own jobs changes it. A
-  failure adds one, and a success or an ejection ends it. A report leaves it alone if the job was
-  canceled or is from before its latest ejection, or if the endpoint isn't active.
+  failure adds one, and a success ends it. An ejection doesn't. A report leaves it alone if the job
+  was canceled or is from before its latest ejection, or if the endpoint isn't active.
+- An active endpoint counts as healthy just when its run is shorter than `failures_to_eject`. Once
+  it has earned an ejection, it never does until one of its jobs succeeds or it's removed.
 - A report ejects an endpoint, and returns `:ejected`, just when it adds a failure to a run that's
   then `failures_to_eject` or longer, and the cap has room. The period is as the settings describe.
 - Once an endpoint has served for `forgive_after`, its next ejection is a first one, however often

@@ -102,11 +102,11 @@ pub fn Member.ejection_period(self, settings: Settings, now: MonotonicTime) -> P
   settings.ejection_period(@last_ejection, @total_service(now))
 }
 
-// Puts an ejection on its record, which ends its run of failures.
+// Puts an ejection on its record. Its run of failures stands, since time out of service doesn't
+// show that it has recovered.
 pub fn Member.sentence(edit self, period: Period, next_job: Int) {
   @last_ejection = period
   @earlier_service = 0s
-  @failures_in_a_row = 0
   @first_judged_job = next_job
 }
 
@@ -155,7 +155,7 @@ pub spec fn Member.is_judged_by(self, job: Int) -> Bool {
   @state is :active(_) and job >= @first_judged_job
 }
 
-// Its run of failures once this job has been reported, short of an ejection.
+// Its run of failures once this job has been reported.
 pub spec fn Member.run_after(self, job: Int, outcome: Outcome) -> Int {
   if not @is_judged_by(job) { return @failures_in_a_row }
   match outcome {

@@ -59,7 +59,8 @@ pub fn only_a_success_heals(
     invariant balancer.run_of_failures(id) is some(run)
       and run >= balancer.settings.failures_to_eject
 
-    if call.action == :remove(id) or outcome_for(id, balancer, call) is some(:succeeded) { break }
+    if call.action is :remove(removed) and removed == id { break }
+    if outcome_for(id, balancer, call) is some(:succeeded) { break }
     _ = make(edit balancer, call)
   }
 }

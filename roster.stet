@@ -174,8 +174,8 @@ pub fn Roster.eject(edit self, id: Id, settings: Settings, now: MonotonicTime, n
 
   claim @members.size == old @members.size and @draining == old @draining
   claim @ejected == old @ejected + 1
-  claim @members[id].failures_in_a_row == 0 and @members[id].first_judged_job == next_job
-  claim @members[id].earlier_service == 0s
+  claim @members[id].failures_in_a_row == (old @members)[id].failures_in_a_row
+  claim @members[id].earlier_service == 0s and @members[id].first_judged_job == next_job
   claim @members[id].last_ejection == (old @members)[id].next_ejection(settings, now)
   claim @ejected_until(id) == now + @members[id].last_ejection
   claim @members[id].has_work_of((old @members)[id])
@@ -183,7 +183,6 @@ pub fn Roster.eject(edit self, id: Id, settings: Settings, now: MonotonicTime, n
     other == id or identical(@members.get(other), (old @members).get(other))
   }
 
-  // It leaves service first, since an active member's standing depends on its run of failures.
   period = @members[id].ejection_period(settings, now)
   @set_state(id, :ejected(now + period))
   @members[id].sentence(period, next_job)

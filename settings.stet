@@ -12,7 +12,7 @@ pub data Settings {
   // A tier keeps all of its work while at least this much of it is healthy. With 0, it keeps it
   // while any member is.
   failover_percent: Percent = 70,
-  // How many failures in a row earn an ejection, or make an endpoint failing if the cap is full.
+  // How many failures in a row earn an ejection. The endpoint then isn't healthy until a success.
   failures_to_eject: Positive = 5,
   // How long a first ejection lasts.
   first_ejection: Period = 30s,

@@ -142,11 +142,15 @@ pub spec fn Balancer.run_of_failures(self, id: Id) -> Int? {
   @roster.members.get(id)?.failures_in_a_row
 }
 
-// Whether any tier counts an endpoint toward the share that it can carry.
+// Whether an endpoint's tier counts it toward the share that it can carry.
 pub spec fn Balancer.counts_as_healthy(self, id: Id) -> Bool {
-  any priority: Int {
-    @roster.tiers.has_eligible(priority, id) and not @roster.tiers.has_failing(priority, id)
-  }
+  claim result
+    == (@roster.is_active(id)
+      and @run_of_failures(id) is some(run)
+      and run < @settings.failures_to_eject)
+
+  priority = @roster.members.get(id)?.priority else return false
+  @roster.tiers.has_eligible(priority, id) and not @roster.tiers.has_failing(priority, id)
 }
 
 // How long an endpoint's latest ejection was for, or 0s if it has had none.
@@ -163,11 +167,10 @@ pub spec fn Balancer.run_after(self, job: Job<Id>, outcome: Outcome) -> Int? {
   @roster.members.get(job.endpoint)?.run_after(job.number, outcome)
 }
 
-// Whether an endpoint has no run of failures and no time in service, and will only be judged by
-// jobs that are yet to come.
-pub spec fn Balancer.has_clean_slate(self, id: Id) -> Bool {
+// Whether an endpoint has no time in service, and only jobs that are yet to come can be held
+// against it.
+pub spec fn Balancer.was_just_sentenced(self, id: Id) -> Bool {
   @roster.members.get(id) is some(member)
-    and member.failures_in_a_row == 0
     and member.earlier_service == 0s
     and member.first_judged_job == @next_job
 }

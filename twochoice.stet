@@ -324,13 +324,13 @@ pub fn Balancer.finish(
   }
 
   // If the job is judged, a failure adds one to its endpoint's run and a success ends the run.
-  claim if result is :recorded | :drained {
+  claim if result is not :ignored {
     @run_of_failures(job.endpoint) == (old self).run_after(job, outcome)
-      and @keeps_ejections_of(job.endpoint, old self)
   }
 
-  // An ejection ends the run too, and excuses all of the jobs that were assigned before it.
-  claim if result is :ejected { @has_clean_slate(job.endpoint) }
+  // An ejection excuses all of the jobs that were assigned before it.
+  claim if result is :ejected { @was_just_sentenced(job.endpoint) }
+  claim if result is :recorded | :drained { @keeps_ejections_of(job.endpoint, old self) }
 
   // An endpoint is ejected just when it has earned that and the cap has room, and then it's out for
   // its whole period.
@@ -379,8 +379,9 @@ fn Balancer.eject_if_earned(edit self, id: Id, now: MonotonicTime) -> Bool {
   spec is_earned = (old @roster.members)[id].failures_in_a_row >= (old @settings).failures_to_eject
 
   claim @next_job == old @next_job and @keeps_all_counts_of(old self)
+  claim @run_of_failures(id) == (old self).run_of_failures(id)
   claim if result {
-    is_earned and @has_clean_slate(id) and @was_just_ejected(id, old self, now)
+    is_earned and @was_just_sentenced(id) and @was_just_ejected(id, old self, now)
   }
 
   claim if is_earned and not result { @is_at_cap() }

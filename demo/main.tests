@@ -16,7 +16,7 @@ test "the farm fails over, recovers, warms up a newcomer and drains a worker" {
      40s      0      0     21      0     29
     -- ada and bo are mended
      50s      0      0     24      0     26
-     60s      8      7     29      0      6
+     60s      8      7     25      0     10
      70s     11     15     24      0      0
      80s     16     16     18      0      0
      90s     16     17     17      0      0

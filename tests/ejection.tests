@@ -89,11 +89,13 @@ test "a draining endpoint's failures don't eject it" {
   expect balancer.finish(job, :failed, start) == :drained
 }
 
-test "a backup takes over from an ejected tier, until that returns" {
+test "a backup takes over from an ejected tier, until that returns and has a success" {
   var balancer = pool(1, strict)
   balancer.add(1, start, priority: 1)
   expect run_on(edit balancer, 0, :failed) == :ejected
   expect shares(balancer)[1] == 10_000
+  expect is_near(shares(balancer, start + 30s)[0], 100)
+  _ = run_on(edit balancer, 0, :succeeded, start + 30s)
   expect shares(balancer, start + 30s)[0] == 10_000
 }
 

@@ -1,8 +1,8 @@
 // Endpoints that are in service, though they've earned an ejection and had no success since.
 
 import random
-import twochoice { Balancer, Percent, Settings }
-import ./helpers { is_near, pool, run_on, shares, start, status }
+import twochoice { Balancer, Job, Percent, Settings }
+import ./helpers { is_near, pool, run_on, shares, start, start_jobs, status }
 
 type Few = Int where 1 <= it <= 8
 
@@ -211,4 +211,69 @@ test "an endpoint that the cap brings back early is failing, but gets every job 
 
   balancer.add(standby, now, priority: 1)
   expect is_near(shares(balancer, now)[web_1], 100)
+}
+
+// Leaves this many jobs running on web-1, and none on web-2.
+fn keep_web_1_busy(edit balancer: Balancer<Int>, count: Int) -> List<Job<Int>> {
+  jobs = start_jobs(edit balancer, count * 2)
+  for job in jobs {
+    if job.endpoint == web_2 { balancer.finish(job, :canceled, start) }
+  }
+
+  expect status(balancer, web_1).outstanding == count
+  jobs.filter(job => job.endpoint == web_1)
+}
+
+test "failures aren't in a row if a drain full of successes comes between them" {
+  var balancer = with_standbys(2, 1)
+  jobs = keep_web_1_busy(edit balancer, 100)
+  for job in jobs[..4] { balancer.finish(job, :failed, start) }
+  _ = balancer.drain(web_1, start)
+  for job in jobs[4..] { balancer.finish(job, :succeeded, start) }
+  balancer.resume(web_1, start)
+  expect run_on(edit balancer, web_1, :failed) == :recorded
+}
+
+test "the success that ends a drain ends a run too, and reporting it again doesn't" {
+  var balancer = with_standbys(2, 1)
+  jobs = keep_web_1_busy(edit balancer, 5)
+  for job in jobs[..4] { balancer.finish(job, :failed, start) }
+  _ = balancer.drain(web_1, start)
+  expect balancer.finish(jobs[4], :succeeded, start) == :drained
+
+  balancer.resume(web_1, start)
+  for _ in 0..4 { expect run_on(edit balancer, web_1, :failed) == :recorded }
+  expect balancer.finish(jobs[4], :succeeded, start) == :ignored
+  expect run_on(edit balancer, web_1, :failed) == :ejected
+}
+
+test "a job from before an ejection can make its endpoint healthy, but can't eject it" {
+  var balancer = with_standbys(2, 1)
+  jobs = keep_web_1_busy(edit balancer, 7)
+  for job in jobs[..5] { balancer.finish(job, :failed, start) }
+  back = start + 30s
+  balancer.readmit_due(back)
+
+  expect balancer.finish(jobs[5], :failed, back) == :recorded
+  expect status(balancer, web_1).state == :active(back)
+  expect is_near(primaries_share(balancer, back), five_sevenths)
+  expect balancer.finish(jobs[6], :succeeded, back) == :recorded
+  expect primaries_share(balancer, back) == 10_000
+}
+
+test "a success during an ejection doesn't shorten it, but the endpoint comes back healthy" {
+  var balancer = with_standbys(2, 1)
+  jobs = keep_web_1_busy(edit balancer, 6)
+  for job in jobs[..5] { balancer.finish(job, :failed, start) }
+  back = start + 30s
+  expect balancer.finish(jobs[5], :succeeded, start + 10s) == :recorded
+  expect status(balancer, web_1).state == :ejected(back)
+  expect primaries_share(balancer, back) == 10_000
+
+  for _ in 0..4 {
+    expect run_on(edit balancer, web_1, :failed, back) == :recorded
+  }
+
+  expect run_on(edit balancer, web_1, :failed, back) == :ejected
+  expect status(balancer, web_1).state == :ejected(start + 90s)
 }

@@ -65,6 +65,32 @@ pub fn only_a_success_heals(
   }
 }
 
+// An ejection only begins if the endpoint has failed `failures_to_eject` jobs since its latest
+// success. They're counted here from the reports alone, whatever state it was in.
+pub fn ejections_are_earned(settings: Settings, id: Id, calls: [Call]) -> Bool {
+  claim result
+
+  var balancer = Balancer<Id>.new(settings), failures = 0
+  for call in calls {
+    invariant balancer.settings == settings and failures >= 0
+    invariant if balancer.run_of_failures(id) is some(run) { run <= failures }
+
+    match outcome_for(id, balancer, call) {
+      some(:succeeded) => failures = 0
+      some(:failed) => failures += 1
+      else => {}
+    }
+
+    before = balancer.status(id)?.state
+    _ = make(edit balancer, call)
+    after = balancer.status(id)?.state
+    began_ejection = after is some(:ejected(_)) and after != before
+    if began_ejection and failures < settings.failures_to_eject { return false }
+  }
+
+  true
+}
+
 // Once an endpoint has been in service for `forgive_after`, its next ejection is a first one,
 // whatever happens to it until then, as long as the clock doesn't go back.
 pub fn forgiveness_lasts(

@@ -118,11 +118,12 @@ fn Model.finish(edit self, at: Int, outcome: Outcome) -> Report {
   if @ledger[at].stage is not :running { return :ignored }
   @ledger[at].stage = :reported
   id = @ledger[at].job.endpoint
+  if outcome is :succeeded { @endpoints[id].failures = 0 }
   if @endpoints[id].state is :draining and @count(id, :running) == 0 { return :drained }
   :active(since) = @endpoints[id].state else return :recorded
-  if outcome is :canceled or not @ledger[at].is_judged { return :recorded }
+  if outcome is not :failed or not @ledger[at].is_judged { return :recorded }
 
-  @endpoints[id].failures = if outcome is :failed { @endpoints[id].failures + 1 } else { 0 }
+  @endpoints[id].failures += 1
   if @endpoints[id].failures < @settings.failures_to_eject { return :recorded }
   @readmit_due()
   if not @is_within_cap(@ejected().size + 1) { return :recorded }

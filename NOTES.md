@@ -1,11 +1,6 @@
 # Notes
 
 ## Open questions about the spec
-- **Does every success make a failing endpoint healthy?** Only one that counts toward its run of
-  failures. So it stays failing if the success is reported while it drains, or is of a job from
-  before its latest ejection, which says little about it now. In the same way, four failures, any
-  number of successes while it drains, and one failure after it resumes count as five in a row. The
-  alternative is that any success ends the run.
 - **Should draining and resuming an ejected endpoint end its ejection?** Today it comes straight
   back. The alternative is that it serves the rest of its time, if the cap has room.
 - **Should newcomers be drawn less often?** Today all are drawn evenly, and warmth only decides who
@@ -39,6 +34,8 @@
     forgiven.
 14. An endpoint that has earned an ejection never counts as healthy again until one of its jobs
     succeeds, or I remove it and add it again.
+15. An ejection only begins if the endpoint has failed the number of jobs that I set since its latest
+    success.
 
 ## Other rules
 - A copy of a balancer takes reports of the jobs that were outstanding when it was made.
@@ -50,8 +47,9 @@
   Removed ones don't count at all.
 - A tier with any healthy member has no 1% floor. So a large one with very few of them can carry
   less than one whose members are all failing.
-- A report doesn't affect an endpoint's run of failures if the endpoint isn't active, or if the job
-  was assigned before its latest ejection. It still counts as a completion.
+- A run of failures goes by the order of the reports, and not by when the jobs were assigned or the
+  times that you pass. So one late success of an old job makes a dead endpoint healthy, until it has
+  failed a whole run again.
 - Draining an ejected endpoint ends its ejection, so resuming it puts it straight back in service.
   Its record of ejections is kept, and only removal wipes that.
 - An ejection that has run out ends at the next `pick` or `readmit_due`, or when another endpoint

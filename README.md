@@ -88,10 +88,13 @@ endpoints a priority each.
   tenth. If both of the two are newcomers, one still gets the job. So those that double a tier start
   at about half of a full share, and one that's alone there gets all of the tier's work at once. To
   warm up many gently, add a few at a time.
-- **Ejection.** A success ends a run of failures, and a canceled job doesn't affect it. The cap is
-  rounded down, so by default a pool of one never ejects. If removing or draining an endpoint would
-  break the cap, those that are due back soonest return early. A drain pauses the time that counts
-  toward `forgive_after`, and it goes on from there when the endpoint resumes.
+- **Runs of failures.** Any success ends its endpoint's run, even if the endpoint is draining or
+  ejected, or the job is from before its latest ejection. A failure adds nothing in those cases. A
+  canceled job doesn't affect the run, and nor does an ejection.
+- **Ejection.** The cap is rounded down, so by default a pool of one never ejects. If removing or
+  draining an endpoint would break the cap, those that are due back soonest return early. A success
+  never shortens an ejection. A drain pauses the time that counts toward `forgive_after`, and it
+  goes on from there when the endpoint resumes.
 - **Failing endpoints.** An active endpoint is *failing* if it has earned an ejection and had no
   success since, and otherwise it's *healthy*. Either the cap had no room for it, or it has come
   back: at its time, early for the cap, or by being drained and resumed. A failing one counts as
@@ -134,9 +137,11 @@ libraries, and that memory doesn't run out.
 
 **Ejection and draining**
 - After every call, the ejected share is within the cap.
-- An endpoint's run of failures starts at 0, and only a report of one of its own jobs changes it. A
-  failure adds one, and a success ends it. An ejection doesn't. A report leaves it alone if the job
-  was canceled or is from before its latest ejection, or if the endpoint isn't active.
+- An endpoint's run of failures starts at 0, and only a report of one of its own jobs changes it.
+  Any success ends it. A failure adds one, unless the job is from before its latest ejection or the
+  endpoint isn't active. A canceled job, an ignored report and an ejection all leave it alone.
+- An ejection only begins if the endpoint has failed at least `failures_to_eject` jobs since its
+  latest success.
 - An active endpoint counts as healthy just when its run is shorter than `failures_to_eject`. Once
   it has earned an ejection, it never does until one of its jobs succeeds or it's removed.
 - A report ejects an endpoint, and returns `:ejected`, just when it adds a failure to a run that's

@@ -85,9 +85,9 @@ pub fn Member.complete(edit self, job: Int, outcome: Outcome) -> Bool {
   @jobs.swap_remove(job)
   @completed += 1
 
-  if @state is not :active(_) or job < @first_judged_job { return false }
   match outcome {
     :succeeded => @failures_in_a_row = 0
+    :failed if @state is not :active(_) or job < @first_judged_job => return false
     :failed => @failures_in_a_row += 1
     :canceled => {}
   }
@@ -150,18 +150,17 @@ pub spec fn Member.served_by(self, now: MonotonicTime) -> Duration {
   }
 }
 
-// Whether the outcome of this job would count toward its run of failures.
+// Whether a failure of this job would count toward its run of failures.
 pub spec fn Member.is_judged_by(self, job: Int) -> Bool {
   @state is :active(_) and job >= @first_judged_job
 }
 
 // Its run of failures once this job has been reported.
 pub spec fn Member.run_after(self, job: Int, outcome: Outcome) -> Int {
-  if not @is_judged_by(job) { return @failures_in_a_row }
   match outcome {
     :succeeded => 0
-    :failed => @failures_in_a_row + 1
-    :canceled => @failures_in_a_row
+    :failed if @is_judged_by(job) => @failures_in_a_row + 1
+    :failed | :canceled => @failures_in_a_row
   }
 }
 

@@ -323,7 +323,7 @@ pub fn Balancer.finish(
       or (@keeps_counts_of(other, old self) and @keeps_record_of(other, old self))
   }
 
-  // If the job is judged, a failure adds one to its endpoint's run and a success ends the run.
+  // Any success ends its endpoint's run of failures. A failure adds one if the job is judged.
   claim if result is not :ignored {
     @run_of_failures(job.endpoint) == (old self).run_after(job, outcome)
   }

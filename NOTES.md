@@ -1,16 +1,7 @@
 # Notes
 
 ## Open questions about the spec
-- **Should draining and resuming an ejected endpoint end its ejection?** Today it comes straight
-  back. The alternative is that it serves the rest of its time, if the cap has room.
-- **Should newcomers be drawn less often?** Today all are drawn evenly, and warmth only decides who
-  wins. So those that double a tier start at about half of a full share, and not at
-  `initial_percent`. The alternative is to weight the draw by warmth.
-- **Should tiers with no healthy member share one 1%?** Today each has its own. So ten dead tiers
-  take 10% of the work from a good one below them, and a hundred take all of it.
-- **Should a balancer have a name?** Two that are given the same calls, times and random numbers, as
-  in a simulation with one seed, take each other's jobs for their own, and can say `:drained` too
-  soon. The alternative is that `new` takes a name or a random number, which each job carries.
+None.
 
 ## Rules that must always hold
 1. Work never goes to an endpoint that's draining, ejected or removed.
@@ -52,9 +43,13 @@
   failed a whole run again.
 - Draining an ejected endpoint ends its ejection, so resuming it puts it straight back in service.
   Its record of ejections is kept, and only removal wipes that.
+- Warmth doesn't affect who is drawn, only who wins.
+- Each tier that has only failing members in service can carry its own 1%.
+- A balancer has no name, so two mustn't be given both the same time and the same random number.
 - An ejection that has run out ends at the next `pick` or `readmit_due`, or when another endpoint
   earns one. Warm-up starts then, and until then `status` still says that it's ejected.
-- A failing endpoint is still in service, so that time counts toward `forgive_after`.
+- A failing endpoint is still in service, so that time counts toward `forgive_after`. A dead one
+  that waits that long for its next job is ejected for `first_ejection` again.
 - If `max_ejection` is shorter than `first_ejection`, every ejection lasts `first_ejection`.
 - Times may arrive out of order. One from before an endpoint entered service counts as that moment.
 - Draining a draining endpoint, or resuming one that isn't draining, changes nothing.

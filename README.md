@@ -56,8 +56,6 @@ MonotonicTime.
 | `readmit_due(now)` | Ends the ejections that have run out. `pick` does that too. |
 
 `add` fails with `:already_added`, and `drain`, `resume` and `remove` with `:unknown_endpoint`.
-A job remembers the time and the random number of its pick, and that's how a balancer knows its own.
-So don't give two balancers both the same time and the same random number.
 
 No call but `endpoints` searches the endpoints. In bench/main.stet, a pick and its report take about
 80 ns with 1,000 of them, and 600 ns with a million. But a pick does walk the tiers, down to the
@@ -85,9 +83,7 @@ endpoints a priority each.
   divided by warmth. Warmth rises in a straight line after an endpoint is added, resumed or
   readmitted. Among warm endpoints that are idle, its share follows that line. It's somewhat more
   among busy ones: with about a job each, a newcomer starts at a quarter of a full share, and not a
-  tenth. If both of the two are newcomers, one still gets the job. So those that double a tier start
-  at about half of a full share, and one that's alone there gets all of the tier's work at once. To
-  warm up many gently, add a few at a time.
+  tenth.
 - **Runs of failures.** Any success ends its endpoint's run, even if the endpoint is draining or
   ejected, or the job is from before its latest ejection. A failure adds nothing in those cases. A
   canceled job doesn't affect the run, and nor does an ejection.
@@ -105,7 +101,21 @@ endpoints a priority each.
 - **Recovery.** Primaries that have recovered take a while to win their work back, since each needs
   a success, and their tier starts from 1% of the work if none is healthy. At one request a second,
   20 of them typically have it all back in two or three minutes, and now and then it takes ten.
-  Fewer requests or a larger tier make that longer: 1,000 primaries need about 45 minutes.
+  Fewer requests or a larger tier make that longer: 1,000 primaries need about 45 minutes. A
+  standby that comes back failing stays so for as long as it gets no work, and then wins its share
+  back in the same way.
+
+## Limits
+- **Draining and resuming an ejected endpoint ends its ejection.** So a deploy can put a dead one
+  back in service early. It's failing then, unless it has had a success since.
+- **Warmth doesn't affect who is drawn, only who wins.** If both of the two are newcomers, one still
+  gets the job. So those that double a tier start at about half of a full share, and one that's
+  alone there gets all of the tier's work at once. To warm up many gently, add a few at a time.
+- **Each tier that has only failing members in service can carry its own 1%.** So ten of them take
+  10% from a good tier below, and a hundred take all of its work.
+- **A balancer has no name.** It knows its own jobs by the time and the random number of their
+  picks, so don't give two balancers both the same time and the same random number. If you do, one
+  may take the other's job for its own, and say `:drained` too soon.
 
 ## What's proved
 These hold for any settings, times and random numbers. `stet prove` proves them for ids that are
@@ -170,6 +180,7 @@ Nothing in the package's own code panics, short of a count that overflows.
 ## What's only tested
 - How near ties are broken, a newcomer's share and the evenness of load, which are statistical. So
   is a tier's share of real work, which only follows its rolls if your random numbers are random.
+- How much work dead primaries get over a long outage, and how soon they win it back.
 - Which endpoint returns early if several are due back at the same time. That's compared with a
   plain model.
 - That tasks can share a balancer, and that its calls stay quick in a large pool.

@@ -131,6 +131,14 @@ test "a tier of failing members can carry 1%, even with a threshold of 0" {
   expect is_split(balancer, [2500, 2500, 5000])
 }
 
+test "each tier of failing members takes its own 1% from a good tier below" {
+  dead = each(10, 100)
+  var balancer = pool(0, Settings { max_ejected_percent: 0 })
+  for id in 0..=dead { balancer.add(id, start, priority: id) }
+  for id in 0..dead { fail_jobs(edit balancer, [id]) }
+  expect is_near(shares(balancer)[dead], 10_000 - dead * 100)
+}
+
 // How many of 10,000 jobs the endpoints at priority 0 get, with the clock standing still.
 fn primaries_share(balancer: Balancer<Int>, now: MonotonicTime) -> Int {
   shares(balancer, now)

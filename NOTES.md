@@ -1,7 +1,10 @@
 # Notes
 
 ## Open questions about the spec
-None.
+- A program with no weights or limits must still build, and a status must show both. One kind of
+  program can't have both: one with a pattern that lists all five old fields of `Status` and has no
+  `..`. It has to add the `..`. Code that reads, builds or compares a `Status` is unaffected. Is that
+  acceptable, or should weight and limit move to a call of their own?
 
 ## Rules that must always hold
 1. Work never goes to an endpoint that's draining, ejected or removed.
@@ -9,15 +12,16 @@ None.
 3. The ejected share never exceeds the fraction that I set, whatever I remove or drain.
 4. An endpoint's outstanding count is its assignments minus its completions, and reporting a job
    twice changes nothing.
-5. Of two candidates that are equally warm, the busier one never gets the work.
-6. A lower tier gets work only while every tier above it is short of healthy members.
-7. A tier with no healthy member gets at most 1% of the work while a lower tier has enough healthy
+5. Of two candidates that are equally warm, the one with more jobs for its weight never gets the
+   work.
+6. A lower tier gets work only while every tier above it is short of healthy weight, or by overflow.
+7. A tier with no healthy member gets at most 1% of all picks while a lower tier has enough healthy
    members to carry it all.
 8. The same calls, times and random numbers always give the same choices.
 9. A job that's reported to another balancer changes nothing there, unless that one made a pick with
    the same time and random number.
-10. A tier that's short of healthy members keeps only the share that it can carry, while a lower one
-    can take the rest.
+10. A tier that's short of healthy weight keeps only the share of all picks that it can carry, and
+    any overflow, while a lower one can take the rest.
 11. An ejection lasts until its time, unless the endpoint is drained or removed, or the cap needs it
     back.
 12. Only reports of an endpoint's own jobs change its run of failures.
@@ -27,6 +31,12 @@ None.
     succeeds, or I remove it and add it again.
 15. An ejection only begins if the endpoint has failed the number of jobs that I set since its latest
     success.
+16. A job never goes to an endpoint that's full.
+17. I'm told busy only if some eligible endpoint is full and no healthy one has room, and then no
+    work is assigned.
+18. A job overflows only if every eligible member of the tier that was drawn is full, and only to the
+    most preferred tier that has a healthy endpoint with room.
+19. Changing a weight or a limit keeps the endpoint's jobs, counts, state, warm-up and record.
 
 ## Other rules
 - A copy of a balancer takes reports of the jobs that were outstanding when it was made.
@@ -54,3 +64,9 @@ None.
 - Times may arrive out of order. One from before an endpoint entered service counts as that moment.
 - Draining a draining endpoint, or resuming one that isn't draining, changes nothing.
 - To change an endpoint's priority, remove it and add it again.
+- A candidate that's colder than its rival never wins a pair that it would lose if they were equally
+  warm.
+- Only the ratios of weights matter, so doubling all of them changes no endpoint's chance.
+- A newcomer's share of an idle tier is its warmth's, as the ticket on weights says. Rounding used to
+  add up to a thousandth of a full share, and that's the only change to chances without weights.
+- A pick that's refused as busy still ends the ejections that have run out.

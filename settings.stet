@@ -4,6 +4,9 @@ pub type Percent = Int where 0 <= it <= 100
 pub type Positive = Int where it >= 1
 pub type Period = Duration where it >= 0s
 
+// How much work an endpoint can do, compared with the others.
+pub type Weight = Int where 1 <= it <= 1000
+
 pub data Settings {
   // How long a newcomer takes to reach a full share of the work. 0s turns warm-up off.
   warm_up: Period = 30s,

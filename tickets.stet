@@ -18,6 +18,8 @@ pub type Tickets {
 // A holder's position in the row, and the first of its tickets.
 pub data Holder { at: Int, first: Int }
 
+pub fn Tickets.new() -> Tickets { Tickets {} }
+
 pub fn Tickets.push(edit self, weight: Weight) {
   claim @weights == old @weights + [weight]
 

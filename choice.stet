@@ -1,12 +1,12 @@
 // Draws two candidates, and decides between them.
 
 import random
-import ./settings { Warmth }
+import ./settings { Warmth, Weight }
 
 // A job is split into this many parts, so that a random piece of one can be added to a load.
-const parts_per_job = 1000
+const parts_per_job = 1_000_000_000
 
-pub data Load { outstanding: Size, warmth: Warmth }
+pub data Load { outstanding: Size, weight: Weight, warmth: Warmth }
 
 // Returns two positions below `size`, which differ unless there's only one.
 pub fn draw_two(size: Size, edit rng: random.Rng) -> (Int, Int) {
@@ -22,17 +22,42 @@ pub fn draw_two(size: Size, edit rng: random.Rng) -> (Int, Int) {
   (first, if other < first { other } else { other + 1 })
 }
 
-// Compares outstanding work divided by warmth, after adding a random piece of one job to each side.
-// That piece is what warms up an idle pool: without it, idle endpoints would all tie at 0, and a
-// newcomer would get a full share at once. It's less than a job, so between endpoints that are
-// equally warm it only breaks ties.
-pub fn is_lighter(a: Load, b: Load, edit rng: random.Rng) -> Bool {
-  claim if result { may_beat(a.outstanding, a.warmth, b.outstanding, b.warmth) }
-  claim if not result { may_beat(b.outstanding, b.warmth, a.outstanding, a.warmth) }
+// The favorite is the one with fewer jobs for its weight, or the first drawn if they tie. It wins
+// unless it's held back for being the colder.
+pub fn first_wins(first: Load, second: Load, edit rng: random.Rng) -> Bool {
+  claim if result { may_beat(first, second, true) } else { may_beat(second, first, false) }
 
-  a_parts = i128(a.outstanding) * parts_per_job + rng.below(parts_per_job)
-  b_parts = i128(b.outstanding) * parts_per_job + rng.below(parts_per_job)
-  a_parts * b.warmth < b_parts * a.warmth
+  if first.jobs_against(second) <= second.jobs_against(first) {
+    not is_held_back(first, second, edit rng)
+  } else {
+    is_held_back(second, first, edit rng)
+  }
+}
+
+// Its jobs for its weight, times both weights so that nothing is rounded.
+fn Load.jobs_against(self, rival: Load) -> i128 { i128(@outstanding) * rival.weight }
+
+// Compares loads divided by warmth, after adding a random piece of one of the favorite's jobs to
+// each. That piece is what warms up an idle pool: without it, idle endpoints would all tie at 0,
+// and a newcomer would get a full share at once.
+fn is_held_back(favorite: Load, rival: Load, edit rng: random.Rng) -> Bool {
+  claim if result {
+    favorite.warmth < rival.warmth and is_within_a_job(rival, favorite)
+  }
+
+  claim if not result and favorite.warmth < rival.warmth { is_within_a_job(favorite, rival) }
+
+  if favorite.warmth >= rival.warmth { return false }
+  own_jobs = favorite.jobs_against(rival)
+  rival_jobs = rival.jobs_against(favorite)
+  var own_piece = rng.below(parts_per_job), rival_piece = rng.below(parts_per_job)
+
+  // A tie has been settled already, so the pieces mustn't settle it again. With the smaller one, an
+  // idle newcomer keeps just its warmth's part of the jobs for which it's drawn first.
+  if own_jobs == rival_jobs and own_piece > rival_piece { swap(edit own_piece, edit rival_piece) }
+  own_parts = own_jobs * parts_per_job + own_piece * rival.weight
+  rival_parts = rival_jobs * parts_per_job + rival_piece * rival.weight
+  own_parts * rival.warmth > rival_parts * favorite.warmth
 }
 
 // The generator's next number is the first position, and the one after that counts through the
@@ -45,9 +70,18 @@ pub spec fn next_two(rng: random.Rng, size: Size) -> (Int, Int) {
   (first, rank + Int(rank >= first))
 }
 
-// For its warmth, the winner has less work than the loser would have with one more job. If they're
-// equally warm, that means that it has no more than the loser.
-pub spec fn may_beat(jobs: Int, warmth: Int, loser_jobs: Int, loser_warmth: Int) -> Bool {
-  jobs * loser_warmth < (loser_jobs + 1) * warmth
-    and if warmth == loser_warmth { jobs <= loser_jobs }
+// Unless the winner is the warmer, it has fewer jobs for its weight, or as many and was drawn
+// first.
+pub spec fn may_beat(winner: Load, loser: Load, was_first: Bool) -> Bool {
+  lead = loser.outstanding * winner.weight - winner.outstanding * loser.weight
+  is_within_a_job(winner, loser)
+    and if winner.warmth <= loser.warmth { lead > 0 or (lead == 0 and was_first) }
+}
+
+// For its weight and warmth, the winner has less work than the loser would have if its load rose by
+// as much as one job adds to the colder one's.
+spec fn is_within_a_job(winner: Load, loser: Load) -> Bool {
+  one_job = if winner.warmth < loser.warmth { loser.weight } else { winner.weight }
+  winner.outstanding * loser.weight * loser.warmth
+    < (loser.outstanding * winner.weight + one_job) * winner.warmth
 }

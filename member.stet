@@ -1,7 +1,7 @@
 // What the balancer knows about one endpoint.
 
 import ./choice { Load }
-import ./settings { Period, Positive, Settings }
+import ./settings { Period, Positive, Settings, Weight }
 import ./tiers { Standing }
 
 pub type State =
@@ -19,6 +19,7 @@ pub data Stamp { now: MonotonicTime, random_number: u64 }
 
 pub type Member {
   pub readonly priority: Int,
+  pub weight: Weight,
   pub state: State,
   // The jobs that it has been given and that haven't been reported, by their numbers.
   pub readonly jobs: Map<Int, Stamp> = Map(),
@@ -34,8 +35,8 @@ pub type Member {
 }
   claim @jobs.size == @assigned - @completed
 
-pub fn Member.new(priority: Int, now: MonotonicTime) -> Member {
-  Member { priority, state: :active(now) }
+pub fn Member.new(priority: Int, weight: Weight, now: MonotonicTime) -> Member {
+  Member { priority, weight, state: :active(now) }
 }
 
 pub fn Member.standing(self, failures_to_eject: Positive) -> Standing {
@@ -46,7 +47,7 @@ pub fn Member.standing(self, failures_to_eject: Positive) -> Standing {
 pub fn Member.load(self, settings: Settings, now: MonotonicTime) -> Load {
   proved require @state is :active(_)
 
-  Load { outstanding: @jobs.size, warmth: settings.warmth(@current_spell(now)) }
+  Load { outstanding: @jobs.size, weight: @weight, warmth: settings.warmth(@current_spell(now)) }
 }
 
 // How long it has been in service without a break.
@@ -117,6 +118,7 @@ pub spec fn Member.is_failing(self, failures_to_eject: Int) -> Bool {
 // Whether it's the same member with the same work, whatever its state and its record of failures.
 pub spec fn Member.has_work_of(self, other: Member) -> Bool {
   @priority == other.priority
+    and @weight == other.weight
     and identical(@jobs, other.jobs)
     and @assigned == other.assigned
     and @completed == other.completed

@@ -1,7 +1,7 @@
 // The endpoints, with the indexes and counts that save every call from searching them.
 
 import ./member { Member, Outcome, Stamp, State }
-import ./settings { Positive, Settings }
+import ./settings { Positive, Settings, Weight }
 import ./tiers { Tiers }
 import ./timers { Timers }
 
@@ -41,10 +41,10 @@ pub fn Roster.new(failures_to_eject: Positive) -> Roster<Id> {
   Roster { failures_to_eject, tiers: Tiers.new(), ejections: Timers.new() }
 }
 
-pub fn Roster.add(edit self, id: Id, priority: Int, now: MonotonicTime) {
+pub fn Roster.add(edit self, id: Id, priority: Int, weight: Weight, now: MonotonicTime) {
   require not @members.has(id)
 
-  @members[id] = Member.new(priority, now)
+  @members[id] = Member.new(priority, weight, now)
   @tiers.put(priority, id, :healthy)
 }
 
@@ -287,6 +287,7 @@ pub spec fn Roster.differs_only_in_work_of(self, before: Roster<Id>, id: Id) -> 
     and before.members.get(id) is some(was)
     and member.state == was.state
     and member.priority == was.priority
+    and member.weight == was.weight
     and every other: Id {
       other == id or identical(@members.get(other), before.members.get(other))
     }

@@ -22,6 +22,13 @@ pub spec fn Balancer.state_at(self, id: Id, now: MonotonicTime) -> State? {
   }
 }
 
+// The balancer that a pick at `now` chooses from.
+pub spec fn Balancer.after_readmissions(self, now: MonotonicTime) -> Balancer<Id> {
+  var ready = self
+  ready.readmit_due(now)
+  ready
+}
+
 // Whether each endpoint that's ejected in `other` is ejected here, until the same time.
 pub spec fn Balancer.has_every_ejection_of(self, other: Balancer<Id>) -> Bool {
   every id: Id {
@@ -134,6 +141,7 @@ pub spec fn Balancer.counts_rose(
   before.roster.members.get(id) is some(was)
     and @roster.members.get(id) is some(member)
     and member.priority == was.priority
+    and member.weight == was.weight
     and member.assigned == was.assigned + assigned
     and member.completed == was.completed + completed
 }
@@ -291,14 +299,8 @@ pub spec fn Balancer.candidates(self, priority: Int, random_number: u64) -> (Id,
 }
 
 // Whether an endpoint is one of the two that were drawn, and beat the other. They're the same only
-// if it's its tier's one active member. `new_jobs` is how many it has been given since.
-pub spec fn Balancer.won_its_draw(
-  self,
-  id: Id,
-  now: MonotonicTime,
-  random_number: u64,
-  new_jobs: Int,
-) -> Bool {
+// if it's its tier's one active member.
+pub spec fn Balancer.won_its_draw(self, id: Id, now: MonotonicTime, random_number: u64) -> Bool {
   member = @roster.members.get(id) else return false
   (first, second) = @candidates(member.priority, random_number) else return false
   rival = if id == first { second } else { first }
@@ -306,11 +308,11 @@ pub spec fn Balancer.won_its_draw(
     and if rival == id {
       @roster.active_in_tier(member.priority) == 1
     } else {
-      @may_beat(id, rival, now, new_jobs)
+      @may_beat(id, rival, now, id == first)
     }
 }
 
-spec fn Balancer.may_beat(self, id: Id, rival: Id, now: MonotonicTime, new_jobs: Int) -> Bool {
+spec fn Balancer.may_beat(self, id: Id, rival: Id, now: MonotonicTime, was_first: Bool) -> Bool {
   opaque
   winner = @roster.members.get(id) else return false
   loser = @roster.members.get(rival) else return false
@@ -318,9 +320,16 @@ spec fn Balancer.may_beat(self, id: Id, rival: Id, now: MonotonicTime, new_jobs:
   :active(loser_since) = loser.state else return false
   winner.priority == loser.priority
     and choice.may_beat(
-      winner.jobs.size - new_jobs,
-      @settings.warmth(now - winner_since),
-      loser.jobs.size,
-      @settings.warmth(now - loser_since),
+      choice.Load {
+        outstanding: winner.jobs.size,
+        weight: winner.weight,
+        warmth: @settings.warmth(now - winner_since),
+      },
+      choice.Load {
+        outstanding: loser.jobs.size,
+        weight: loser.weight,
+        warmth: @settings.warmth(now - loser_since),
+      },
+      was_first,
     )
 }

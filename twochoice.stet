@@ -22,6 +22,7 @@ pub type Settings = config.Settings
 pub type Percent = config.Percent
 pub type Period = config.Period
 pub type Positive = config.Positive
+pub type Weight = config.Weight
 pub type Outcome = membership.Outcome
 pub type State = membership.State
 
@@ -82,7 +83,14 @@ pub type Report =
   | ignored
 
 // An endpoint's state, and its counts since it was added.
-pub data Status { priority: Int, state: State, outstanding: Size, assigned: Int, completed: Int }
+pub data Status {
+  priority: Int,
+  state: State,
+  outstanding: Size,
+  assigned: Int,
+  completed: Int,
+  weight: Weight = 1,
+}
 
 pub type Problem = already_added | unknown_endpoint
 
@@ -103,12 +111,13 @@ pub fn Balancer.new(settings: Settings = Settings {}) -> Balancer<Id> {
 
 // Adds an endpoint, which starts to warm up. Those of one priority form a tier, and the tier with
 // the smallest number is preferred.
-pub fn Balancer.add(edit self, id: Id, now: MonotonicTime, priority: Int = 0) fails Problem {
+pub fn Balancer.add(edit self, id: Id, now: MonotonicTime, priority: Int = 0, weight: Weight = 1)
+    fails Problem {
   claim fails == ((old self).status(id) is not none)
   claim if fails { identical(self, old self) }
   claim if succeeds {
     @status(id)
-      == Status { priority, state: :active(now), outstanding: 0, assigned: 0, completed: 0 }
+      == Status { priority, state: :active(now), outstanding: 0, assigned: 0, completed: 0, weight }
   }
 
   claim if succeeds { @run_of_failures(id) == 0 and @last_ejection(id) == 0s }
@@ -118,7 +127,7 @@ pub fn Balancer.add(edit self, id: Id, now: MonotonicTime, priority: Int = 0) fa
   }
 
   if @roster.members.has(id) { fail :already_added }
-  @roster.add(id, priority, now)
+  @roster.add(id, priority, weight, now)
 }
 
 // Forgets an endpoint at once. Later reports of its jobs are ignored, even if it's added again. To
@@ -181,6 +190,8 @@ pub fn Balancer.resume(edit self, id: Id, now: MonotonicTime) fails Problem {
 // Assigns one piece of work, or returns none if no endpoint is eligible. Pass a new random number
 // each time. All of the call's draws are made from it.
 pub fn Balancer.pick(edit self, now: MonotonicTime, random_number: u64) -> Job<Id>? {
+  spec ready = (old self).after_readmissions(now)
+
   // Work only goes to an eligible endpoint, and is only refused if there's none.
   claim if result is some(job) {
     (old self).is_eligible(job.endpoint, now) and @roster.is_active(job.endpoint)
@@ -205,10 +216,10 @@ pub fn Balancer.pick(edit self, now: MonotonicTime, random_number: u64) -> Job<I
   claim if result is some(job) { @may_draw_tier_of(job.endpoint, random_number) }
 
   // The work goes to the less loaded of the two endpoints that the random number drew.
-  claim if result is some(job) { @won_its_draw(job.endpoint, now, random_number, new_jobs: 1) }
+  claim if result is some(job) { ready.won_its_draw(job.endpoint, now, random_number) }
 
   // The draw is from the tiers as they stood, so it can't be rigged by reordering their members.
-  claim if not (old @roster).has_due_ejection(now) { identical(@roster.tiers, old @roster.tiers) }
+  claim if not (old @roster).has_due_ejection(now) { identical(ready, old self) }
 
   // The chosen endpoint gets one new job, and no other count changes.
   claim if result is some(job) {
@@ -227,20 +238,13 @@ pub fn Balancer.pick(edit self, now: MonotonicTime, random_number: u64) -> Job<I
   // Picks that differ in their time or their random number never return the same job.
   claim if result is some(job) { job.is_stamped(now, random_number) }
 
-  @roster.readmit_due(now)
+  @readmit_due(now)
   endpoint = try @choose(now, random_number)
   job = Job<Id> { endpoint, number: @next_job, stamp: Stamp { now, random_number } }
-  spec at_choice = self
   @roster.assign(job.endpoint, job.number, job.stamp)
   @next_job += 1
 
   proof rolls_spare_first_tier(self, job.endpoint, random_number)
-  prove every rival: Id {
-    if rival != job.endpoint and at_choice.may_beat(job.endpoint, rival, now, 0) {
-      @may_beat(job.endpoint, rival, now, 1)
-    }
-  }
-
   job
 }
 
@@ -248,7 +252,7 @@ fn Balancer.choose(self, now: MonotonicTime, random_number: u64) -> Id? {
   claim if result is some(id) { @roster.is_active(id) and @is_short_above(id) }
   claim if result is some(id) { @may_draw_tier_of(id, random_number) }
   claim if result is some(id) { @rolls_tier_of(id, random_number) }
-  claim if result is some(id) { @won_its_draw(id, now, random_number, new_jobs: 0) }
+  claim if result is some(id) { @won_its_draw(id, now, random_number) }
   claim if result is none {
     every id: Id { not @roster.is_active(id) }
   }
@@ -285,18 +289,18 @@ fn Balancer.choose(self, now: MonotonicTime, random_number: u64) -> Id? {
   prove @may_draw_tier_of(first, random_number) and @may_draw_tier_of(second, random_number)
   prove @rolls_tier_of(first, random_number) and @rolls_tier_of(second, random_number)
 
-  if @is_lighter(second, first, now, edit rng) { second } else { first }
+  if @first_wins(first, second, now, edit rng) { first } else { second }
 }
 
-fn Balancer.is_lighter(self, a: Id, b: Id, now: MonotonicTime, edit rng: random.Rng) -> Bool {
+fn Balancer.first_wins(self, a: Id, b: Id, now: MonotonicTime, edit rng: random.Rng) -> Bool {
   proved require @roster.is_active(a) and @roster.is_active(b)
   proved require @roster.members[a].priority == @roster.members[b].priority
 
-  claim if result { @may_beat(a, b, now, 0) } else { @may_beat(b, a, now, 0) }
+  claim if result { @may_beat(a, b, now, true) } else { @may_beat(b, a, now, false) }
 
   a_load = @roster.members[a].load(@settings, now)
   b_load = @roster.members[b].load(@settings, now)
-  choice.is_lighter(a_load, b_load, edit rng)
+  choice.first_wins(a_load, b_load, edit rng)
 }
 
 // Reports how a job ended. Only a job's first report counts.
@@ -440,6 +444,7 @@ pub fn Balancer.status(self, id: Id) -> Status? {
   claim if @roster.members.get(id) is some(member) {
     result is some(status)
       and status.priority == member.priority
+      and status.weight == member.weight
       and status.state == member.state
       and status.assigned == member.assigned
       and status.completed == member.completed
@@ -454,6 +459,7 @@ pub fn Balancer.status(self, id: Id) -> Status? {
     outstanding: member.jobs.size,
     assigned: member.assigned,
     completed: member.completed,
+    weight: member.weight,
   }
 }
 

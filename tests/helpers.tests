@@ -1,4 +1,4 @@
-import twochoice { Balancer, Job, Outcome, Report, Settings, Status }
+import twochoice { Balancer, Job, Outcome, Report, Settings, Status, Weight }
 
 // Any reading of the clock would do, since only differences matter.
 pub const start = MonotonicTime.distant_past() + 24h
@@ -8,6 +8,13 @@ pub const start = MonotonicTime.distant_past() + 24h
 pub fn pool(size: Int, settings: Settings = Settings {}) -> Balancer<Int> {
   var balancer = Balancer<Int>.new(settings)
   for id in 0..size { balancer.add(id, start - 1h) }
+  balancer
+}
+
+// The same, with an endpoint for each of these weights.
+pub fn weighted_pool(weights: [Weight]) -> Balancer<Int> {
+  var balancer = Balancer<Int>.new()
+  for id, weight in weights { balancer.add(id, start - 1h, weight: weight) }
   balancer
 }
 

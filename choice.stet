@@ -1,4 +1,4 @@
-// Draws two candidates, and decides between them.
+// Decides between two candidates.
 
 import random
 import ./settings { Warmth, Weight }
@@ -7,20 +7,6 @@ import ./settings { Warmth, Weight }
 const parts_per_job = 1_000_000_000
 
 pub data Load { outstanding: Size, weight: Weight, warmth: Warmth }
-
-// Returns two positions below `size`, which differ unless there's only one.
-pub fn draw_two(size: Size, edit rng: random.Rng) -> (Int, Int) {
-  require size > 0
-
-  claim 0 <= result.0 < size and 0 <= result.1 < size
-  claim size == 1 or result.0 != result.1
-  claim result == next_two(old rng, size)
-
-  if size == 1 { return (0, 0) }
-  first = rng.below(size)
-  other = rng.below(size - 1)
-  (first, if other < first { other } else { other + 1 })
-}
 
 // The favorite is the one with fewer jobs for its weight, or the first drawn if they tie. It wins
 // unless it's held back for being the colder.
@@ -58,16 +44,6 @@ fn is_held_back(favorite: Load, rival: Load, edit rng: random.Rng) -> Bool {
   own_parts = own_jobs * parts_per_job + own_piece * rival.weight
   rival_parts = rival_jobs * parts_per_job + rival_piece * rival.weight
   own_parts * rival.warmth > rival_parts * favorite.warmth
-}
-
-// The generator's next number is the first position, and the one after that counts through the
-// others. So every pair of different positions is equally likely.
-pub spec fn next_two(rng: random.Rng, size: Size) -> (Int, Int) {
-  if size < 2 { return (0, 0) }
-  var next = rng
-  first = next.below(size)
-  rank = next.below(size - 1)
-  (first, rank + Int(rank >= first))
 }
 
 // Unless the winner is the warmer, it has fewer jobs for its weight, or as many and was drawn

@@ -2,7 +2,7 @@
 
 import ./choice { Load }
 import ./settings { Period, Positive, Settings, Weight }
-import ./tiers { Standing }
+import ./tiers { Seat, Standing }
 
 pub type State =
   | active(MonotonicTime)   // It has been eligible, and warming up, since this time.
@@ -39,7 +39,11 @@ pub fn Member.new(priority: Int, weight: Weight, now: MonotonicTime) -> Member {
   Member { priority, weight, state: :active(now) }
 }
 
-pub fn Member.standing(self, failures_to_eject: Positive) -> Standing {
+pub fn Member.seat(self, failures_to_eject: Positive) -> Seat {
+  Seat { standing: @standing(failures_to_eject), weight: @weight }
+}
+
+fn Member.standing(self, failures_to_eject: Positive) -> Standing {
   if @state is not :active(_) { return :sidelined }
   if @failures_in_a_row >= failures_to_eject { :failing } else { :healthy }
 }
@@ -111,8 +115,12 @@ pub fn Member.sentence(edit self, period: Period, next_job: Int) {
   @first_judged_job = next_job
 }
 
-pub spec fn Member.is_failing(self, failures_to_eject: Int) -> Bool {
-  @state is :active(_) and @failures_in_a_row >= failures_to_eject
+pub spec fn Member.stands_as(self, standing: Standing, failures_to_eject: Int) -> Bool {
+  match standing {
+    :healthy => @state is :active(_) and @failures_in_a_row < failures_to_eject
+    :failing => @state is :active(_) and @failures_in_a_row >= failures_to_eject
+    :sidelined => @state is not :active(_)
+  }
 }
 
 // Whether it's the same member with the same work, whatever its state and its record of failures.

@@ -2,7 +2,7 @@
 
 import ./member { Member, Outcome, Stamp, State }
 import ./settings { Positive, Settings, Weight }
-import ./tiers { Tiers }
+import ./tiers { Standing, Tiers }
 import ./timers { Timers }
 
 pub type Roster<Id: Key + Copy + Owned> {
@@ -22,19 +22,13 @@ pub type Roster<Id: Key + Copy + Owned> {
   claim every id: Id { @ejections.due(id) == @ejected_until(id) }
   claim every priority: Int {
     every id: Id {
-      @tiers.has_eligible(priority, id) == (@is_in_tier(id, priority) and @is_active(id))
-        and @tiers.has_sidelined(priority, id) == (@is_in_tier(id, priority) and not @is_active(id))
+      @tiers.drawing_weight(priority, id) == @drawing_weight(priority, id)
     }
   }
   claim every priority: Int {
-    every id: Id {
-      @tiers.has_failing(priority, id) == (@is_in_tier(id, priority) and @is_failing(id))
+    every standing: Standing {
+      @tiers.weight(priority, standing) == @weight(priority, standing)
     }
-  }
-  claim every priority: Int { @tiers.failing_count(priority) == @failing_in_tier(priority) }
-  claim every priority: Int {
-    @tiers.eligible_count(priority) == @active_in_tier(priority)
-      and @tiers.sidelined_count(priority) == @inactive_in_tier(priority)
   }
 
 pub fn Roster.new(failures_to_eject: Positive) -> Roster<Id> {
@@ -44,8 +38,9 @@ pub fn Roster.new(failures_to_eject: Positive) -> Roster<Id> {
 pub fn Roster.add(edit self, id: Id, priority: Int, weight: Weight, now: MonotonicTime) {
   require not @members.has(id)
 
-  @members[id] = Member.new(priority, weight, now)
-  @tiers.put(priority, id, :healthy)
+  member = Member.new(priority, weight, now)
+  @tiers.reseat(priority, id, none, member.seat(@failures_to_eject))
+  @members[id] = member
 }
 
 pub fn Roster.remove(edit self, id: Id) {
@@ -57,7 +52,7 @@ pub fn Roster.remove(edit self, id: Id) {
   }
 
   member = @members[id]
-  @tiers.remove(member.priority, id)
+  @tiers.reseat(member.priority, id, member.seat(@failures_to_eject), none)
   @ejections.cancel(id)
   if member.state is :ejected(_) { @ejected -= 1 }
   if member.state is :draining { @draining -= 1 }
@@ -101,8 +96,9 @@ pub fn Roster.set_state(edit self, id: Id, state: State) {
     :draining => @draining += 1
   }
 
+  before = member.seat(@failures_to_eject)
   member.state = state
-  @tiers.put(member.priority, id, member.standing(@failures_to_eject))
+  @tiers.reseat(member.priority, id, before, member.seat(@failures_to_eject))
 }
 
 pub fn Roster.drain(edit self, id: Id, now: MonotonicTime) {
@@ -152,10 +148,10 @@ pub fn Roster.complete(edit self, id: Id, job: Int, outcome: Outcome) -> Bool {
   claim @members[id].has_ejections_of((old @members)[id])
 
   edit member = @members[id]
-  before = member.standing(@failures_to_eject)
+  before = member.seat(@failures_to_eject)
   is_failure = member.complete(job, outcome)
-  after = member.standing(@failures_to_eject)
-  if after != before { @tiers.put(member.priority, id, after) }
+  after = member.seat(@failures_to_eject)
+  if after != before { @tiers.reseat(member.priority, id, before, after) }
   is_failure
 }
 
@@ -244,10 +240,6 @@ pub spec fn Roster.is_active(self, id: Id) -> Bool {
   @members.get(id) is some(member) and member.state is :active(_)
 }
 
-spec fn Roster.is_failing(self, id: Id) -> Bool {
-  @members.get(id) is some(member) and member.is_failing(@failures_to_eject)
-}
-
 pub spec fn Roster.ejected_until(self, id: Id) -> MonotonicTime? {
   if @members.get(id) is some(member) and member.state is :ejected(until) { until } else { none }
 }
@@ -265,17 +257,23 @@ pub spec fn Roster.is_in_tier(self, id: Id, priority: Int) -> Bool {
   @members.get(id) is some(member) and member.priority == priority
 }
 
-pub spec fn Roster.active_in_tier(self, priority: Int) -> Int {
-  @members.values().count(member => member.priority == priority and member.state is :active(_))
+// This is none unless the endpoint may be a candidate in that tier.
+pub spec fn Roster.drawing_weight(self, priority: Int, id: Id) -> Weight? {
+  member = @members.get(id) else return none
+  if member.priority == priority and member.state is :active(_) { member.weight } else { none }
 }
 
-pub spec fn Roster.failing_in_tier(self, priority: Int) -> Int {
-  @members.values()
-    .count(member => member.priority == priority and member.is_failing(@failures_to_eject))
-}
+// The weight of a tier's members of one standing.
+pub spec fn Roster.weight(self, priority: Int, standing: Standing) -> Int {
+  claim 0 <= result <= @members.size * 1000
 
-pub spec fn Roster.inactive_in_tier(self, priority: Int) -> Int {
-  @members.values().count(member => member.priority == priority and member.state is not :active(_))
+  @members.values().sum(member => {
+    if member.priority == priority and member.stands_as(standing, @failures_to_eject) {
+      member.weight
+    } else {
+      0
+    }
+  })
 }
 
 // Nothing has changed but one member's jobs, counts and record of failures.

@@ -157,8 +157,7 @@ pub spec fn Balancer.counts_as_healthy(self, id: Id) -> Bool {
       and @run_of_failures(id) is some(run)
       and run < @settings.failures_to_eject)
 
-  priority = @roster.members.get(id)?.priority else return false
-  @roster.tiers.has_eligible(priority, id) and not @roster.tiers.has_failing(priority, id)
+  @roster.members.get(id) is some(member) and member.stands_as(:healthy, @roster.failures_to_eject)
 }
 
 // How long an endpoint's latest ejection was for, or 0s if it has had none.
@@ -214,7 +213,7 @@ pub spec fn Balancer.keeps_service_of(
     and member.has_drained_record_of(was, now)
 }
 
-// Whether every tier above an endpoint's has no healthy members, or too few.
+// Whether every tier above an endpoint's has no healthy weight, or too little.
 pub spec fn Balancer.is_short_above(self, id: Id) -> Bool {
   @roster.members.get(id) is some(member) and every priority: Int {
     if priority < member.priority { @is_short(priority) }
@@ -223,15 +222,15 @@ pub spec fn Balancer.is_short_above(self, id: Id) -> Bool {
 
 pub spec fn Balancer.is_short(self, priority: Int) -> Bool {
   healthy = @healthy_in_tier(priority)
-  healthy == 0 or healthy * 100 < @size_of_tier(priority) * @settings.failover_percent
+  healthy == 0 or healthy * 100 < @weight_of_tier(priority) * @settings.failover_percent
 }
 
 // The millionths of the work that a tier can carry.
 pub spec fn Balancer.share_of(self, priority: Int) -> Int {
   tiers.share_for(
-    @roster.active_in_tier(priority),
+    @eligible_in_tier(priority),
     @healthy_in_tier(priority),
-    @size_of_tier(priority),
+    @weight_of_tier(priority),
     @settings.failover_percent,
   )
 }
@@ -250,14 +249,12 @@ pub spec fn Balancer.rolls_tier_of(self, id: Id, random_number: u64) -> Bool {
 pub spec fn Balancer.spares_first_tier(self, id: Id, random_number: u64) -> Bool {
   opaque
   member = @roster.members.get(id) else return false
-  is_first = every above: Int {
-    above >= member.priority or @roster.active_in_tier(above) == 0
-  }
+  is_first = every above: Int { above >= member.priority or @eligible_in_tier(above) == 0 }
 
   roll = tiers.next_roll(random.new(random_number), 1_000_000)
   if is_first and any priority: Int { not @is_short(priority) } {
     roll < 10_000
-      or roll * @size_of_tier(member.priority) * @settings.failover_percent
+      or roll * @weight_of_tier(member.priority) * @settings.failover_percent
         < 1_000_000 * @healthy_in_tier(member.priority) * 100
   } else {
     true
@@ -277,39 +274,38 @@ pub spec fn Balancer.may_draw_tier_of(self, id: Id, random_number: u64) -> Bool 
       ))
 }
 
-pub spec fn Balancer.size_of_tier(self, priority: Int) -> Int {
-  @roster.active_in_tier(priority) + @roster.inactive_in_tier(priority)
+pub spec fn Balancer.weight_of_tier(self, priority: Int) -> Int {
+  @eligible_in_tier(priority) + @roster.weight(priority, :sidelined)
+}
+
+pub spec fn Balancer.eligible_in_tier(self, priority: Int) -> Int {
+  @healthy_in_tier(priority) + @roster.weight(priority, :failing)
 }
 
 pub spec fn Balancer.healthy_in_tier(self, priority: Int) -> Int {
-  @roster.active_in_tier(priority) - @roster.failing_in_tier(priority)
+  @roster.weight(priority, :healthy)
 }
 
-// The two members of a tier that a random number draws, after the roll that draws a tier. Their
-// loads and warmth play no part in it.
-pub spec fn Balancer.candidates(self, priority: Int, random_number: u64) -> (Id, Id)? {
+// Whether a random number draws these two members of a tier, after the roll that draws a tier.
+// Their loads and warmth play no part in it.
+pub spec fn Balancer.draws(self, priority: Int, random_number: u64, first: Id, second: Id) -> Bool {
   opaque
   rng = tiers.after_roll(
     random.new(random_number),
     @roster.tiers.roll_count(@settings.failover_percent),
   )
-  size = try Size.of(@roster.tiers.eligible_count(priority))
-  (first, second) = choice.next_two(rng, size)
-  (try @roster.tiers.eligible_at(priority, first), try @roster.tiers.eligible_at(priority, second))
+  @roster.tiers.tier(priority) is some(tier) and tier.candidates.draws(rng, first, second)
 }
 
 // Whether an endpoint is one of the two that were drawn, and beat the other. They're the same only
-// if it's its tier's one active member.
+// if it's its tier's one candidate.
 pub spec fn Balancer.won_its_draw(self, id: Id, now: MonotonicTime, random_number: u64) -> Bool {
+  opaque
   member = @roster.members.get(id) else return false
-  (first, second) = @candidates(member.priority, random_number) else return false
-  rival = if id == first { second } else { first }
-  (id == first or id == second)
-    and if rival == id {
-      @roster.active_in_tier(member.priority) == 1
-    } else {
-      @may_beat(id, rival, now, id == first)
-    }
+  any rival: Id {
+    (@draws(member.priority, random_number, id, rival) and @may_beat(id, rival, now, true))
+      or (@draws(member.priority, random_number, rival, id) and @may_beat(id, rival, now, false))
+  }
 }
 
 spec fn Balancer.may_beat(self, id: Id, rival: Id, now: MonotonicTime, was_first: Bool) -> Bool {

@@ -4,7 +4,8 @@ part proofs/tiers
 
 import random
 import sorted { Entry, SortedMap }
-import ./settings { Percent }
+import ./settings { Percent, Weight }
+import ./urn { Urn }
 
 // Shares of the work are counted in millionths.
 const all_work = 1_000_000
@@ -16,58 +17,78 @@ const trickle = all_work / 100
 // Healthy and failing endpoints are both eligible, but only healthy ones add to a tier's capacity.
 pub type Standing = healthy | failing | sidelined
 
+// What a tier needs to know about one of its members.
+pub data Seat { standing: Standing, weight: Weight }
+
 pub type Tier<Id: Key + Copy + Owned> {
-  pub readonly eligible: Set<Id> = Set(),
-  // Those of the eligible members that are failing.
-  failing: Set<Id> = Set(),
-  pub readonly sidelined: Set<Id> = Set(),
+  // The weight of its members of each standing.
+  healthy: Size = 0,
+  failing: Size = 0,
+  sidelined: Size = 0,
+  pub readonly candidates: Urn<Id> = Urn.new(),
 }
-  claim every id in @failing { @eligible.has(id) }
 
 pub type Tiers<Id: Key + Copy + Owned> { by_priority: SortedMap<Int, Tier<Id>> }
   claim @by_priority.is_valid()
 
 pub fn Tiers.new() -> Tiers<Id> {
-  claim every priority: Int {
-    result.eligible_count(priority) == 0
-      and result.failing_count(priority) == 0
-      and result.sidelined_count(priority) == 0
-  }
+  claim every priority: Int { result.tier(priority) is none }
 
   Tiers { by_priority: SortedMap.new() }
 }
 
-// Adds an endpoint to a tier, or changes its standing there.
-pub fn Tiers.put(edit self, priority: Int, id: Id, standing: Standing) {
-  claim @has_eligible(priority, id) == (standing is not :sidelined)
-    and @has_failing(priority, id) == (standing is :failing)
-    and @has_sidelined(priority, id) == (standing is :sidelined)
-  claim @differs_only_in(old self, priority, id)
+// Changes an endpoint's seat in its tier. It has none before it's added, or after it's removed.
+pub fn Tiers.reseat(edit self, priority: Int, id: Id, from: Seat?, to: Seat?) {
+  proved require every standing: Standing {
+    weight_as(from, standing) <= @weight(priority, standing) <= 1 << 55
+  }
+
+  claim every at: Int {
+    every standing: Standing {
+      @weight(at, standing) - (old self).weight(at, standing)
+        == if at == priority { weight_as(to, standing) - weight_as(from, standing) } else { 0 }
+    }
+  }
+
+  claim every at: Int {
+    every other: Id {
+      @drawing_weight(at, other)
+        == if at == priority and other == id {
+          drawing_weight_of(to)
+        } else {
+          (old self).drawing_weight(at, other)
+        }
+    }
+  }
 
   edit tier = @by_priority.get_or_insert(priority, Tier {})
-  if standing is not :failing { tier.failing.swap_remove(id) }
-  if standing is :sidelined {
-    tier.eligible.swap_remove(id)
-    tier.sidelined.add(id)
-  } else {
-    tier.sidelined.swap_remove(id)
-    tier.eligible.add(id)
-    if standing is :failing { tier.failing.add(id) }
+  if from is some(seat) {
+    match seat.standing {
+      :healthy => tier.healthy -= seat.weight
+      :failing => tier.failing -= seat.weight
+      :sidelined => tier.sidelined -= seat.weight
+    }
   }
+
+  if to is some(seat) {
+    match seat.standing {
+      :healthy => tier.healthy += seat.weight
+      :failing => tier.failing += seat.weight
+      :sidelined => tier.sidelined += seat.weight
+    }
+  }
+
+  if to is some(seat) and seat.standing is not :sidelined {
+    tier.candidates.put(id, seat.weight)
+  } else {
+    tier.candidates.remove(id)
+  }
+
+  if tier.is_empty() { _ = @by_priority.remove(priority) }
 }
 
-pub fn Tiers.remove(edit self, priority: Int, id: Id) {
-  claim not @has_eligible(priority, id)
-    and not @has_failing(priority, id)
-    and not @has_sidelined(priority, id)
-  claim @differs_only_in(old self, priority, id)
-
-  edit tier = @by_priority.get(priority) else return
-  tier.failing.swap_remove(id)
-  tier.eligible.swap_remove(id)
-  tier.sidelined.swap_remove(id)
-  proof pigeonhole(tier.failing.keys(), each => each, tier.eligible.keys())
-  if tier.eligible.is_empty() and tier.sidelined.is_empty() { _ = @by_priority.remove(priority) }
+fn Tier.is_empty(self) -> Bool {
+  @healthy + @failing + @sidelined == 0 and @candidates.weights.is_empty()
 }
 
 // Draws a tier that has an eligible endpoint, if there is one. Each takes the share that it can
@@ -75,13 +96,11 @@ pub fn Tiers.remove(edit self, priority: Int, id: Id) {
 // is divided in proportion to what they can.
 pub fn Tiers.draw(self, threshold: Percent, edit rng: random.Rng) -> read Entry<Int, Tier<Id>>? {
   claim if result is some(tier) {
-    identical(@by_priority.get(tier.key), some(tier.value)) and tier.value.eligible.size > 0
+    identical(@tier(tier.key), some(tier.value)) and tier.value.eligible() > 0
   }
 
   claim if result is none {
-    every priority: Int {
-      every id: Id { not @has_eligible(priority, id) }
-    }
+    every priority: Int { @eligible_weight(priority) == 0 }
   }
 
   claim if result is some(tier) {
@@ -100,7 +119,7 @@ pub fn Tiers.draw(self, threshold: Percent, edit rng: random.Rng) -> read Entry<
   claim if result is not none { identical(rng, after_roll(old rng, @roll_count(threshold))) }
 
   // While some tier can carry everything, one with no healthy member gets at most 1% of the rolls.
-  claim if result is some(tier) and tier.value.failing.size == tier.value.eligible.size {
+  claim if result is some(tier) and tier.value.healthy == 0 {
     if any priority: Int { not @is_short(priority, threshold) } {
       @is_one_in_a_hundred(old rng, tier.key, threshold)
     }
@@ -144,7 +163,7 @@ fn Tiers.total_capacity(self, threshold: Percent) -> Int {
   claim 0 <= result <= all_work
   claim result == @roll_count(threshold)
   claim if result == 0 {
-    every entry in @by_priority.entries() { entry.value.eligible.size == 0 }
+    every entry in @by_priority.entries() { entry.value.eligible() == 0 }
   }
 
   claim result == all_work
@@ -163,19 +182,20 @@ fn Tiers.total_capacity(self, threshold: Percent) -> Int {
 }
 
 // The share of the work that a tier can carry. That's all of it down to the threshold, and below
-// there it shrinks in step with the healthy members, so that each one's load stops growing.
+// there it shrinks in step with the healthy weight, so that each member's load stops growing.
 fn Tier.capacity(self, threshold: Percent) -> Int {
   claim 0 <= result <= all_work
   claim result == @share(threshold)
-  claim (result == 0) == (@eligible.size == 0)
-  claim if @failing.size == @eligible.size { result * 100 <= all_work }
+  claim (result == 0) == (@eligible() == 0)
+  claim if @healthy == 0 { result * 100 <= all_work }
   claim (result < all_work) == @is_short(threshold)
 
-  proof pigeonhole(@failing.keys(), id => id, @eligible.keys())
-  if @eligible.is_empty() { return 0 }
-  if @failing.size == @eligible.size { return trickle }
-  healthy = i128(@eligible.size - @failing.size) * 100
-  needed = i128(@eligible.size + @sidelined.size) * threshold
+  if @healthy == 0 {
+    return if @failing == 0 { 0 } else { trickle }
+  }
+
+  healthy = i128(@healthy) * 100
+  needed = i128(@healthy + @failing + @sidelined) * threshold
   if healthy >= needed { return all_work }
 
   // The last healthy member of a huge tier mustn't be rounded away.
@@ -184,16 +204,18 @@ fn Tier.capacity(self, threshold: Percent) -> Int {
 
 // The claims above are written in terms of these definitions.
 
+spec fn Tier.eligible(self) -> Int { @healthy + @failing }
+
 spec fn Tier.is_short(self, threshold: Int) -> Bool {
-  healthy = @eligible.size - @failing.size
-  healthy == 0 or healthy * 100 < (@eligible.size + @sidelined.size) * threshold
+  @healthy == 0 or @healthy * 100 < (@eligible() + @sidelined) * threshold
 }
 
 pub spec fn Tiers.is_short(self, priority: Int, threshold: Int) -> Bool {
   if @by_priority.get(priority) is some(tier) { tier.is_short(threshold) } else { true }
 }
 
-// The millionths of the work that a tier of `size` members can carry, as README.md gives them.
+// The millionths of the work that a tier can carry, as README.md gives them. `active`, `healthy`
+// and `size` are weights.
 pub spec fn share_for(active: Int, healthy: Int, size: Int, threshold: Int) -> Int {
   claim 0 <= result <= 1_000_000
 
@@ -206,12 +228,7 @@ pub spec fn share_for(active: Int, healthy: Int, size: Int, threshold: Int) -> I
 pub spec fn Tier.share(self, threshold: Int) -> Int {
   claim 0 <= result <= 1_000_000
 
-  share_for(
-    @eligible.size,
-    @eligible.size - @failing.size,
-    @eligible.size + @sidelined.size,
-    threshold,
-  )
+  share_for(@eligible(), @healthy, @eligible() + @sidelined, threshold)
 }
 
 // The tiers divide the rolls among them in order, each taking as many as its share. This is how
@@ -249,58 +266,35 @@ pub spec fn after_roll(rng: random.Rng, count: Int) -> random.Rng {
   next
 }
 
-// A tier keeps its eligible members in an order, and this is the one at a position.
-pub spec fn Tiers.eligible_at(self, priority: Int, at: Int) -> Id? {
-  tier = @by_priority.get(priority) else return none
-  if 0 <= at < tier.eligible.size { tier.eligible.key_at(at) } else { none }
-}
-
 spec fn Tiers.rolls_of_first(self, count: Int, threshold: Int) -> Int {
   @by_priority.entries().first_items(count).sum(entry => entry.value.share(threshold))
 }
 
-pub spec fn Tiers.has_eligible(self, priority: Int, id: Id) -> Bool {
-  @by_priority.get(priority) is some(tier) and tier.eligible.has(id)
-}
+pub spec fn Tiers.tier(self, priority: Int) -> Tier<Id>? { @by_priority.get(priority) }
 
-pub spec fn Tiers.has_failing(self, priority: Int, id: Id) -> Bool {
-  @by_priority.get(priority) is some(tier) and tier.failing.has(id)
-}
-
-pub spec fn Tiers.has_sidelined(self, priority: Int, id: Id) -> Bool {
-  @by_priority.get(priority) is some(tier) and tier.sidelined.has(id)
-}
-
-pub spec fn Tiers.eligible_count(self, priority: Int) -> Int {
-  if @by_priority.get(priority) is some(tier) { tier.eligible.size } else { 0 }
-}
-
-pub spec fn Tiers.failing_count(self, priority: Int) -> Int {
-  if @by_priority.get(priority) is some(tier) { tier.failing.size } else { 0 }
-}
-
-pub spec fn Tiers.sidelined_count(self, priority: Int) -> Int {
-  if @by_priority.get(priority) is some(tier) { tier.sidelined.size } else { 0 }
-}
-
-// Nothing has changed but where one endpoint stands in one tier.
-pub spec fn Tiers.differs_only_in(self, before: Tiers<Id>, priority: Int, id: Id) -> Bool {
-  gained_eligible = Int(@has_eligible(priority, id)) - Int(before.has_eligible(priority, id))
-  gained_failing = Int(@has_failing(priority, id)) - Int(before.has_failing(priority, id))
-  gained_sidelined = Int(@has_sidelined(priority, id)) - Int(before.has_sidelined(priority, id))
-  every at: Int {
-    @eligible_count(at)
-        == before.eligible_count(at) + (if at == priority { gained_eligible } else { 0 })
-      and @failing_count(at)
-        == before.failing_count(at) + (if at == priority { gained_failing } else { 0 })
-      and @sidelined_count(at)
-        == before.sidelined_count(at) + (if at == priority { gained_sidelined } else { 0 })
-      and every other: Id {
-        if at != priority or other != id {
-          @has_eligible(at, other) == before.has_eligible(at, other)
-            and @has_failing(at, other) == before.has_failing(at, other)
-            and @has_sidelined(at, other) == before.has_sidelined(at, other)
-        }
-      }
+pub spec fn Tiers.weight(self, priority: Int, standing: Standing) -> Int {
+  tier = @by_priority.get(priority) else return 0
+  match standing {
+    :healthy => tier.healthy
+    :failing => tier.failing
+    :sidelined => tier.sidelined
   }
+}
+
+pub spec fn Tiers.eligible_weight(self, priority: Int) -> Int {
+  @weight(priority, :healthy) + @weight(priority, :failing)
+}
+
+// This is none unless the endpoint is among that tier's candidates.
+pub spec fn Tiers.drawing_weight(self, priority: Int, id: Id) -> Weight? {
+  tier = @by_priority.get(priority) else return none
+  tier.candidates.weights.get(id)
+}
+
+pub spec fn drawing_weight_of(seat: Seat?) -> Weight? {
+  if seat is some(taken) and taken.standing is not :sidelined { taken.weight } else { none }
+}
+
+pub spec fn weight_as(seat: Seat?, standing: Standing) -> Int {
+  if seat is some(taken) and taken.standing == standing { taken.weight } else { 0 }
 }

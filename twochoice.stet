@@ -260,32 +260,28 @@ fn Balancer.choose(self, now: MonotonicTime, random_number: u64) -> Id? {
   var rng = random.new(random_number)
   tier = @roster.tiers.draw(@settings.failover_percent, edit rng) else {
     prove every id: Id { not @roster.is_active(id) } by {
-      if @roster.members.get(id) is some(member) {
-        prove not @roster.tiers.has_eligible(member.priority, id)
-      }
+      if @roster.members.get(id) is some(member) { prove @eligible_in_tier(member.priority) == 0 }
     }
 
     return none
   }
 
-  prove @healthy_in_tier(tier.key)
-    == @roster.tiers.eligible_count(tier.key) - @roster.tiers.failing_count(tier.key)
+  prove @healthy_in_tier(tier.key) == @roster.tiers.weight(tier.key, :healthy)
   prove every priority: Int {
     @is_short(priority) == @roster.tiers.is_short(priority, @settings.failover_percent)
   }
 
   prove @share_of(tier.key) == tier.value.share(@settings.failover_percent)
 
-  eligible = tier.value.eligible
-  (first_at, second_at) = choice.draw_two(eligible.size, edit rng)
-  first = eligible.key_at(first_at)
-  second = eligible.key_at(second_at)
+  candidates = tier.value.candidates
+  (first_at, second_at) = candidates.draw_two(edit rng)
+  first = candidates.weights.key_at(first_at)
+  second = candidates.weights.key_at(second_at)
 
   // Both candidates come from the tier that was drawn.
   prove @roster.is_in_tier(first, tier.key) and @roster.is_in_tier(second, tier.key)
   prove @roster.is_active(first) and @roster.is_active(second)
-  prove (first == second) == (@roster.active_in_tier(tier.key) == 1)
-  prove @candidates(tier.key, random_number) == (first, second)
+  prove @draws(tier.key, random_number, first, second)
   prove @may_draw_tier_of(first, random_number) and @may_draw_tier_of(second, random_number)
   prove @rolls_tier_of(first, random_number) and @rolls_tier_of(second, random_number)
 

@@ -7,11 +7,11 @@ pub proof fn first_tier_takes_first_rolls<Id: Key + Copy + Owned>(
   priority: Int,
   threshold: Int,
 ) {
-  claim if every above: Int { above >= priority or tiers.eligible_count(above) == 0 } {
+  claim if every above: Int { above >= priority or tiers.eligible_weight(above) == 0 } {
     tiers.rolls_above(priority, threshold) == 0
   } by {
     prove every entry in tiers.by_priority.entries() {
-      tiers.eligible_count(entry.key) == entry.value.eligible.size
+      tiers.eligible_weight(entry.key) == entry.value.eligible()
     }
   }
 }

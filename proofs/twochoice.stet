@@ -20,9 +20,9 @@ proof fn rolls_spare_first_tier<Id: Key + Copy + Owned>(
     tiers.full_tier_takes_all_rolls(balancer.roster.tiers, threshold)
     tiers.first_tier_takes_first_rolls(balancer.roster.tiers, member.priority, threshold)
     tiers.share_is_in_step(
-      balancer.roster.active_in_tier(member.priority),
+      balancer.eligible_in_tier(member.priority),
       balancer.healthy_in_tier(member.priority),
-      balancer.size_of_tier(member.priority),
+      balancer.weight_of_tier(member.priority),
       threshold,
       tiers.next_roll(random.new(random_number), 1_000_000),
     )

@@ -1,5 +1,5 @@
 import twochoice { Status, Weight }
-import ./helpers { pool, start, status, weighted_pool }
+import ./helpers { is_near, pool, run_on, shares, start, start_jobs, status, weighted_pool }
 
 test "a weight is from 1 to 1,000, and is 1 unless it's given" {
   expect Weight.of(each(-1, 0, 1001)) is none
@@ -24,4 +24,39 @@ test "of two endpoints, the one with more jobs for its weight never gets the wor
     (winner, loser) = (status(balancer, job.endpoint), status(balancer, 1 - job.endpoint))
     expect (winner.outstanding - 1) * loser.weight <= loser.outstanding * winner.weight
   }
+}
+
+test "idle, warm endpoints share the work by weight" {
+  counts = shares(weighted_pool(each([1, 3, 6], [100, 300, 600])))
+  expect is_near(counts[0], 1000) and is_near(counts[1], 3000) and is_near(counts[2], 6000)
+}
+
+test "a newcomer's share is its part of the weight times its warmth" {
+  (id, part) = each((0, 1000), (1, 3000), (2, 6000))
+  (age, percent) = each((0s, 10), (15s, 55), (30s, 100))
+  var balancer = weighted_pool([1, 3, 6])
+  _ = balancer.drain(id, start)
+  balancer.resume(id, start)
+  expect is_near(shares(balancer, start + age)[id], part * percent / 100)
+}
+
+// The warm one ends up with about 100 jobs for each unit of its weight.
+test "in a busy pool, a newcomer's load follows its weight times its warmth" {
+  (warm, cold) = each((2, 16), (16, 2))
+  (age, percent) = each((0s, 10), (15s, 55), (30s, 100))
+  var balancer = weighted_pool([warm])
+  balancer.add(1, start, weight: cold)
+  _ = start_jobs(edit balancer, warm * 100 + cold * percent, start + age)
+  expect (status(balancer, 1).outstanding - cold * percent).abs() <= 2
+}
+
+test "a tier's health is its healthy weight over its whole weight" {
+  var balancer = weighted_pool([6, 1, 1, 1, 1])
+  balancer.add(5, start - 1h, priority: 1)
+  var without_small = copy balancer
+  for id in 1..=3 { _ = without_small.drain(id, start) }
+  expect shares(without_small)[5] == 0
+
+  for _ in 0..5 { _ = run_on(edit balancer, 0, :failed) }
+  expect is_near(shares(balancer)[5], 10_000 * 3 / 7)
 }

@@ -132,6 +132,10 @@ pub spec fn Member.has_work_of(self, other: Member) -> Bool {
     and @completed == other.completed
 }
 
+pub spec fn Member.differs_only_in_size_from(self, was: Member) -> Bool {
+  identical(self, Member { ..was, weight: @weight })
+}
+
 // Whether it has the same run of failures, and the same record of ejections and service.
 pub spec fn Member.has_record_of(self, other: Member) -> Bool {
   @failures_in_a_row == other.failures_in_a_row and @has_ejections_of(other)

@@ -101,6 +101,17 @@ pub fn Roster.set_state(edit self, id: Id, state: State) {
   @tiers.reseat(member.priority, id, before, member.seat(@failures_to_eject))
 }
 
+pub fn Roster.resize(edit self, id: Id, weight: Weight) {
+  require @members.has(id)
+
+  claim @only_resized_since(old self, id) and @members[id].weight == weight
+
+  edit member = @members[id]
+  before = member.seat(@failures_to_eject)
+  member.weight = weight
+  @tiers.reseat(member.priority, id, before, member.seat(@failures_to_eject))
+}
+
 pub fn Roster.drain(edit self, id: Id, now: MonotonicTime) {
   require @members.has(id)
 
@@ -286,6 +297,19 @@ pub spec fn Roster.differs_only_in_work_of(self, before: Roster<Id>, id: Id) -> 
     and member.state == was.state
     and member.priority == was.priority
     and member.weight == was.weight
+    and every other: Id {
+      other == id or identical(@members.get(other), before.members.get(other))
+    }
+}
+
+// Nothing has changed but one member's weight.
+pub spec fn Roster.only_resized_since(self, before: Roster<Id>, id: Id) -> Bool {
+  @members.size == before.members.size
+    and @draining == before.draining
+    and @ejected == before.ejected
+    and @members.get(id) is some(member)
+    and before.members.get(id) is some(was)
+    and member.differs_only_in_size_from(was)
     and every other: Id {
       other == id or identical(@members.get(other), before.members.get(other))
     }

@@ -50,8 +50,10 @@ pub type Balancer<Id: Key + Copy + Owned> {
   claim every pub method except [pick] { @gains_no_job_since(old self) }
   // An endpoint keeps draining until it's resumed or removed.
   claim every pub method except [resume, remove] { @ends_no_drain_of(old self) }
-  // Only these calls change an endpoint's counts.
-  claim every pub method except [add, remove, pick, finish] { @keeps_all_counts_of(old self) }
+  // Only these calls change an endpoint's counts or its weight.
+  claim every pub method except [add, remove, set_weight, pick, finish] {
+    @keeps_all_counts_of(old self)
+  }
   // Only a report begins an ejection, and only these calls can end one.
   claim every pub method except [finish] { (old self).has_every_ejection_of(self) }
   claim every pub method except [remove, drain, pick, finish, readmit_due] {
@@ -185,6 +187,18 @@ pub fn Balancer.resume(edit self, id: Id, now: MonotonicTime) fails Problem {
 
   member = @roster.members.get(id) else fail :unknown_endpoint
   if member.state is :draining { @roster.set_state(id, :active(now)) }
+}
+
+// Changes an endpoint's weight at once, whatever its state, and nothing else about it.
+pub fn Balancer.set_weight(edit self, id: Id, weight: Weight) fails Problem {
+  claim fails == ((old self).status(id) is none)
+  claim if fails { identical(self, old self) }
+  claim if succeeds {
+    @status(id)?.weight == weight and @roster.only_resized_since(old @roster, id)
+  }
+
+  if not @roster.members.has(id) { fail :unknown_endpoint }
+  @roster.resize(id, weight)
 }
 
 // Assigns one piece of work, or returns none if no endpoint is eligible. Pass a new random number

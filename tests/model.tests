@@ -2,7 +2,7 @@
 // doesn't draw candidates. It checks that each choice was allowed, and then follows it.
 
 import random
-import twochoice { Balancer, Job, Outcome, Report, Settings, State, Status }
+import twochoice { Balancer, Job, Outcome, Report, Settings, State, Status, Weight }
 import ./helpers { is_near, shares, start }
 
 type Id = Int where 0 <= it < 6
@@ -10,16 +10,18 @@ type Priority = Int where 0 <= it < 3
 type Seconds = Int where -3 <= it <= 12  // The clock may step back.
 
 type Step =
-  | add(Id, Priority)
+  | add(Id, Priority, Weight)
   | remove(Id)
   | drain(Id)
   | resume(Id)
+  | set_weight(Id, Weight)
   | pick(u64)
   | finish(u8, Outcome)  // This counts back from the latest job, whether or not it has ended.
   | wait(Seconds)
 
 type Endpoint {
   priority: Int,
+  weight: Weight,
   state: State,
   failures: Int = 0,
   period: Duration = 0s,
@@ -45,6 +47,7 @@ fn Model.status(self, id: Int) -> Status? {
   endpoint = try @endpoints.get(id)
   Status {
     priority: endpoint.priority,
+    weight: endpoint.weight,
     state: endpoint.state,
     outstanding: @count(id, :running),
     assigned: @count(id, :running) + @count(id, :reported),
@@ -81,6 +84,8 @@ fn Model.tier(self, priority: Int) -> List<Endpoint> {
   @endpoints.values().filter(endpoint => endpoint.priority == priority)
 }
 
+fn weight_of(endpoints: [Endpoint]) -> Int { endpoints.sum(endpoint => endpoint.weight) }
+
 fn Model.is_healthy(self, endpoint: Endpoint) -> Bool {
   endpoint.state is :active(_) and endpoint.failures < @settings.failures_to_eject
 }
@@ -89,20 +94,20 @@ fn Model.may_choose(self, id: Int) -> Bool {
   chosen = @endpoints[id]
   chosen.state is :active(_) and every priority in 0..chosen.priority {
     tier = @tier(priority)
-    healthy = tier.count(endpoint => @is_healthy(endpoint))
-    healthy == 0 or healthy * 100 < tier.size * @settings.failover_percent
+    healthy = weight_of(tier.filter(endpoint => @is_healthy(endpoint)))
+    healthy == 0 or healthy * 100 < weight_of(tier) * @settings.failover_percent
   }
 }
 
 // The part of the work that a tier can carry, from 0 to 1.
 fn Model.capacity(self, priority: Int) -> F64 {
   tier = @tier(priority)
-  healthy = tier.count(endpoint => @is_healthy(endpoint))
+  healthy = weight_of(tier.filter(endpoint => @is_healthy(endpoint)))
   if healthy == 0 {
     return if tier.any(endpoint => endpoint.state is :active(_)) { 0.01 } else { 0.0 }
   }
 
-  needed = F64(tier.size * @settings.failover_percent) / 100.0
+  needed = F64(weight_of(tier) * @settings.failover_percent) / 100.0
   if F64(healthy) >= needed { 1.0 } else { F64(healthy) / needed }
 }
 
@@ -151,11 +156,11 @@ fn Model.finish(edit self, at: Int, outcome: Outcome) -> Report {
 fn take_step(edit balancer: Balancer<Int>, edit model: Model, step: Step) {
   now = model.now
   match step {
-    :add(id, priority) => if model.endpoints.has(id) {
-      expect balancer.add(id, now, priority) fails :already_added
+    :add(id, priority, weight) => if model.endpoints.has(id) {
+      expect balancer.add(id, now, priority, weight) fails :already_added
     } else {
-      balancer.add(id, now, priority)
-      model.endpoints[id] = Endpoint { priority, state: :active(now) }
+      balancer.add(id, now, priority, weight)
+      model.endpoints[id] = Endpoint { priority, weight, state: :active(now) }
     }
     :remove(id) => if model.endpoints.swap_remove(id) is none {
       expect balancer.remove(id, now) fails :unknown_endpoint
@@ -177,6 +182,12 @@ fn take_step(edit balancer: Balancer<Int>, edit model: Model, step: Step) {
     :resume(id) => if edit model.endpoints.get(id) is some(endpoint) {
       balancer.resume(id, now)
       if endpoint.state is :draining { endpoint.state = :active(now) }
+    }
+    :set_weight(id, weight) => if model.endpoints.has(id) {
+      balancer.set_weight(id, weight)
+      model.endpoints[id].weight = weight
+    } else {
+      expect balancer.set_weight(id, weight) fails :unknown_endpoint
     }
     :pick(number) => {
       model.readmit_due()
@@ -219,7 +230,7 @@ fn stormy_steps(seed: u64) -> List<Step> {
   for _ in 0..400 {
     id = rng.below(6)
     steps.push(match rng.below(30) {
-      0..=2 => :add(id, rng.below(3))
+      0..=2 => :add(id, rng.below(3), 1)
       3 => :remove(id)
       4 => :drain(id)
       5..=6 => :resume(id)
@@ -233,6 +244,22 @@ fn stormy_steps(seed: u64) -> List<Step> {
   steps
 }
 
+// The same storm, among endpoints whose sizes differ and keep changing.
+fn with_sizes(steps: [Step], seed: u64) -> List<Step> {
+  var rng = random.stream(seed, 1), sized = List<Step>()
+  for step in steps {
+    weight: Weight = [1, 2, 3, 16, 1000][rng.below(5)]
+    sized.push(if step is :add(id, priority, _) { :add(id, priority, weight) } else { step })
+    if rng.below(20) == 0 { sized.push(:set_weight(rng.below(6), weight)) }
+  }
+
+  sized
+}
+
+fn storm(seed: u64, has_sizes: Bool) -> List<Step> {
+  if has_sizes { with_sizes(stormy_steps(seed), seed) } else { stormy_steps(seed) }
+}
+
 test "the balancer agrees with the model through a storm" {
   settings = Settings {
     ..brisk,
@@ -241,7 +268,7 @@ test "the balancer agrees with the model through a storm" {
     failover_percent: each(0, 70, 100),
   }
 
-  _ = run(settings, stormy_steps(u64(each(0..20))))
+  _ = run(settings, storm(u64(each(0..20)), has_sizes: each(false, true)))
 }
 
 test "at any point in a storm, each tier gets the share that the model gives it" {
@@ -253,7 +280,7 @@ test "at any point in a storm, each tier gets the share that the model gives it"
   }
 
   var balancer = Balancer<Int>.new(settings), model = Model { settings }
-  for at, step in stormy_steps(u64(each(0..3))) {
+  for at, step in storm(u64(each(0..3)), has_sizes: each(false, true)) {
     take_step(edit balancer, edit model, step)
     if at % 50 != 49 { continue }
 
@@ -268,8 +295,8 @@ test "at any point in a storm, each tier gets the share that the model gives it"
   }
 }
 
-test "the same inputs give the same choices" (seed: u64) {
-  steps = stormy_steps(seed)
+test "the same inputs give the same choices" (seed: u64, has_sizes: Bool) {
+  steps = storm(seed, has_sizes)
   expect run(brisk, steps) == run(brisk, steps)
 }
 
@@ -277,10 +304,11 @@ test "no settings or times make it panic" (settings: Settings, steps: List<(Step
   var balancer = Balancer<Int>.new(settings), jobs = List<Job<Int>>()
   for (step, now) in steps {
     match step {
-      :add(id, priority) => balancer.add(id, now, priority) catch :already_added {}
+      :add(id, priority, weight) => balancer.add(id, now, priority, weight) catch :already_added {}
       :remove(id) => balancer.remove(id, now) catch :unknown_endpoint {}
       :drain(id) => _ = balancer.drain(id, now) catch :unknown_endpoint { continue }
       :resume(id) => balancer.resume(id, now) catch :unknown_endpoint {}
+      :set_weight(id, weight) => balancer.set_weight(id, weight) catch :unknown_endpoint {}
       :pick(number) => if balancer.pick(now, number) is some(job) { jobs.push(job) }
       :finish(_, outcome) => if jobs.pop() is some(job) { balancer.finish(job, outcome, now) }
       :wait(_) => balancer.readmit_due(now)

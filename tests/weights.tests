@@ -59,4 +59,39 @@ test "a tier's health is its healthy weight over its whole weight" {
 
   for _ in 0..5 { _ = run_on(edit balancer, 0, :failed) }
   expect is_near(shares(balancer)[5], 10_000 * 3 / 7)
+
+  // A new weight counts at once, and leaves the ejection and the run of failures alone.
+  balancer.set_weight(0, 1)
+  expect shares(balancer, start + 10s)[5] == 0
+  expect status(balancer, 0).state == :ejected(start + 30s)
+  expect shares(balancer, start + 29s)[0] == 0
+  expect run_on(edit balancer, 0, :failed, start + 30s) == :ejected
+}
+
+test "a new weight takes effect at once, and keeps the warm-up" {
+  var balancer = weighted_pool([1, 3, 6])
+  _ = balancer.drain(2, start)
+  balancer.resume(2, start)
+  balancer.set_weight(2, 4)
+  expect status(balancer, 2).weight == 4
+  expect is_near(shares(balancer, start + 15s)[2], 2750)
+  expect is_near(shares(balancer, start + 30s)[2], 5000)
+}
+
+test "jobs for their weight are compared exactly, and a tie goes to the first drawn" {
+  var balancer = weighted_pool([8])
+  _ = start_jobs(edit balancer, 7)
+  balancer.add(1, start - 1h)
+  expect balancer.pick(start, 1)?.endpoint == 1
+
+  expect shares(balancer)[0] == 10_000
+  expect balancer.pick(start, 2)?.endpoint == 0
+  expect is_near(shares(balancer)[0], 10_000 * 8 / 9)
+  balancer.set_weight(0, 7)
+  expect shares(balancer)[1] == 10_000
+}
+
+test "a stranger's weight can't be changed" {
+  var balancer = pool(1)
+  expect balancer.set_weight(9, 2) fails :unknown_endpoint
 }

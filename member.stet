@@ -20,6 +20,7 @@ pub data Stamp { now: MonotonicTime, random_number: u64 }
 pub type Member {
   pub readonly priority: Int,
   pub weight: Weight,
+  pub limit: Positive?,
   pub state: State,
   // The jobs that it has been given and that haven't been reported, by their numbers.
   pub readonly jobs: Map<Int, Stamp> = Map(),
@@ -35,12 +36,13 @@ pub type Member {
 }
   claim @jobs.size == @assigned - @completed
 
-pub fn Member.new(priority: Int, weight: Weight, now: MonotonicTime) -> Member {
-  Member { priority, weight, state: :active(now) }
+pub fn Member.new(priority: Int, weight: Weight, limit: Positive?, now: MonotonicTime) -> Member {
+  Member { priority, weight, limit, state: :active(now) }
 }
 
 pub fn Member.seat(self, failures_to_eject: Positive) -> Seat {
-  Seat { standing: @standing(failures_to_eject), weight: @weight }
+  is_full = @limit is some(limit) and @jobs.size >= limit
+  Seat { standing: @standing(failures_to_eject), weight: @weight, has_room: not is_full }
 }
 
 fn Member.standing(self, failures_to_eject: Positive) -> Standing {
@@ -123,17 +125,23 @@ pub spec fn Member.stands_as(self, standing: Standing, failures_to_eject: Int) -
   }
 }
 
+// Whether one more job would leave it within its limit.
+pub spec fn Member.has_room(self) -> Bool {
+  if @limit is some(limit) { @jobs.size + 1 <= limit } else { true }
+}
+
 // Whether it's the same member with the same work, whatever its state and its record of failures.
 pub spec fn Member.has_work_of(self, other: Member) -> Bool {
   @priority == other.priority
     and @weight == other.weight
+    and @limit == other.limit
     and identical(@jobs, other.jobs)
     and @assigned == other.assigned
     and @completed == other.completed
 }
 
 pub spec fn Member.differs_only_in_size_from(self, was: Member) -> Bool {
-  identical(self, Member { ..was, weight: @weight })
+  identical(self, Member { ..was, weight: @weight, limit: @limit })
 }
 
 // Whether it has the same run of failures, and the same record of ejections and service.

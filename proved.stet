@@ -1,7 +1,7 @@
 // Rules about several calls. Each is a function that makes the real calls, and is only here for its
 // proof. Users can't import it.
 
-import ./twochoice { Balancer, Job, Outcome, Settings, State, Weight }
+import ./twochoice { Balancer, Job, Outcome, Positive, Settings, State, Weight }
 
 // The demo and the benchmark have the claims proved for Text and Int. This adds an id that's made
 // of other types.
@@ -11,11 +11,12 @@ pub data Address { host: Text, port: u16 }
 pub data Call { action: Action, now: MonotonicTime }
 
 pub type Action =
-  | add(Id, Int, Weight)
+  | add(Id, Int, Weight, Positive?)
   | remove(Id)
   | drain(Id)
   | resume(Id)
   | set_weight(Id, Weight)
+  | set_limit(Id, Positive?)
   | pick(u64)
   | finish(Job<Id>, Outcome)
   | readmit_due
@@ -202,11 +203,12 @@ fn make(edit balancer: Balancer<Id>, call: Call) -> Job<Id>? {
 
   now = call.now
   match call.action {
-    :add(id, priority, weight) => balancer.add(id, now, priority, weight) catch _ {}
+    :add(id, priority, weight, limit) => balancer.add(id, now, priority, weight, limit) catch _ {}
     :remove(id) => balancer.remove(id, now) catch _ {}
     :drain(id) => _ = balancer.drain(id, now) catch _ { return none }
     :resume(id) => balancer.resume(id, now) catch _ {}
     :set_weight(id, weight) => balancer.set_weight(id, weight) catch _ {}
+    :set_limit(id, limit) => balancer.set_limit(id, limit) catch _ {}
     :pick(random_number) => return balancer.pick(now, random_number)
     :finish(job, outcome) => balancer.finish(job, outcome, now)
     :readmit_due => balancer.readmit_due(now)

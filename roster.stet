@@ -30,15 +30,25 @@ pub type Roster<Id: Key + Copy + Owned> {
       @tiers.weight(priority, standing) == @weight(priority, standing)
     }
   }
+  claim every priority: Int {
+    @tiers.healthy_with_room(priority) == @healthy_with_room(priority)
+  }
 
 pub fn Roster.new(failures_to_eject: Positive) -> Roster<Id> {
   Roster { failures_to_eject, tiers: Tiers.new(), ejections: Timers.new() }
 }
 
-pub fn Roster.add(edit self, id: Id, priority: Int, weight: Weight, now: MonotonicTime) {
+pub fn Roster.add(
+  edit self,
+  id: Id,
+  priority: Int,
+  weight: Weight,
+  limit: Positive?,
+  now: MonotonicTime,
+) {
   require not @members.has(id)
 
-  member = Member.new(priority, weight, now)
+  member = Member.new(priority, weight, limit, now)
   @tiers.reseat(priority, id, none, member.seat(@failures_to_eject))
   @members[id] = member
 }
@@ -101,14 +111,16 @@ pub fn Roster.set_state(edit self, id: Id, state: State) {
   @tiers.reseat(member.priority, id, before, member.seat(@failures_to_eject))
 }
 
-pub fn Roster.resize(edit self, id: Id, weight: Weight) {
+pub fn Roster.resize(edit self, id: Id, weight: Weight, limit: Positive?) {
   require @members.has(id)
 
-  claim @only_resized_since(old self, id) and @members[id].weight == weight
+  claim @only_resized_since(old self, id)
+  claim @members[id].weight == weight and @members[id].limit == limit
 
   edit member = @members[id]
   before = member.seat(@failures_to_eject)
   member.weight = weight
+  member.limit = limit
   @tiers.reseat(member.priority, id, before, member.seat(@failures_to_eject))
 }
 
@@ -131,7 +143,8 @@ pub fn Roster.assign(edit self, id: Id, job: Int, stamp: Stamp) {
   require @members.has(id)
   proved require not @members[id].jobs.has(job)
 
-  claim @differs_only_in_work_of(old self, id) and identical(@tiers, old @tiers)
+  claim @differs_only_in_work_of(old self, id)
+  claim if @members[id].has_room() { identical(@tiers, old @tiers) }
   claim @members[id].has_record_of((old @members)[id])
   claim @members[id].assigned == (old @members)[id].assigned + 1
   claim @members[id].completed == (old @members)[id].completed
@@ -140,7 +153,11 @@ pub fn Roster.assign(edit self, id: Id, job: Int, stamp: Stamp) {
       == if number == job { some(stamp) } else { (old self).stamp_of(id, number) }
   }
 
-  @members[id].assign(job, stamp)
+  edit member = @members[id]
+  before = member.seat(@failures_to_eject)
+  member.assign(job, stamp)
+  after = member.seat(@failures_to_eject)
+  if after != before { @tiers.reseat(member.priority, id, before, after) }
 }
 
 // Ends an outstanding job. Returns true if the outcome was counted as a failure.
@@ -271,7 +288,11 @@ pub spec fn Roster.is_in_tier(self, id: Id, priority: Int) -> Bool {
 // This is none unless the endpoint may be a candidate in that tier.
 pub spec fn Roster.drawing_weight(self, priority: Int, id: Id) -> Weight? {
   member = @members.get(id) else return none
-  if member.priority == priority and member.state is :active(_) { member.weight } else { none }
+  if member.priority == priority and member.state is :active(_) and member.has_room() {
+    member.weight
+  } else {
+    none
+  }
 }
 
 // The weight of a tier's members of one standing.
@@ -287,6 +308,14 @@ pub spec fn Roster.weight(self, priority: Int, standing: Standing) -> Int {
   })
 }
 
+pub spec fn Roster.healthy_with_room(self, priority: Int) -> Int {
+  @members.values().count(member => {
+    member.priority == priority
+      and member.stands_as(:healthy, @failures_to_eject)
+      and member.has_room()
+  })
+}
+
 // Nothing has changed but one member's jobs, counts and record of failures.
 pub spec fn Roster.differs_only_in_work_of(self, before: Roster<Id>, id: Id) -> Bool {
   @members.size == before.members.size
@@ -297,12 +326,13 @@ pub spec fn Roster.differs_only_in_work_of(self, before: Roster<Id>, id: Id) -> 
     and member.state == was.state
     and member.priority == was.priority
     and member.weight == was.weight
+    and member.limit == was.limit
     and every other: Id {
       other == id or identical(@members.get(other), before.members.get(other))
     }
 }
 
-// Nothing has changed but one member's weight.
+// Nothing has changed but one member's weight and limit.
 pub spec fn Roster.only_resized_since(self, before: Roster<Id>, id: Id) -> Bool {
   @members.size == before.members.size
     and @draining == before.draining

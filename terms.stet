@@ -7,6 +7,10 @@ pub spec fn Balancer.is_eligible(self, id: Id, now: MonotonicTime) -> Bool {
   @roster.is_active(id) or (@roster.ejected_until(id) is some(until) and until <= now)
 }
 
+pub spec fn Balancer.is_full(self, id: Id) -> Bool {
+  @roster.members.get(id) is some(member) and not member.has_room()
+}
+
 pub spec fn Balancer.is_draining(self, id: Id) -> Bool {
   @roster.members.get(id) is some(member) and member.state is :draining
 }
@@ -130,7 +134,7 @@ pub spec fn Balancer.keeps_counts_of(self, id: Id, before: Balancer<Id>) -> Bool
   }
 }
 
-// Whether an endpoint's counts rose by just this much, and it's still in the same tier.
+// Whether an endpoint's counts rose by just this much, and it has the same tier, weight and limit.
 pub spec fn Balancer.counts_rose(
   self,
   id: Id,
@@ -142,6 +146,7 @@ pub spec fn Balancer.counts_rose(
     and @roster.members.get(id) is some(member)
     and member.priority == was.priority
     and member.weight == was.weight
+    and member.limit == was.limit
     and member.assigned == was.assigned + assigned
     and member.completed == was.completed + completed
 }
@@ -235,12 +240,65 @@ pub spec fn Balancer.share_of(self, priority: Int) -> Int {
   )
 }
 
-// Whether the random number's first roll is one of those that an endpoint's tier takes.
-pub spec fn Balancer.rolls_tier_of(self, id: Id, random_number: u64) -> Bool {
-  member = @roster.members.get(id) else return false
+// Whether the random number's first roll is one of those that a tier takes.
+pub spec fn Balancer.rolls_tier(self, priority: Int, random_number: u64) -> Bool {
+  opaque
   threshold = @settings.failover_percent
   roll = tiers.next_roll(random.new(random_number), @roster.tiers.roll_count(threshold))
-  0 <= roll - @roster.tiers.rolls_above(member.priority, threshold) < @share_of(member.priority)
+  0 <= roll - @roster.tiers.rolls_above(priority, threshold) < @share_of(priority)
+}
+
+pub spec fn Balancer.rolls_tier_of(self, id: Id, random_number: u64) -> Bool {
+  @roster.members.get(id) is some(member) and @rolls_tier(member.priority, random_number)
+}
+
+// Whether the random number draws an endpoint's tier, by all of the rules on tiers' shares.
+pub spec fn Balancer.draws_tier_of(self, id: Id, random_number: u64) -> Bool {
+  opaque
+
+  // A lower tier is only drawn while all of those above it are short of healthy weight.
+  @is_short_above(id)
+    // Each tier gets exactly its share of the rolls, so a lower one does take over from one that's
+    // short.
+    and @rolls_tier_of(id, random_number)
+    and @spares_first_tier(id, random_number)
+    // A tier with no healthy member gets at most 1% of the rolls while another can carry it all.
+    and @may_draw_tier_of(id, random_number)
+}
+
+// Whether the random number draws a tier that has eligible members, all of which are full.
+pub spec fn Balancer.draws_full_tier(self, random_number: u64) -> Bool {
+  opaque
+  any drawn: Int {
+    @rolls_tier(drawn, random_number) and every id: Id {
+      if @roster.is_in_tier(id, drawn) and @roster.is_active(id) { @is_full(id) }
+    }
+  }
+}
+
+pub spec fn Balancer.is_healthy_with_room(self, id: Id) -> Bool {
+  @counts_as_healthy(id) and not @is_full(id)
+}
+
+// Whether a full tier is drawn, and this endpoint's is the most preferred that has a healthy member
+// with room.
+pub spec fn Balancer.overflows_to(self, id: Id, random_number: u64) -> Bool {
+  opaque
+  member = @roster.members.get(id) else return false
+  @draws_full_tier(random_number)
+    and (any other: Id {
+      @roster.is_in_tier(other, member.priority) and @is_healthy_with_room(other)
+    })
+    and every other: Id {
+      if @is_healthy_with_room(other) { @roster.members[other].priority >= member.priority }
+    }
+}
+
+// Whether a full tier is drawn, so some eligible endpoint is full, and no healthy one has room.
+pub spec fn Balancer.is_busy(self, random_number: u64) -> Bool {
+  @draws_full_tier(random_number)
+    and (any id: Id { @roster.is_active(id) and @is_full(id) })
+    and every id: Id { not @is_healthy_with_room(id) }
 }
 
 // While some tier could carry everything, the first tier's survivors mustn't be overloaded. So an

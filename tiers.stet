@@ -18,29 +18,44 @@ const trickle = all_work / 100
 pub type Standing = healthy | failing | sidelined
 
 // What a tier needs to know about one of its members.
-pub data Seat { standing: Standing, weight: Weight }
+pub data Seat { standing: Standing, weight: Weight, has_room: Bool }
 
 pub type Tier<Id: Key + Copy + Owned> {
   // The weight of its members of each standing.
   healthy: Size = 0,
   failing: Size = 0,
   sidelined: Size = 0,
+  // How many of its healthy members have room.
+  healthy_with_room: Size = 0,
+  // Its eligible members that have room.
   pub readonly candidates: Urn<Id> = Urn.new(),
 }
 
-pub type Tiers<Id: Key + Copy + Owned> { by_priority: SortedMap<Int, Tier<Id>> }
-  claim @by_priority.is_valid()
+pub type Tiers<Id: Key + Copy + Owned> {
+  by_priority: SortedMap<Int, Tier<Id>>,
+  // The priorities of the tiers that can take overflow, so that full ones needn't be searched.
+  open: SortedMap<Int, ()>,
+}
+  claim @by_priority.is_valid() and @open.is_valid()
+  claim every priority: Int { @open.has(priority) == (@healthy_with_room(priority) > 0) }
 
 pub fn Tiers.new() -> Tiers<Id> {
   claim every priority: Int { result.tier(priority) is none }
 
-  Tiers { by_priority: SortedMap.new() }
+  Tiers { by_priority: SortedMap.new(), open: SortedMap.new() }
 }
 
 // Changes an endpoint's seat in its tier. It has none before it's added, or after it's removed.
 pub fn Tiers.reseat(edit self, priority: Int, id: Id, from: Seat?, to: Seat?) {
   proved require every standing: Standing {
     weight_as(from, standing) <= @weight(priority, standing) <= 1 << 55
+  }
+
+  proved require Int(takes_overflow(from)) <= @healthy_with_room(priority) <= 1 << 55
+
+  claim every at: Int {
+    @healthy_with_room(at) - (old self).healthy_with_room(at)
+      == if at == priority { Int(takes_overflow(to)) - Int(takes_overflow(from)) } else { 0 }
   }
 
   claim every at: Int {
@@ -78,17 +93,27 @@ pub fn Tiers.reseat(edit self, priority: Int, id: Id, from: Seat?, to: Seat?) {
     }
   }
 
-  if to is some(seat) and seat.standing is not :sidelined {
+  if to is some(seat) and seat.standing is not :sidelined and seat.has_room {
     tier.candidates.put(id, seat.weight)
   } else {
     tier.candidates.remove(id)
   }
 
+  was_open = tier.healthy_with_room > 0
+  tier.healthy_with_room += Int(takes_overflow(to)) - Int(takes_overflow(from))
+  is_open = tier.healthy_with_room > 0
+  if is_open and not was_open { _ = @open.put(priority, ()) }
+  if was_open and not is_open { _ = @open.remove(priority) }
+
   if tier.is_empty() { _ = @by_priority.remove(priority) }
 }
 
+fn takes_overflow(seat: Seat?) -> Bool {
+  seat is some(taken) and taken.standing is :healthy and taken.has_room
+}
+
 fn Tier.is_empty(self) -> Bool {
-  @healthy + @failing + @sidelined == 0 and @candidates.weights.is_empty()
+  @healthy + @failing + @sidelined + @healthy_with_room == 0 and @candidates.weights.is_empty()
 }
 
 // Draws a tier that has an eligible endpoint, if there is one. Each takes the share that it can
@@ -156,6 +181,20 @@ pub fn Tiers.draw(self, threshold: Percent, edit rng: random.Rng) -> read Entry<
 
   // The roll is below the tiers' total capacity.
   never
+}
+
+// The most preferred tier that has a healthy member with room.
+pub fn Tiers.first_open(self) -> (Int, read Tier<Id>)? {
+  claim if result is some((priority, tier)) {
+    identical(@tier(priority), some(tier)) and @healthy_with_room(priority) > 0
+  }
+
+  claim every other: Int {
+    if @healthy_with_room(other) > 0 { result is some((priority, _)) and priority <= other }
+  }
+
+  priority = (try @open.first()).key
+  (priority, @by_priority.get(priority) else never)
 }
 
 // The share of the work that all of the tiers can carry.
@@ -285,6 +324,10 @@ pub spec fn Tiers.eligible_weight(self, priority: Int) -> Int {
   @weight(priority, :healthy) + @weight(priority, :failing)
 }
 
+pub spec fn Tiers.healthy_with_room(self, priority: Int) -> Int {
+  if @by_priority.get(priority) is some(tier) { tier.healthy_with_room } else { 0 }
+}
+
 // This is none unless the endpoint is among that tier's candidates.
 pub spec fn Tiers.drawing_weight(self, priority: Int, id: Id) -> Weight? {
   tier = @by_priority.get(priority) else return none
@@ -292,7 +335,11 @@ pub spec fn Tiers.drawing_weight(self, priority: Int, id: Id) -> Weight? {
 }
 
 pub spec fn drawing_weight_of(seat: Seat?) -> Weight? {
-  if seat is some(taken) and taken.standing is not :sidelined { taken.weight } else { none }
+  if seat is some(taken) and taken.standing is not :sidelined and taken.has_room {
+    taken.weight
+  } else {
+    none
+  }
 }
 
 pub spec fn weight_as(seat: Seat?, standing: Standing) -> Int {

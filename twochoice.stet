@@ -17,6 +17,7 @@ import ./member as membership { Stamp }
 import ./roster { Roster }
 import ./settings as config
 import ./tiers
+import ./urn { Urn }
 
 pub type Settings = config.Settings
 pub type Percent = config.Percent
@@ -50,8 +51,8 @@ pub type Balancer<Id: Key + Copy + Owned> {
   claim every pub method except [pick] { @gains_no_job_since(old self) }
   // An endpoint keeps draining until it's resumed or removed.
   claim every pub method except [resume, remove] { @ends_no_drain_of(old self) }
-  // Only these calls change an endpoint's counts or its weight.
-  claim every pub method except [add, remove, set_weight, pick, finish] {
+  // Only these calls change an endpoint's counts, its weight or its limit.
+  claim every pub method except [add, remove, set_weight, set_limit, pick, finish] {
     @keeps_all_counts_of(old self)
   }
   // Only a report begins an ejection, and only these calls can end one.
@@ -92,6 +93,7 @@ pub data Status {
   assigned: Int,
   completed: Int,
   weight: Weight = 1,
+  limit: Positive? = none,
 }
 
 pub type Problem = already_added | unknown_endpoint
@@ -112,14 +114,27 @@ pub fn Balancer.new(settings: Settings = Settings {}) -> Balancer<Id> {
 }
 
 // Adds an endpoint, which starts to warm up. Those of one priority form a tier, and the tier with
-// the smallest number is preferred.
-pub fn Balancer.add(edit self, id: Id, now: MonotonicTime, priority: Int = 0, weight: Weight = 1)
-    fails Problem {
+// the smallest number is preferred. It gets no work while it has `limit` jobs outstanding.
+pub fn Balancer.add(
+  edit self,
+  id: Id,
+  now: MonotonicTime,
+  priority: Int = 0,
+  weight: Weight = 1,
+  limit: Positive? = none,
+) fails Problem {
   claim fails == ((old self).status(id) is not none)
   claim if fails { identical(self, old self) }
   claim if succeeds {
-    @status(id)
-      == Status { priority, state: :active(now), outstanding: 0, assigned: 0, completed: 0, weight }
+    @status(id) == Status {
+      priority,
+      state: :active(now),
+      outstanding: 0,
+      assigned: 0,
+      completed: 0,
+      weight,
+      limit,
+    }
   }
 
   claim if succeeds { @run_of_failures(id) == 0 and @last_ejection(id) == 0s }
@@ -129,7 +144,7 @@ pub fn Balancer.add(edit self, id: Id, now: MonotonicTime, priority: Int = 0, we
   }
 
   if @roster.members.has(id) { fail :already_added }
-  @roster.add(id, priority, weight, now)
+  @roster.add(id, priority, weight, limit, now)
 }
 
 // Forgets an endpoint at once. Later reports of its jobs are ignored, even if it's added again. To
@@ -197,37 +212,56 @@ pub fn Balancer.set_weight(edit self, id: Id, weight: Weight) fails Problem {
     @status(id)?.weight == weight and @roster.only_resized_since(old @roster, id)
   }
 
-  if not @roster.members.has(id) { fail :unknown_endpoint }
-  @roster.resize(id, weight)
+  claim @status(id)?.limit == (old self).status(id)?.limit
+
+  member = @roster.members.get(id) else fail :unknown_endpoint
+  @roster.resize(id, weight, member.limit)
 }
 
-// Assigns one piece of work, or returns none if no endpoint is eligible. Pass a new random number
-// each time. All of the call's draws are made from it.
+// Changes an endpoint's limit in the same way, or lifts it if that's none. A lower limit takes no
+// job away.
+pub fn Balancer.set_limit(edit self, id: Id, limit: Positive?) fails Problem {
+  claim fails == ((old self).status(id) is none)
+  claim if fails { identical(self, old self) }
+  claim if succeeds {
+    @status(id) is some(status)
+      and status.limit == limit
+      and @roster.only_resized_since(old @roster, id)
+  }
+
+  claim @status(id)?.weight == (old self).status(id)?.weight
+
+  member = @roster.members.get(id) else fail :unknown_endpoint
+  @roster.resize(id, member.weight, limit)
+}
+
+// Assigns one piece of work, or returns none if the pool is busy or no endpoint is eligible. Pass a
+// new random number each time. All of the call's draws are made from it.
 pub fn Balancer.pick(edit self, now: MonotonicTime, random_number: u64) -> Job<Id>? {
   spec ready = (old self).after_readmissions(now)
 
-  // Work only goes to an eligible endpoint, and is only refused if there's none.
+  // Work only goes to an eligible endpoint that has room.
   claim if result is some(job) {
     (old self).is_eligible(job.endpoint, now) and @roster.is_active(job.endpoint)
   }
 
+  claim if result is some(job) { not (old self).is_full(job.endpoint) }
+
+  // It's only refused if there's no eligible endpoint, or the pool is busy.
   claim if result is none {
-    every id: Id { not (old self).is_eligible(id, now) }
+    (every id: Id { not (old self).is_eligible(id, now) }) or @is_busy(random_number)
   }
+
+  claim if result is none { identical(self, ready) }
 
   // The ejections that have run out end, and no other endpoint's state changes.
   claim every id: Id { @state_of(id) == (old self).state_at(id, now) }
 
-  // A lower tier only gets work while all of those above it are short of healthy members.
-  claim if result is some(job) { @is_short_above(job.endpoint) }
-
-  // Each tier gets exactly its share of the rolls, so a lower one does take over from one that's
-  // short.
-  claim if result is some(job) { @rolls_tier_of(job.endpoint, random_number) }
-  claim if result is some(job) { @spares_first_tier(job.endpoint, random_number) }
-
-  // A tier with no healthy member gets at most 1% of the work while another can carry it all.
-  claim if result is some(job) { @may_draw_tier_of(job.endpoint, random_number) }
+  // Work goes to the tier that was drawn by health, unless it overflows from there.
+  claim if result is some(job) {
+    ready.draws_tier_of(job.endpoint, random_number)
+      or ready.overflows_to(job.endpoint, random_number)
+  }
 
   // The work goes to the less loaded of the two endpoints that the random number drew.
   claim if result is some(job) { ready.won_its_draw(job.endpoint, now, random_number) }
@@ -258,47 +292,34 @@ pub fn Balancer.pick(edit self, now: MonotonicTime, random_number: u64) -> Job<I
   @roster.assign(job.endpoint, job.number, job.stamp)
   @next_job += 1
 
-  proof rolls_spare_first_tier(self, job.endpoint, random_number)
   job
 }
 
 fn Balancer.choose(self, now: MonotonicTime, random_number: u64) -> Id? {
-  claim if result is some(id) { @roster.is_active(id) and @is_short_above(id) }
-  claim if result is some(id) { @may_draw_tier_of(id, random_number) }
-  claim if result is some(id) { @rolls_tier_of(id, random_number) }
+  claim if result is some(id) { @roster.is_active(id) and not @is_full(id) }
+  claim if result is some(id) {
+    @draws_tier_of(id, random_number) or @overflows_to(id, random_number)
+  }
+
   claim if result is some(id) { @won_its_draw(id, now, random_number) }
   claim if result is none {
-    every id: Id { not @roster.is_active(id) }
+    (every id: Id { not @roster.is_active(id) }) or @is_busy(random_number)
   }
 
   var rng = random.new(random_number)
-  tier = @roster.tiers.draw(@settings.failover_percent, edit rng) else {
-    prove every id: Id { not @roster.is_active(id) } by {
-      if @roster.members.get(id) is some(member) { prove @eligible_in_tier(member.priority) == 0 }
-    }
-
-    return none
+  drawn = try @roster.tiers.draw(@settings.failover_percent, edit rng)
+  if not drawn.value.candidates.weights.is_empty() {
+    return @choose_from(drawn.value.candidates, now, edit rng)
   }
 
-  prove @healthy_in_tier(tier.key) == @roster.tiers.weight(tier.key, :healthy)
-  prove every priority: Int {
-    @is_short(priority) == @roster.tiers.is_short(priority, @settings.failover_percent)
-  }
+  (_, overflow) = try @roster.tiers.first_open()
+  @choose_from(overflow.candidates, now, edit rng)
+}
 
-  prove @share_of(tier.key) == tier.value.share(@settings.failover_percent)
-
-  candidates = tier.value.candidates
+fn Balancer.choose_from(self, candidates: Urn<Id>, now: MonotonicTime, edit rng: random.Rng) -> Id {
   (first_at, second_at) = candidates.draw_two(edit rng)
   first = candidates.weights.key_at(first_at)
   second = candidates.weights.key_at(second_at)
-
-  // Both candidates come from the tier that was drawn.
-  prove @roster.is_in_tier(first, tier.key) and @roster.is_in_tier(second, tier.key)
-  prove @roster.is_active(first) and @roster.is_active(second)
-  prove @draws(tier.key, random_number, first, second)
-  prove @may_draw_tier_of(first, random_number) and @may_draw_tier_of(second, random_number)
-  prove @rolls_tier_of(first, random_number) and @rolls_tier_of(second, random_number)
-
   if @first_wins(first, second, now, edit rng) { first } else { second }
 }
 
@@ -455,6 +476,7 @@ pub fn Balancer.status(self, id: Id) -> Status? {
     result is some(status)
       and status.priority == member.priority
       and status.weight == member.weight
+      and status.limit == member.limit
       and status.state == member.state
       and status.assigned == member.assigned
       and status.completed == member.completed
@@ -470,6 +492,7 @@ pub fn Balancer.status(self, id: Id) -> Status? {
     assigned: member.assigned,
     completed: member.completed,
     weight: member.weight,
+    limit: member.limit,
   }
 }
 

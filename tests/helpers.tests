@@ -39,9 +39,16 @@ pub fn start_jobs(
 // Runs 10,000 jobs one after another, and returns how many each endpoint got. They're canceled, so
 // that no endpoint's health changes along the way.
 pub fn shares(take balancer: Balancer<Int>, now: MonotonicTime = start) -> Map<Int, Int> {
+  counts = shares_of_picks(balancer, now)
+  expect counts.values().sum() == 10_000
+  counts
+}
+
+// The same, where some of the picks may be refused.
+pub fn shares_of_picks(take balancer: Balancer<Int>, now: MonotonicTime = start) -> Map<Int, Int> {
   var counts = Map.of(balancer.endpoints(), id => (id, 0))
   for n in 0..10_000 {
-    job = balancer.pick(now, u64(n)) else panic("nothing is eligible")
+    job = balancer.pick(now, u64(n)) else continue
     counts.increment(job.endpoint)
     balancer.finish(job, :canceled, now)
   }
@@ -57,7 +64,7 @@ pub fn is_near(count: Int, expected: Int, deviations: Int = 3) -> Bool {
 // Gets one job for this endpoint, by canceling any that go elsewhere.
 pub fn job_for(edit balancer: Balancer<Int>, id: Int, now: MonotonicTime = start) -> Job<Int> {
   for n in 0..10_000 {
-    job = balancer.pick(now, u64(n)) else break
+    job = balancer.pick(now, u64(n)) else continue
     if job.endpoint == id { return job }
     balancer.finish(job, :canceled, now)
   }

@@ -2,19 +2,20 @@
 // doesn't draw candidates. It checks that each choice was allowed, and then follows it.
 
 import random
-import twochoice { Balancer, Job, Outcome, Report, Settings, State, Status, Weight }
-import ./helpers { is_near, shares, start }
+import twochoice { Balancer, Job, Outcome, Positive, Report, Settings, State, Status, Weight }
+import ./helpers { is_near, shares_of_picks, start }
 
 type Id = Int where 0 <= it < 6
 type Priority = Int where 0 <= it < 3
 type Seconds = Int where -3 <= it <= 12  // The clock may step back.
 
 type Step =
-  | add(Id, Priority, Weight)
+  | add(Id, Priority, Weight, Positive?)
   | remove(Id)
   | drain(Id)
   | resume(Id)
   | set_weight(Id, Weight)
+  | set_limit(Id, Positive?)
   | pick(u64)
   | finish(u8, Outcome)  // This counts back from the latest job, whether or not it has ended.
   | wait(Seconds)
@@ -22,6 +23,7 @@ type Step =
 type Endpoint {
   priority: Int,
   weight: Weight,
+  limit: Positive?,
   state: State,
   failures: Int = 0,
   period: Duration = 0s,
@@ -48,6 +50,7 @@ fn Model.status(self, id: Int) -> Status? {
   Status {
     priority: endpoint.priority,
     weight: endpoint.weight,
+    limit: endpoint.limit,
     state: endpoint.state,
     outstanding: @count(id, :running),
     assigned: @count(id, :running) + @count(id, :reported),
@@ -90,9 +93,34 @@ fn Model.is_healthy(self, endpoint: Endpoint) -> Bool {
   endpoint.state is :active(_) and endpoint.failures < @settings.failures_to_eject
 }
 
+fn Model.has_eligible(self) -> Bool {
+  @endpoints.any((_, endpoint) => endpoint.state is :active(_))
+}
+
+fn Model.is_candidate(self, id: Int) -> Bool {
+  is_full = @endpoints[id].limit is some(limit) and @count(id, :running) >= limit
+  @endpoints[id].state is :active(_) and not is_full
+}
+
+// The tier that gets the job when this one is drawn, or none if the pick is refused.
+fn Model.destination(self, drawn: Int) -> Int? {
+  candidates = @endpoints.filter((id, _) => @is_candidate(id)).values()
+  if candidates.any(endpoint => endpoint.priority == drawn) { return drawn }
+  candidates.filter(endpoint => @is_healthy(endpoint)).map(endpoint => endpoint.priority).min()
+}
+
 fn Model.may_choose(self, id: Int) -> Bool {
-  chosen = @endpoints[id]
-  chosen.state is :active(_) and every priority in 0..chosen.priority {
+  @is_candidate(id) and any drawn in 0..3 {
+    @may_draw(drawn) and @destination(drawn) == @endpoints[id].priority
+  }
+}
+
+fn Model.may_be_busy(self) -> Bool {
+  any drawn in 0..3 { @may_draw(drawn) and @destination(drawn) is none }
+}
+
+fn Model.may_draw(self, drawn: Int) -> Bool {
+  @tier(drawn).any(endpoint => endpoint.state is :active(_)) and every priority in 0..drawn {
     tier = @tier(priority)
     healthy = weight_of(tier.filter(endpoint => @is_healthy(endpoint)))
     healthy == 0 or healthy * 100 < weight_of(tier) * @settings.failover_percent
@@ -111,12 +139,18 @@ fn Model.capacity(self, priority: Int) -> F64 {
   if F64(healthy) >= needed { 1.0 } else { F64(healthy) / needed }
 }
 
-// How many of 10,000 jobs each tier should get, or none if no tier can carry any.
+// How many of 10,000 picks each tier should get, or none if no tier can carry any.
 fn Model.tier_shares(self) -> List<Int>? {
   var parts = List<F64>()
   for priority in 0..3 { parts.push(min(@capacity(priority), 1.0 - parts.sum())) }
   if parts.sum() == 0.0 { return none }
-  parts.map(part => (part / parts.sum() * 10_000.0).round().to_int() else panic("it's finite"))
+
+  var received = [0.0; 3]
+  for drawn, part in parts {
+    if @destination(drawn) is some(priority) { received[priority] += part }
+  }
+
+  received.map(part => (part / parts.sum() * 10_000.0).round().to_int() else panic("it's finite"))
 }
 
 fn Model.finish(edit self, at: Int, outcome: Outcome) -> Report {
@@ -156,11 +190,11 @@ fn Model.finish(edit self, at: Int, outcome: Outcome) -> Report {
 fn take_step(edit balancer: Balancer<Int>, edit model: Model, step: Step) {
   now = model.now
   match step {
-    :add(id, priority, weight) => if model.endpoints.has(id) {
-      expect balancer.add(id, now, priority, weight) fails :already_added
+    :add(id, priority, weight, limit) => if model.endpoints.has(id) {
+      expect balancer.add(id, now, priority, weight, limit) fails :already_added
     } else {
-      balancer.add(id, now, priority, weight)
-      model.endpoints[id] = Endpoint { priority, weight, state: :active(now) }
+      balancer.add(id, now, priority, weight, limit)
+      model.endpoints[id] = Endpoint { priority, weight, limit, state: :active(now) }
     }
     :remove(id) => if model.endpoints.swap_remove(id) is none {
       expect balancer.remove(id, now) fails :unknown_endpoint
@@ -189,13 +223,19 @@ fn take_step(edit balancer: Balancer<Int>, edit model: Model, step: Step) {
     } else {
       expect balancer.set_weight(id, weight) fails :unknown_endpoint
     }
+    :set_limit(id, limit) => if model.endpoints.has(id) {
+      balancer.set_limit(id, limit)
+      model.endpoints[id].limit = limit
+    } else {
+      expect balancer.set_limit(id, limit) fails :unknown_endpoint
+    }
     :pick(number) => {
       model.readmit_due()
       if balancer.pick(now, number) is some(job) {
         expect model.may_choose(job.endpoint)
         model.ledger.push(Entry { job })
       } else {
-        expect model.endpoints.all((_, endpoint) => endpoint.state is not :active(_))
+        expect model.may_be_busy() or not model.has_eligible()
       }
     }
     :finish(back, outcome) => if not model.ledger.is_empty() {
@@ -230,7 +270,7 @@ fn stormy_steps(seed: u64) -> List<Step> {
   for _ in 0..400 {
     id = rng.below(6)
     steps.push(match rng.below(30) {
-      0..=2 => :add(id, rng.below(3), 1)
+      0..=2 => :add(id, rng.below(3), 1, none)
       3 => :remove(id)
       4 => :drain(id)
       5..=6 => :resume(id)
@@ -249,8 +289,12 @@ fn with_sizes(steps: [Step], seed: u64) -> List<Step> {
   var rng = random.stream(seed, 1), sized = List<Step>()
   for step in steps {
     weight: Weight = [1, 2, 3, 16, 1000][rng.below(5)]
-    sized.push(if step is :add(id, priority, _) { :add(id, priority, weight) } else { step })
+    limit = Positive.of(rng.below(5))
+    sized.push(
+      if step is :add(id, priority, _, _) { :add(id, priority, weight, limit) } else { step }
+    )
     if rng.below(20) == 0 { sized.push(:set_weight(rng.below(6), weight)) }
+    if rng.below(20) == 0 { sized.push(:set_limit(rng.below(6), limit)) }
   }
 
   sized
@@ -288,7 +332,9 @@ test "at any point in a storm, each tier gets the share that the model gives it"
     model.readmit_due()
     expected = model.tier_shares() else continue
     var counts = [0; 3]
-    for id, count in shares(balancer, model.now) { counts[model.endpoints[id].priority] += count }
+    for id, count in shares_of_picks(balancer, model.now) {
+      counts[model.endpoints[id].priority] += count
+    }
 
     // Among this many comparisons, chance alone would put some three deviations out.
     for tier, count in counts { expect is_near(count, expected[tier], deviations: 4) }
@@ -304,11 +350,14 @@ test "no settings or times make it panic" (settings: Settings, steps: List<(Step
   var balancer = Balancer<Int>.new(settings), jobs = List<Job<Int>>()
   for (step, now) in steps {
     match step {
-      :add(id, priority, weight) => balancer.add(id, now, priority, weight) catch :already_added {}
+      :add(id, priority, weight, limit) => balancer.add(
+        id, now, priority, weight, limit,
+      ) catch :already_added {}
       :remove(id) => balancer.remove(id, now) catch :unknown_endpoint {}
       :drain(id) => _ = balancer.drain(id, now) catch :unknown_endpoint { continue }
       :resume(id) => balancer.resume(id, now) catch :unknown_endpoint {}
       :set_weight(id, weight) => balancer.set_weight(id, weight) catch :unknown_endpoint {}
+      :set_limit(id, limit) => balancer.set_limit(id, limit) catch :unknown_endpoint {}
       :pick(number) => if balancer.pick(now, number) is some(job) { jobs.push(job) }
       :finish(_, outcome) => if jobs.pop() is some(job) { balancer.finish(job, outcome, now) }
       :wait(_) => balancer.readmit_due(now)

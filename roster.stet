@@ -183,6 +183,12 @@ pub fn Roster.complete(edit self, id: Id, job: Int, outcome: Outcome) -> Bool {
   is_failure
 }
 
+pub fn Roster.has_active(self) -> Bool {
+  claim result == any id: Id { @is_active(id) }
+
+  @members.size > @draining + @ejected
+}
+
 // Draining endpoints can't take work, so they mustn't make room for more ejections.
 pub fn Roster.ejection_cap(self, settings: Settings) -> Size {
   claim result * 100

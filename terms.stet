@@ -33,6 +33,17 @@ pub spec fn Balancer.after_readmissions(self, now: MonotonicTime) -> Balancer<Id
   ready
 }
 
+// The balancer that a pick leaves, and what it returns.
+pub spec fn Balancer.after_pick(
+  self,
+  now: MonotonicTime,
+  random_number: u64,
+) -> (Balancer<Id>, Job<Id>?) {
+  var after = self
+  job = after.pick(now, random_number)
+  (after, job)
+}
+
 // Whether each endpoint that's ejected in `other` is ejected here, until the same time.
 pub spec fn Balancer.has_every_ejection_of(self, other: Balancer<Id>) -> Bool {
   every id: Id {

@@ -47,17 +47,17 @@ pub type Balancer<Id: Key + Copy + Owned> {
   }
   // Once a job has been reported, or its endpoint removed, it's never outstanding again.
   claim every pub method { @revives_no_job_of(old self) }
-  // A job is only outstanding here if this balancer's `pick` returned it.
-  claim every pub method except [pick] { @gains_no_job_since(old self) }
+  // A job is only outstanding here if this balancer's `pick` or `assign` returned it.
+  claim every pub method except [pick, assign] { @gains_no_job_since(old self) }
   // An endpoint keeps draining until it's resumed or removed.
   claim every pub method except [resume, remove] { @ends_no_drain_of(old self) }
   // Only these calls change an endpoint's counts, its weight or its limit.
-  claim every pub method except [add, remove, set_weight, set_limit, pick, finish] {
+  claim every pub method except [add, remove, set_weight, set_limit, pick, assign, finish] {
     @keeps_all_counts_of(old self)
   }
   // Only a report begins an ejection, and only these calls can end one.
   claim every pub method except [finish] { (old self).has_every_ejection_of(self) }
-  claim every pub method except [remove, drain, pick, finish, readmit_due] {
+  claim every pub method except [remove, drain, pick, assign, finish, readmit_due] {
     @has_every_ejection_of(old self)
   }
   // Only a report changes an endpoint's run of failures or its record of ejections. A drain adds to
@@ -76,6 +76,12 @@ pub type Job<Id: Key + Copy + Owned> { pub readonly endpoint: Id, number: Int, s
 
 // This lets a caller keep its own record of each job in a Map.
 pub Job is Equal
+
+// A job, or the reason that there's none.
+pub type Assignment<Id: Key + Copy + Owned> =
+  | assigned(Job<Id>)
+  | busy              // Some eligible endpoint is full, and no healthy one has room.
+  | nothing_eligible  // Every endpoint is draining or ejected, or there are none.
 
 // What a report led to.
 pub type Report =
@@ -293,6 +299,19 @@ pub fn Balancer.pick(edit self, now: MonotonicTime, random_number: u64) -> Job<I
   @next_job += 1
 
   job
+}
+
+// The same as `pick`, but it says why when it refuses.
+pub fn Balancer.assign(edit self, now: MonotonicTime, random_number: u64) -> Assignment<Id> {
+  spec picked = (old self).after_pick(now, random_number)
+
+  claim identical(self, picked.0)
+  claim if result is :assigned(job) { picked.1 == job } else { picked.1 is none }
+  claim (result is :nothing_eligible) == every id: Id { not (old self).is_eligible(id, now) }
+  claim if result is :busy { @is_busy(random_number) }
+
+  if @pick(now, random_number) is some(job) { return :assigned(job) }
+  if @roster.has_active() { :busy } else { :nothing_eligible }
 }
 
 fn Balancer.choose(self, now: MonotonicTime, random_number: u64) -> Id? {

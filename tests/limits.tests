@@ -10,10 +10,11 @@ fn limited(endpoints: [(Int, Positive?)], settings: Settings = Settings {}) -> B
   balancer
 }
 
-// Every pick is refused, and no count changes.
+// Every pick is refused as busy, and no count changes.
 fn expect_busy(edit balancer: Balancer<Int>, now: MonotonicTime = start) {
   before = copy balancer
-  for n in 0..1000 { expect balancer.pick(now, u64(n)) is none }
+  for n in 0..1000 { expect balancer.assign(now, u64(n)) is :busy }
+  expect balancer.pick(now, 1) is none
   for id in before.endpoints() { expect balancer.status(id) == before.status(id) }
 }
 
@@ -34,6 +35,9 @@ test "full primaries overflow to the standby, and then picks are refused" {
   expect balancer.pick(start, 4)?.endpoint == 0
   expect balancer.finish(jobs[0], :canceled, start) == :ignored
   expect_busy(edit balancer)
+
+  for id in 0..3 { _ = balancer.drain(id, start) }
+  expect balancer.assign(start, 5) is :nothing_eligible
 }
 
 test "a lower limit takes no job away, and a limit can be lifted" {
@@ -102,10 +106,11 @@ test "jobs from before an ejection or a drain count toward the limit" {
   balancer.finish(jobs[0], :failed, start)
   expect status(balancer, 0).state is not :active(_)
   balancer.set_limit(0, 1)
+  expect balancer.assign(start, 2) is :nothing_eligible
 
   later = start + 30s
   balancer.resume(0, later)
-  balancer.readmit_due(later)
+  expect balancer.assign(later, 3) is :busy
   expect_busy(edit balancer, later)
   balancer.finish(jobs[1], :canceled, later)
   expect balancer.pick(later, 1)?.endpoint == 0

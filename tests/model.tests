@@ -231,11 +231,15 @@ fn take_step(edit balancer: Balancer<Int>, edit model: Model, step: Step) {
     }
     :pick(number) => {
       model.readmit_due()
-      if balancer.pick(now, number) is some(job) {
-        expect model.may_choose(job.endpoint)
-        model.ledger.push(Entry { job })
-      } else {
-        expect model.may_be_busy() or not model.has_eligible()
+      var twin = copy balancer
+      picked = twin.pick(now, number)
+      match balancer.assign(now, number) {
+        :assigned(job) => {
+          expect picked == job and model.may_choose(job.endpoint)
+          model.ledger.push(Entry { job })
+        }
+        :busy => expect picked is none and model.may_be_busy()
+        :nothing_eligible => expect picked is none and not model.has_eligible()
       }
     }
     :finish(back, outcome) => if not model.ledger.is_empty() {

@@ -1,14 +1,18 @@
 // A Balancer is a plain value, so tasks share one through a port of their own, as this proxy does.
 
 import tasks
-import twochoice { Balancer, Job, Outcome, Report, Settings }
+import twochoice { Assignment, Balancer, Job, Outcome, Report, Settings }
 
-shared port Servers = ServerPool { pick, finish, drain, counts }
+shared port Servers = ServerPool { pick, assign, finish, drain, counts }
 
 type ServerPool { balancer: Balancer<Int> }
 
 fn ServerPool.pick(edit self, now: MonotonicTime, number: u64) -> Job<Int>? {
   @balancer.pick(now, number)
+}
+
+fn ServerPool.assign(edit self, now: MonotonicTime, number: u64) -> Assignment<Int> {
+  @balancer.assign(now, number)
 }
 
 fn ServerPool.finish(edit self, job: Job<Int>, outcome: Outcome, now: MonotonicTime) -> Report {
@@ -54,6 +58,31 @@ test "tasks that pick, report and drain at the same time keep the counts right" 
       expect counts[3].0 == assigned_at_drain
       expect counts.all(((assigned, completed)) => assigned == completed)
       expect counts.sum(((assigned, _)) => assigned) == 25
+    })
+  }
+}
+
+// Returns whether the request was served. Server 0 has room for one, and server 1 for two.
+fn send_unless_busy(number: Int) -> Bool {
+  assignment = Servers.assign(Clock.monotonic(), u64(number))
+  expect assignment is not :nothing_eligible
+  :assigned(job) = assignment else return false
+  (assigned, completed) = Servers.counts(job.endpoint)
+  expect assigned - completed <= job.endpoint + 1
+  _ = Timer.sleep(number % 3 * 10ms)
+  expect Servers.finish(job, :succeeded, Clock.monotonic()) == :recorded
+  true
+}
+
+test "tasks that race for the last room never take a server over its limit" {
+  var balancer = Balancer<Int>.new()
+  for id in 0..2 { balancer.add(id, Clock.monotonic(), limit: id + 1) }
+
+  with Servers = ServerPool { balancer } {
+    simulate(() => {
+      served = tasks.map(List.filled_by(25, n => n), max_tasks: 8, send_unless_busy)
+        .count(was_served => was_served)
+      expect served >= 3 and Servers.counts(0).0 + Servers.counts(1).0 == served
     })
   }
 }

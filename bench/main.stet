@@ -1,7 +1,7 @@
 // Times each call on pools of several sizes.
 
 import random
-import twochoice { Balancer, Settings }
+import twochoice { Balancer, Job, Settings }
 
 const jobs = 2_000_000
 
@@ -40,6 +40,47 @@ fn measure(size: Int) {
   timed("remove", size, () => for id in 0..size { balancer.remove(id, now) })
 }
 
+fn measure_with_sizes(size: Int) {
+  Console.print("{size.with_commas()} endpoints, with weights and limits")
+  now = Clock.monotonic()
+  var balancer = Balancer<Int>.new(), rng = random.new(1), running = List<Job<Int>>()
+  timed(
+    "add",
+    size,
+    () => for id in 0..size { balancer.add(id, now, id % 3, rng.between(1, 1000)) },
+  )
+  timed(
+    "set a weight",
+    jobs,
+    () => for _ in 0..jobs { balancer.set_weight(rng.below(size), rng.between(1, 1000)) },
+  )
+
+  timed(
+    "pick and succeed",
+    jobs,
+    () => for _ in 0..jobs {
+      job = balancer.pick(now, rng.next()) else panic("all have room")
+      balancer.finish(job, :succeeded, now)
+    },
+  )
+
+  timed("set a limit", size, () => for id in 0..size { balancer.set_limit(id, 1) })
+  timed("fill", size, () => while balancer.pick(now, rng.next()) is some(job) { running.push(job) })
+
+  timed(
+    "succeed and pick, when full",
+    jobs,
+    () => for _ in 0..jobs {
+      at = rng.below(size)
+      balancer.finish(running[at], :succeeded, now)
+      running[at] = balancer.pick(now, rng.next()) else panic("one has room")
+    },
+  )
+}
+
 fn main() {
-  for size in [10, 1000, 1_000_000] { measure(size) }
+  for size in [10, 1000, 1_000_000] {
+    measure(size)
+    measure_with_sizes(size)
+  }
 }

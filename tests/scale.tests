@@ -1,6 +1,6 @@
 import random
 import twochoice { Settings }
-import ./helpers { pool, start, status }
+import ./helpers { pool, start, start_jobs, status }
 
 const size = 200_000
 
@@ -21,4 +21,20 @@ test "a large pool is ejected up to the cap, and then drained and removed" {
   expect balancer.endpoints().count(id => status(balancer, id).state is :ejected(_)) <= size / 4
   for id in size / 2..size - 1 { balancer.remove(id, start) }
   expect balancer.pick(start, 1)?.endpoint == size - 1
+}
+
+// Nor may they search the full endpoints, or the full tiers.
+test "a large pool of mixed weights is filled, and then its one free place is found each time" {
+  tier_size = each(size, 10)
+  var balancer = pool(0), rng = random.new(1)
+  for id in 0..size {
+    balancer.add(id, start, id / tier_size, rng.between(1, 1000), limit: 1)
+  }
+
+  for job in start_jobs(edit balancer, size) {
+    expect balancer.assign(start, rng.next()) is :busy
+    balancer.finish(job, :succeeded, start)
+    balancer.set_weight(job.endpoint, rng.between(1, 1000))
+    expect balancer.pick(start, rng.next())?.endpoint == job.endpoint
+  }
 }

@@ -83,6 +83,9 @@ test "tasks that race for the last room never take a server over its limit" {
       served = tasks.map(List.filled_by(25, n => n), max_tasks: 8, send_unless_busy)
         .count(was_served => was_served)
       expect served >= 3 and Servers.counts(0).0 + Servers.counts(1).0 == served
+
+      for id in 0..2 { _ = Servers.drain(id, Clock.monotonic()) }
+      expect Servers.assign(Clock.monotonic(), 25) is :nothing_eligible
     })
   }
 }

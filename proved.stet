@@ -201,6 +201,18 @@ fn make(edit balancer: Balancer<Id>, call: Call) -> Job<Id>? {
     }
   }
 
+  claim every job: Job<Id> {
+    if balancer.is_outstanding(job) and not (old balancer).is_outstanding(job) {
+      call.action is :pick(random_number) and job.is_stamped(call.now, random_number)
+    }
+  }
+
+  claim every id: Id {
+    if (old balancer).run_of_failures(id) is not none and call.action != :remove(id) {
+      balancer.run_of_failures(id) is not none
+    }
+  }
+
   now = call.now
   match call.action {
     :add(id, priority, weight, limit) => balancer.add(id, now, priority, weight, limit) catch _ {}

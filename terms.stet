@@ -355,25 +355,30 @@ pub spec fn Balancer.healthy_in_tier(self, priority: Int) -> Int {
   @roster.weight(priority, :healthy)
 }
 
-// Whether a random number draws these two members of a tier, after the roll that draws a tier.
-// Their loads and warmth play no part in it.
-pub spec fn Balancer.draws(self, priority: Int, random_number: u64, first: Id, second: Id) -> Bool {
+// The generator that the candidates are drawn with, once the random number has drawn a tier.
+pub spec fn Balancer.after_tier_roll(self, random_number: u64) -> random.Rng {
+  tiers.after_roll(random.new(random_number), @roster.tiers.roll_count(@settings.failover_percent))
+}
+
+// Whether a generator draws these two from the members of a tier that are active and have room.
+// Their loads and warmth play no other part in it.
+pub spec fn Balancer.draws(self, priority: Int, rng: random.Rng, first: Id, second: Id) -> Bool {
   opaque
-  rng = tiers.after_roll(
-    random.new(random_number),
-    @roster.tiers.roll_count(@settings.failover_percent),
-  )
   @roster.tiers.tier(priority) is some(tier) and tier.candidates.draws(rng, first, second)
 }
 
-// Whether an endpoint is one of the two that were drawn, and beat the other. They're the same only
-// if it's its tier's one candidate.
 pub spec fn Balancer.won_its_draw(self, id: Id, now: MonotonicTime, random_number: u64) -> Bool {
+  @wins_draw(id, now, @after_tier_roll(random_number))
+}
+
+// Whether an endpoint is one of the two that a generator draws, and beats the other. They're the
+// same only if it's its tier's one candidate.
+pub spec fn Balancer.wins_draw(self, id: Id, now: MonotonicTime, rng: random.Rng) -> Bool {
   opaque
   member = @roster.members.get(id) else return false
   any rival: Id {
-    (@draws(member.priority, random_number, id, rival) and @may_beat(id, rival, now, true))
-      or (@draws(member.priority, random_number, rival, id) and @may_beat(id, rival, now, false))
+    (@draws(member.priority, rng, id, rival) and @may_beat(id, rival, now, true))
+      or (@draws(member.priority, rng, rival, id) and @may_beat(id, rival, now, false))
   }
 }
 

@@ -77,35 +77,80 @@ pub fn Tiers.reseat(edit self, priority: Int, id: Id, from: Seat?, to: Seat?) {
   }
 
   edit tier = @by_priority.get_or_insert(priority, Tier {})
-  if from is some(seat) {
-    match seat.standing {
-      :healthy => tier.healthy -= seat.weight
-      :failing => tier.failing -= seat.weight
-      :sidelined => tier.sidelined -= seat.weight
-    }
-  }
-
-  if to is some(seat) {
-    match seat.standing {
-      :healthy => tier.healthy += seat.weight
-      :failing => tier.failing += seat.weight
-      :sidelined => tier.sidelined += seat.weight
-    }
-  }
-
-  if to is some(seat) and seat.standing is not :sidelined and seat.has_room {
-    tier.candidates.put(id, seat.weight)
-  } else {
-    tier.candidates.remove(id)
-  }
-
   was_open = tier.healthy_with_room > 0
-  tier.healthy_with_room += Int(takes_overflow(to)) - Int(takes_overflow(from))
+  tier.reseat(id, from, to)
   is_open = tier.healthy_with_room > 0
-  if is_open and not was_open { _ = @open.put(priority, ()) }
-  if was_open and not is_open { _ = @open.remove(priority) }
+  is_empty = tier.is_empty()
+  spec reseated = tier
 
-  if tier.is_empty() { _ = @by_priority.remove(priority) }
+  prove @by_priority.is_valid()
+  prove identical(@by_priority.get(priority), some(reseated))
+  prove every at: Int {
+    at == priority or identical(@by_priority.get(at), (old @by_priority).get(at))
+  }
+
+  if is_empty { _ = @by_priority.remove(priority) }
+
+  prove @by_priority.is_valid()
+  prove if is_empty {
+    @by_priority.get(priority) is none
+  } else {
+    identical(@by_priority.get(priority), some(reseated))
+  }
+
+  prove every at: Int {
+    at == priority or identical(@by_priority.get(at), (old @by_priority).get(at))
+  }
+
+  if is_open != was_open { set_open(edit @open, priority, is_open) }
+}
+
+fn set_open(edit open: SortedMap<Int, ()>, priority: Int, is_open: Bool) {
+  proved require open.is_valid()
+
+  claim open.is_valid()
+  claim every at: Int {
+    open.has(at) == if at == priority { is_open } else { (old open).has(at) }
+  }
+
+  _ = if is_open { open.put(priority, ()) } else { open.remove(priority) }
+}
+
+fn Tier.reseat(edit self, id: Id, from: Seat?, to: Seat?) {
+  proved require weight_as(from, :healthy) <= @healthy <= 1 << 55
+  proved require weight_as(from, :failing) <= @failing <= 1 << 55
+  proved require weight_as(from, :sidelined) <= @sidelined <= 1 << 55
+  proved require Int(takes_overflow(from)) <= @healthy_with_room <= 1 << 55
+
+  claim @healthy == old @healthy + weight_as(to, :healthy) - weight_as(from, :healthy)
+  claim @failing == old @failing + weight_as(to, :failing) - weight_as(from, :failing)
+  claim @sidelined == old @sidelined + weight_as(to, :sidelined) - weight_as(from, :sidelined)
+  claim @healthy_with_room
+    == old @healthy_with_room + Int(takes_overflow(to)) - Int(takes_overflow(from))
+  claim @candidates.weights.get(id) == drawing_weight_of(to)
+  claim every other: Id {
+    other == id or @candidates.weights.get(other) == (old @candidates).weights.get(other)
+  }
+
+  @healthy += weight_as(to, :healthy) - weight_as(from, :healthy)
+  @failing += weight_as(to, :failing) - weight_as(from, :failing)
+  @sidelined += weight_as(to, :sidelined) - weight_as(from, :sidelined)
+  @healthy_with_room += Int(takes_overflow(to)) - Int(takes_overflow(from))
+  if drawing_weight_of(to) is some(weight) {
+    @candidates.put(id, weight)
+  } else {
+    @candidates.remove(id)
+  }
+}
+
+fn weight_as(seat: Seat?, standing: Standing) -> Int {
+  if seat is some(taken) and taken.standing == standing { taken.weight } else { 0 }
+}
+
+// Returns none unless a member in this seat is a candidate.
+fn drawing_weight_of(seat: Seat?) -> Weight? {
+  taken = try seat
+  if taken.standing is not :sidelined and taken.has_room { taken.weight } else { none }
 }
 
 fn takes_overflow(seat: Seat?) -> Bool {
@@ -332,16 +377,4 @@ pub spec fn Tiers.healthy_with_room(self, priority: Int) -> Int {
 pub spec fn Tiers.drawing_weight(self, priority: Int, id: Id) -> Weight? {
   tier = @by_priority.get(priority) else return none
   tier.candidates.weights.get(id)
-}
-
-pub spec fn drawing_weight_of(seat: Seat?) -> Weight? {
-  if seat is some(taken) and taken.standing is not :sidelined and taken.has_room {
-    taken.weight
-  } else {
-    none
-  }
-}
-
-pub spec fn weight_as(seat: Seat?, standing: Standing) -> Int {
-  if seat is some(taken) and taken.standing == standing { taken.weight } else { 0 }
 }

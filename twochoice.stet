@@ -253,6 +253,11 @@ pub fn Balancer.pick(edit self, now: MonotonicTime, random_number: u64) -> Job<I
 
   claim if result is some(job) { not (old self).is_full(job.endpoint) }
 
+  // So its status never shows that a pick took it over its limit.
+  claim if result is some(job) and @status(job.endpoint) is some(status) {
+    if status.limit is some(limit) { status.outstanding <= limit }
+  }
+
   // It's only refused if there's no eligible endpoint, or the pool is busy.
   claim if result is none {
     (every id: Id { not (old self).is_eligible(id, now) }) or @is_busy(random_number)
@@ -326,19 +331,55 @@ fn Balancer.choose(self, now: MonotonicTime, random_number: u64) -> Id? {
   }
 
   var rng = random.new(random_number)
-  drawn = try @roster.tiers.draw(@settings.failover_percent, edit rng)
-  if not drawn.value.candidates.weights.is_empty() {
-    return @choose_from(drawn.value.candidates, now, edit rng)
+  drawn = @roster.tiers.draw(@settings.failover_percent, edit rng) else {
+    prove every id: Id { not @roster.is_active(id) } by { active_member_adds_weight(self, id) }
+    return none
   }
 
-  (_, overflow) = try @roster.tiers.first_open()
-  @choose_from(overflow.candidates, now, edit rng)
+  proof tier_agrees_with_members(self, drawn.key)
+  prove @rolls_tier(drawn.key, random_number)
+  prove identical(rng, @after_tier_roll(random_number))
+  if not drawn.value.candidates.weights.is_empty() {
+    id = @choose_from(drawn.key, drawn.value.candidates, now, edit rng)
+    prove @is_short_above(id) and @may_draw_tier_of(id, random_number)
+    proof rolls_spare_first_tier(self, id, random_number)
+    prove @draws_tier_of(id, random_number)
+    return id
+  }
+
+  proof tier_with_no_candidate_is_full(self, drawn.key, random_number)
+  (priority, overflow) = @roster.tiers.first_open() else {
+    prove every id: Id { not @is_healthy_with_room(id) } by { healthy_member_opens_tier(self, id) }
+    return none
+  }
+
+  proof first_open_tier_takes_overflow(self, priority, random_number)
+  @choose_from(priority, overflow.candidates, now, edit rng)
 }
 
-fn Balancer.choose_from(self, candidates: Urn<Id>, now: MonotonicTime, edit rng: random.Rng) -> Id {
+fn Balancer.choose_from(
+  self,
+  priority: Int,
+  candidates: Urn<Id>,
+  now: MonotonicTime,
+  edit rng: random.Rng,
+) -> Id {
+  proved require @roster.tiers.tier(priority) is some(tier)
+    and identical(tier.candidates, candidates)
+  proved require not candidates.weights.is_empty()
+
+  claim @roster.is_in_tier(result, priority) and @roster.is_active(result) and not @is_full(result)
+  claim @wins_draw(result, now, old rng)
+
   (first_at, second_at) = candidates.draw_two(edit rng)
   first = candidates.weights.key_at(first_at)
   second = candidates.weights.key_at(second_at)
+
+  // Both candidates are active members of that tier, with room.
+  prove @roster.tiers.drawing_weight(priority, first) is not none
+  prove @roster.tiers.drawing_weight(priority, second) is not none
+  prove @draws(priority, old rng, first, second)
+
   if @first_wins(first, second, now, edit rng) { first } else { second }
 }
 

@@ -39,4 +39,15 @@ proof fn above_means_before<Id: Key + Copy + Owned>(tiers: Tiers<Id>, at: Int, t
 
   claim tiers.rolls_above(tiers.by_priority.entries()[at].key, threshold)
     == tiers.rolls_of_first(at, threshold)
+
+  entries = tiers.by_priority.entries()
+  priority = entries[at].key
+  prove every entry in entries[..at] { entry.key < priority }
+  prove every entry in entries[at..] { entry.key >= priority }
+  prove identical(entries, entries[..at] + entries[at..])
+  sum_join(entries[..at], entries[at..], entry => if entry.key < priority {
+    entry.value.share(threshold)
+  } else {
+    0
+  })
 }

@@ -28,3 +28,104 @@ proof fn rolls_spare_first_tier<Id: Key + Copy + Owned>(
     )
   }
 }
+
+proof fn tier_agrees_with_members<Id: Key + Copy + Owned>(balancer: Balancer<Id>, priority: Int) {
+  spec threshold = balancer.settings.failover_percent
+
+  claim balancer.healthy_in_tier(priority) == balancer.roster.tiers.weight(priority, :healthy)
+  claim balancer.eligible_in_tier(priority) == balancer.roster.tiers.eligible_weight(priority)
+  claim if balancer.roster.tiers.tier(priority) is some(tier) {
+    balancer.share_of(priority) == tier.share(threshold)
+  }
+
+  claim every other: Int {
+    balancer.is_short(other) == balancer.roster.tiers.is_short(other, threshold)
+  }
+}
+
+proof fn active_member_adds_weight<Id: Key + Copy + Owned>(balancer: Balancer<Id>, id: Id) {
+  claim if balancer.roster.is_active(id) {
+    balancer.roster.tiers.eligible_weight(balancer.roster.members[id].priority) > 0
+  }
+
+  if balancer.roster.is_active(id) {
+    tier_agrees_with_members(balancer, balancer.roster.members[id].priority)
+  }
+}
+
+proof fn healthy_member_opens_tier<Id: Key + Copy + Owned>(balancer: Balancer<Id>, id: Id) {
+  claim if balancer.is_healthy_with_room(id) {
+    balancer.roster.tiers.healthy_with_room(balancer.roster.members[id].priority) > 0
+  }
+}
+
+proof fn tier_with_no_candidate_is_full<Id: Key + Copy + Owned>(
+  balancer: Balancer<Id>,
+  priority: Int,
+  random_number: u64,
+) {
+  require balancer.rolls_tier(priority, random_number), balancer.eligible_in_tier(priority) > 0
+  require balancer.roster.tiers.tier(priority) is some(tier) and tier.candidates.weights.is_empty()
+
+  claim balancer.draws_full_tier(random_number)
+  claim any id: Id { balancer.roster.is_active(id) and balancer.is_full(id) }
+
+  prove every id: Id {
+    if balancer.roster.is_in_tier(id, priority) and balancer.roster.is_active(id) {
+      balancer.is_full(id)
+    }
+  } by {
+    prove balancer.roster.tiers.drawing_weight(priority, id) is none
+  }
+
+  roster = balancer.roster
+  found = roster.members.values()
+    .find_where(member => member.priority == priority and member.state is :active(_))
+
+  prove found is not none
+  if found is some(at) {
+    active = roster.members.key_at(at)
+    prove identical(roster.members.get(active), some(roster.members.values()[at]))
+    prove roster.is_in_tier(active, priority) and roster.is_active(active)
+  }
+}
+
+proof fn first_open_tier_takes_overflow<Id: Key + Copy + Owned>(
+  balancer: Balancer<Id>,
+  priority: Int,
+  random_number: u64,
+) {
+  require balancer.draws_full_tier(random_number)
+  require balancer.roster.tiers.healthy_with_room(priority) > 0
+  require every other: Int {
+    other >= priority or balancer.roster.tiers.healthy_with_room(other) == 0
+  }
+
+  claim balancer.roster.tiers.tier(priority) is some(tier)
+    and not tier.candidates.weights.is_empty()
+  claim every id: Id {
+    if balancer.roster.is_in_tier(id, priority) { balancer.overflows_to(id, random_number) }
+  }
+
+  roster = balancer.roster
+  prove roster.healthy_with_room(priority) > 0
+  found = roster.members.values().find_where(member => {
+    member.priority == priority
+      and member.stands_as(:healthy, roster.failures_to_eject)
+      and member.has_room()
+  })
+
+  prove found is not none
+  if found is some(at) {
+    healthy = roster.members.key_at(at)
+    prove identical(roster.members.get(healthy), some(roster.members.values()[at]))
+    prove roster.is_in_tier(healthy, priority) and balancer.is_healthy_with_room(healthy)
+    prove roster.tiers.drawing_weight(priority, healthy) is not none
+  }
+
+  prove every id: Id {
+    if balancer.is_healthy_with_room(id) { balancer.roster.members[id].priority >= priority }
+  } by {
+    healthy_member_opens_tier(balancer, id)
+  }
+}

@@ -39,3 +39,20 @@ test "a cold endpoint is preferred to a warm one that's stuck" {
   balancer.add(1, start)
   expect shares(balancer)[1] == 10_000
 }
+
+// These are the chances from before there were weights. Endpoint 1 is the newcomer.
+test "a newcomer's chance against a busy endpoint of the same weight doesn't depend on that weight" {
+  (warm_jobs, cold_jobs, age, expected) =
+    each((1, 0, 0s, 1500), (1, 0, 20s, 9357), (1, 1, 20s, 1143), (3, 1, 10s, 4000), (0, 1, 29s, 0))
+  var balancer = pool(1)
+  balancer.add(1, start)
+  for job in start_jobs(edit balancer, 10, start + 1h) {
+    if status(balancer, job.endpoint).outstanding > [warm_jobs, cold_jobs][job.endpoint] {
+      balancer.finish(job, :canceled, start)
+    }
+  }
+
+  weight = each(1, 7, 1000)
+  for id in 0..2 { balancer.set_weight(id, weight) }
+  expect is_near(shares(balancer, start + age)[1], expected)
+}

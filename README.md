@@ -1,7 +1,8 @@
 # twochoice
 A load balancer for Stet programs. For each piece of work it draws two of your endpoints at random,
-and picks the less loaded. Newcomers warm up, draining endpoints finish what they have, repeated
-failures earn a temporary ejection, and lower tiers take over when higher ones run short.
+and picks the less loaded. Endpoints can have weights and job limits. Newcomers warm up, draining
+endpoints finish what they have, repeated failures earn a temporary ejection, and lower tiers take
+over when higher ones run short.
 
 It does no input or output. You pass in the time and random numbers, do the work, and report how it
 ended. Add it with `stet add DIR lb/twochoice`, where DIR is this folder.
@@ -38,52 +39,119 @@ fn main() {
 demo/main.stet is a render farm whose workers break, join and leave. A balancer is a plain value,
 and tests/sharing.tests shows how tasks share one.
 
+## Machines of different sizes
+Give each a `weight` from 1 to 1,000, and if you like a `limit` of 1 or more on its outstanding jobs.
+With limits, call `assign` in place of `pick`, since it says why it refused.
+
+```stet
+import random
+import lb/twochoice { Balancer, Job }
+
+type Farm {
+  workers: Balancer<Text> = Balancer.new(),
+  rng: random.Rng,
+  line: Deque<Int> = Deque(),
+  rendering: Deque<Job<Text>> = Deque(),
+}
+
+fn Farm.hand_out(edit self) {
+  while @line.first() is some(frame) {
+    match @workers.assign(Clock.monotonic(), @rng.next()) {
+      :assigned(job) => {
+        Console.print("frame {frame} goes to {job.endpoint}")
+        @rendering.push_back(job)
+        _ = @line.pop_front()
+      }
+      :busy => return  // The frame keeps its place until the next report.
+      :nothing_eligible => {
+        Log.line("alarm: no worker is in service")
+        return
+      }
+    }
+  }
+}
+
+fn main() {
+  var farm = Farm { rng: random.new(Random.bytes(8).load_le64(0)) }
+  farm.workers.add("big", Clock.monotonic(), weight: 16, limit: 16)
+  farm.workers.add("small", Clock.monotonic(), weight: 2, limit: 2)
+
+  for frame in 0..30 { farm.line.push_back(frame) }
+  farm.hand_out()
+  while farm.rendering.pop_front() is some(job) {
+    farm.workers.finish(job, :succeeded, Clock.monotonic())
+    farm.hand_out()
+  }
+}
+```
+
+Try the line again after anything else that makes room, too: adding or resuming a worker, raising a
+limit, or reaching `next_readmission()`.
+
+demo/slots.stet runs two 16-slot workers and eight 2-slot ones at 70% load for eight hours. A
+one-minute frame takes 48 minutes on average without weights, and about 60s with them. With limits
+as well, no worker ever queues a frame.
+
 ## Calls
 An id can be of any type that a Map's key can, such as a number, a Text or a record. `now` is a
 MonotonicTime.
 
 | Call | What it does |
 |-|-|
-| `add(id, now, priority = 0)` | Adds an endpoint. A smaller priority is preferred. |
-| `pick(now, random_number)` | Returns a Job, whose `endpoint` should do the work, or none if nothing is eligible. Pass a new u64 each time. |
+| `add(id, now, priority = 0, weight = 1, limit = none)` | Adds an endpoint. A smaller priority is preferred. |
+| `set_weight(id, weight)`, `set_limit(id, limit)` | Change just that, at once and in any state. A limit of none lifts it. |
+| `pick(now, random_number)` | Returns a Job, whose `endpoint` should do the work, or none if the pool is busy or nothing is eligible. Pass a new u64 each time. |
+| `assign(now, random_number)` | Makes the same pick, and returns `:assigned(job)`, `:busy` or `:nothing_eligible`. |
 | `finish(job, outcome, now)` | Reports that a job `:succeeded`, `:failed` or was `:canceled`. Returns `:recorded`, `:ejected`, `:drained` (a draining endpoint's last job) or `:ignored` (a repeat, another balancer's job, or one whose endpoint was removed). |
 | `drain(id, now)` | Stops giving an endpoint work, and returns how many jobs it still has. It stays until you remove or resume it. |
 | `resume(id, now)` | Puts a draining endpoint back in service. |
 | `remove(id, now)` | Forgets an endpoint and its jobs at once. |
-| `status(id)` | Returns its priority, its state, and its outstanding, assigned and completed counts. |
+| `status(id)` | Returns its priority, weight, limit and state, and its outstanding, assigned and completed counts. |
 | `endpoints()`, `is_outstanding(job)` | List the ids, and say whether a job still needs its report. |
 | `next_readmission()` | Says when the next ejection runs out. |
 | `readmit_due(now)` | Ends the ejections that have run out. `pick` does that too. |
 
-`add` fails with `:already_added`, and `drain`, `resume` and `remove` with `:unknown_endpoint`.
+`add` fails with `:already_added`, and `set_weight`, `set_limit`, `drain`, `resume` and `remove` with
+`:unknown_endpoint`. A weight's type is `Weight` and a limit's is `Positive`, so a value that's out
+of range doesn't compile, or else panics in your call. Check a number from outside with
+`Weight.of(n)` or `Positive.of(n)`, and handle its none: passed on as a limit, that means no limit.
 
 No call but `endpoints` searches the endpoints. In bench/main.stet, a pick and its report take about
 80 ns with 1,000 of them, and 600 ns with a million. But a pick does walk the tiers, down to the
 first that can carry all of the work. Each that's short adds 10 to 25 ns, so don't give thousands of
-endpoints a priority each.
+endpoints a priority each. With mixed weights, a pick or a change takes logarithmic time, however
+many endpoints are full. That makes a pick and its report about twice as slow with a million.
 
 ## How it decides
 | Setting | Default | Meaning |
 |-|-|-|
 | `warm_up` | 30s | How long a newcomer takes to reach a full share |
 | `initial_percent` | 10 | The part of a full share that it starts with, among warm and idle endpoints |
-| `failover_percent` | 70 | How much of a tier has to be healthy for it to keep all of its work |
+| `failover_percent` | 70 | How much of a tier's weight has to be healthy for it to keep all of its work |
 | `failures_to_eject` | 5 | How many failures in a row earn an ejection |
 | `first_ejection` | 30s | How long a first ejection lasts |
 | `max_ejection` | 5m | Repeats double in length, up to this |
 | `forgive_after` | 5m | The time back in service after which an ejection counts as a first one again |
 | `max_ejected_percent` | 50 | The most that may be ejected, of the endpoints that aren't draining |
 
-- **Failover.** A tier is drawn first. Below the threshold, its share shrinks in step with its
-  healthy members, so by default one with 35% of them left keeps half of the work, and the rest
-  goes to the next tier. One that has failing members and no healthy one can carry 1%, whatever the
-  threshold, so that a recovery gets noticed. If together they can't carry everything, they divide
-  the work by what each can carry.
-- **Warm-up.** Two different endpoints are drawn from that tier, and compared by outstanding work
-  divided by warmth. Warmth rises in a straight line after an endpoint is added, resumed or
-  readmitted. Among warm endpoints that are idle, its share follows that line. It's somewhat more
-  among busy ones: with about a job each, a newcomer starts at a quarter of a full share, and not a
-  tenth.
+- **Failover.** A tier is drawn first, by its health, which is its healthy weight over its whole
+  weight. Below the threshold its share shrinks in step with that, so by default one with 35% left
+  keeps half of the work, and the rest goes to the next tier. One that has failing members and no
+  healthy one can carry 1%, whatever the threshold, so that a recovery gets noticed. If together
+  they can't carry everything, they divide the work by what each can carry.
+- **Weights.** Two different endpoints are drawn from that tier, each in proportion to its weight.
+  If they're equally warm, the one with fewer outstanding jobs for its weight wins. A tie goes to
+  the first drawn, so idle, warm endpoints share the work by weight.
+- **Warm-up.** If the one that would win is the colder, their loads are also divided by warmth,
+  which may give the job to the other. Warmth rises in a straight line after an endpoint is added,
+  resumed or readmitted. Among warm endpoints that are idle, its share is its part of the eligible
+  weight times its warmth. It's somewhat more among busy ones: with equal weights and about a job
+  each, a newcomer starts at a quarter of a full share, and not a tenth.
+- **Job limits.** An endpoint is *full* when it has as many outstanding jobs as its limit, or more,
+  counting any from before an ejection or a drain. It isn't drawn then, but its health, warm-up and
+  forgiveness go on as usual. If all of the drawn tier's eligible members are full, the job
+  *overflows* to the most preferred tier, above or below, that has a healthy endpoint with room. If
+  there's none, the pool is *busy*.
 - **Runs of failures.** Any success ends its endpoint's run, even if the endpoint is draining or
   ejected, or the job is from before its latest ejection. A failure adds nothing in those cases. A
   canceled job doesn't affect the run, and nor does an ejection.
@@ -113,6 +181,11 @@ endpoints a priority each.
   alone there gets all of the tier's work at once. To warm up many gently, add a few at a time.
 - **Each tier that has only failing members in service can carry its own 1%.** So ten of them take
   10% from a good tier below, and a hundred take all of its work.
+- **A tier's share is of all picks, including those refused as busy.** So while the healthy endpoints
+  are full, each retry has its 1% chance of going to a tier of failing ones. Wait for a report, and
+  don't retry in a loop.
+- **A tier doesn't overflow while a failing member has room.** If its healthy members are full, all
+  of its share goes to the failing ones, until they're full or ejected too.
 - **A balancer has no name.** It knows its own jobs by the time and the random number of their
   picks, so don't give two balancers both the same time and the same random number. If you do, one
   may take the other's job for its own, and say `:drained` too soon.
@@ -125,25 +198,34 @@ in proved.stet, are only proved for the variant. All of the proofs assume the cl
 libraries, and that memory doesn't run out.
 
 **Choosing**
-- Work only goes to an endpoint that's active, or whose ejection has run out. `pick` returns none
-  only if there's no such endpoint, and then assigns nothing.
-- The work goes to one of the two endpoints that your random number draws from the tier, whatever
-  their loads. They're different unless the tier has only one that's eligible. If they're equally
-  warm, the busier one never wins. Otherwise the winner has less work for its warmth than the other
-  would with one more job.
+- Work only goes to an endpoint that's active, or whose ejection has run out, and never to one
+  that's full.
+- `assign` does just what `pick` does. It returns `:nothing_eligible` just when that's true. It
+  returns `:busy` only if the drawn tier has eligible members, all of them are full, and no healthy
+  endpoint has room. A refusal assigns nothing.
+- The work goes to one of the two endpoints that your random number draws from those in the tier
+  that are eligible and have room. Each of those holds as many of the draw's tickets as its weight,
+  and the second is drawn from the tickets that remain. They're different unless there's only one.
+- If the two are equally warm, the one with more jobs for its weight never wins, and a tie goes to
+  the first drawn. A colder one only wins where it would if they were equally warm. For its weight
+  and warmth, the winner has less work than the other would if its load rose by as much as one job
+  adds to the colder one's.
 - Warmth rises in a straight line, in steps of 0.1%, from `initial_percent` (or one step, if that's
   0) to full at `warm_up`.
 - The same settings and calls give the same choices. No call reads a clock or a random source.
 
 **Failover**
 - An endpoint keeps the priority that it was added with, until it's removed.
-- A tier gets work only if each one above it has no healthy member, or too few for the threshold.
-- A tier is drawn by a roll of up to a million values, and each tier gets the job for just as many
-  of them as its share, which is described above. So a lower tier does take over from one that's
-  partly healthy, and a tier of failing members does get its 1% if those above leave that much.
-- While some tier has enough healthy members to carry all of the work, one with no healthy member
-  gets at most 1% of the rolls. The first tier that has an active member gets at most 1% too, or
-  else no more for each healthy member than it would at the threshold.
+- A job goes to the tier that was drawn, unless all of its eligible members are full. Then it only
+  goes to the most preferred tier that has a healthy endpoint with room.
+- A tier is drawn by a roll of up to a million values, and each tier is drawn by just as many of
+  them as its share, which is described above. So a lower tier does take over from one that's partly
+  healthy, and a tier of failing members does get its 1% if those above leave that much.
+- Apart from overflow, a tier gets work only if each one above it has no healthy member, or too
+  little healthy weight for the threshold.
+- While some tier has enough healthy weight to carry all of the work, one with no healthy member
+  gets at most 1% of the rolls. Apart from overflow, the first tier that has an active member gets
+  at most 1% too, or else no more for its healthy weight than it would at the threshold.
 
 **Ejection and draining**
 - After every call, the ejected share is within the cap.
@@ -169,6 +251,8 @@ libraries, and that memory doesn't run out.
 - An endpoint's outstanding count is its assignments minus its completions. A pick adds one
   assignment, a job's first report adds one completion, and nothing else changes them while the
   endpoint remains.
+- An endpoint's weight and limit only change when you set them. That changes nothing else about it,
+  and nothing about any other endpoint.
 - A second report of a job changes nothing, whatever happened in between.
 - A report changes nothing unless that balancer's `pick` returned the job, or one just like it with
   the same time and random number.
@@ -178,8 +262,9 @@ libraries, and that memory doesn't run out.
 Nothing in the package's own code panics, short of a count that overflows.
 
 ## What's only tested
-- How near ties are broken, a newcomer's share and the evenness of load, which are statistical. So
-  is a tier's share of real work, which only follows its rolls if your random numbers are random.
+- How often a newcomer is held back, its share, the evenness of load and the farm's times, which are
+  statistical. So are tiers' and endpoints' shares of real work, which only follow their rolls and
+  tickets if your random numbers are random.
 - How much work dead primaries get over a long outage, and how soon they win it back.
 - Which endpoint returns early if several are due back at the same time. That's compared with a
   plain model.

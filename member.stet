@@ -130,7 +130,7 @@ pub spec fn Member.has_room(self) -> Bool {
   if @limit is some(limit) { @jobs.size + 1 <= limit } else { true }
 }
 
-// Whether it's the same member with the same work, whatever its state and its record of failures.
+// Whether it has the same tier, size and work, whatever its state and its record of failures.
 pub spec fn Member.has_work_of(self, other: Member) -> Bool {
   @priority == other.priority
     and @weight == other.weight

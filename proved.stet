@@ -201,6 +201,7 @@ fn make(edit balancer: Balancer<Id>, call: Call) -> Job<Id>? {
     }
   }
 
+  claim balancer.revives_no_job_of(old balancer)
   claim every job: Job<Id> {
     if balancer.is_outstanding(job) and not (old balancer).is_outstanding(job) {
       call.action is :pick(random_number) and job.is_stamped(call.now, random_number)

@@ -26,12 +26,12 @@ pub fn Tickets.push(edit self, weight: Weight) {
   start = block_start(@sums.size + 1)
   var sum: Int = weight, end = @sums.size
   while end > start {
+    // The earlier blocks nest inside the new one, so they fill it exactly.
     invariant start <= end <= @sums.size
     invariant end == start or block_start(end) >= start
     invariant sum == weight + @total - first_ticket(@weights, end)
     decreases end
 
-    proof blocks_nest(block_start(end), @sums.size + 1)
     sum += @sums[end - 1]
     end = block_start(end)
   }
@@ -55,16 +55,13 @@ pub fn Tickets.set(edit self, at: Int, weight: Weight) {
   var end = at + 1
   while end <= @sums.size {
     invariant at < end <= 1 << 56 and block_start(end) <= at
-    invariant @sums.size == @weights.size
     invariant every i in 0..@sums.size {
       @sums[i] == if i + 1 < end { block_sum(after, i + 1) } else { block_sum(@weights, i + 1) }
     }
 
     decreases max(@sums.size + 1 - end, 0)
 
-    prove every i in end..next_block(end) - 1 { block_start(i + 1) >= end } by {
-      no_block_is_skipped(end, i + 1)
-    }
+    prove every i in end..next_block(end) - 1 { block_start(i + 1) >= end }
 
     @sums[end - 1] += gain
     end = next_block(end)
@@ -84,7 +81,6 @@ pub fn Tickets.swap_remove(edit self, at: Int) {
   weight = @weights[last]
   @set(at, weight)
   proof pushing_adds_tickets(@weights[..last], weight)
-  prove @weights == @weights[..last] + [weight]
   @weights.truncate(last)
   @sums.truncate(last)
   @total -= weight
@@ -97,14 +93,12 @@ pub fn Tickets.holder(self, ticket: Int) -> Holder {
   claim result.first <= ticket < result.first + @weights[result.at]
 
   // If each holder has one ticket, there's no need to search.
-  if @total == @weights.size {
-    proof tickets_are_in_order(@weights, ticket, @weights.size)
-    return Holder { at: ticket, first: ticket }
-  }
+  if @total == @weights.size { return Holder { at: ticket, first: ticket } }
 
   var at = 0, first = 0
   bits = @sums.size.bit_width()
   for bit in reverse 0..bits {
+    // `at` is a multiple of twice the next step, so that step crosses exactly one block.
     invariant 0 <= at <= @sums.size and is_aligned(at, bit)
     invariant first == first_ticket(@weights, at) and first <= ticket
     invariant ticket < first_ticket(@weights, min(at + (1 << bit), @sums.size))

@@ -85,9 +85,6 @@ pub fn Tiers.reseat(edit self, priority: Int, id: Id, from: Seat?, to: Seat?) {
 
   prove @by_priority.is_valid()
   prove identical(@by_priority.get(priority), some(reseated))
-  prove every at: Int {
-    at == priority or identical(@by_priority.get(at), (old @by_priority).get(at))
-  }
 
   if is_empty { _ = @by_priority.remove(priority) }
 

@@ -337,13 +337,9 @@ fn Balancer.choose(self, now: MonotonicTime, random_number: u64) -> Id? {
   }
 
   proof tier_agrees_with_members(self, drawn.key)
-  prove @rolls_tier(drawn.key, random_number)
-  prove identical(rng, @after_tier_roll(random_number))
   if not drawn.value.candidates.weights.is_empty() {
     id = @choose_from(drawn.key, drawn.value.candidates, now, edit rng)
-    prove @is_short_above(id) and @may_draw_tier_of(id, random_number)
     proof rolls_spare_first_tier(self, id, random_number)
-    prove @draws_tier_of(id, random_number)
     return id
   }
 

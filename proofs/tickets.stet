@@ -7,8 +7,6 @@ pub proof fn tickets_are_in_order(weights: [Weight], at: Int, later: Int) {
 
   claim first_ticket(weights, at + 1) == first_ticket(weights, at) + weights[at]
   claim first_ticket(weights, later) - first_ticket(weights, at + 1) >= later - (at + 1)
-
-  prove weights[..later] == weights[..at + 1] + weights[at + 1..later]
 }
 
 proof fn pushing_adds_tickets(weights: [Weight], weight: Weight) {
@@ -27,16 +25,6 @@ proof fn setting_moves_later_tickets(weights: [Weight], at: Int, weight: Weight)
     first_ticket(weights.with_item_at(at, weight), other)
       == first_ticket(weights, other) + (if other > at { weight - weights[at] } else { 0 })
   }
-}
-
-proof fn blocks_nest(inner: Size, outer: Size) {
-  claim if block_start(outer) < inner < outer { block_start(inner) >= block_start(outer) } by bits
-}
-
-proof fn no_block_is_skipped(end: Size, between: Size) {
-  require 0 < end <= 1 << 48
-
-  claim if end < between < next_block(end) { block_start(between) >= end } by bits
 }
 
 proof fn halving_gives_a_block(at: Int, bit: Int) {

@@ -45,9 +45,4 @@ proof fn above_means_before<Id: Key + Copy + Owned>(tiers: Tiers<Id>, at: Int, t
   prove every entry in entries[..at] { entry.key < priority }
   prove every entry in entries[at..] { entry.key >= priority }
   prove identical(entries, entries[..at] + entries[at..])
-  sum_join(entries[..at], entries[at..], entry => if entry.key < priority {
-    entry.value.share(threshold)
-  } else {
-    0
-  })
 }

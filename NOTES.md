@@ -1,10 +1,11 @@
 # Notes
 
 ## Open questions about the spec
-- A program with no weights or limits must still build, and a status must show both. One kind of
-  program can't have both: one with a pattern that lists all five old fields of `Status` and has no
-  `..`. It has to add the `..`. Code that reads, builds or compares a `Status` is unaffected. Is that
-  acceptable, or should weight and limit move to a call of their own?
+- What should happen when the endpoint to avoid is the only one in the job's tier that could take
+  it? The ticket doesn't say. Today it gets the job, even if a standby is idle, since going to
+  another tier would break rules 6 and 18, and a refusal would break rule 2 or 17. So with one
+  primary and a standby, retries go back to the primary until it has earned an ejection. Is that
+  what you want, or should those rules make an exception for a retry?
 
 ## Rules that must always hold
 1. Work never goes to an endpoint that's draining, ejected or removed.
@@ -37,6 +38,10 @@
 18. A job overflows only if every eligible member of the tier that was drawn is full, and only to the
     most preferred tier that has a healthy endpoint with room.
 19. Changing a weight or a limit keeps the endpoint's jobs, counts, state, warm-up and record.
+20. A job never goes to the endpoint that I asked to avoid while another in its tier could take it.
+21. Avoiding an endpoint never changes its state, its warm-up or its record of failures and
+    ejections.
+22. A pick that names none to avoid makes the same choice as it did before one could be named.
 
 ## Other rules
 - A copy of a balancer takes reports of the jobs that were outstanding when it was made.
@@ -70,3 +75,10 @@
 - A newcomer's share of an idle tier is its warmth's, as the ticket on weights says. Rounding used to
   add up to a thousandth of a full share, and that's the only change to chances without weights.
 - A pick that's refused as busy still ends the ejections that have run out.
+- A pattern that lists a `Status`'s fields has to include `weight` and `limit`, or end with `..`.
+- A pick that avoids an endpoint whose ejection has run out readmits it, as any pick would, and then
+  passes it over.
+- A failing or cold endpoint with room "could take" a job, so it gets a retry ahead of a healthy, warm
+  one that's avoided. That's so in a tier that takes overflow, too.
+- `pick` and `assign` take no further parameter, even one with a default. A port that's made from a
+  balancer's methods doesn't get their defaults, so its callers would stop building.

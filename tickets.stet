@@ -115,6 +115,26 @@ pub fn Tickets.holder(self, ticket: Int) -> Holder {
   Holder { at, first }
 }
 
+// The first ticket of the holder at this position.
+pub fn Tickets.first_of(self, at: Int) -> Int {
+  require 0 <= at < @weights.size
+
+  claim result == first_ticket(@weights, at)
+
+  if @total == @weights.size { return at }
+
+  var first = 0, end = at
+  while end > 0 {
+    invariant 0 <= end <= at and first == first_ticket(@weights, at) - first_ticket(@weights, end)
+    decreases end
+
+    first += @sums[end - 1]
+    end = block_start(end)
+  }
+
+  first
+}
+
 // A block is as long as the lowest bit that's set in its end.
 fn block_start(end: Size) -> Size {
   claim result < end or result == 0

@@ -5,6 +5,7 @@ fn expect_holders(tickets: Tickets, weights: [Weight]) {
   for at, weight in weights {
     expect tickets.holder(first) == Holder { at, first }
     expect tickets.holder(first + weight - 1) == Holder { at, first }
+    expect tickets.first_of(at) == first
     first += weight
   }
 

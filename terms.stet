@@ -364,7 +364,7 @@ pub spec fn Balancer.after_tier_roll(self, random_number: u64) -> random.Rng {
 // Their loads and warmth play no other part in it.
 pub spec fn Balancer.draws(self, priority: Int, rng: random.Rng, first: Id, second: Id) -> Bool {
   opaque
-  @roster.tiers.tier(priority) is some(tier) and tier.candidates.draws(rng, first, second)
+  @roster.tiers.tier(priority) is some(tier) and tier.candidates.draws(none, rng, first, second)
 }
 
 pub spec fn Balancer.won_its_draw(self, id: Id, now: MonotonicTime, random_number: u64) -> Bool {

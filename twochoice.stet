@@ -367,7 +367,7 @@ fn Balancer.choose_from(
   claim @roster.is_in_tier(result, priority) and @roster.is_active(result) and not @is_full(result)
   claim @wins_draw(result, now, old rng)
 
-  (first_at, second_at) = candidates.draw_two(edit rng)
+  (first_at, second_at) = candidates.draw_two(none, edit rng)
   first = candidates.weights.key_at(first_at)
   second = candidates.weights.key_at(second_at)
 

@@ -35,41 +35,85 @@ pub fn Urn.remove(edit self, id: Id) {
   @tickets.swap_remove(at)
 }
 
-// Returns two positions in `weights`, which differ unless there's only one.
-pub fn Urn.draw_two(self, edit rng: random.Rng) -> (Int, Int) {
+// Returns two positions in `weights`, which differ unless there's only one to draw from. `avoid` is
+// passed over, unless it's alone.
+pub fn Urn.draw_two(self, avoid: Id?, edit rng: random.Rng) -> (Int, Int) {
   require not @weights.is_empty()
 
   claim 0 <= result.0 < @weights.size and 0 <= result.1 < @weights.size
-  claim @weights.size == 1 or result.0 != result.1
-  claim @draws(old rng, @weights.key_at(result.0), @weights.key_at(result.1))
+  claim @size_without(avoid) <= 1 or result.0 != result.1
+  claim @weights.size == 1
+    or (avoid != @weights.key_at(result.0) and avoid != @weights.key_at(result.1))
+  claim @draws(avoid, old rng, @weights.key_at(result.0), @weights.key_at(result.1))
 
   if @weights.size == 1 { return (0, 0) }
-  first = @tickets.holder(rng.below(@tickets.total))
+  avoided = @gap_for(avoid)
+  total = @tickets.total - avoided.size
+  ticket = rng.below(total)
+  first = @tickets.holder(avoided.skip(ticket))
   weight = @weights.value_at(first.at)
+  if weight == total { return (first.at, first.at) }
+
+  // This gap is among the tickets that the other leaves, so it's skipped first.
+  drawn = Gap {
+    start: if ticket < avoided.start { first.first } else { first.first - avoided.size },
+    size: weight,
+  }
+
   proof tickets.tickets_are_in_order(@tickets.weights, first.at, @weights.size)
-  rank = rng.below(@tickets.total - weight)
-  second = @tickets.holder(if rank < first.first { rank } else { rank + weight })
+  second = @tickets.holder(avoided.skip(drawn.skip(rng.below(total - weight))))
   (first.at, second.at)
 }
 
-// Each id has as many tickets as its weight. The generator's next number is one of the first's, and
-// the one after that counts through the tickets that remain, to one of the second's.
-pub spec fn Urn.draws(self, rng: random.Rng, first: Id, second: Id) -> Bool {
+// A run of tickets that's left out of a draw.
+data Gap { start: Size, size: Size }
+
+// The gap is empty unless the id is in the urn.
+fn Urn.gap_for(self, avoid: Id?) -> Gap {
+  if avoid is some(id) and @weights.position(id) is some(at) {
+    Gap { start: @tickets.first_of(at), size: @weights.value_at(at) }
+  } else {
+    Gap { start: 0, size: 0 }
+  }
+}
+
+// The ticket that has this rank among those outside the gap.
+fn Gap.skip(self, rank: Size) -> Int {
+  if rank < @start { rank } else { rank + @size }
+}
+
+// Each id but `avoid` has as many tickets as its weight. The generator's next number is one of the
+// first's, and the one after that counts through the tickets that remain, to one of the second's.
+pub spec fn Urn.draws(self, avoid: Id?, rng: random.Rng, first: Id, second: Id) -> Bool {
   opaque
   if not @weights.has(first) or not @weights.has(second) { return false }
   if @weights.size == 1 { return true }
+  if avoid == first or avoid == second { return false }
+  if @size_without(avoid) == 1 { return true }
 
-  total = Size.of(@weights.values().sum()) else return false
+  total = Size.of(@weights.values().sum() - @weight_of(avoid)) else return false
   if total <= @weights[first] { return false }
   var next = rng
   ticket = next.below(total)
   rank = next.below(total - @weights[first])
-  gap = if rank >= @tickets_before(first) { @weights[first] } else { 0 }
+  gap = if rank >= @tickets_before(first, avoid) { @weights[first] } else { 0 }
   first != second
-    and 0 <= ticket - @tickets_before(first) < @weights[first]
-    and 0 <= rank + gap - @tickets_before(second) < @weights[second]
+    and 0 <= ticket - @tickets_before(first, avoid) < @weights[first]
+    and 0 <= rank + gap - @tickets_before(second, avoid) < @weights[second]
 }
 
-spec fn Urn.tickets_before(self, id: Id) -> Int {
-  tickets.first_ticket(@weights.values(), @weights.position(id) else 0)
+spec fn Urn.size_without(self, avoid: Id?) -> Int {
+  @weights.size - Int(avoid is some(id) and @weights.has(id))
+}
+
+spec fn Urn.weight_of(self, avoid: Id?) -> Int {
+  if avoid is some(id) and @weights.get(id) is some(weight) { weight } else { 0 }
+}
+
+spec fn Urn.tickets_before(self, id: Id, avoid: Id?) -> Int {
+  at = @weights.position(id) else 0
+  follows_avoided =
+    avoid is some(avoided) and @weights.position(avoided) is some(earlier) and earlier < at
+  tickets.first_ticket(@weights.values(), at)
+    - (if follows_avoided { @weight_of(avoid) } else { 0 })
 }

@@ -34,13 +34,14 @@ pub spec fn Balancer.after_readmissions(self, now: MonotonicTime) -> Balancer<Id
 }
 
 // The balancer that a pick leaves, and what it returns.
-pub spec fn Balancer.after_pick(
+pub spec fn Balancer.after_pick_avoiding(
   self,
+  avoid: Id?,
   now: MonotonicTime,
   random_number: u64,
 ) -> (Balancer<Id>, Job<Id>?) {
   var after = self
-  job = after.pick(now, random_number)
+  job = after.pick_avoiding(avoid, now, random_number)
   (after, job)
 }
 
@@ -360,25 +361,54 @@ pub spec fn Balancer.after_tier_roll(self, random_number: u64) -> random.Rng {
   tiers.after_roll(random.new(random_number), @roster.tiers.roll_count(@settings.failover_percent))
 }
 
-// Whether a generator draws these two from the members of a tier that are active and have room.
-// Their loads and warmth play no other part in it.
-pub spec fn Balancer.draws(self, priority: Int, rng: random.Rng, first: Id, second: Id) -> Bool {
+// Whether a generator draws these two from the members of a tier that are active and have room,
+// passing over `avoid`. Their loads and warmth play no other part in it.
+pub spec fn Balancer.draws_avoiding(
+  self,
+  avoid: Id?,
+  priority: Int,
+  rng: random.Rng,
+  first: Id,
+  second: Id,
+) -> Bool {
   opaque
-  @roster.tiers.tier(priority) is some(tier) and tier.candidates.draws(none, rng, first, second)
+  @roster.tiers.tier(priority) is some(tier) and tier.candidates.draws(avoid, rng, first, second)
 }
 
-pub spec fn Balancer.won_its_draw(self, id: Id, now: MonotonicTime, random_number: u64) -> Bool {
-  @wins_draw(id, now, @after_tier_roll(random_number))
+// Whether every other member of an endpoint's tier is out of service or full.
+pub spec fn Balancer.is_only_candidate(self, id: Id) -> Bool {
+  @roster.members.get(id) is some(member) and every other: Id {
+    if other != id and @roster.is_in_tier(other, member.priority) {
+      not @roster.is_active(other) or @is_full(other)
+    }
+  }
+}
+
+pub spec fn Balancer.won_its_draw_avoiding(
+  self,
+  avoid: Id?,
+  id: Id,
+  now: MonotonicTime,
+  random_number: u64,
+) -> Bool {
+  @wins_draw_avoiding(avoid, id, now, @after_tier_roll(random_number))
 }
 
 // Whether an endpoint is one of the two that a generator draws, and beats the other. They're the
-// same only if it's its tier's one candidate.
-pub spec fn Balancer.wins_draw(self, id: Id, now: MonotonicTime, rng: random.Rng) -> Bool {
+// same only if it's its tier's one candidate, or the one besides `avoid`.
+pub spec fn Balancer.wins_draw_avoiding(
+  self,
+  avoid: Id?,
+  id: Id,
+  now: MonotonicTime,
+  rng: random.Rng,
+) -> Bool {
   opaque
   member = @roster.members.get(id) else return false
   any rival: Id {
-    (@draws(member.priority, rng, id, rival) and @may_beat(id, rival, now, true))
-      or (@draws(member.priority, rng, rival, id) and @may_beat(id, rival, now, false))
+    (@draws_avoiding(avoid, member.priority, rng, id, rival) and @may_beat(id, rival, now, true))
+      or (@draws_avoiding(avoid, member.priority, rng, rival, id)
+        and @may_beat(id, rival, now, false))
   }
 }
 
@@ -402,4 +432,26 @@ spec fn Balancer.may_beat(self, id: Id, rival: Id, now: MonotonicTime, was_first
       },
       was_first,
     )
+}
+
+// The same terms, for a pick that avoids no endpoint. Callers' own claims may use these.
+
+pub spec fn Balancer.after_pick(
+  self,
+  now: MonotonicTime,
+  random_number: u64,
+) -> (Balancer<Id>, Job<Id>?) {
+  @after_pick_avoiding(none, now, random_number)
+}
+
+pub spec fn Balancer.draws(self, priority: Int, rng: random.Rng, first: Id, second: Id) -> Bool {
+  @draws_avoiding(none, priority, rng, first, second)
+}
+
+pub spec fn Balancer.won_its_draw(self, id: Id, now: MonotonicTime, random_number: u64) -> Bool {
+  @won_its_draw_avoiding(none, id, now, random_number)
+}
+
+pub spec fn Balancer.wins_draw(self, id: Id, now: MonotonicTime, rng: random.Rng) -> Bool {
+  @wins_draw_avoiding(none, id, now, rng)
 }

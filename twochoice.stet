@@ -47,19 +47,36 @@ pub type Balancer<Id: Key + Copy + Owned> {
   }
   // Once a job has been reported, or its endpoint removed, it's never outstanding again.
   claim every pub method { @revives_no_job_of(old self) }
-  // A job is only outstanding here if this balancer's `pick` or `assign` returned it.
-  claim every pub method except [pick, assign] { @gains_no_job_since(old self) }
+  // A job is only outstanding here if one of this balancer's picks returned it.
+  claim every pub method except [pick, pick_avoiding, assign, assign_avoiding] {
+    @gains_no_job_since(old self)
+  }
   // An endpoint keeps draining until it's resumed or removed.
   claim every pub method except [resume, remove] { @ends_no_drain_of(old self) }
   // Only these calls change an endpoint's counts, its weight or its limit.
-  claim every pub method except [add, remove, set_weight, set_limit, pick, assign, finish] {
-    @keeps_all_counts_of(old self)
-  }
+  claim every pub method except [
+    add,
+    remove,
+    set_weight,
+    set_limit,
+    pick,
+    pick_avoiding,
+    assign,
+    assign_avoiding,
+    finish,
+  ] { @keeps_all_counts_of(old self) }
   // Only a report begins an ejection, and only these calls can end one.
   claim every pub method except [finish] { (old self).has_every_ejection_of(self) }
-  claim every pub method except [remove, drain, pick, assign, finish, readmit_due] {
-    @has_every_ejection_of(old self)
-  }
+  claim every pub method except [
+    remove,
+    drain,
+    pick,
+    pick_avoiding,
+    assign,
+    assign_avoiding,
+    finish,
+    readmit_due,
+  ] { @has_every_ejection_of(old self) }
   // Only a report changes an endpoint's run of failures or its record of ejections. A drain adds to
   // its record of service, and claims to leave the rest.
   claim every pub method except [finish, drain] { @keeps_all_records_of(old self) }
@@ -244,6 +261,22 @@ pub fn Balancer.set_limit(edit self, id: Id, limit: Positive?) fails Problem {
 // Assigns one piece of work, or returns none if the pool is busy or no endpoint is eligible. Pass a
 // new random number each time. All of the call's draws are made from it.
 pub fn Balancer.pick(edit self, now: MonotonicTime, random_number: u64) -> Job<Id>? {
+  spec picked = (old self).after_pick_avoiding(none, now, random_number)
+
+  // So all of the claims of `pick_avoiding` hold here too.
+  claim identical(self, picked.0) and result == picked.1
+
+  @pick_avoiding(none, now, random_number)
+}
+
+// A pick for a retry. It draws a tier as usual, and then passes over `avoid`, unless no other
+// endpoint there could take the job. It's no error to name one that's unknown or out of service.
+pub fn Balancer.pick_avoiding(
+  edit self,
+  avoid: Id?,
+  now: MonotonicTime,
+  random_number: u64,
+) -> Job<Id>? {
   spec ready = (old self).after_readmissions(now)
 
   // Work only goes to an eligible endpoint that has room.
@@ -275,7 +308,12 @@ pub fn Balancer.pick(edit self, now: MonotonicTime, random_number: u64) -> Job<I
   }
 
   // The work goes to the less loaded of the two endpoints that the random number drew.
-  claim if result is some(job) { ready.won_its_draw(job.endpoint, now, random_number) }
+  claim if result is some(job) {
+    ready.won_its_draw_avoiding(avoid, job.endpoint, now, random_number)
+  }
+
+  // It never goes to the endpoint that's avoided while another in its tier could take it.
+  claim if result is some(job) and avoid == job.endpoint { ready.is_only_candidate(job.endpoint) }
 
   // The draw is from the tiers as they stood, so it can't be rigged by reordering their members.
   claim if not (old @roster).has_due_ejection(now) { identical(ready, old self) }
@@ -298,7 +336,7 @@ pub fn Balancer.pick(edit self, now: MonotonicTime, random_number: u64) -> Job<I
   claim if result is some(job) { job.is_stamped(now, random_number) }
 
   @readmit_due(now)
-  endpoint = try @choose(now, random_number)
+  endpoint = try @choose(avoid, now, random_number)
   job = Job<Id> { endpoint, number: @next_job, stamp: Stamp { now, random_number } }
   @roster.assign(job.endpoint, job.number, job.stamp)
   @next_job += 1
@@ -315,17 +353,35 @@ pub fn Balancer.assign(edit self, now: MonotonicTime, random_number: u64) -> Ass
   claim (result is :nothing_eligible) == every id: Id { not (old self).is_eligible(id, now) }
   claim if result is :busy { @is_busy(random_number) }
 
-  if @pick(now, random_number) is some(job) { return :assigned(job) }
+  @assign_avoiding(none, now, random_number)
+}
+
+// The same as `pick_avoiding`, but it says why when it refuses.
+pub fn Balancer.assign_avoiding(
+  edit self,
+  avoid: Id?,
+  now: MonotonicTime,
+  random_number: u64,
+) -> Assignment<Id> {
+  spec picked = (old self).after_pick_avoiding(avoid, now, random_number)
+
+  claim identical(self, picked.0)
+  claim if result is :assigned(job) { picked.1 == job } else { picked.1 is none }
+  claim (result is :nothing_eligible) == every id: Id { not (old self).is_eligible(id, now) }
+  claim if result is :busy { @is_busy(random_number) }
+
+  if @pick_avoiding(avoid, now, random_number) is some(job) { return :assigned(job) }
   if @roster.has_active() { :busy } else { :nothing_eligible }
 }
 
-fn Balancer.choose(self, now: MonotonicTime, random_number: u64) -> Id? {
+fn Balancer.choose(self, avoid: Id?, now: MonotonicTime, random_number: u64) -> Id? {
   claim if result is some(id) { @roster.is_active(id) and not @is_full(id) }
   claim if result is some(id) {
     @draws_tier_of(id, random_number) or @overflows_to(id, random_number)
   }
 
-  claim if result is some(id) { @won_its_draw(id, now, random_number) }
+  claim if result is some(id) { @won_its_draw_avoiding(avoid, id, now, random_number) }
+  claim if result is some(id) and avoid == id { @is_only_candidate(id) }
   claim if result is none {
     (every id: Id { not @roster.is_active(id) }) or @is_busy(random_number)
   }
@@ -338,7 +394,7 @@ fn Balancer.choose(self, now: MonotonicTime, random_number: u64) -> Id? {
 
   proof tier_agrees_with_members(self, drawn.key)
   if not drawn.value.candidates.weights.is_empty() {
-    id = @choose_from(drawn.key, drawn.value.candidates, now, edit rng)
+    id = @choose_from(drawn.key, drawn.value.candidates, avoid, now, edit rng)
     proof rolls_spare_first_tier(self, id, random_number)
     return id
   }
@@ -350,13 +406,14 @@ fn Balancer.choose(self, now: MonotonicTime, random_number: u64) -> Id? {
   }
 
   proof first_open_tier_takes_overflow(self, priority, random_number)
-  @choose_from(priority, overflow.candidates, now, edit rng)
+  @choose_from(priority, overflow.candidates, avoid, now, edit rng)
 }
 
 fn Balancer.choose_from(
   self,
   priority: Int,
   candidates: Urn<Id>,
+  avoid: Id?,
   now: MonotonicTime,
   edit rng: random.Rng,
 ) -> Id {
@@ -365,16 +422,17 @@ fn Balancer.choose_from(
   proved require not candidates.weights.is_empty()
 
   claim @roster.is_in_tier(result, priority) and @roster.is_active(result) and not @is_full(result)
-  claim @wins_draw(result, now, old rng)
+  claim @wins_draw_avoiding(avoid, result, now, old rng)
+  claim if avoid == result { @is_only_candidate(result) }
 
-  (first_at, second_at) = candidates.draw_two(none, edit rng)
+  (first_at, second_at) = candidates.draw_two(avoid, edit rng)
   first = candidates.weights.key_at(first_at)
   second = candidates.weights.key_at(second_at)
 
   // Both candidates are active members of that tier, with room.
   prove @roster.tiers.drawing_weight(priority, first) is not none
   prove @roster.tiers.drawing_weight(priority, second) is not none
-  prove @draws(priority, old rng, first, second)
+  prove @draws_avoiding(avoid, priority, old rng, first, second)
 
   if @first_wins(first, second, now, edit rng) { first } else { second }
 }

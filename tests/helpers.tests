@@ -38,17 +38,25 @@ pub fn start_jobs(
 
 // Runs 10,000 jobs one after another, and returns how many each endpoint got. They're canceled, so
 // that no endpoint's health changes along the way.
-pub fn shares(take balancer: Balancer<Int>, now: MonotonicTime = start) -> Map<Int, Int> {
-  counts = shares_of_picks(balancer, now)
+pub fn shares(
+  take balancer: Balancer<Int>,
+  now: MonotonicTime = start,
+  avoid: Int? = none,
+) -> Map<Int, Int> {
+  counts = shares_of_picks(balancer, now, avoid)
   expect counts.values().sum() == 10_000
   counts
 }
 
 // The same, where some of the picks may be refused.
-pub fn shares_of_picks(take balancer: Balancer<Int>, now: MonotonicTime = start) -> Map<Int, Int> {
+pub fn shares_of_picks(
+  take balancer: Balancer<Int>,
+  now: MonotonicTime = start,
+  avoid: Int? = none,
+) -> Map<Int, Int> {
   var counts = Map.of(balancer.endpoints(), id => (id, 0))
   for n in 0..10_000 {
-    job = balancer.pick(now, u64(n)) else continue
+    job = balancer.pick_avoiding(avoid, now, u64(n)) else continue
     counts.increment(job.endpoint)
     balancer.finish(job, :canceled, now)
   }

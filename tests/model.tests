@@ -17,6 +17,7 @@ type Step =
   | set_weight(Id, Weight)
   | set_limit(Id, Positive?)
   | pick(u64)
+  | retry(Id, u64)
   | finish(u8, Outcome)  // This counts back from the latest job, whether or not it has ended.
   | wait(Seconds)
 
@@ -113,6 +114,13 @@ fn Model.may_choose(self, id: Int) -> Bool {
   @is_candidate(id) and any drawn in 0..3 {
     @may_draw(drawn) and @destination(drawn) == @endpoints[id].priority
   }
+}
+
+// Whether another endpoint in this one's tier could take a job.
+fn Model.has_stand_in(self, id: Int) -> Bool {
+  @endpoints.any((other, endpoint) => {
+    other != id and endpoint.priority == @endpoints[id].priority and @is_candidate(other)
+  })
 }
 
 fn Model.may_be_busy(self) -> Bool {
@@ -242,11 +250,34 @@ fn take_step(edit balancer: Balancer<Int>, edit model: Model, step: Step) {
         :nothing_eligible => expect picked is none and not model.has_eligible()
       }
     }
+    :retry(avoid, number) => retry(edit balancer, edit model, avoid, number)
     :finish(back, outcome) => if not model.ledger.is_empty() {
       at = model.ledger.size - 1 - Int(back) % model.ledger.size
       expect balancer.finish(model.ledger[at].job, outcome, now) == model.finish(at, outcome)
     }
     :wait(seconds) => model.now += seconds * 1s
+  }
+}
+
+// A retry is compared with the pick that would have been made in its place.
+fn retry(edit balancer: Balancer<Int>, edit model: Model, avoid: Int, number: u64) {
+  model.readmit_due()
+  var plain = copy balancer, twin = copy balancer
+  usual = plain.pick(model.now, number)
+  picked = twin.pick_avoiding(avoid, model.now, number)
+  if not (model.endpoints.has(avoid) and model.is_candidate(avoid)) { expect picked == usual }
+
+  match balancer.assign_avoiding(avoid, model.now, number) {
+    :assigned(job) => {
+      expect picked == job and model.may_choose(job.endpoint)
+      expect job.endpoint != avoid or not model.has_stand_in(avoid)
+      priority = model.endpoints[job.endpoint].priority
+      expect usual is some(other) and model.endpoints[other.endpoint].priority == priority
+      if model.endpoints.get(avoid)?.priority != priority { expect picked == usual }
+      model.ledger.push(Entry { job })
+    }
+    :busy => expect picked is none and usual is none and model.may_be_busy()
+    :nothing_eligible => expect picked is none and not model.has_eligible()
   }
 }
 
@@ -319,6 +350,16 @@ test "the balancer agrees with the model through a storm" {
   _ = run(settings, storm(u64(each(0..20)), has_sizes: each(false, true)))
 }
 
+test "the balancer agrees with the model through a storm of retries" {
+  seed = u64(each(0..20))
+  var rng = random.stream(seed, 2), steps = storm(seed, has_sizes: each(false, true))
+  for edit step in steps {
+    if step is :pick(number) { step = :retry(rng.below(6), number) }
+  }
+
+  _ = run(Settings { ..brisk, failures_to_eject: 2, max_ejected_percent: each(0, 50, 100) }, steps)
+}
+
 test "at any point in a storm, each tier gets the share that the model gives it" {
   settings = Settings {
     ..brisk,
@@ -363,6 +404,9 @@ test "no settings or times make it panic" (settings: Settings, steps: List<(Step
       :set_weight(id, weight) => balancer.set_weight(id, weight) catch :unknown_endpoint {}
       :set_limit(id, limit) => balancer.set_limit(id, limit) catch :unknown_endpoint {}
       :pick(number) => if balancer.pick(now, number) is some(job) { jobs.push(job) }
+      :retry(id, number) => if balancer.pick_avoiding(id, now, number) is some(job) {
+        jobs.push(job)
+      }
       :finish(_, outcome) => if jobs.pop() is some(job) { balancer.finish(job, outcome, now) }
       :wait(_) => balancer.readmit_due(now)
     }

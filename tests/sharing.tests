@@ -3,12 +3,16 @@
 import tasks
 import twochoice { Assignment, Balancer, Job, Outcome, Report, Settings }
 
-shared port Servers = ServerPool { pick, assign, finish, drain, counts }
+shared port Servers = ServerPool { pick, pick_avoiding, assign, finish, drain, counts }
 
 type ServerPool { balancer: Balancer<Int> }
 
 fn ServerPool.pick(edit self, now: MonotonicTime, number: u64) -> Job<Int>? {
   @balancer.pick(now, number)
+}
+
+fn ServerPool.pick_avoiding(edit self, avoid: Int?, now: MonotonicTime, number: u64) -> Job<Int>? {
+  @balancer.pick_avoiding(avoid, now, number)
 }
 
 fn ServerPool.assign(edit self, now: MonotonicTime, number: u64) -> Assignment<Int> {
@@ -86,6 +90,37 @@ test "tasks that race for the last room never take a server over its limit" {
 
       for id in 0..2 { _ = Servers.drain(id, Clock.monotonic()) }
       expect Servers.assign(Clock.monotonic(), 25) is :nothing_eligible
+    })
+  }
+}
+
+// Fails a request three times, and returns the servers that it went to.
+fn fail_request(number: Int) -> List<Int> {
+  var tried = List<Int>()
+  for attempt in 0..3 {
+    job = Servers.pick_avoiding(tried.last(), Clock.monotonic(), u64(number * 3 + attempt)) else {
+      panic("nothing is eligible")
+    }
+
+    tried.push(job.endpoint)
+    _ = Timer.sleep(number % 3 * 10ms)
+    expect Servers.finish(job, :failed, Clock.monotonic()) == :recorded
+  }
+
+  tried
+}
+
+test "tasks that retry at the same time each avoid their own server" {
+  var balancer = Balancer<Int>.new(Settings { max_ejected_percent: 0 })
+  for id in 0..2 { balancer.add(id, Clock.monotonic()) }
+
+  with Servers = ServerPool { balancer } {
+    simulate(() => {
+      for tried in tasks.map(List.filled_by(10, n => n), max_tasks: 8, fail_request) {
+        expect tried == [0, 1, 0] or tried == [1, 0, 1]
+      }
+
+      expect Servers.counts(0).1 + Servers.counts(1).1 == 30
     })
   }
 }

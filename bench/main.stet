@@ -64,6 +64,16 @@ fn measure_with_sizes(size: Int) {
     },
   )
 
+  timed(
+    "retry and succeed",
+    jobs,
+    () => for _ in 0..jobs {
+      in_first_tier = rng.below(size) / 3 * 3
+      job = balancer.pick_avoiding(in_first_tier, now, rng.next()) else panic("all have room")
+      balancer.finish(job, :succeeded, now)
+    },
+  )
+
   timed("set a limit", size, () => for id in 0..size { balancer.set_limit(id, 1) })
   timed("fill", size, () => while balancer.pick(now, rng.next()) is some(job) { running.push(job) })
 

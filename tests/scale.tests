@@ -38,3 +38,12 @@ test "a large pool of mixed weights is filled, and then its one free place is fo
     expect balancer.pick(start, rng.next())?.endpoint == job.endpoint
   }
 }
+
+// Nor may a retry add up the weights before the one that it avoids.
+test "each endpoint of a large pool of mixed weights is avoided in turn" {
+  var balancer = pool(0), rng = random.new(1)
+  for id in 0..size { balancer.add(id, start, weight: rng.between(1, 1000)) }
+  for id in 0..size {
+    expect balancer.pick_avoiding(id, start, rng.next()) is some(job) and job.endpoint != id
+  }
+}

@@ -17,7 +17,7 @@ pub type Action =
   | resume(Id)
   | set_weight(Id, Weight)
   | set_limit(Id, Positive?)
-  | pick(u64)
+  | pick(Id?, u64)
   | finish(Job<Id>, Outcome)
   | readmit_due
 
@@ -143,6 +143,7 @@ pub fn job_counts_once(
 pub fn foreign_job_is_ignored(
   edit theirs: Balancer<Id>,
   settings: Settings,
+  avoid: Id?,
   now: MonotonicTime,
   random_number: u64,
   outcome: Outcome,
@@ -150,16 +151,39 @@ pub fn foreign_job_is_ignored(
 ) -> Bool {
   claim result
 
-  job = theirs.pick(now, random_number) else return true
+  job = theirs.pick_avoiding(avoid, now, random_number) else return true
   var ours = Balancer<Id>.new(settings)
   for call in calls {
     invariant not ours.is_outstanding(job)
 
-    if call == Call { action: :pick(random_number), now } { return true }
+    if call.now == now and call.action is :pick(_, number) and number == random_number {
+      return true
+    }
+
     _ = make(edit ours, call)
   }
 
   ours.finish(job, outcome, now) is :ignored
+}
+
+// Naming an endpoint never costs a request its job, and leaves every endpoint with the state, the
+// warm-up and the record that it would have had anyway.
+pub fn avoiding_does_no_harm(
+  edit balancer: Balancer<Id>,
+  edit twin: Balancer<Id>,
+  avoid: Id,
+  now: MonotonicTime,
+  random_number: u64,
+) -> Bool {
+  proved require identical(balancer, twin)
+
+  claim result
+  claim every id: Id { balancer.state_of(id) == twin.state_of(id) }
+  claim balancer.keeps_all_records_of(twin)
+
+  retry = balancer.pick_avoiding(avoid, now, random_number)
+  usual = twin.pick(now, random_number)
+  (retry is none) == (usual is none)
 }
 
 // The same settings and calls always give the same choices.
@@ -204,7 +228,7 @@ fn make(edit balancer: Balancer<Id>, call: Call) -> Job<Id>? {
   claim balancer.revives_no_job_of(old balancer)
   claim every job: Job<Id> {
     if balancer.is_outstanding(job) and not (old balancer).is_outstanding(job) {
-      call.action is :pick(random_number) and job.is_stamped(call.now, random_number)
+      call.action is :pick(_, random_number) and job.is_stamped(call.now, random_number)
     }
   }
 
@@ -222,7 +246,7 @@ fn make(edit balancer: Balancer<Id>, call: Call) -> Job<Id>? {
     :resume(id) => balancer.resume(id, now) catch _ {}
     :set_weight(id, weight) => balancer.set_weight(id, weight) catch _ {}
     :set_limit(id, limit) => balancer.set_limit(id, limit) catch _ {}
-    :pick(random_number) => return balancer.pick(now, random_number)
+    :pick(avoid, random_number) => return balancer.pick_avoiding(avoid, now, random_number)
     :finish(job, outcome) => balancer.finish(job, outcome, now)
     :readmit_due => balancer.readmit_due(now)
   }

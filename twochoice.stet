@@ -315,6 +315,9 @@ pub fn Balancer.pick_avoiding(
   // It never goes to the endpoint that's avoided while another in its tier could take it.
   claim if result is some(job) and avoid == job.endpoint { ready.is_only_candidate(job.endpoint) }
 
+  // It's refused just when a pick that names none would be.
+  claim (result is none) == (ready.choose(none, now, random_number) is none)
+
   // The draw is from the tiers as they stood, so it can't be rigged by reordering their members.
   claim if not (old @roster).has_due_ejection(now) { identical(ready, old self) }
 
@@ -336,6 +339,7 @@ pub fn Balancer.pick_avoiding(
   claim if result is some(job) { job.is_stamped(now, random_number) }
 
   @readmit_due(now)
+  proof avoiding_causes_no_refusal(self, avoid, now, random_number)
   endpoint = try @choose(avoid, now, random_number)
   job = Job<Id> { endpoint, number: @next_job, stamp: Stamp { now, random_number } }
   @roster.assign(job.endpoint, job.number, job.stamp)

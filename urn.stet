@@ -2,7 +2,7 @@
 
 import random
 import ./settings { Weight }
-import ./tickets { Tickets }
+import ./tickets { Holder, Tickets }
 
 pub type Urn<Id: Key + Copy + Owned> {
   pub readonly weights: Map<Id, Weight> = Map(),
@@ -49,20 +49,31 @@ pub fn Urn.draw_two(self, avoid: Id?, edit rng: random.Rng) -> (Int, Int) {
   if @weights.size == 1 { return (0, 0) }
   avoided = @gap_for(avoid)
   total = @tickets.total - avoided.size
-  ticket = rng.below(total)
-  first = @tickets.holder(avoided.skip(ticket))
-  weight = @weights.value_at(first.at)
-  if weight == total { return (first.at, first.at) }
-
-  // This gap is among the tickets that the other leaves, so it's skipped first.
-  drawn = Gap {
-    start: if ticket < avoided.start { first.first } else { first.first - avoided.size },
-    size: weight,
-  }
-
+  first = @holder_outside(avoided, rng.below(total))
+  drawn = Gap { start: first.first, size: @weights.value_at(first.at) }
+  spec avoided_at = @position_of(avoid) else first.at
+  proof tickets.runs_are_apart(@tickets.weights, first.at, avoided_at)
   proof tickets.tickets_are_in_order(@tickets.weights, first.at, @weights.size)
-  second = @tickets.holder(avoided.skip(drawn.skip(rng.below(total - weight))))
+  prove avoid != @weights.key_at(first.at)
+  prove first.first == @tickets_before(@weights.key_at(first.at), avoid)
+  prove drawn.size <= total and (drawn.size == total) == (@size_without(avoid) == 1)
+  if drawn.size == total { return (first.at, first.at) }
+
+  second = @holder_outside(avoided, drawn.skip(rng.below(total - drawn.size)))
+  proof tickets.runs_are_apart(@tickets.weights, second.at, avoided_at)
+  prove avoid != @weights.key_at(second.at)
+  prove second.first == @tickets_before(@weights.key_at(second.at), avoid)
+  prove first.at != second.at
+  prove total == @weights.values().sum() - @weight_of(avoid)
   (first.at, second.at)
+}
+
+// Finds a ticket's holder, with the tickets numbered as if those in the gap weren't there.
+fn Urn.holder_outside(self, gap: Gap, rank: Size) -> Holder {
+  require gap.skip(rank) < @tickets.total
+
+  holder = @tickets.holder(gap.skip(rank))
+  if rank < gap.start { holder } else { Holder { ..holder, first: holder.first - gap.size } }
 }
 
 // A run of tickets that's left out of a draw.
@@ -110,10 +121,15 @@ spec fn Urn.weight_of(self, avoid: Id?) -> Int {
   if avoid is some(id) and @weights.get(id) is some(weight) { weight } else { 0 }
 }
 
+spec fn Urn.position_of(self, avoid: Id?) -> Int? { @weights.position(try avoid) }
+
 spec fn Urn.tickets_before(self, id: Id, avoid: Id?) -> Int {
   at = @weights.position(id) else 0
-  follows_avoided =
-    avoid is some(avoided) and @weights.position(avoided) is some(earlier) and earlier < at
-  tickets.first_ticket(@weights.values(), at)
-    - (if follows_avoided { @weight_of(avoid) } else { 0 })
+  skipped = if @position_of(avoid) is some(earlier) and earlier < at {
+    @weight_of(avoid)
+  } else {
+    0
+  }
+
+  tickets.first_ticket(@weights.values(), at) - skipped
 }

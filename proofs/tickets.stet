@@ -9,6 +9,28 @@ pub proof fn tickets_are_in_order(weights: [Weight], at: Int, later: Int) {
   claim first_ticket(weights, later) - first_ticket(weights, at + 1) >= later - (at + 1)
 }
 
+// Two holders' runs don't overlap, and they leave tickets over just when there's a third holder.
+pub proof fn runs_are_apart(weights: [Weight], a: Int, b: Int) {
+  require 0 <= a < weights.size, 0 <= b < weights.size
+
+  spec left_over = first_ticket(weights, weights.size) - weights[a] - weights[b]
+
+  claim if a < b {
+    first_ticket(weights, a) + weights[a] <= first_ticket(weights, b)
+  }
+
+  claim if b < a {
+    first_ticket(weights, b) + weights[b] <= first_ticket(weights, a)
+  }
+
+  claim if a != b { left_over >= 0 and (left_over > 0) == (weights.size > 2) }
+
+  if a != b {
+    tickets_are_in_order(weights, min(a, b), max(a, b))
+    tickets_are_in_order(weights, max(a, b), weights.size)
+  }
+}
+
 proof fn pushing_adds_tickets(weights: [Weight], weight: Weight) {
   claim every at in 0..=weights.size {
     first_ticket(weights + [weight], at) == first_ticket(weights, at)

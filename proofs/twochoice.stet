@@ -129,3 +129,13 @@ proof fn first_open_tier_takes_overflow<Id: Key + Copy + Owned>(
     healthy_member_opens_tier(balancer, id)
   }
 }
+
+proof fn avoiding_causes_no_refusal<Id: Key + Copy + Owned>(
+  balancer: Balancer<Id>,
+  avoid: Id?,
+  now: MonotonicTime,
+  random_number: u64,
+) {
+  claim (balancer.choose(avoid, now, random_number) is none)
+    == (balancer.choose(none, now, random_number) is none)
+}

@@ -2,7 +2,7 @@
 A load balancer for Stet programs. For each piece of work it draws two of your endpoints at random,
 and picks the less loaded. Endpoints can have weights and job limits. Newcomers warm up, draining
 endpoints finish what they have, repeated failures earn a temporary ejection, and lower tiers take
-over when higher ones run short.
+over when higher ones run short. A retry can avoid the endpoint that just failed it.
 
 It does no input or output. You pass in the time and random numbers, do the work, and report how it
 ended. Add it with `stet add DIR lb/twochoice`, where DIR is this folder.
@@ -92,6 +92,29 @@ demo/slots.stet runs two 16-slot workers and eight 2-slot ones at 70% load for e
 one-minute frame takes 48 minutes on average without weights, and about 60s with them. With limits
 as well, no worker ever queues a frame.
 
+## Retries
+A server that fails fast has few jobs, so it tends to win the next pick too. Name it to
+`pick_avoiding` or `assign_avoiding`, and the retry goes to another in its tier, if one can take it.
+
+```stet
+// Returns how many tries the request took, or none if it was lost.
+fn serve(edit servers: Balancer<Text>, edit rng: random.Rng) -> Int? {
+  var avoid: Text? = none
+  for tries in 1..=2 {
+    job = try servers.pick_avoiding(avoid, Clock.monotonic(), rng.next())
+    outcome = send_request(job.endpoint, edit rng)
+    servers.finish(job, outcome, Clock.monotonic())
+    if outcome is :succeeded { return tries }
+    avoid = job.endpoint
+  }
+
+  none
+}
+```
+
+That's from demo/retry.stet, where one server of three fails a fifth of its requests, and none of
+30,000 is lost.
+
 ## Calls
 An id can be of any type that a Map's key can, such as a number, a Text or a record. `now` is a
 MonotonicTime.
@@ -102,6 +125,7 @@ MonotonicTime.
 | `set_weight(id, weight)`, `set_limit(id, limit)` | Change just that, at once and in any state. A limit of none lifts it. |
 | `pick(now, random_number)` | Returns a Job, whose `endpoint` should do the work, or none if the pool is busy or nothing is eligible. Pass a new u64 each time. |
 | `assign(now, random_number)` | Makes the same pick, and returns `:assigned(job)`, `:busy` or `:nothing_eligible`. |
+| `pick_avoiding(avoid, now, random_number)`, `assign_avoiding(avoid, now, random_number)` | The same two, but they pass over the endpoint `avoid` for this one pick. It may be none, and naming one that's unknown, draining, ejected or full is the same as that. |
 | `finish(job, outcome, now)` | Reports that a job `:succeeded`, `:failed` or was `:canceled`. Returns `:recorded`, `:ejected`, `:drained` (a draining endpoint's last job) or `:ignored` (a repeat, another balancer's job, or one whose endpoint was removed). |
 | `drain(id, now)` | Stops giving an endpoint work, and returns how many jobs it still has. It stays until you remove or resume it. |
 | `resume(id, now)` | Puts a draining endpoint back in service. |
@@ -120,7 +144,8 @@ No call but `endpoints` searches the endpoints. In bench/main.stet, a pick and i
 80 ns with 1,000 of them, and 600 ns with a million. But a pick does walk the tiers, down to the
 first that can carry all of the work. Each that's short adds 10 to 25 ns, so don't give thousands of
 endpoints a priority each. With mixed weights, a pick or a change takes logarithmic time, however
-many endpoints are full. That makes a pick and its report about twice as slow with a million.
+many endpoints are full. That makes a pick and its report about twice as slow with a million. Avoiding
+an endpoint takes logarithmic time too, however heavy it is, and adds about 250 ns there.
 
 ## How it decides
 | Setting | Default | Meaning |
@@ -142,6 +167,8 @@ many endpoints are full. That makes a pick and its report about twice as slow wi
 - **Weights.** Two different endpoints are drawn from that tier, each in proportion to its weight.
   If they're equally warm, the one with fewer outstanding jobs for its weight wins. A tie goes to
   the first drawn, so idle, warm endpoints share the work by weight.
+- **Avoiding.** The tier is chosen as usual, and the endpoint that you name counts toward its health
+  as before. Both candidates are then drawn from the others there, by weight.
 - **Warm-up.** If the one that would win is the colder, their loads are also divided by warmth,
   which may give the job to the other. Warmth rises in a straight line after an endpoint is added,
   resumed or readmitted. Among warm endpoints that are idle, its share is its part of the eligible
@@ -186,6 +213,9 @@ many endpoints are full. That makes a pick and its report about twice as slow wi
   don't retry in a loop.
 - **A tier doesn't overflow while a failing member has room.** If its healthy members are full, all
   of its share goes to the failing ones, until they're full or ejected too.
+- **Avoiding an endpoint never changes the tier.** If no other in its tier is eligible and has room,
+  it gets the job itself, even while a standby is idle. Compare `job.endpoint` if you need to know.
+  If the only others are failing or cold, one of those gets it.
 - **A balancer has no name.** It knows its own jobs by the time and the random number of their
   picks, so don't give two balancers both the same time and the same random number. If you do, one
   may take the other's job for its own, and say `:drained` too soon.
@@ -198,14 +228,20 @@ in proved.stet, are only proved for the variant. All of the proofs assume the cl
 libraries, and that memory doesn't run out.
 
 **Choosing**
+- `pick` and `assign` do just what `pick_avoiding` and `assign_avoiding` do when they name none.
+  What's said of them below holds whichever endpoint is named.
 - Work only goes to an endpoint that's active, or whose ejection has run out, and never to one
   that's full.
 - `assign` does just what `pick` does. It returns `:nothing_eligible` just when that's true. It
   returns `:busy` only if the drawn tier has eligible members, all of them are full, and no healthy
   endpoint has room. A refusal assigns nothing.
 - The work goes to one of the two endpoints that your random number draws from those in the tier
-  that are eligible and have room. Each of those holds as many of the draw's tickets as its weight,
-  and the second is drawn from the tickets that remain. They're different unless there's only one.
+  that are eligible and have room, leaving out one that you avoid unless it's alone. Each of those
+  holds as many of the draw's tickets as its weight, and the second is drawn from the tickets that
+  remain. They're different unless there's only one.
+- A job never goes to the endpoint that you avoid while another in its tier is eligible and has room.
+- A pick that avoids an endpoint is refused just when one that names none would be, and leaves every
+  endpoint with the same state, warm-up, and record of failures and ejections as that one would.
 - If the two are equally warm, the one with more jobs for its weight never wins, and a tie goes to
   the first drawn. A colder one only wins where it would if they were equally warm. For its weight
   and warmth, the winner has less work than the other would if its load rose by as much as one job
@@ -268,4 +304,8 @@ Nothing in the package's own code panics, short of a count that overflows.
 - How much work dead primaries get over a long outage, and how soon they win it back.
 - Which endpoint returns early if several are due back at the same time. That's compared with a
   plain model.
+- That naming an endpoint that's unknown, draining, ejected or full gives the very same job as naming
+  none.
+- That a pick that names none makes the same choice as it did before one could be named. That's
+  compared with 80,000 recorded picks.
 - That tasks can share a balancer, and that its calls stay quick in a large pool.

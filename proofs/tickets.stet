@@ -24,11 +24,6 @@ pub proof fn runs_are_apart(weights: [Weight], a: Int, b: Int) {
   }
 
   claim if a != b { left_over >= 0 and (left_over > 0) == (weights.size > 2) }
-
-  if a != b {
-    tickets_are_in_order(weights, min(a, b), max(a, b))
-    tickets_are_in_order(weights, max(a, b), weights.size)
-  }
 }
 
 proof fn pushing_adds_tickets(weights: [Weight], weight: Weight) {

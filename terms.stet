@@ -313,6 +313,12 @@ pub spec fn Balancer.is_busy(self, random_number: u64) -> Bool {
     and every id: Id { not @is_healthy_with_room(id) }
 }
 
+// Whether a pick that names none finds no endpoint.
+pub spec fn Balancer.refuses(self, now: MonotonicTime, random_number: u64) -> Bool {
+  opaque
+  @choose(none, now, random_number) is none
+}
+
 // While some tier could carry everything, the first tier's survivors mustn't be overloaded. So an
 // endpoint that's in it is only chosen by the first 1% of the rolls, or by as many as leave each
 // healthy member with the load that it would have at the threshold.

@@ -316,7 +316,7 @@ pub fn Balancer.pick_avoiding(
   claim if result is some(job) and avoid == job.endpoint { ready.is_only_candidate(job.endpoint) }
 
   // It's refused just when a pick that names none would be.
-  claim (result is none) == (ready.choose(none, now, random_number) is none)
+  claim (result is none) == ready.refuses(now, random_number)
 
   // The draw is from the tiers as they stood, so it can't be rigged by reordering their members.
   claim if not (old @roster).has_due_ejection(now) { identical(ready, old self) }
@@ -342,8 +342,16 @@ pub fn Balancer.pick_avoiding(
   proof avoiding_causes_no_refusal(self, avoid, now, random_number)
   endpoint = try @choose(avoid, now, random_number)
   job = Job<Id> { endpoint, number: @next_job, stamp: Stamp { now, random_number } }
+
+  // It had room, and gains one job. slow/any-id.sh needs these steps, even if `--prune` doesn't.
+  spec before = @roster.members[job.endpoint]
+  prove before.has_room() and before.has_work_of((old @roster.members)[job.endpoint])
+
   @roster.assign(job.endpoint, job.number, job.stamp)
   @next_job += 1
+
+  spec after = @roster.members[job.endpoint]
+  prove after.limit == before.limit and after.jobs.size == before.jobs.size + 1
 
   job
 }

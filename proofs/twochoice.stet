@@ -136,6 +136,5 @@ proof fn avoiding_causes_no_refusal<Id: Key + Copy + Owned>(
   now: MonotonicTime,
   random_number: u64,
 ) {
-  claim (balancer.choose(avoid, now, random_number) is none)
-    == (balancer.choose(none, now, random_number) is none)
+  claim (balancer.choose(avoid, now, random_number) is none) == balancer.refuses(now, random_number)
 }

@@ -221,31 +221,34 @@ an endpoint takes logarithmic time too, however heavy it is, and adds about 250 
   may take the other's job for its own, and say `:drained` too soon.
 
 ## What's proved
-These hold for any settings, times and random numbers. `stet prove` proves them for ids that are
-Ints, Texts, or a variant of records and lists. slow/any-id.sh proves them for ids of any type. It
-takes minutes and isn't part of CI, so run it before you publish. The rules that span several calls,
-in proved.stet, are only proved for the variant. All of the proofs assume the claims of Stet's own
-libraries, and that memory doesn't run out.
+These hold for any settings, times and random numbers. The proofs assume the claims of Stet's own
+libraries, that each call returns, and that memory doesn't run out.
+
+In this folder, `stet prove` proves them for ids that are Ints, Texts, or one sample variant of
+records and lists. slow/any-id.sh proves them for ids of any type, apart from the rules that span
+several calls (proved.stet), which are only proved for that variant. It takes minutes and isn't part
+of CI, so run it before you publish. A program that imports the package repeats some of the proofs.
+Today some of those fail there, which stops its `stet release`. REVIEWS.md has the cases.
 
 **Choosing**
 - `pick` and `assign` do just what `pick_avoiding` and `assign_avoiding` do when they name none.
   What's said of them below holds whichever endpoint is named.
 - Work only goes to an endpoint that's active, or whose ejection has run out, and never to one
   that's full.
-- `assign` does just what `pick` does. It returns `:nothing_eligible` just when that's true. It
+- `assign` makes the same choice as `pick`. It returns `:nothing_eligible` just when that's true. It
   returns `:busy` only if the drawn tier has eligible members, all of them are full, and no healthy
   endpoint has room. A refusal assigns nothing.
-- The work goes to one of the two endpoints that your random number draws from those in the tier
-  that are eligible and have room, leaving out one that you avoid unless it's alone. Each of those
-  holds as many of the draw's tickets as its weight, and the second is drawn from the tickets that
-  remain. They're different unless there's only one.
-- A job never goes to the endpoint that you avoid while another in its tier is eligible and has room.
-- A pick that avoids an endpoint is refused just when one that names none would be, and leaves every
-  endpoint with the same state, warm-up, and record of failures and ejections as that one would.
-- If the two are equally warm, the one with more jobs for its weight never wins, and a tie goes to
-  the first drawn. A colder one only wins where it would if they were equally warm. For its weight
-  and warmth, the winner has less work than the other would if its load rose by as much as one job
-  adds to the colder one's.
+- The work goes to one of two candidates, which your random number draws by weight from the tier's
+  eligible members that have room. They're different, unless there's only one to draw.
+- The endpoint that you avoid is left out of that draw, and never gets the job, while another in its
+  tier is eligible and has room.
+- Avoiding an endpoint never changes whether a pick is refused. Nor does it change any endpoint's
+  state, warm-up, or record of failures and ejections.
+- If the two are equally warm, the one with fewer jobs for its weight wins, and a tie goes to the
+  first drawn. A colder one only wins where it would if they were equally warm.
+- With loads divided by weight and warmth, the winner's is never above the loser's by as much as one
+  job on the colder of the two. That a newcomer gets less than a full share of an idle pool is only
+  tested.
 - Warmth rises in a straight line, in steps of 0.1%, from `initial_percent` (or one step, if that's
   0) to full at `warm_up`.
 - The same settings and calls give the same choices. No call reads a clock or a random source.
@@ -254,14 +257,15 @@ libraries, and that memory doesn't run out.
 - An endpoint keeps the priority that it was added with, until it's removed.
 - A job goes to the tier that was drawn, unless all of its eligible members are full. Then it only
   goes to the most preferred tier that has a healthy endpoint with room.
-- A tier is drawn by a roll of up to a million values, and each tier is drawn by just as many of
-  them as its share, which is described above. So a lower tier does take over from one that's partly
-  healthy, and a tier of failing members does get its 1% if those above leave that much.
+- Apart from rounding, each tier's chance of being drawn is the share that "How it decides" gives
+  it. So a lower tier does take over from one that's partly healthy, and a tier of failing members
+  does get its 1% if those above leave that much.
 - Apart from overflow, a tier gets work only if each one above it has no healthy member, or too
   little healthy weight for the threshold.
-- While some tier has enough healthy weight to carry all of the work, one with no healthy member
-  gets at most 1% of the rolls. Apart from overflow, the first tier that has an active member gets
-  at most 1% too, or else no more for its healthy weight than it would at the threshold.
+- While some tier has enough healthy weight to carry all of the work:
+  - One with no healthy member has at most a 1% chance.
+  - The first tier with an active member isn't overloaded, apart from overflow. Its chance is at most
+    1%, or else no more for its healthy weight than it would be at the threshold.
 
 **Ejection and draining**
 - After every call, the ejected share is within the cap.
@@ -274,8 +278,8 @@ libraries, and that memory doesn't run out.
   it has earned an ejection, it never does until one of its jobs succeeds or it's removed.
 - A report ejects an endpoint, and returns `:ejected`, just when it adds a failure to a run that's
   then `failures_to_eject` or longer, and the cap has room. The period is as the settings describe.
-- Once an endpoint has served for `forgive_after`, its next ejection is a first one, however often
-  it's drained and resumed before then, as long as the times that you pass don't go back.
+- Once an endpoint has served for `forgive_after`, its next ejection is a first one. Draining and
+  resuming it doesn't undo that, as long as the times that you pass don't go back.
 - An ejection lasts until its time, unless you drain or remove that endpoint, or doing so to another
   leaves the cap no room for it. Then no more return than have to, and those are the ones due
   soonest.
@@ -299,8 +303,8 @@ Nothing in the package's own code panics, short of a count that overflows.
 
 ## What's only tested
 - How often a newcomer is held back, its share, the evenness of load and the farm's times, which are
-  statistical. So are tiers' and endpoints' shares of real work, which only follow their rolls and
-  tickets if your random numbers are random.
+  statistical. So are tiers' and endpoints' shares of real work, which only follow their chances
+  and weights if your random numbers are random.
 - How much work dead primaries get over a long outage, and how soon they win it back.
 - Which endpoint returns early if several are due back at the same time. That's compared with a
   plain model.

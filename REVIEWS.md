@@ -1,5 +1,75 @@
 # Reviews
 
+## 2027-01-07, of bb420c5
+A second look at the same code, where the review below didn't go. I found one new bug, and again no
+wrong choice, count or state, and no panic. The first question for the owner may cost a user more
+than the bug does.
+
+### Bugs
+1. **A program from before weights no longer builds, if it has `add` in a port.**
+   - *Input.* Save this as port/main.stet, and run it with `stet run port/main.stet`.
+     ```stet
+     import twochoice { Balancer }
+
+     shared port Servers = Balancer<Int> { add, pick, finish }
+
+     fn main() {
+       with Servers = Balancer<Int>.new() {
+         Servers.add(1, Clock.monotonic(), 0)
+         job = Servers.pick(Clock.monotonic(), 7) else panic("none")
+         Console.print("{job.endpoint} {Servers.finish(job, :succeeded, Clock.monotonic())}")
+       }
+     }
+     ```
+   - *Right answer.* It prints `1 recorded`, as it does at e3d0326. That commit's ticket says "A
+     program that gives no weights or limits must still build". The owner has only excused patterns
+     of `Status`, and NOTES.md protects just this kind of port for `pick` and `assign`.
+   - *What it did.* It stopped with `arg-count`: "`Servers.add` takes 5 arguments, but this call
+     passes 3". It has failed since baabdaa.
+
+Bug 1 of the review below is still there, and trusting the package doesn't get round it. README.md's
+first example is rejected for the same claim with a `trusted` entry, whether it's added from the
+folder or from a published release. And `stet publish` here warns that programs that trust the package
+"will have to prove the claims that they rely on", naming proved.stet:199 and 202. slow/any-id.sh
+can't show that, since it leaves that file out.
+
+### For the owner to decide
+Each follows from a ticket's rules, so I haven't called it a bug. Settings are the defaults.
+- **A standby that only takes overflow can be lost for good, after one short outage.** It comes back
+  failing, so it gets no overflow, and healthy primaries leave it no 1%, so it never has the success
+  that would heal it. README.md says that it stays failing while it gets no work, but not that the
+  pool can be busy all that time. Should such a tier get a little of the overflow?
+  - Add `local` with limit 1, and `cloud` with priority 1 and limit 100. Give `local` a job, and fail
+    five on `cloud` at 0s. From 30s on, keep `local` full with jobs that succeed. For a day, all 86,400
+    further picks were `:busy`, while `cloud`'s status was active with no jobs. Draining and resuming
+    it didn't help, but removing and adding it did.
+  - A proxy has two primaries and two standbys, each with limit 10, and 250 requests a second that
+    average 100 ms. The standbys fail for two seconds. In 7 runs of 20 they got no request in the
+    hour that I measured, and 28% of its requests were refused. With no outage, that's 0.1%.
+- **Job limits undo much of a warm-up,** since full endpoints aren't there to beat the newcomer. In
+  demo/slots.stet's farm at 70% load, a 16-slot worker that's held at 10% warmth got 20% of a full
+  share without limits, and 47% with them. At 90% load it got 19% and 79%. If the others are full and
+  frames are waiting, it gets all 16 at once. README.md only says "somewhat more among busy ones".
+- **One pick does all of the readmissions that are due.** After half of a pool was ejected at once,
+  that pick took 0.2 ms with 1,000 endpoints, 36 ms with 100,000, and about 0.5 s with a million.
+
+### What I tried
+- The earlier tickets' promises to old programs, by running the tests and demos of abb2624 and
+  e4ac8c0 on today's code. All pass but abb2624's exact printout of the farm, and that ticket only
+  promised the same chances.
+- 50,000 steps with each of 14 types of id, such as bytes, tuples, trees, nested optionals and `()`,
+  and with jobs as a Map's keys. Each made the same choices as Ints.
+- 30 runs of 50,000 steps, which made the same choices in optimized, development, JavaScript and Wasm
+  builds, even with clock readings and warm-ups of over a thousand years.
+- Four cores that pick, retry, drain and report twice through one locked port. The counts of 800,000
+  jobs added up, and no limit was passed. A report after its task's deadline is recorded.
+- 20 million endpoints that come and go, a thousand at a time, with ever new priorities. Memory stayed
+  at 14 MB.
+- Counters, multiples and 31-bit numbers in place of random ones, which spread a million jobs over
+  10,000 endpoints just as evenly.
+- A newcomer among busy endpoints of mixed weights, and weights, limits and settings that are out of
+  range at run time, which panic in the caller as README.md says.
+
 ## 2027-01-07, of 1579ee1
 I found no wrong choice, count or state, and no panic. But programs that import the package can't be
 released.

@@ -42,6 +42,7 @@
 21. Avoiding an endpoint never changes its state, its warm-up or its record of failures and
     ejections.
 22. A pick that names none to avoid makes the same choice as it did before one could be named.
+23. A program that adds the package as README.md says can be released, whatever its type of id.
 
 ## Other rules
 - A copy of a balancer takes reports of the jobs that were outstanding when it was made.

@@ -227,8 +227,8 @@ libraries, that each call returns, and that memory doesn't run out.
 In this folder, `stet prove` proves them for ids that are Ints, Texts, or one sample variant of
 records and lists. slow/any-id.sh proves them for ids of any type, apart from the rules that span
 several calls (proved.stet), which are only proved for that variant. It takes minutes and isn't part
-of CI, so run it before you publish. A program that imports the package repeats some of the proofs.
-Today some of those fail there, which stops its `stet release`. REVIEWS.md has the cases.
+of CI, so run it before you publish. A program that imports the package doesn't repeat the proofs,
+unless its own claims rely on them.
 
 **Choosing**
 - `pick` and `assign` do just what `pick_avoiding` and `assign_avoiding` do when they name none.
@@ -313,3 +313,4 @@ Nothing in the package's own code panics, short of a count that overflows.
 - That a pick that names none makes the same choice as it did before one could be named. That's
   compared with 80,000 recorded picks.
 - That tasks can share a balancer, and that its calls stay quick in a large pool.
+- That a program which adds the package can be released.

@@ -50,7 +50,7 @@ fn Member.standing(self, failures_to_eject: Positive) -> Standing {
   if @failures_in_a_row >= failures_to_eject { :failing } else { :healthy }
 }
 
-pub fn Member.load(self, settings: Settings, now: MonotonicTime) -> Load {
+internal fn Member.load(self, settings: Settings, now: MonotonicTime) -> Load {
   proved require @state is :active(_)
 
   Load { outstanding: @jobs.size, weight: @weight, warmth: settings.warmth(@current_spell(now)) }
@@ -72,13 +72,13 @@ fn Member.total_service(self, now: MonotonicTime) -> Period {
 }
 
 // Keeps the current spell on its record, so that it still counts toward being forgiven.
-pub fn Member.end_spell(edit self, now: MonotonicTime) {
+internal fn Member.end_spell(edit self, now: MonotonicTime) {
   proved require @state is :active(_)
 
   @earlier_service = @total_service(now)
 }
 
-pub fn Member.assign(edit self, job: Int, stamp: Stamp) {
+internal fn Member.assign(edit self, job: Int, stamp: Stamp) {
   proved require not @jobs.has(job)
 
   @jobs[job] = stamp
@@ -103,7 +103,7 @@ pub fn Member.complete(edit self, job: Int, outcome: Outcome) -> Bool {
 }
 
 // How long an ejection that began now would last.
-pub fn Member.ejection_period(self, settings: Settings, now: MonotonicTime) -> Period {
+internal fn Member.ejection_period(self, settings: Settings, now: MonotonicTime) -> Period {
   proved require @state is :active(_)
 
   settings.ejection_period(@last_ejection, @total_service(now))

@@ -1,6 +1,10 @@
 // Rules about several calls. Each is a function that makes the real calls, and is only here for its
 // proof. Users can't import it.
 
+// A panic in a balancer that tasks share would end the whole program. This line covers all of the
+// package. In a file that users import, it would have their releases repeat our proofs.
+must only panic explicitly
+
 import ./twochoice { Balancer, Job, Outcome, Positive, Settings, State, Weight }
 
 // The demo and the benchmark have the claims proved for Text and Int. This adds an id that's made

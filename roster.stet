@@ -139,7 +139,7 @@ pub fn Roster.drain(edit self, id: Id, now: MonotonicTime) {
   @set_state(id, :draining)
 }
 
-pub fn Roster.assign(edit self, id: Id, job: Int, stamp: Stamp) {
+internal fn Roster.assign(edit self, id: Id, job: Int, stamp: Stamp) {
   require @members.has(id)
   proved require not @members[id].jobs.has(job)
 
@@ -198,7 +198,7 @@ pub fn Roster.ejection_cap(self, settings: Settings) -> Size {
   settings.ejection_cap(@members.size - @draining)
 }
 
-pub fn Roster.eject(edit self, id: Id, settings: Settings, now: MonotonicTime, next_job: Int) {
+internal fn Roster.eject(edit self, id: Id, settings: Settings, now: MonotonicTime, next_job: Int) {
   require @members.has(id)
   proved require @is_active(id)
 

@@ -46,7 +46,7 @@ pub fn Tiers.new() -> Tiers<Id> {
 }
 
 // Changes an endpoint's seat in its tier. It has none before it's added, or after it's removed.
-pub fn Tiers.reseat(edit self, priority: Int, id: Id, from: Seat?, to: Seat?) {
+internal fn Tiers.reseat(edit self, priority: Int, id: Id, from: Seat?, to: Seat?) {
   proved require every standing: Standing {
     weight_as(from, standing) <= @weight(priority, standing) <= 1 << 55
   }

@@ -8,9 +8,6 @@ pub module
 // The definitions that the claims are written in, and their lemmas.
 part terms, proofs/twochoice
 
-// A panic in a balancer that tasks share would end the whole program.
-must only panic explicitly
-
 import random
 import ./choice
 import ./member as membership { Stamp }

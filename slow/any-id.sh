@@ -12,6 +12,10 @@ mkdir "$work/twochoice"
 cp -R ./*.stet proofs "$work/twochoice"
 rm "$work/twochoice/proved.stet"
 
+# That file has the line that asks for the guards to be proved, so the copy needs it elsewhere.
+awk '/^import / && !done { print "must only panic explicitly\n"; done = 1 } { print }' \
+  twochoice.stet >"$work/twochoice/twochoice.stet"
+
 cd "$work/twochoice"
 stet publish "$work/release" 1.0 2>&1 | tee "$work/log"
 

@@ -558,7 +558,12 @@ fn Balancer.eject_if_earned(edit self, id: Id, now: MonotonicTime) -> Bool {
   // An ejection that has run out mustn't take up room.
   @roster.readmit_due(now)
   if @roster.ejected >= @roster.ejection_cap(@settings) { return false }
+  spec pool_size = @roster.members.size - @roster.draining
+  prove (@roster.ejected + 1) * 100 <= pool_size * @settings.max_ejected_percent
   @roster.eject(id, @settings, now, @next_job)
+
+  // Without this, the proof of the cap takes a long search, which fails for some types of id.
+  proof counts_keep_cap(@roster, pool_size, @settings.max_ejected_percent)
   true
 }
 

@@ -138,3 +138,11 @@ proof fn avoiding_causes_no_refusal<Id: Key + Copy + Owned>(
 ) {
   claim (balancer.choose(avoid, now, random_number) is none) == balancer.refuses(now, random_number)
 }
+
+proof fn counts_keep_cap<Id: Key + Copy + Owned>(roster: Roster<Id>, pool_size: Int, percent: Int) {
+  require pool_size == roster.members.size - roster.draining
+  require roster.ejected * 100 <= pool_size * percent
+
+  claim roster.members.values().count(member => member.state is :ejected(_)) * 100
+    <= roster.members.values().count(member => member.state is not :draining) * percent
+}

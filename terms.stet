@@ -274,7 +274,7 @@ pub spec fn Balancer.draws_tier_of(self, id: Id, random_number: u64) -> Bool {
     // short.
     and @rolls_tier_of(id, random_number)
     and @spares_first_tier(id, random_number)
-    // A tier with no healthy member gets at most 1% of the rolls while another can carry it all.
+    // A tier with no healthy member gets at most 1% of the rolls while another has one.
     and @may_draw_tier_of(id, random_number)
 }
 
@@ -337,12 +337,12 @@ pub spec fn Balancer.spares_first_tier(self, id: Id, random_number: u64) -> Bool
   }
 }
 
-// Whether an endpoint's tier has a healthy member, or every tier is short, or else the random
-// number drew one of the 1% of rolls that are set aside for that tier.
+// Whether an endpoint's tier has a healthy member, or no tier has, or else the random number
+// drew one of the 1% of rolls that are set aside for that tier.
 pub spec fn Balancer.may_draw_tier_of(self, id: Id, random_number: u64) -> Bool {
   @roster.members.get(id) is some(member)
     and (@healthy_in_tier(member.priority) > 0
-      or (every priority: Int { @is_short(priority) })
+      or (every priority: Int { @healthy_in_tier(priority) == 0 })
       or @roster.tiers.is_one_in_a_hundred(
         random.new(random_number),
         member.priority,

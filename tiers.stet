@@ -185,9 +185,9 @@ pub fn Tiers.draw(self, threshold: Percent, edit rng: random.Rng) -> read Entry<
 
   claim if result is not none { identical(rng, after_roll(old rng, @roll_count(threshold))) }
 
-  // While some tier can carry everything, one with no healthy member gets at most 1% of the rolls.
+  // While any tier has a healthy member, one with none gets at most 1% of the rolls.
   claim if result is some(tier) and tier.value.healthy == 0 {
-    if any priority: Int { not @is_short(priority, threshold) } {
+    if any priority: Int { @weight(priority, :healthy) > 0 } {
       @is_one_in_a_hundred(old rng, tier.key, threshold)
     }
   }
@@ -332,7 +332,8 @@ pub spec fn Tiers.is_one_in_a_hundred(
   priority: Int,
   threshold: Percent,
 ) -> Bool {
-  0 <= next_roll(rng, 1_000_000) - @rolls_above(priority, threshold) < 10_000
+  count = @roll_count(threshold)
+  0 <= next_roll(rng, count) - @rolls_above(priority, threshold) < count / 100
 }
 
 // The generator's next number below `count`, each of which is equally likely.

@@ -5,8 +5,10 @@ import random
 import twochoice { Balancer, Job, Outcome, Positive, Report, Settings, State, Status, Weight }
 import ./helpers { is_near, shares_of_picks, start }
 
+const tier_count = 4
+
 type Id = Int where 0 <= it < 6
-type Priority = Int where 0 <= it < 3
+type Priority = Int where 0 <= it < tier_count
 type Seconds = Int where -3 <= it <= 12  // The clock may step back.
 
 type Step =
@@ -111,7 +113,7 @@ fn Model.destination(self, drawn: Int) -> Int? {
 }
 
 fn Model.may_choose(self, id: Int) -> Bool {
-  @is_candidate(id) and any drawn in 0..3 {
+  @is_candidate(id) and any drawn in 0..tier_count {
     @may_draw(drawn) and @destination(drawn) == @endpoints[id].priority
   }
 }
@@ -124,7 +126,7 @@ fn Model.has_stand_in(self, id: Int) -> Bool {
 }
 
 fn Model.may_be_busy(self) -> Bool {
-  any drawn in 0..3 { @may_draw(drawn) and @destination(drawn) is none }
+  any drawn in 0..tier_count { @may_draw(drawn) and @destination(drawn) is none }
 }
 
 fn Model.may_draw(self, drawn: Int) -> Bool {
@@ -147,18 +149,37 @@ fn Model.capacity(self, priority: Int) -> F64 {
   if F64(healthy) >= needed { 1.0 } else { F64(healthy) / needed }
 }
 
-// How many of 10,000 picks each tier should get, or none if no tier can carry any.
-fn Model.tier_shares(self) -> List<Int>? {
-  var parts = List<F64>()
-  for priority in 0..3 { parts.push(min(@capacity(priority), 1.0 - parts.sum())) }
-  if parts.sum() == 0.0 { return none }
+fn Model.has_healthy(self, priority: Int) -> Bool {
+  @tier(priority).any(endpoint => @is_healthy(endpoint))
+}
 
-  var received = [0.0; 3]
+// Each tier's chance of being drawn, or none if no tier can carry any work.
+fn Model.chances(self) -> List<F64>? {
+  var parts = List<F64>(), healthy = 0.0, failing = 0.0
+  for priority in 0..tier_count {
+    part = min(@capacity(priority), 1.0 - parts.sum())
+    parts.push(part)
+    if @has_healthy(priority) { healthy += part } else { failing += part }
+  }
+
+  if healthy + failing == 0.0 { return none }
+  if healthy == 0.0 { return parts.map(part => part / failing) }
+  for priority in 0..tier_count {
+    if @has_healthy(priority) { parts[priority] *= (1.0 - failing) / healthy }
+  }
+
+  parts
+}
+
+// How many of 10,000 picks each tier should get.
+fn Model.tier_shares(self) -> List<Int>? {
+  parts = try @chances()
+  var received = [0.0; tier_count]
   for drawn, part in parts {
     if @destination(drawn) is some(priority) { received[priority] += part }
   }
 
-  received.map(part => (part / parts.sum() * 10_000.0).round().to_int() else panic("it's finite"))
+  received.map(part => (part * 10_000.0).round().to_int() else panic("it's finite"))
 }
 
 fn Model.finish(edit self, at: Int, outcome: Outcome) -> Report {
@@ -375,14 +396,60 @@ test "at any point in a storm, each tier gets the share that the model gives it"
 
     balancer.readmit_due(model.now)
     model.readmit_due()
-    expected = model.tier_shares() else continue
-    var counts = [0; 3]
-    for id, count in shares_of_picks(balancer, model.now) {
-      counts[model.endpoints[id].priority] += count
-    }
+    expect_shares(balancer, model)
+  }
+}
 
-    // Among this many comparisons, chance alone would put some three deviations out.
-    for tier, count in counts { expect is_near(count, expected[tier], deviations: 4) }
+// How many of 10,000 picks each tier gets.
+fn tier_counts(balancer: Balancer<Int>, model: Model) -> List<Int> {
+  var counts = List.filled(tier_count, 0)
+  for id, count in shares_of_picks(balancer, model.now) {
+    counts[model.endpoints[id].priority] += count
+  }
+
+  counts
+}
+
+fn expect_shares(balancer: Balancer<Int>, model: Model) {
+  expected = model.tier_shares() else return
+
+  // Among this many comparisons, chance alone would put some three deviations out.
+  for tier, count in tier_counts(balancer, model) {
+    expect is_near(count, expected[tier], deviations: 4)
+  }
+}
+
+// A pool with any mix of failing, full and drained endpoints, which a storm seldom leaves.
+fn troubled_pool(seed: Int) -> (Balancer<Int>, Model) {
+  var rng = random.new(seed), steps = List<Step>()
+  for id in 0..6 {
+    // It's the only one in service, so it gets these jobs.
+    steps.push(:add(id, rng.below(tier_count), [1, 1, 3, 1000][rng.below(4)], 1))
+    if rng.below(2) == 0 { steps.append([:pick(0), :finish(0, :failed)]) }
+    if rng.below(2) == 0 { steps.push(:pick(0)) }
+    steps.push(:drain(id))
+  }
+
+  for id in 0..6 {
+    if rng.below(4) > 0 { steps.push(:resume(id)) }
+  }
+
+  settings = Settings { failures_to_eject: 1, max_ejected_percent: 0 }
+  var balancer = Balancer<Int>.new(settings), model = Model { settings }
+  for step in steps { take_step(edit balancer, edit model, step) }
+  (balancer, model)
+}
+
+test "in a troubled pool, each tier gets the share that the model gives it" {
+  (balancer, model) = troubled_pool(each(0..200))
+  expect_shares(balancer, model)
+}
+
+test "while any endpoint is healthy, a tier with no healthy member gets at most 1%" {
+  (balancer, model) = troubled_pool(each(0..200))
+  if not any priority in 0..tier_count { model.has_healthy(priority) } { return }
+  for priority, count in tier_counts(balancer, model) {
+    expect model.has_healthy(priority) or count <= 100 or is_near(count, 100, deviations: 4)
   }
 }
 

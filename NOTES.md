@@ -16,8 +16,7 @@
 5. Of two candidates that are equally warm, the one with more jobs for its weight never gets the
    work.
 6. A lower tier gets work only while every tier above it is short of healthy weight, or by overflow.
-7. A tier with no healthy member gets at most 1% of all picks while a lower tier has enough healthy
-   members to carry it all.
+7. While any endpoint is healthy, a tier with no healthy member gets at most 1% of all picks.
 8. The same calls, times and random numbers always give the same choices.
 9. A job that's reported to another balancer changes nothing there, unless that one made a pick with
    the same time and random number.
@@ -41,7 +40,8 @@
 20. A job never goes to the endpoint that I asked to avoid while another in its tier could take it.
 21. Avoiding an endpoint never changes its state, its warm-up or its record of failures and
     ejections.
-22. A pick that names none to avoid makes the same choice as it did before one could be named.
+22. A pick that names none to avoid makes the same choice as it did before one could be named, except
+    where the rule on a failing tier's share has changed since.
 23. A program that adds the package as README.md says can be released, whatever its type of id.
 
 ## Other rules
@@ -52,8 +52,8 @@
   late reports of them are ignored.
 - Draining and ejected endpoints count as missing members of their tier, even once they're idle.
   Removed ones don't count at all.
-- A tier with any healthy member has no 1% floor. So a large one with very few of them can carry
-  less than one whose members are all failing.
+- A tier with any healthy member has no 1% floor. So above a tier that can carry everything, a large
+  one with very few of them can get less than one whose members are all failing.
 - A run of failures goes by the order of the reports, and not by when the jobs were assigned or the
   times that you pass. So one late success of an old job makes a dead endpoint healthy, until it has
   failed a whole run again.

@@ -163,7 +163,9 @@ an endpoint takes logarithmic time too, however heavy it is, and adds about 250 
   weight. Below the threshold its share shrinks in step with that, so by default one with 35% left
   keeps half of the work, and the rest goes to the next tier. One that has failing members and no
   healthy one can carry 1%, whatever the threshold, so that a recovery gets noticed. If together
-  they can't carry everything, they divide the work by what each can carry.
+  they can't carry everything, each of those keeps just its 1%, and the tiers that have a healthy
+  member divide the rest by what each can carry. If no endpoint is healthy, the failing tiers divide
+  it all.
 - **Weights.** Two different endpoints are drawn from that tier, each in proportion to its weight.
   If they're equally warm, the one with fewer outstanding jobs for its weight wins. A tie goes to
   the first drawn, so idle, warm endpoints share the work by weight.

@@ -257,7 +257,9 @@ pub spec fn Balancer.rolls_tier(self, priority: Int, random_number: u64) -> Bool
   opaque
   threshold = @settings.failover_percent
   roll = tiers.next_roll(random.new(random_number), @roster.tiers.roll_count(threshold))
-  0 <= roll - @roster.tiers.rolls_above(priority, threshold) < @share_of(priority)
+  0
+    <= roll - @roster.tiers.rolls_above(priority, threshold)
+    < @roster.tiers.rolls_for(@share_of(priority), @healthy_in_tier(priority), threshold)
 }
 
 pub spec fn Balancer.rolls_tier_of(self, id: Id, random_number: u64) -> Bool {

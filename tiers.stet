@@ -159,8 +159,8 @@ fn Tier.is_empty(self) -> Bool {
 }
 
 // Draws a tier that has an eligible endpoint, if there is one. Each takes the share that it can
-// carry, and leaves the rest to those below it. If together they can't carry everything, the work
-// is divided in proportion to what they can.
+// carry, and leaves the rest to those below it. `Odds` says what happens if together they can't
+// carry everything.
 pub fn Tiers.draw(self, threshold: Percent, edit rng: random.Rng) -> read Entry<Int, Tier<Id>>? {
   claim if result is some(tier) {
     identical(@tier(tier.key), some(tier.value)) and tier.value.eligible() > 0
@@ -180,7 +180,7 @@ pub fn Tiers.draw(self, threshold: Percent, edit rng: random.Rng) -> read Entry<
   claim if result is some(tier) {
     0
       <= next_roll(old rng, @roll_count(threshold)) - @rolls_above(tier.key, threshold)
-      < tier.value.share(threshold)
+      < @rolls_of(tier.value, threshold)
   }
 
   claim if result is not none { identical(rng, after_roll(old rng, @roll_count(threshold))) }
@@ -192,10 +192,10 @@ pub fn Tiers.draw(self, threshold: Percent, edit rng: random.Rng) -> read Entry<
     }
   }
 
-  total = @total_capacity(threshold)
-  if total == 0 { return none }
+  odds = @odds(threshold)
+  if odds.roll_count == 0 { return none }
 
-  var roll = rng.below(total)
+  var roll = rng.below(odds.roll_count)
   spec first_roll = roll
   for entry in @by_priority.iter() {
     invariant roll
@@ -208,8 +208,8 @@ pub fn Tiers.draw(self, threshold: Percent, edit rng: random.Rng) -> read Entry<
       passed.value.is_short(threshold)
     }
 
-    share = entry.value.capacity(threshold)
-    if roll < share {
+    rolls = entry.value.rolls(threshold, odds)
+    if roll < rolls {
       proof above_means_before(
         self,
         @by_priority.entries().size - _rest.entries().size - 1,
@@ -218,10 +218,10 @@ pub fn Tiers.draw(self, threshold: Percent, edit rng: random.Rng) -> read Entry<
       return entry
     }
 
-    roll -= share
+    roll -= rolls
   }
 
-  // The roll is below the tiers' total capacity.
+  // The tiers take all of the rolls.
   never
 }
 
@@ -239,27 +239,59 @@ pub fn Tiers.first_open(self) -> (Int, read Tier<Id>)? {
   (priority, @by_priority.get(priority) else never)
 }
 
-// The share of the work that all of the tiers can carry.
-fn Tiers.total_capacity(self, threshold: Percent) -> Int {
-  claim 0 <= result <= all_work
-  claim result == @roll_count(threshold)
-  claim if result == 0 {
+// How many rolls a tier is drawn from, and how many of them each tier takes.
+data Odds {
+  roll_count: RollCount,
+  // One with a healthy member takes this many for each millionth of the work that it can carry.
+  per_millionth: Percent = 1,
+  per_failing_tier: RollCount = trickle,
+}
+
+type RollCount = Int where 0 <= it <= all_work * 100
+
+// If together the tiers can't carry everything, each failing one keeps just its 1%, and those with
+// a healthy member divide the rest by what they can carry. If there are none, failing ones do.
+fn Tiers.odds(self, threshold: Percent) -> Odds {
+  claim result.roll_count == @roll_count(threshold)
+  claim result.per_millionth == @per_millionth(threshold)
+  claim result.per_failing_tier == @per_failing_tier(threshold)
+  claim if result.roll_count == 0 {
     every entry in @by_priority.entries() { entry.value.eligible() == 0 }
   }
 
-  claim result == all_work
-    or every entry in @by_priority.entries() { entry.value.is_short(threshold) }
-
-  var total = 0
+  var healthy_share = 0, failing_tiers = 0
   for entry in @by_priority.iter() {
-    invariant total
-      == @rolls_of_first(@by_priority.entries().size - _rest.entries().size, threshold)
+    invariant healthy_share == healthy_share_of(@first_tiers(_rest.entries().size), threshold)
+    invariant failing_tiers == failing_count_of(@first_tiers(_rest.entries().size))
+    invariant healthy_share >= 0 and failing_tiers >= 0
+    invariant healthy_share + failing_tiers * trickle < all_work
 
-    total += entry.value.capacity(threshold)
-    if total >= all_work { return all_work }
+    if entry.value.healthy > 0 {
+      healthy_share += entry.value.capacity(threshold)
+    } else if entry.value.failing > 0 {
+      failing_tiers += 1
+    }
+
+    if healthy_share + failing_tiers * trickle >= all_work { return Odds { roll_count: all_work } }
   }
 
-  total
+  if healthy_share == 0 or failing_tiers == 0 {
+    return Odds { roll_count: healthy_share + failing_tiers * trickle }
+  }
+
+  // With `healthy_share` rolls to each 1%, nothing is rounded.
+  Odds {
+    roll_count: healthy_share * 100,
+    per_millionth: 100 - failing_tiers,
+    per_failing_tier: healthy_share,
+  }
+}
+
+fn Tier.rolls(self, threshold: Percent, odds: Odds) -> Int {
+  claim result == @rolls_at(threshold, odds.per_millionth, odds.per_failing_tier)
+
+  if @healthy > 0 { return @capacity(threshold) * odds.per_millionth }
+  if @failing > 0 { odds.per_failing_tier } else { 0 }
 }
 
 // The share of the work that a tier can carry. That's all of it down to the threshold, and below
@@ -312,16 +344,69 @@ pub spec fn Tier.share(self, threshold: Int) -> Int {
   share_for(@eligible(), @healthy, @eligible() + @sidelined, threshold)
 }
 
-// The tiers divide the rolls among them in order, each taking as many as its share. This is how
-// many are taken before a tier's turn.
-pub spec fn Tiers.rolls_above(self, priority: Int, threshold: Int) -> Int {
-  @by_priority.entries()
-    .sum(entry => if entry.key < priority { entry.value.share(threshold) } else { 0 })
+// The millionths of the work that those with a healthy member can carry.
+spec fn healthy_share_of<Id: Key + Copy + Owned>(
+  entries: [Entry<Int, Tier<Id>>],
+  threshold: Int,
+) -> Int {
+  entries.sum(entry => if entry.value.healthy > 0 { entry.value.share(threshold) } else { 0 })
 }
 
-// There are a million rolls, or as many as the tiers take if that's fewer.
+// How many have only failing members in service.
+spec fn failing_count_of<Id: Key + Copy + Owned>(entries: [Entry<Int, Tier<Id>>]) -> Int {
+  entries.count(entry => entry.value.healthy == 0 and entry.value.failing > 0)
+}
+
+spec fn Tiers.healthy_share(self, threshold: Int) -> Int {
+  healthy_share_of(@by_priority.entries(), threshold)
+}
+
+spec fn Tiers.failing_count(self) -> Int { failing_count_of(@by_priority.entries()) }
+
+spec fn Tiers.total_share(self, threshold: Int) -> Int {
+  @healthy_share(threshold) + @failing_count() * 10_000
+}
+
+// Whether the tiers can't carry everything, and some have a healthy member while others only have
+// failing ones. Then the healthy ones are stretched to cover all but the failing ones' 1% each.
+spec fn Tiers.is_stretched(self, threshold: Int) -> Bool {
+  @total_share(threshold) < 1_000_000 and @healthy_share(threshold) > 0 and @failing_count() > 0
+}
+
+// There's a roll for each millionth that the tiers can carry, up to a million. If they're
+// stretched, there are a hundred for each that the healthy ones can.
 pub spec fn Tiers.roll_count(self, threshold: Int) -> Int {
-  min(@by_priority.entries().sum(entry => entry.value.share(threshold)), 1_000_000)
+  if @is_stretched(threshold) { return @healthy_share(threshold) * 100 }
+  min(@total_share(threshold), 1_000_000)
+}
+
+spec fn Tiers.per_millionth(self, threshold: Int) -> Int {
+  if @is_stretched(threshold) { 100 - @failing_count() } else { 1 }
+}
+
+spec fn Tiers.per_failing_tier(self, threshold: Int) -> Int {
+  if @is_stretched(threshold) { @roll_count(threshold) / 100 } else { 10_000 }
+}
+
+spec fn Tier.rolls_at(self, threshold: Int, per_millionth: Int, per_failing_tier: Int) -> Int {
+  if @healthy > 0 { return @share(threshold) * per_millionth }
+  if @failing > 0 { per_failing_tier } else { 0 }
+}
+
+spec fn Tiers.rolls_of(self, tier: Tier<Id>, threshold: Int) -> Int {
+  tier.rolls_at(threshold, @per_millionth(threshold), @per_failing_tier(threshold))
+}
+
+// How many rolls a tier takes, if it can carry this share and has this much healthy weight.
+pub spec fn Tiers.rolls_for(self, share: Int, healthy: Int, threshold: Int) -> Int {
+  if healthy > 0 { return share * @per_millionth(threshold) }
+  if share > 0 { @per_failing_tier(threshold) } else { 0 }
+}
+
+// The tiers divide the rolls among them in order. This is how many are taken before a tier's turn.
+pub spec fn Tiers.rolls_above(self, priority: Int, threshold: Int) -> Int {
+  @by_priority.entries()
+    .sum(entry => if entry.key < priority { @rolls_of(entry.value, threshold) } else { 0 })
 }
 
 // Whether the generator's next roll is among the hundredth of all rolls that come just after those
@@ -339,17 +424,22 @@ pub spec fn Tiers.is_one_in_a_hundred(
 // The generator's next number below `count`, each of which is equally likely.
 pub spec fn next_roll(rng: random.Rng, count: Int) -> Int {
   var next = rng
-  next.below(count.clamp(1, 1_000_000))
+  next.below(count.clamp(1, 100_000_000))
 }
 
 pub spec fn after_roll(rng: random.Rng, count: Int) -> random.Rng {
   var next = rng
-  _ = next.below(count.clamp(1, 1_000_000))
+  _ = next.below(count.clamp(1, 100_000_000))
   next
 }
 
 spec fn Tiers.rolls_of_first(self, count: Int, threshold: Int) -> Int {
-  @by_priority.entries().first_items(count).sum(entry => entry.value.share(threshold))
+  @by_priority.entries().first_items(count).sum(entry => @rolls_of(entry.value, threshold))
+}
+
+// All of the tiers but the last few.
+spec fn Tiers.first_tiers(self, left: Int) -> [Entry<Int, Tier<Id>>] {
+  @by_priority.entries().first_items(@by_priority.entries().size - left)
 }
 
 pub spec fn Tiers.tier(self, priority: Int) -> Tier<Id>? { @by_priority.get(priority) }

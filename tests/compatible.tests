@@ -2,7 +2,7 @@
 
 import random
 import twochoice { Balancer, Job, Outcome, Positive, Settings }
-import ./helpers { pool, start }
+import ./helpers { pool, start, status }
 
 // An operation doesn't get its method's defaults, so any new parameter would break its callers.
 shared port Servers = Balancer<Int> { pick, assign }
@@ -14,24 +14,59 @@ test "a port that's made from a balancer picks with just a time and a random num
   }
 }
 
-// Hashes 20,000 choices, among endpoints that keep filling up, failing, leaving and warming up.
+// What a caller can tell of an endpoint. It may be failing once three of its jobs have failed.
+data Seen { weight: Int, is_active: Bool, may_be_failing: Bool }
+
+fn seen_in(balancer: Balancer<Int>, failures: Map<Int, Int>, priority: Int) -> List<Seen> {
+  balancer.endpoints().filter(id => status(balancer, id).priority == priority).map(id => {
+    endpoint = status(balancer, id)
+    Seen {
+      weight: endpoint.weight,
+      is_active: endpoint.state is :active(_),
+      may_be_failing: failures[id] >= 3,
+    }
+  })
+}
+
+fn healthy_weight(tier: [Seen]) -> Int {
+  tier.sum(seen => if seen.is_active and not seen.may_be_failing { seen.weight } else { 0 })
+}
+
+// The rules have changed since the recording, where every tier is short and one is all failing.
+fn may_have_new_rule(tiers: [List<Seen>]) -> Bool {
+  tiers.all(tier => healthy_weight(tier) * 100 <= tier.sum(seen => seen.weight) * 70)
+    and tiers.any(tier => healthy_weight(tier) == 0 and tier.any(seen => seen.is_active))
+}
+
+// Hashes the choices of 20,000 steps, among endpoints that keep filling up, failing, leaving and
+// warming up.
 fn hash_of_choices(size: Int, heaviest: Int) -> u64 {
   var balancer = Balancer<Int>.new(Settings { failures_to_eject: 3 }), rng = random.new(1)
-  var running = List<Job<Int>>(), hash: u64 = 0
+  var running = List<Job<Int>>(), failures = Map<Int, Int>(), hash: u64 = 0
   for n in 0..20_000 {
     now = start + n * 1s
     id = rng.below(size)
     if balancer.status(id) is none {
       balancer.add(id, now, id % 2, rng.between(1, heaviest), Positive.of(rng.below(4)))
+      failures[id] = 0
     } else if rng.below(20) == 0 {
       balancer.remove(id, now)
     }
 
-    picked = balancer.pick(now, rng.next())
-    hash = hash *% 1_000_003 +% u64(picked?.endpoint else size)
-    if picked is some(job) { running.push(job) }
+    var ready = copy balancer
+    ready.readmit_due(now)
+    if not may_have_new_rule([0, 1].map(priority => seen_in(ready, failures, priority))) {
+      picked = balancer.pick(now, rng.next())
+      hash = hash *% 1_000_003 +% u64(picked?.endpoint else size)
+      if picked is some(job) { running.push(job) }
+    }
+
     if running.size > rng.below(size * 3) {
-      balancer.finish(running.swap_remove(rng.below(running.size)), Outcome.all[rng.below(3)], now)
+      job = running.swap_remove(rng.below(running.size))
+      outcome = Outcome.all[rng.below(3)]
+      if balancer.finish(job, outcome, now) is :ignored { continue }
+      if outcome is :succeeded { failures[job.endpoint] = 0 }
+      if outcome is :failed { failures.increment(job.endpoint) }
     }
   }
 
@@ -39,8 +74,8 @@ fn hash_of_choices(size: Int, heaviest: Int) -> u64 {
 }
 
 test "picks make the choices that were recorded before an endpoint could be avoided" {
-  expect hash_of_choices(4, heaviest: 1) == 15586461415962881699
-  expect hash_of_choices(4, heaviest: 1000) == 14124768975713026538
+  expect hash_of_choices(4, heaviest: 1) == 13149735643152420415
+  expect hash_of_choices(4, heaviest: 1000) == 17745636932737160622
   expect hash_of_choices(50, heaviest: 1) == 10376278409127772805
   expect hash_of_choices(50, heaviest: 1000) == 8372193534225163615
 }

@@ -1,0 +1,106 @@
+// Standbys that are only sent overflow, and have failed.
+
+import random
+import twochoice { Balancer, Job, Outcome, Settings }
+import ./helpers { is_near, job_for, pool, run_on, shares, shares_of_picks, start }
+
+const local = 0
+const cloud = 1
+const spare = 2
+
+fn fail_five_jobs(edit balancer: Balancer<Int>, id: Int) {
+  for _ in 0..5 { _ = run_on(edit balancer, id, :failed) }
+}
+
+// Whether the endpoints get about this many of 10,000 picks each, and the rest are busy.
+fn is_split(balancer: Balancer<Int>, expected: [Int], now: MonotonicTime = start) -> Bool {
+  shares_of_picks(balancer, now).all((id, count) => is_near(count, expected[id]))
+}
+
+test "a standby that comes back failing gets 1% of the overflow, and all of it after a success" {
+  var balancer = pool(0)
+  balancer.add(local, start - 1h, limit: 1)
+  balancer.add(cloud, start - 1h, priority: 1, limit: 100)
+  job = job_for(edit balancer, local)
+  fail_five_jobs(edit balancer, cloud)
+  for n in 0..1000 { expect balancer.assign(start + 10s, u64(n)) is :busy }
+
+  now = start + 30s
+  expect is_split(balancer, [0, 100], now)
+  for n in 0..1000 {
+    var trial = copy balancer
+    expect trial.assign(now, u64(n)) is not :nothing_eligible
+  }
+
+  balancer.finish(job, :succeeded, now)
+  expect shares(balancer, now)[local] == 10_000
+  _ = job_for(edit balancer, local, now)
+  _ = run_on(edit balancer, cloud, :succeeded, now)
+  expect shares(balancer, now)[cloud] == 10_000
+}
+
+test "each failing standby with room takes 1% of the overflow, even if it's avoided" {
+  var balancer = pool(0, Settings { max_ejected_percent: 0 })
+  balancer.add(local, start - 1h, limit: 1)
+  balancer.add(cloud, start - 1h, priority: 1, limit: 1)
+  balancer.add(spare, start - 1h, priority: 2)
+  _ = job_for(edit balancer, local)
+  fail_five_jobs(edit balancer, cloud)
+  expect is_split(balancer, [0, 100, 9900])
+  expect shares(balancer, avoid: cloud) == shares(balancer)
+
+  job = job_for(edit balancer, cloud)
+  expect shares(balancer)[spare] == 10_000
+  balancer.finish(job, :canceled, start)
+  fail_five_jobs(edit balancer, spare)
+  expect is_split(balancer, [0, 100, 100])
+}
+
+test "a failing tier that can be drawn gets no overflow" {
+  var balancer = pool(1, Settings { max_ejected_percent: 0 })
+  fail_five_jobs(edit balancer, local)
+  balancer.add(cloud, start - 1h, priority: 1, limit: 1)
+  _ = job_for(edit balancer, cloud)
+  expect is_split(balancer, [100, 0])
+}
+
+type Request { job: Job<Int>, outcome: Outcome, done_at: MonotonicTime }
+
+fn exponential(edit rng: random.Rng, mean: Duration) -> Duration {
+  micros = -F64(mean.micros()) * (1.0 - rng.float()).ln()
+  (micros.round().to_int() else panic("it's finite")) * 1us
+}
+
+test "a proxy's standbys take its overflow again after they've failed for two seconds" {
+  var balancer = pool(0), rng = random.new(each(0..20)), running = List<Request>()
+  for id in 0..4 { balancer.add(id, start - 1h, priority: id / 2, limit: 10) }
+
+  var now = start, measured = 0, refused = 0
+  while now < start + 240s {
+    while running.find_min_by(request => request.done_at) is some(at)
+        and running[at].done_at <= now {
+      request = running.swap_remove(at)
+      balancer.finish(request.job, request.outcome, request.done_at)
+    }
+
+    picked = balancer.pick(now, rng.next())
+    if picked is some(job) {
+      running.push(
+        if job.endpoint >= 2 and start + 10s <= now < start + 12s {
+          Request { job, outcome: :failed, done_at: now + 2ms }
+        } else {
+          Request { job, outcome: :succeeded, done_at: now + exponential(edit rng, 100ms) }
+        }
+      )
+    }
+
+    if now >= start + 120s {
+      measured += 1
+      refused += Int(picked is none)
+    }
+
+    now += exponential(edit rng, 4ms)
+  }
+
+  expect refused * 100 < measured
+}

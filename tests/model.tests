@@ -105,16 +105,34 @@ fn Model.is_candidate(self, id: Int) -> Bool {
   @endpoints[id].state is :active(_) and not is_full
 }
 
-// The tier that gets the job when this one is drawn, or none if the pick is refused.
-fn Model.destination(self, drawn: Int) -> Int? {
-  candidates = @endpoints.filter((id, _) => @is_candidate(id)).values()
-  if candidates.any(endpoint => endpoint.priority == drawn) { return drawn }
-  candidates.filter(endpoint => @is_healthy(endpoint)).map(endpoint => endpoint.priority).min()
+fn Model.candidates_in(self, priority: Int) -> List<Endpoint> {
+  @endpoints.filter((id, endpoint) => endpoint.priority == priority and @is_candidate(id)).values()
+}
+
+// The percent of the jobs that each tier gets when this one is drawn. The rest are refused.
+fn Model.destinations(self, drawn: Int) -> List<Int> {
+  var percents = List.filled(tier_count, 0)
+  if not @candidates_in(drawn).is_empty() {
+    percents[drawn] = 100
+    return percents
+  }
+
+  for priority in 0..tier_count {
+    candidates = @candidates_in(priority)
+    left = 100 - percents.sum()
+    if candidates.any(endpoint => @is_healthy(endpoint)) {
+      percents[priority] = left
+    } else if not candidates.is_empty() and not @may_draw(priority) {
+      percents[priority] = min(1, left)
+    }
+  }
+
+  percents
 }
 
 fn Model.may_choose(self, id: Int) -> Bool {
   @is_candidate(id) and any drawn in 0..tier_count {
-    @may_draw(drawn) and @destination(drawn) == @endpoints[id].priority
+    @may_draw(drawn) and @destinations(drawn)[@endpoints[id].priority] > 0
   }
 }
 
@@ -126,16 +144,10 @@ fn Model.has_stand_in(self, id: Int) -> Bool {
 }
 
 fn Model.may_be_busy(self) -> Bool {
-  any drawn in 0..tier_count { @may_draw(drawn) and @destination(drawn) is none }
+  any drawn in 0..tier_count { @may_draw(drawn) and @destinations(drawn).sum() < 100 }
 }
 
-fn Model.may_draw(self, drawn: Int) -> Bool {
-  @tier(drawn).any(endpoint => endpoint.state is :active(_)) and every priority in 0..drawn {
-    tier = @tier(priority)
-    healthy = weight_of(tier.filter(endpoint => @is_healthy(endpoint)))
-    healthy == 0 or healthy * 100 < weight_of(tier) * @settings.failover_percent
-  }
-}
+fn Model.may_draw(self, drawn: Int) -> Bool { @chances() is some(chances) and chances[drawn] > 0.0 }
 
 // The part of the work that a tier can carry, from 0 to 1.
 fn Model.capacity(self, priority: Int) -> F64 {
@@ -176,10 +188,10 @@ fn Model.tier_shares(self) -> List<Int>? {
   parts = try @chances()
   var received = [0.0; tier_count]
   for drawn, part in parts {
-    if @destination(drawn) is some(priority) { received[priority] += part }
+    for priority, percent in @destinations(drawn) { received[priority] += part * F64(percent) }
   }
 
-  received.map(part => (part * 10_000.0).round().to_int() else panic("it's finite"))
+  received.map(part => (part * 100.0).round().to_int() else panic("it's finite"))
 }
 
 fn Model.finish(edit self, at: Int, outcome: Outcome) -> Report {
@@ -451,6 +463,14 @@ test "while any endpoint is healthy, a tier with no healthy member gets at most 
   for priority, count in tier_counts(balancer, model) {
     expect model.has_healthy(priority) or count <= 100 or is_near(count, 100, deviations: 4)
   }
+}
+
+// With fewer refusals than this, a hundredth of them could be missed by chance.
+test "while a tenth of the picks are refused, every tier that has room gets some" {
+  (balancer, model) = troubled_pool(each(0..200))
+  counts = tier_counts(balancer, model)
+  if counts.sum() > 9000 { return }
+  for priority, count in counts { expect count > 0 or model.candidates_in(priority).is_empty() }
 }
 
 test "the same inputs give the same choices" (seed: u64, has_sizes: Bool) {

@@ -1,11 +1,9 @@
 # Notes
 
 ## Open questions about the spec
-- What should happen when the endpoint to avoid is the only one in the job's tier that could take
-  it? The ticket doesn't say. Today it gets the job, even if a standby is idle, since going to
-  another tier would break rules 6 and 18, and a refusal would break rule 2 or 17. So with one
-  primary and a standby, retries go back to the primary until it has earned an ejection. Is that
-  what you want, or should those rules make an exception for a retry?
+- Does a failing tier get 1% of the overflow if it's below one that has a healthy endpoint with room?
+  I read "offered in order of priority" as no: the healthy tier takes the rest, and leaves none. So
+  the failing one stays failing until that tier is full too, and then it gets its 1%.
 
 ## Rules that must always hold
 1. Work never goes to an endpoint that's draining, ejected or removed.
@@ -34,15 +32,18 @@
 16. A job never goes to an endpoint that's full.
 17. I'm told busy only if some eligible endpoint is full and no healthy one has room, and then no
     work is assigned.
-18. A job overflows only if every eligible member of the tier that was drawn is full, and only to the
-    most preferred tier that has a healthy endpoint with room.
+18. A job overflows only if every eligible member of the tier that was drawn is full. It's offered
+    to the tiers in order. Each that can't be drawn, and only has room on failing members, takes 1%
+    until none is left. The first that has a healthy endpoint with room takes the rest.
 19. Changing a weight or a limit keeps the endpoint's jobs, counts, state, warm-up and record.
 20. A job never goes to the endpoint that I asked to avoid while another in its tier could take it.
 21. Avoiding an endpoint never changes its state, its warm-up or its record of failures and
     ejections.
 22. A pick that names none to avoid makes the same choice as it did before one could be named, except
-    where the rule on a failing tier's share has changed since.
+    where the rules on a failing tier's share and its overflow have changed since.
 23. A program that adds the package as README.md says can be released, whatever its type of id.
+24. Whenever a pick could be refused as busy, every tier that has an eligible endpoint with room has
+    some chance of the job.
 
 ## Other rules
 - A copy of a balancer takes reports of the jobs that were outstanding when it was made.
@@ -61,6 +62,7 @@
   Its record of ejections is kept, and only removal wipes that.
 - Warmth doesn't affect who is drawn, only who wins.
 - Each tier that has only failing members in service can carry its own 1%.
+- A failing tier that has any chance of being drawn, even one below 1%, gets no overflow.
 - A balancer has no name, so two mustn't be given both the same time and the same random number.
 - An ejection that has run out ends at the next `pick` or `readmit_due`, or when another endpoint
   earns one. Warm-up starts then, and until then `status` still says that it's ejected.

@@ -179,8 +179,12 @@ an endpoint takes logarithmic time too, however heavy it is, and adds about 250 
 - **Job limits.** An endpoint is *full* when it has as many outstanding jobs as its limit, or more,
   counting any from before an ejection or a drain. It isn't drawn then, but its health, warm-up and
   forgiveness go on as usual. If all of the drawn tier's eligible members are full, the job
-  *overflows* to the most preferred tier, above or below, that has a healthy endpoint with room. If
-  there's none, the pool is *busy*.
+  *overflows*.
+- **Overflow.** The job is offered to the tiers in order of priority, whether they're above or below
+  the one that was drawn. One that has no chance of being drawn, and has a failing member with room
+  but no healthy one with room, takes 1% of all overflow, so that a recovery gets noticed. Each such
+  tier does, until none is left. The first that has a healthy endpoint with room takes the rest. If
+  there's none, the rest is refused as *busy*.
 - **Runs of failures.** Any success ends its endpoint's run, even if the endpoint is draining or
   ejected, or the job is from before its latest ejection. A failure adds nothing in those cases. A
   canceled job doesn't affect the run, and nor does an ejection.
@@ -199,8 +203,8 @@ an endpoint takes logarithmic time too, however heavy it is, and adds about 250 
   a success, and their tier starts from 1% of the work if none is healthy. At one request a second,
   20 of them typically have it all back in two or three minutes, and now and then it takes ten.
   Fewer requests or a larger tier make that longer: 1,000 primaries need about 45 minutes. A
-  standby that comes back failing stays so for as long as it gets no work, and then wins its share
-  back in the same way.
+  standby that comes back failing stays so for as long as it gets no work. When there's failover or
+  overflow for it, it starts from 1% too.
 
 ## Limits
 - **Draining and resuming an ejected endpoint ends its ejection.** So a deploy can put a dead one

@@ -33,11 +33,11 @@ pub type Tier<Id: Key + Copy + Owned> {
 
 pub type Tiers<Id: Key + Copy + Owned> {
   by_priority: SortedMap<Int, Tier<Id>>,
-  // The priorities of the tiers that can take overflow, so that full ones needn't be searched.
-  open: SortedMap<Int, ()>,
+  // The best standing of each tier's candidates, so that overflow needn't search the full tiers.
+  open: SortedMap<Int, Standing>,
 }
   claim @by_priority.is_valid() and @open.is_valid()
-  claim every priority: Int { @open.has(priority) == (@healthy_with_room(priority) > 0) }
+  claim every priority: Int { @open.get(priority) == @best_candidate(priority) }
 
 pub fn Tiers.new() -> Tiers<Id> {
   claim every priority: Int { result.tier(priority) is none }
@@ -51,11 +51,15 @@ internal fn Tiers.reseat(edit self, priority: Int, id: Id, from: Seat?, to: Seat
     weight_as(from, standing) <= @weight(priority, standing) <= 1 << 55
   }
 
-  proved require Int(takes_overflow(from)) <= @healthy_with_room(priority) <= 1 << 55
+  proved require Int(is_healthy_with_room(from)) <= @healthy_with_room(priority) <= 1 << 55
 
   claim every at: Int {
     @healthy_with_room(at) - (old self).healthy_with_room(at)
-      == if at == priority { Int(takes_overflow(to)) - Int(takes_overflow(from)) } else { 0 }
+      == if at == priority {
+        Int(is_healthy_with_room(to)) - Int(is_healthy_with_room(from))
+      } else {
+        0
+      }
   }
 
   claim every at: Int {
@@ -77,9 +81,9 @@ internal fn Tiers.reseat(edit self, priority: Int, id: Id, from: Seat?, to: Seat
   }
 
   edit tier = @by_priority.get_or_insert(priority, Tier {})
-  was_open = tier.healthy_with_room > 0
+  was_best = tier.best_candidate()
   tier.reseat(id, from, to)
-  is_open = tier.healthy_with_room > 0
+  best = tier.best_candidate()
   is_empty = tier.is_empty()
   spec reseated = tier
 
@@ -99,31 +103,36 @@ internal fn Tiers.reseat(edit self, priority: Int, id: Id, from: Seat?, to: Seat
     at == priority or identical(@by_priority.get(at), (old @by_priority).get(at))
   }
 
-  if is_open != was_open { set_open(edit @open, priority, is_open) }
+  if best != was_best { set_open(edit @open, priority, best) }
 }
 
-fn set_open(edit open: SortedMap<Int, ()>, priority: Int, is_open: Bool) {
+fn set_open(edit open: SortedMap<Int, Standing>, priority: Int, best: Standing?) {
   proved require open.is_valid()
 
   claim open.is_valid()
   claim every at: Int {
-    open.has(at) == if at == priority { is_open } else { (old open).has(at) }
+    open.get(at) == if at == priority { best } else { (old open).get(at) }
   }
 
-  _ = if is_open { open.put(priority, ()) } else { open.remove(priority) }
+  _ = if best is some(standing) { open.put(priority, standing) } else { open.remove(priority) }
+}
+
+fn Tier.best_candidate(self) -> Standing? {
+  if @healthy_with_room > 0 { return :healthy }
+  if @candidates.weights.is_empty() { none } else { :failing }
 }
 
 fn Tier.reseat(edit self, id: Id, from: Seat?, to: Seat?) {
   proved require weight_as(from, :healthy) <= @healthy <= 1 << 55
   proved require weight_as(from, :failing) <= @failing <= 1 << 55
   proved require weight_as(from, :sidelined) <= @sidelined <= 1 << 55
-  proved require Int(takes_overflow(from)) <= @healthy_with_room <= 1 << 55
+  proved require Int(is_healthy_with_room(from)) <= @healthy_with_room <= 1 << 55
 
   claim @healthy == old @healthy + weight_as(to, :healthy) - weight_as(from, :healthy)
   claim @failing == old @failing + weight_as(to, :failing) - weight_as(from, :failing)
   claim @sidelined == old @sidelined + weight_as(to, :sidelined) - weight_as(from, :sidelined)
   claim @healthy_with_room
-    == old @healthy_with_room + Int(takes_overflow(to)) - Int(takes_overflow(from))
+    == old @healthy_with_room + Int(is_healthy_with_room(to)) - Int(is_healthy_with_room(from))
   claim @candidates.weights.get(id) == drawing_weight_of(to)
   claim every other: Id {
     other == id or @candidates.weights.get(other) == (old @candidates).weights.get(other)
@@ -132,7 +141,7 @@ fn Tier.reseat(edit self, id: Id, from: Seat?, to: Seat?) {
   @healthy += weight_as(to, :healthy) - weight_as(from, :healthy)
   @failing += weight_as(to, :failing) - weight_as(from, :failing)
   @sidelined += weight_as(to, :sidelined) - weight_as(from, :sidelined)
-  @healthy_with_room += Int(takes_overflow(to)) - Int(takes_overflow(from))
+  @healthy_with_room += Int(is_healthy_with_room(to)) - Int(is_healthy_with_room(from))
   if drawing_weight_of(to) is some(weight) {
     @candidates.put(id, weight)
   } else {
@@ -150,7 +159,7 @@ fn drawing_weight_of(seat: Seat?) -> Weight? {
   if taken.standing is not :sidelined and taken.has_room { taken.weight } else { none }
 }
 
-fn takes_overflow(seat: Seat?) -> Bool {
+fn is_healthy_with_room(seat: Seat?) -> Bool {
   seat is some(taken) and taken.standing is :healthy and taken.has_room
 }
 
@@ -225,18 +234,65 @@ pub fn Tiers.draw(self, threshold: Percent, edit rng: random.Rng) -> read Entry<
   never
 }
 
-// The most preferred tier that has a healthy member with room.
-pub fn Tiers.first_open(self) -> (Int, read Tier<Id>)? {
+// Offers a job to the tiers in order. Each that can't be drawn, and only has room on failing
+// members, takes 1% as a probe, since it has no other way to recover. The first that has a healthy
+// member with room takes the rest.
+pub fn Tiers.overflow(self, threshold: Percent, random_number: u64) -> (Int, read Tier<Id>)? {
   claim if result is some((priority, tier)) {
-    identical(@tier(priority), some(tier)) and @healthy_with_room(priority) > 0
+    identical(@tier(priority), some(tier))
+      and @takes_overflow(priority, threshold, overflow_roll(random_number))
   }
 
-  claim every other: Int {
-    if @healthy_with_room(other) > 0 { result is some((priority, _)) and priority <= other }
+  claim if result is none {
+    every priority: Int {
+      @healthy_with_room(priority) == 0
+        and if @is_probed(priority, threshold) {
+          @probes_above(priority, threshold) < overflow_roll(random_number)
+        }
+    }
   }
 
-  priority = (try @open.first()).key
+  first = try @open.first()
+  priority = if first.value is :healthy {
+    first.key
+  } else {
+    try @probe(threshold, overflow_roll(random_number))
+  }
+
   (priority, @by_priority.get(priority) else never)
+}
+
+fn Tiers.probe(self, threshold: Percent, roll: Percent) -> Int? {
+  last_drawn = @last_drawn(threshold)
+  var probes = 0
+  for entry in @open.iter() {
+    if entry.value is :healthy { return entry.key }
+    if entry.key > last_drawn {
+      if probes == roll { return entry.key }
+      probes += 1
+    }
+  }
+
+  none
+}
+
+// This has a generator of its own, so that it doesn't change which candidates are drawn.
+pub fn overflow_roll(random_number: u64) -> Percent {
+  claim result < 100
+
+  var rng = random.stream(random_number, 1)
+  rng.below(100)
+}
+
+// The tiers down to this priority carry all of the work, so none below it has a chance.
+fn Tiers.last_drawn(self, threshold: Percent) -> Int {
+  var total = 0
+  for entry in @by_priority.iter() {
+    total += entry.value.capacity(threshold)
+    if total >= all_work { return entry.key }
+  }
+
+  Int.max_value()
 }
 
 // How many rolls a tier is drawn from, and how many of them each tier takes.
@@ -421,6 +477,30 @@ pub spec fn Tiers.is_one_in_a_hundred(
   0 <= next_roll(rng, count) - @rolls_above(priority, threshold) < count / 100
 }
 
+// Whether the tiers above this one leave it any rolls.
+pub spec fn Tiers.can_be_drawn(self, priority: Int, threshold: Int) -> Bool {
+  @rolls_above(priority, threshold) < @roll_count(threshold)
+}
+
+// Whether a tier has no chance of being drawn, and a failing member with room but no healthy one.
+pub spec fn Tiers.is_probed(self, priority: Int, threshold: Int) -> Bool {
+  @best_candidate(priority) is some(:failing) and not @can_be_drawn(priority, threshold)
+}
+
+// Each such tier takes one of the hundred rolls for overflow, in order.
+pub spec fn Tiers.probes_above(self, priority: Int, threshold: Int) -> Int {
+  @open.entries().count(entry => entry.key < priority and @is_probed(entry.key, threshold))
+}
+
+pub spec fn Tiers.takes_overflow(self, priority: Int, threshold: Int, roll: Int) -> Bool {
+  (every above: Int { above >= priority or @healthy_with_room(above) == 0 })
+    and if @healthy_with_room(priority) > 0 {
+      roll >= @probes_above(priority, threshold)
+    } else {
+      @is_probed(priority, threshold) and roll == @probes_above(priority, threshold)
+    }
+}
+
 // The generator's next number below `count`, each of which is equally likely.
 pub spec fn next_roll(rng: random.Rng, count: Int) -> Int {
   var next = rng
@@ -459,6 +539,10 @@ pub spec fn Tiers.eligible_weight(self, priority: Int) -> Int {
 
 pub spec fn Tiers.healthy_with_room(self, priority: Int) -> Int {
   if @by_priority.get(priority) is some(tier) { tier.healthy_with_room } else { 0 }
+}
+
+spec fn Tiers.best_candidate(self, priority: Int) -> Standing? {
+  (try @by_priority.get(priority)).best_candidate()
 }
 
 // This is none unless the endpoint is among that tier's candidates.

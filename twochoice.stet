@@ -409,7 +409,7 @@ fn Balancer.choose(self, avoid: Id?, now: MonotonicTime, random_number: u64) -> 
   }
 
   proof tier_with_no_candidate_is_full(self, drawn.key, random_number)
-  (priority, overflow) = @roster.tiers.first_open() else {
+  (priority, overflow) = @roster.tiers.overflow(@settings.failover_percent, random_number) else {
     prove every id: Id { not @is_healthy_with_room(id) } by { healthy_member_opens_tier(self, id) }
     return none
   }

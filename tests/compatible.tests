@@ -15,7 +15,7 @@ test "a port that's made from a balancer picks with just a time and a random num
 }
 
 // What a caller can tell of an endpoint. It may be failing once three of its jobs have failed.
-data Seen { weight: Int, is_active: Bool, may_be_failing: Bool }
+data Seen { weight: Int, is_active: Bool, is_full: Bool, may_be_failing: Bool }
 
 fn seen_in(balancer: Balancer<Int>, failures: Map<Int, Int>, priority: Int) -> List<Seen> {
   balancer.endpoints().filter(id => status(balancer, id).priority == priority).map(id => {
@@ -23,6 +23,7 @@ fn seen_in(balancer: Balancer<Int>, failures: Map<Int, Int>, priority: Int) -> L
     Seen {
       weight: endpoint.weight,
       is_active: endpoint.state is :active(_),
+      is_full: endpoint.limit is some(limit) and endpoint.outstanding >= limit,
       may_be_failing: failures[id] >= 3,
     }
   })
@@ -32,10 +33,14 @@ fn healthy_weight(tier: [Seen]) -> Int {
   tier.sum(seen => if seen.is_active and not seen.may_be_failing { seen.weight } else { 0 })
 }
 
-// The rules have changed since the recording, where every tier is short and one is all failing.
+// The rules have changed since the recording, where every tier is short and one is all failing, and
+// where the primaries are full and only failing standbys have room.
 fn may_have_new_rule(tiers: [List<Seen>]) -> Bool {
-  tiers.all(tier => healthy_weight(tier) * 100 <= tier.sum(seen => seen.weight) * 70)
-    and tiers.any(tier => healthy_weight(tier) == 0 and tier.any(seen => seen.is_active))
+  are_short = tiers.all(tier => healthy_weight(tier) * 100 <= tier.sum(seen => seen.weight) * 70)
+  has_failing = tiers.any(tier => healthy_weight(tier) == 0 and tier.any(seen => seen.is_active))
+  open = tiers.map(tier => tier.filter(seen => seen.is_active and not seen.is_full))
+  (are_short and has_failing)
+    or (open[0].is_empty() and not open[1].is_empty() and healthy_weight(open[1]) == 0)
 }
 
 // Hashes the choices of 20,000 steps, among endpoints that keep filling up, failing, leaving and
@@ -74,8 +79,8 @@ fn hash_of_choices(size: Int, heaviest: Int) -> u64 {
 }
 
 test "picks make the choices that were recorded before an endpoint could be avoided" {
-  expect hash_of_choices(4, heaviest: 1) == 13149735643152420415
-  expect hash_of_choices(4, heaviest: 1000) == 17745636932737160622
+  expect hash_of_choices(4, heaviest: 1) == 14662655389898792875
+  expect hash_of_choices(4, heaviest: 1000) == 1201588832199956701
   expect hash_of_choices(50, heaviest: 1) == 10376278409127772805
   expect hash_of_choices(50, heaviest: 1000) == 8372193534225163615
 }

@@ -79,7 +79,7 @@ test "a full standby's share overflows back to the primaries" {
   expect is_near(shares(balancer)[0], 10_000 * 5 / 7)
 }
 
-test "failing endpoints get overflow only beside a healthy one that has room" {
+test "failing endpoints get more than 1% of the overflow only beside a healthy one that has room" {
   settings = Settings { failures_to_eject: 1, max_ejected_percent: 0 }
   var balancer = limited([(0, 1), (1, none), (1, 1), (2, none), (3, none)], settings)
   _ = job_for(edit balancer, 0)
@@ -88,7 +88,8 @@ test "failing endpoints get overflow only beside a healthy one that has room" {
   expect is_near(counts[1], 5000) and counts[1] + counts[2] == 10_000
 
   _ = job_for(edit balancer, 2)
-  expect shares(balancer)[3] == 10_000
+  probed = shares(balancer)
+  expect is_near(probed[1], 100) and probed[1] + probed[3] == 10_000
 }
 
 test "a tier doesn't overflow while a failing member has room" {

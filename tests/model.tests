@@ -147,7 +147,11 @@ fn Model.may_be_busy(self) -> Bool {
   any drawn in 0..tier_count { @may_draw(drawn) and @destinations(drawn).sum() < 100 }
 }
 
-fn Model.may_draw(self, drawn: Int) -> Bool { @chances() is some(chances) and chances[drawn] > 0.0 }
+fn Model.may_draw(self, drawn: Int) -> Bool {
+  var carried_above = 0.0
+  for priority in 0..drawn { carried_above += @capacity(priority) }
+  @capacity(drawn) > 0.0 and carried_above < 1.0
+}
 
 // The part of the work that a tier can carry, from 0 to 1.
 fn Model.capacity(self, priority: Int) -> F64 {

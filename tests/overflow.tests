@@ -64,6 +64,38 @@ test "a failing tier that can be drawn gets no overflow" {
   expect is_split(balancer, [100, 0])
 }
 
+test "a failing standby below one that's healthy and has room gets no overflow" {
+  var balancer = pool(0, Settings { max_ejected_percent: 0 })
+  balancer.add(spare, start - 1h, priority: 2)
+  fail_five_jobs(edit balancer, spare)
+  balancer.add(local, start - 1h, limit: 1)
+  balancer.add(cloud, start - 1h, priority: 1)
+  _ = job_for(edit balancer, local)
+  expect shares(balancer)[cloud] == 10_000
+}
+
+test "the first hundred failing standbys take all of the overflow" {
+  failing = each(99, 100, 150)
+  var balancer = pool(0, Settings { failures_to_eject: 1, max_ejected_percent: 0 })
+  for id in reverse 1..=failing {
+    balancer.add(id, start - 1h, priority: id)
+    _ = run_on(edit balancer, id, :failed)
+  }
+
+  balancer.add(local, start - 1h, limit: 1)
+  _ = job_for(edit balancer, local)
+  last = failing + 1
+  has_last = each(false, true)
+  if has_last { balancer.add(last, start - 1h, priority: last) }
+
+  counts = shares_of_picks(balancer)
+  for id in 1..counts.size {
+    expect is_near(counts[id], if id <= 100 { 100 } else { 0 }, deviations: 4)
+  }
+
+  expect (counts.values().sum() == 10_000) == (has_last or failing >= 100)
+}
+
 type Request { job: Job<Int>, outcome: Outcome, done_at: MonotonicTime }
 
 fn exponential(edit rng: random.Rng, mean: Duration) -> Duration {

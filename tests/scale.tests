@@ -47,3 +47,21 @@ test "each endpoint of a large pool of mixed weights is avoided in turn" {
     expect balancer.pick_avoiding(id, start, rng.next()) is some(job) and job.endpoint != id
   }
 }
+
+// Nor may overflow search the full tiers for a failing one, or walk all of the failing ones.
+test "overflow finds the first of many failing tiers, below many full ones" {
+  var balancer = pool(0, Settings { failures_to_eject: 1, max_ejected_percent: 0 })
+  var rng = random.new(1)
+  for id in reverse 0..size {
+    // It's the most preferred so far, so it gets the next job.
+    balancer.add(id, start, priority: id, limit: 1)
+    job = balancer.pick(start, rng.next()) else panic("it has room")
+    if id >= size / 2 { balancer.finish(job, :failed, start) }
+  }
+
+  for _ in 0..size / 10 {
+    job = balancer.pick(start, rng.next()) else panic("the failing tiers take all overflow")
+    expect size / 2 <= job.endpoint < size / 2 + 100
+    balancer.finish(job, :canceled, start)
+  }
+}

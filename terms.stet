@@ -294,17 +294,35 @@ pub spec fn Balancer.is_healthy_with_room(self, id: Id) -> Bool {
   @counts_as_healthy(id) and not @is_full(id)
 }
 
-// Whether a full tier is drawn, and this endpoint's is the most preferred that has a healthy member
-// with room.
+// Whether the tiers above this one leave it a chance of being drawn.
+pub spec fn Balancer.can_draw(self, priority: Int) -> Bool {
+  @roster.tiers.can_be_drawn(priority, @settings.failover_percent)
+}
+
+// How many of the tiers above this one take 1% of the overflow.
+pub spec fn Balancer.probes_above(self, priority: Int) -> Int {
+  @roster.tiers.probes_above(priority, @settings.failover_percent)
+}
+
+// Whether a full tier is drawn, and the job is offered to this endpoint's. No tier above has a
+// healthy member with room. If this one has, it takes all the rolls that they leave. Otherwise it
+// has no chance of being drawn, and takes the next one of the hundred.
 pub spec fn Balancer.overflows_to(self, id: Id, random_number: u64) -> Bool {
   opaque
   member = @roster.members.get(id) else return false
+  roll = tiers.overflow_roll(random_number)
+  is_open = any other: Id {
+    @roster.is_in_tier(other, member.priority) and @is_healthy_with_room(other)
+  }
+
   @draws_full_tier(random_number)
-    and (any other: Id {
-      @roster.is_in_tier(other, member.priority) and @is_healthy_with_room(other)
-    })
-    and every other: Id {
+    and (every other: Id {
       if @is_healthy_with_room(other) { @roster.members[other].priority >= member.priority }
+    })
+    and if is_open {
+      roll >= @probes_above(member.priority)
+    } else {
+      not @can_draw(member.priority) and roll == @probes_above(member.priority)
     }
 }
 
@@ -313,6 +331,29 @@ pub spec fn Balancer.is_busy(self, random_number: u64) -> Bool {
   @draws_full_tier(random_number)
     and (any id: Id { @roster.is_active(id) and @is_full(id) })
     and every id: Id { not @is_healthy_with_room(id) }
+}
+
+// Whether each tier that has an eligible member with room can be drawn, or else takes one of the
+// hundred rolls for overflow, which comes before this random number's.
+pub spec fn Balancer.shuts_out_no_tier(self, random_number: u64) -> Bool {
+  opaque
+  every id: Id {
+    if @roster.is_active(id) and not @is_full(id) {
+      priority = @roster.members[id].priority
+      @can_draw(priority) or @probes_above(priority) < tiers.overflow_roll(random_number)
+    }
+  }
+}
+
+// Whether an endpoint's tier has a healthy member, or no tier has, or else the random number gave
+// one of the 1% of rolls that are set aside for that tier. Those are in the draw if it has a chance
+// there, and otherwise in overflow.
+pub spec fn Balancer.limits_failing_tier_of(self, id: Id, random_number: u64) -> Bool {
+  opaque
+  member = @roster.members.get(id) else return false
+  if @can_draw(member.priority) { return @may_draw_tier_of(id, random_number) }
+  @healthy_in_tier(member.priority) > 0
+    or tiers.overflow_roll(random_number) == @probes_above(member.priority)
 }
 
 // Whether a pick that names none finds no endpoint.

@@ -192,6 +192,7 @@ pub fn Tiers.draw(self, threshold: Percent, edit rng: random.Rng) -> read Entry<
       < @rolls_of(tier.value, threshold)
   }
 
+  claim if result is some(tier) { @can_be_drawn(tier.key, threshold) }
   claim if result is not none { identical(rng, after_roll(old rng, @roll_count(threshold))) }
 
   // While any tier has a healthy member, one with none gets at most 1% of the rolls.
@@ -209,6 +210,7 @@ pub fn Tiers.draw(self, threshold: Percent, edit rng: random.Rng) -> read Entry<
   for entry in @by_priority.iter() {
     invariant roll
       == first_roll - @rolls_of_first(@by_priority.entries().size - _rest.entries().size, threshold)
+    invariant 0 <= roll < odds.roll_count
 
     // A tier that can carry everything takes any roll, so those that were passed are short.
     invariant every passed in @by_priority.entries()[
@@ -218,19 +220,21 @@ pub fn Tiers.draw(self, threshold: Percent, edit rng: random.Rng) -> read Entry<
     }
 
     rolls = entry.value.rolls(threshold, odds)
+    spec at = @by_priority.entries().size - _rest.entries().size - 1
+    prove identical(entry, @by_priority.entries()[at])
+    prove rolls == @rolls_of(entry.value, threshold) and rolls >= 0
+    proof rolls_are_fair(self, at, threshold)
     if roll < rolls {
-      proof above_means_before(
-        self,
-        @by_priority.entries().size - _rest.entries().size - 1,
-        threshold,
-      )
+      proof above_means_before(self, at, threshold)
       return entry
     }
 
     roll -= rolls
+    proof one_more_tier(self, at, threshold)
   }
 
-  // The tiers take all of the rolls.
+  proof tiers_take_all_rolls(self, threshold)
+  prove @rolls_of_first(@by_priority.entries().size, threshold) >= odds.roll_count
   never
 }
 
@@ -243,14 +247,7 @@ pub fn Tiers.overflow(self, threshold: Percent, random_number: u64) -> (Int, rea
       and @takes_overflow(priority, threshold, overflow_roll(random_number))
   }
 
-  claim if result is none {
-    every priority: Int {
-      @healthy_with_room(priority) == 0
-        and if @is_probed(priority, threshold) {
-          @probes_above(priority, threshold) < overflow_roll(random_number)
-        }
-    }
-  }
+  claim if result is none { @refuses_overflow(threshold, overflow_roll(random_number)) }
 
   first = try @open.first()
   priority = if first.value is :healthy {
@@ -263,9 +260,20 @@ pub fn Tiers.overflow(self, threshold: Percent, random_number: u64) -> (Int, rea
 }
 
 fn Tiers.probe(self, threshold: Percent, roll: Percent) -> Int? {
+  claim if result is some(priority) { @takes_overflow(priority, threshold, roll) }
+  claim if result is none { @refuses_overflow(threshold, roll) }
+
   last_drawn = @last_drawn(threshold)
   var probes = 0
   for entry in @open.iter() {
+    invariant probes == @probes_among_first(@open.entries().size - _rest.entries().size, threshold)
+    invariant 0 <= probes <= roll
+    invariant @first_pass_on(@open.entries().size - _rest.entries().size, threshold, roll)
+
+    spec at = @open.entries().size - _rest.entries().size - 1
+    prove identical(entry, @open.entries()[at])
+    proof overflow_reaches(self, at, threshold, roll)
+    prove @is_probed(entry.key, threshold) == (entry.value is :failing and entry.key > last_drawn)
     if entry.value is :healthy { return entry.key }
     if entry.key > last_drawn {
       if probes == roll { return entry.key }
@@ -273,6 +281,7 @@ fn Tiers.probe(self, threshold: Percent, roll: Percent) -> Int? {
     }
   }
 
+  proof overflow_passes_all(self, threshold, roll)
   none
 }
 
@@ -286,9 +295,21 @@ pub fn overflow_roll(random_number: u64) -> Percent {
 
 // The tiers down to this priority carry all of the work, so none below it has a chance.
 fn Tiers.last_drawn(self, threshold: Percent) -> Int {
+  claim every priority: Int {
+    (priority <= result) == (@shares_above(priority, threshold) < all_work)
+  }
+
   var total = 0
   for entry in @by_priority.iter() {
+    invariant total == total_share_of(@first_tiers(_rest.entries().size), threshold)
+    invariant 0 <= total < all_work
+
     total += entry.value.capacity(threshold)
+    proof shares_above_split(
+      self,
+      @by_priority.entries().size - _rest.entries().size - 1,
+      threshold,
+    )
     if total >= all_work { return entry.key }
   }
 
@@ -432,6 +453,7 @@ spec fn Tiers.is_stretched(self, threshold: Int) -> Bool {
 // There's a roll for each millionth that the tiers can carry, up to a million. If they're
 // stretched, there are a hundred for each that the healthy ones can.
 pub spec fn Tiers.roll_count(self, threshold: Int) -> Int {
+  opaque
   if @is_stretched(threshold) { return @healthy_share(threshold) * 100 }
   min(@total_share(threshold), 1_000_000)
 }
@@ -449,7 +471,8 @@ spec fn Tier.rolls_at(self, threshold: Int, per_millionth: Int, per_failing_tier
   if @failing > 0 { per_failing_tier } else { 0 }
 }
 
-spec fn Tiers.rolls_of(self, tier: Tier<Id>, threshold: Int) -> Int {
+pub spec fn Tiers.rolls_of(self, tier: Tier<Id>, threshold: Int) -> Int {
+  opaque
   tier.rolls_at(threshold, @per_millionth(threshold), @per_failing_tier(threshold))
 }
 
@@ -482,23 +505,62 @@ pub spec fn Tiers.can_be_drawn(self, priority: Int, threshold: Int) -> Bool {
   @rolls_above(priority, threshold) < @roll_count(threshold)
 }
 
-// Whether a tier has no chance of being drawn, and a failing member with room but no healthy one.
+// Whether a tier has a failing member with room but no healthy one, and those above it can carry
+// everything.
 pub spec fn Tiers.is_probed(self, priority: Int, threshold: Int) -> Bool {
-  @best_candidate(priority) is some(:failing) and not @can_be_drawn(priority, threshold)
+  opaque
+  @best_candidate(priority) is some(:failing) and @shares_above(priority, threshold) >= 1_000_000
 }
 
 // Each such tier takes one of the hundred rolls for overflow, in order.
 pub spec fn Tiers.probes_above(self, priority: Int, threshold: Int) -> Int {
+  opaque
   @open.entries().count(entry => entry.key < priority and @is_probed(entry.key, threshold))
 }
 
+// Whether the tiers above this one leave it the roll, and it takes that.
 pub spec fn Tiers.takes_overflow(self, priority: Int, threshold: Int, roll: Int) -> Bool {
+  opaque
   (every above: Int { above >= priority or @healthy_with_room(above) == 0 })
     and if @healthy_with_room(priority) > 0 {
       roll >= @probes_above(priority, threshold)
     } else {
       @is_probed(priority, threshold) and roll == @probes_above(priority, threshold)
     }
+}
+
+// Whether a tier has no healthy member with room, and any roll that it takes comes before this one.
+spec fn Tiers.passes_on(self, priority: Int, threshold: Int, roll: Int) -> Bool {
+  @healthy_with_room(priority) == 0
+    and if @is_probed(priority, threshold) { @probes_above(priority, threshold) < roll }
+}
+
+pub spec fn Tiers.refuses_overflow(self, threshold: Int, roll: Int) -> Bool {
+  opaque
+  every priority: Int { @passes_on(priority, threshold, roll) }
+}
+
+spec fn Tiers.first_pass_on(self, count: Int, threshold: Int, roll: Int) -> Bool {
+  opaque
+  every entry in @open.entries().first_items(count) { @passes_on(entry.key, threshold, roll) }
+}
+
+spec fn Tiers.probes_among_first(self, count: Int, threshold: Int) -> Int {
+  opaque
+  @open.entries().first_items(count).count(entry => @is_probed(entry.key, threshold))
+}
+
+spec fn Tiers.shares_above(self, priority: Int, threshold: Int) -> Int {
+  opaque
+  @by_priority.entries()
+    .sum(entry => if entry.key < priority { entry.value.share(threshold) } else { 0 })
+}
+
+spec fn total_share_of<Id: Key + Copy + Owned>(
+  entries: [Entry<Int, Tier<Id>>],
+  threshold: Int,
+) -> Int {
+  entries.sum(entry => entry.value.share(threshold))
 }
 
 // The generator's next number below `count`, each of which is equally likely.

@@ -295,6 +295,12 @@ pub fn Balancer.pick_avoiding(
 
   claim if result is none { identical(self, ready) }
 
+  // While picks are refused, every tier that has room has some chance of the job.
+  claim if result is none { ready.shuts_out_no_tier(random_number) }
+
+  // While any endpoint is healthy, a tier with no healthy member gets at most 1% of all picks.
+  claim if result is some(job) { ready.limits_failing_tier_of(job.endpoint, random_number) }
+
   // The ejections that have run out end, and no other endpoint's state changes.
   claim every id: Id { @state_of(id) == (old self).state_at(id, now) }
 
@@ -389,6 +395,8 @@ fn Balancer.choose(self, avoid: Id?, now: MonotonicTime, random_number: u64) -> 
     @draws_tier_of(id, random_number) or @overflows_to(id, random_number)
   }
 
+  claim if result is some(id) { @limits_failing_tier_of(id, random_number) }
+  claim if result is none { @shuts_out_no_tier(random_number) }
   claim if result is some(id) { @won_its_draw_avoiding(avoid, id, now, random_number) }
   claim if result is some(id) and avoid == id { @is_only_candidate(id) }
   claim if result is none {
@@ -410,11 +418,11 @@ fn Balancer.choose(self, avoid: Id?, now: MonotonicTime, random_number: u64) -> 
 
   proof tier_with_no_candidate_is_full(self, drawn.key, random_number)
   (priority, overflow) = @roster.tiers.overflow(@settings.failover_percent, random_number) else {
-    prove every id: Id { not @is_healthy_with_room(id) } by { healthy_member_opens_tier(self, id) }
+    proof refusal_leaves_chances(self, random_number)
     return none
   }
 
-  proof first_open_tier_takes_overflow(self, priority, random_number)
+  proof tier_takes_overflow(self, priority, random_number)
   @choose_from(priority, overflow.candidates, avoid, now, edit rng)
 }
 

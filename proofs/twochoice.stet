@@ -35,7 +35,15 @@ proof fn tier_agrees_with_members<Id: Key + Copy + Owned>(balancer: Balancer<Id>
   claim balancer.healthy_in_tier(priority) == balancer.roster.tiers.weight(priority, :healthy)
   claim balancer.eligible_in_tier(priority) == balancer.roster.tiers.eligible_weight(priority)
   claim if balancer.roster.tiers.tier(priority) is some(tier) {
-    balancer.share_of(priority) == tier.share(threshold)
+    balancer.roster.tiers.rolls_for(
+      balancer.share_of(priority),
+      balancer.healthy_in_tier(priority),
+      threshold,
+    ) == balancer.roster.tiers.rolls_of(tier, threshold)
+  }
+
+  claim every other: Int {
+    balancer.healthy_in_tier(other) == balancer.roster.tiers.weight(other, :healthy)
   }
 
   claim every other: Int {
@@ -90,32 +98,38 @@ proof fn tier_with_no_candidate_is_full<Id: Key + Copy + Owned>(
   }
 }
 
-proof fn first_open_tier_takes_overflow<Id: Key + Copy + Owned>(
+proof fn tier_takes_overflow<Id: Key + Copy + Owned>(
   balancer: Balancer<Id>,
   priority: Int,
   random_number: u64,
 ) {
   require balancer.draws_full_tier(random_number)
-  require balancer.roster.tiers.healthy_with_room(priority) > 0
-  require every other: Int {
-    other >= priority or balancer.roster.tiers.healthy_with_room(other) == 0
-  }
+  require balancer.roster.tiers.takes_overflow(
+    priority,
+    balancer.settings.failover_percent,
+    tiers.overflow_roll(random_number),
+  )
 
   claim balancer.roster.tiers.tier(priority) is some(tier)
     and not tier.candidates.weights.is_empty()
   claim every id: Id {
-    if balancer.roster.is_in_tier(id, priority) { balancer.overflows_to(id, random_number) }
+    if balancer.roster.is_in_tier(id, priority) {
+      balancer.overflows_to(id, random_number)
+        and balancer.limits_failing_tier_of(id, random_number)
+    }
   }
 
+  tiers.chance_ends_with_the_work(
+    balancer.roster.tiers, priority, balancer.settings.failover_percent,
+  )
   roster = balancer.roster
-  prove roster.healthy_with_room(priority) > 0
   found = roster.members.values().find_where(member => {
     member.priority == priority
       and member.stands_as(:healthy, roster.failures_to_eject)
       and member.has_room()
   })
 
-  prove found is not none
+  prove (found is not none) == (roster.healthy_with_room(priority) > 0)
   if found is some(at) {
     healthy = roster.members.key_at(at)
     prove identical(roster.members.get(healthy), some(roster.members.values()[at]))
@@ -124,9 +138,21 @@ proof fn first_open_tier_takes_overflow<Id: Key + Copy + Owned>(
   }
 
   prove every id: Id {
-    if balancer.is_healthy_with_room(id) { balancer.roster.members[id].priority >= priority }
+    if balancer.is_healthy_with_room(id) {
+      balancer.roster.members[id].priority >= priority + Int(found is none)
+    }
   } by {
     healthy_member_opens_tier(balancer, id)
+  }
+
+  prove (found is not none) == any other: Id {
+    roster.is_in_tier(other, priority) and balancer.is_healthy_with_room(other)
+  }
+
+  prove (found is not none) == (roster.tiers.healthy_with_room(priority) > 0)
+  prove found is none or balancer.healthy_in_tier(priority) > 0
+  prove every id: Id {
+    if roster.is_in_tier(id, priority) { balancer.overflows_to(id, random_number) }
   }
 }
 
@@ -145,4 +171,37 @@ proof fn counts_keep_cap<Id: Key + Copy + Owned>(roster: Roster<Id>, pool_size: 
 
   claim roster.members.values().count(member => member.state is :ejected(_)) * 100
     <= roster.members.values().count(member => member.state is not :draining) * percent
+}
+
+proof fn refusal_leaves_chances<Id: Key + Copy + Owned>(
+  balancer: Balancer<Id>,
+  random_number: u64,
+) {
+  require balancer.roster.tiers.refuses_overflow(
+    balancer.settings.failover_percent,
+    tiers.overflow_roll(random_number),
+  )
+
+  claim every id: Id { not balancer.is_healthy_with_room(id) } by {
+    healthy_member_opens_tier(balancer, id)
+  }
+
+  claim balancer.shuts_out_no_tier(random_number)
+
+  prove every id: Id {
+    if balancer.roster.is_active(id) and not balancer.is_full(id) {
+      priority = balancer.roster.members[id].priority
+      balancer.can_draw(priority)
+        or balancer.probes_above(priority) < tiers.overflow_roll(random_number)
+    }
+  } by {
+    if balancer.roster.is_active(id) and not balancer.is_full(id) {
+      priority = balancer.roster.members[id].priority
+      active_member_adds_weight(balancer, id)
+      prove balancer.roster.tiers.drawing_weight(priority, id) is not none
+      tiers.chance_ends_with_the_work(
+        balancer.roster.tiers, priority, balancer.settings.failover_percent,
+      )
+    }
+  }
 }

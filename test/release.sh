@@ -51,3 +51,4 @@ example 'type Farm' | check "README.md's farm" 30 'frame [0-9]+ goes to (big|sma
 one_job Int 1 | check 'A program with whole numbers as ids' 1 'true recorded'
 one_job Address '(Address { host: "web-1", port: 80 })' 'data Address { host: Text, port: u16 }' |
   check 'A program with records as ids' 1 'true recorded'
+example 'shared port' | check "README.md's port" 1 '1 recorded'

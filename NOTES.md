@@ -83,5 +83,5 @@
   passes it over.
 - A failing or cold endpoint with room "could take" a job, so it gets a retry ahead of a healthy, warm
   one that's avoided. That's so in a tier that takes overflow, too.
-- `pick` and `assign` take no further parameter, even one with a default. A port that's made from a
-  balancer's methods doesn't get their defaults, so its callers would stop building.
+- No call takes a further parameter, even one with a default. A port that's made from a balancer's
+  methods doesn't get their defaults, so its callers would stop building.

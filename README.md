@@ -36,8 +36,7 @@ fn main() {
 }
 ```
 
-demo/main.stet is a render farm whose workers break, join and leave. A balancer is a plain value,
-and tests/sharing.tests shows how tasks share one.
+demo/main.stet is a render farm whose workers break, join and leave.
 
 ## Machines of different sizes
 Give each a `weight` from 1 to 1,000, and if you like a `limit` of 1 or more on its outstanding jobs.
@@ -114,6 +113,27 @@ fn serve(edit servers: Balancer<Text>, edit rng: random.Rng) -> Int? {
 
 That's from demo/retry.stet, where one server of three fails a fifth of its requests, and none of
 30,000 is lost.
+
+## Sharing a balancer
+A balancer is a plain value, so tasks share one through a port. A port needs every argument, even
+those that have defaults. For `add`, the defaults are a priority of `0`, a weight of `1` and a limit
+of `none`. So if your program is from before weights, pass `1, none` after the priority.
+
+```stet
+import lb/twochoice { Balancer }
+
+shared port Servers = Balancer<Int> { add, pick, finish }
+
+fn main() {
+  with Servers = Balancer<Int>.new() {
+    Servers.add(1, Clock.monotonic(), 0, 1, none)  // The id, time, priority, weight and limit.
+    job = Servers.pick(Clock.monotonic(), 7) else panic("no server is eligible")
+    Console.print("{job.endpoint} {Servers.finish(job, :succeeded, Clock.monotonic())}")
+  }
+}
+```
+
+tests/sharing.tests has tasks that pick and report at the same time.
 
 ## Calls
 An id can be of any type that a Map's key can, such as a number, a Text or a record. `now` is a

@@ -194,8 +194,9 @@ an endpoint takes logarithmic time too, however heavy it is, and adds about 250 
 - **Warm-up.** If the one that would win is the colder, their loads are also divided by warmth,
   which may give the job to the other. Warmth rises in a straight line after an endpoint is added,
   resumed or readmitted. Among warm endpoints that are idle, its share is its part of the eligible
-  weight times its warmth. It's somewhat more among busy ones: with equal weights and about a job
-  each, a newcomer starts at a quarter of a full share, and not a tenth.
+  weight times its warmth. Among busy ones it's more, and with job limits it can be a full share (see
+  Limits). With equal weights, no limits and about a job each, a newcomer starts at a quarter of a
+  full share, and not a tenth.
 - **Job limits.** An endpoint is *full* when it has as many outstanding jobs as its limit, or more,
   counting any from before an ejection or a drain. It isn't drawn then, but its health, warm-up and
   forgiveness go on as usual. If all of the drawn tier's eligible members are full, the job
@@ -222,9 +223,9 @@ an endpoint takes logarithmic time too, however heavy it is, and adds about 250 
 - **Recovery.** Primaries that have recovered take a while to win their work back, since each needs
   a success, and their tier starts from 1% of the work if none is healthy. At one request a second,
   20 of them typically have it all back in two or three minutes, and now and then it takes ten.
-  Fewer requests or a larger tier make that longer: 1,000 primaries need about 45 minutes. A
-  standby that comes back failing stays so for as long as it gets no work. When there's failover or
-  overflow for it, it starts from 1% too.
+  Fewer requests or a larger tier make that much longer (see Limits). A standby that comes back
+  failing stays so for as long as it gets no work. When there's failover or overflow for it, it
+  starts from 1% too.
 
 ## Limits
 - **Draining and resuming an ejected endpoint ends its ejection.** So a deploy can put a dead one
@@ -232,6 +233,17 @@ an endpoint takes logarithmic time too, however heavy it is, and adds about 250 
 - **Warmth doesn't affect who is drawn, only who wins.** If both of the two are newcomers, one still
   gets the job. So those that double a tier start at about half of a full share, and one that's
   alone there gets all of the tier's work at once. To warm up many gently, add a few at a time.
+- **Warm-up doesn't cap a newcomer's work, and job limits undo much of it.** A full endpoint isn't
+  there to beat the newcomer. In demo/slots.stet's farm with limits, a worker that's held at 10%
+  warmth gets about 49% of a full share at 70% load, and 87% at 90%. While the others are full, it
+  gets every job until it reaches its own limit. To ease one in, give it a low limit, and raise that
+  with `set_limit`.
+- **A large tier can take hours to recover, and no time is guaranteed.** It goes by the number of
+  requests, and by how many members the outage left failing, so a longer or busier outage makes it
+  slower. The worst case is that all of them are. Then 1,000 primaries typically need about 6,000
+  requests. At one a second that's 100 minutes. Nine times in ten it's 80 to 125, and now and then
+  it's 150 or more. If you know that they're well, remove them and add them again, which makes them
+  healthy.
 - **Each tier that has only failing members in service can carry its own 1%.** So ten of them take
   10% from a good tier below, and a hundred take all of its work.
 - **A tier's share is of all picks, including those refused as busy.** So while the healthy endpoints

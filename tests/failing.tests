@@ -170,6 +170,32 @@ test "at a request a second, dead primaries get under 3%, and win it all back on
   expect primaries_share(balancer, now) == 10_000
 }
 
+// How long 1,000 primaries that are all failing take to win their work back, at a request a second.
+fn time_to_recover(seed: Int) -> Duration {
+  var balancer = pool(1000, Settings { max_ejected_percent: 0 }), rng = random.new(seed)
+  for _ in 0..30_000 {
+    job = balancer.pick(start, rng.next()) else panic("nothing is eligible")
+    balancer.finish(job, :failed, start)
+  }
+
+  for id in 1000..1005 { balancer.add(id, start - 1h, priority: 1) }
+  var now = start, healed = Set<Int>()
+  while healed.size < 700 {
+    job = balancer.pick(now, rng.next()) else panic("nothing is eligible")
+    balancer.finish(job, :succeeded, now)
+    if job.endpoint < 1000 { healed.add(job.endpoint) }
+    now += 1s
+  }
+
+  expect primaries_share(balancer, now) == 10_000
+  now - start
+}
+
+test "1,000 failing primaries typically need about 100 minutes, as README.md says" {
+  times = List.filled_by(15, seed => time_to_recover(seed)).sorted()
+  expect 90m <= times[7] <= 110m
+}
+
 test "an endpoint comes back from an ejection failing, until a job succeeds" {
   var balancer = with_standbys(2, 1)
   fail_jobs(edit balancer, [web_1])

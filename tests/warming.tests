@@ -40,6 +40,14 @@ test "a cold endpoint is preferred to a warm one that's stuck" {
   expect shares(balancer)[1] == 10_000
 }
 
+test "while the others are full, a newcomer gets every job up to its own limit" {
+  var balancer = pool(0)
+  balancer.add(0, start - 1h, limit: 1)
+  _ = start_jobs(edit balancer, 1)
+  balancer.add(1, start, limit: 16)
+  expect start_jobs(edit balancer, 16).all(job => job.endpoint == 1)
+}
+
 // These are the chances from before there were weights. Endpoint 1 is the newcomer.
 test "a newcomer's chance against a busy endpoint of the same weight doesn't depend on that weight" {
   (warm_jobs, cold_jobs, age, expected) =

@@ -4,6 +4,9 @@
 - Does a failing tier get 1% of the overflow if it's below one that has a healthy endpoint with room?
   I read "offered in order of priority" as no: the healthy tier takes the rest, and leaves none. So
   the failing one stays failing until that tier is full too, and then it gets its 1%.
+- Should a failing tier with only a tiny chance of being drawn get overflow too? As the ticket says,
+  it gets none. So if the tiers above it carry 99.9%, it has just 0.1% with which to recover. Shares
+  are rounded down to millionths, so if they carry 5/7 and 2/7, it has one pick in a million.
 
 ## Rules that must always hold
 1. Work never goes to an endpoint that's draining, ejected or removed.
@@ -62,7 +65,6 @@
   Its record of ejections is kept, and only removal wipes that.
 - Warmth doesn't affect who is drawn, only who wins.
 - Each tier that has only failing members in service can carry its own 1%.
-- A failing tier that has any chance of being drawn, even one below 1%, gets no overflow.
 - A balancer has no name, so two mustn't be given both the same time and the same random number.
 - An ejection that has run out ends at the next `pick` or `readmit_due`, or when another endpoint
   earns one. Warm-up starts then, and until then `status` still says that it's ejected.

@@ -163,9 +163,10 @@ of range doesn't compile, or else panics in your call. Check a number from outsi
 No call but `endpoints` searches the endpoints. In bench/main.stet, a pick and its report take about
 80 ns with 1,000 of them, and 600 ns with a million. But a pick does walk the tiers, down to the
 first that can carry all of the work. Each that's short adds 10 to 25 ns, so don't give thousands of
-endpoints a priority each. With mixed weights, a pick or a change takes logarithmic time, however
-many endpoints are full. That makes a pick and its report about twice as slow with a million. Avoiding
-an endpoint takes logarithmic time too, however heavy it is, and adds about 250 ns there.
+endpoints a priority each. Overflow also passes up to 100 failing tiers, but no full ones. With
+mixed weights, a pick or a change takes logarithmic time, however many endpoints are full. That
+makes a pick and its report about twice as slow with a million. Avoiding an endpoint takes
+logarithmic time too, however heavy it is, and adds about 250 ns there.
 
 ## How it decides
 | Setting | Default | Meaning |
@@ -245,10 +246,10 @@ an endpoint takes logarithmic time too, however heavy it is, and adds about 250 
   it's 150 or more. If you know that they're well, remove them and add them again, which makes them
   healthy.
 - **Each tier that has only failing members in service can carry its own 1%.** So ten of them take
-  10% from a good tier below, and a hundred take all of its work.
+  10% from a good tier below, and a hundred take all of its work. The same goes for overflow.
 - **A tier's share is of all picks, including those refused as busy.** So while the healthy endpoints
-  are full, each retry has its 1% chance of going to a tier of failing ones. Wait for a report, and
-  don't retry in a loop.
+  are full, each retry has a 1% chance of going to each failing tier that has room. Wait for a
+  report, and don't retry in a loop.
 - **A tier doesn't overflow while a failing member has room.** If its healthy members are full, all
   of its share goes to the failing ones, until they're full or ejected too.
 - **Avoiding an endpoint never changes the tier.** If no other in its tier is eligible and has room,
@@ -293,17 +294,21 @@ unless its own claims rely on them.
 
 **Failover**
 - An endpoint keeps the priority that it was added with, until it's removed.
-- A job goes to the tier that was drawn, unless all of its eligible members are full. Then it only
-  goes to the most preferred tier that has a healthy endpoint with room.
+- A job goes to the tier that was drawn, unless all of its eligible members are full. Then a second
+  roll, of 100, decides. Each failing tier that "Overflow" describes takes one of those, in order, and
+  the most preferred tier that has a healthy endpoint with room takes the rest.
+- Whenever a pick is refused as busy, each tier that has an eligible endpoint with room either has a
+  chance of being drawn, or takes one of those 100 rolls.
+- While any endpoint is healthy, a tier with no healthy member has at most a 1% chance. It either
+  takes that in the draw and gets no overflow, or can't be drawn and takes one of the 100 rolls.
 - Apart from rounding, each tier's chance of being drawn is the share that "How it decides" gives
   it. So a lower tier does take over from one that's partly healthy, and a tier of failing members
   does get its 1% if those above leave that much.
 - Apart from overflow, a tier gets work only if each one above it has no healthy member, or too
   little healthy weight for the threshold.
-- While some tier has enough healthy weight to carry all of the work:
-  - One with no healthy member has at most a 1% chance.
-  - The first tier with an active member isn't overloaded, apart from overflow. Its chance is at most
-    1%, or else no more for its healthy weight than it would be at the threshold.
+- While some tier has enough healthy weight to carry all of the work, the first tier with an active
+  member isn't overloaded, apart from overflow. Its chance is at most 1%, or else no more for its
+  healthy weight than it would be at the threshold.
 
 **Ejection and draining**
 - After every call, the ejected share is within the cap.
@@ -337,18 +342,21 @@ unless its own claims rely on them.
 - `status`, `endpoints`, `is_outstanding` and `next_readmission` show the same states, counts and
   jobs that these rules are about.
 
-Nothing in the package's own code panics, short of a count that overflows.
+Nothing in the package's own code panics, short of a count that overflows. `stet prove` shows that
+for the sample variant, and slow/any-id.sh for any type of id.
 
 ## What's only tested
 - How often a newcomer is held back, its share, the evenness of load and the farm's times, which are
   statistical. So are tiers' and endpoints' shares of real work, which only follow their chances
   and weights if your random numbers are random.
-- How much work dead primaries get over a long outage, and how soon they win it back.
+- That the roll for overflow is even, and unrelated to the one that drew the tier.
+- How much work dead primaries get over a long outage, and how soon they or a standby win it back.
 - Which endpoint returns early if several are due back at the same time. That's compared with a
   plain model.
 - That naming an endpoint that's unknown, draining, ejected or full gives the very same job as naming
   none.
 - That a pick that names none makes the same choice as it did before one could be named. That's
-  compared with 80,000 recorded picks.
+  compared with four recorded runs of 20,000 steps. They make no pick where a failing tier's share or
+  overflow may have changed since.
 - That tasks can share a balancer, and that its calls stay quick in a large pool.
 - That a program which adds the package can be released.

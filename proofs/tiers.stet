@@ -145,7 +145,7 @@ proof fn tiers_take_all_rolls<Id: Key + Copy + Owned>(tiers: Tiers<Id>, threshol
 }
 
 // A tier in service has a chance just when those above it can't carry everything.
-pub proof fn chance_ends_with_the_work<Id: Key + Copy + Owned>(
+internal proof fn chance_ends_with_the_work<Id: Key + Copy + Owned>(
   tiers: Tiers<Id>,
   priority: Int,
   threshold: Int,

@@ -268,12 +268,12 @@ fn Tiers.probe(self, threshold: Percent, roll: Percent) -> Int? {
   for entry in @open.iter() {
     invariant probes == @probes_among_first(@open.entries().size - _rest.entries().size, threshold)
     invariant 0 <= probes <= roll
+
+    // None of the tiers so far takes this roll.
     invariant @first_pass_on(@open.entries().size - _rest.entries().size, threshold, roll)
 
     spec at = @open.entries().size - _rest.entries().size - 1
-    prove identical(entry, @open.entries()[at])
     proof overflow_reaches(self, at, threshold, roll)
-    prove @is_probed(entry.key, threshold) == (entry.value is :failing and entry.key > last_drawn)
     if entry.value is :healthy { return entry.key }
     if entry.key > last_drawn {
       if probes == roll { return entry.key }
@@ -301,15 +301,13 @@ fn Tiers.last_drawn(self, threshold: Percent) -> Int {
 
   var total = 0
   for entry in @by_priority.iter() {
-    invariant total == total_share_of(@first_tiers(_rest.entries().size), threshold)
-    invariant 0 <= total < all_work
+    invariant total
+      == @shares_of_first(@by_priority.entries().size - _rest.entries().size, threshold)
 
+    spec at = @by_priority.entries().size - _rest.entries().size - 1
+    prove identical(entry, @by_priority.entries()[at])
+    proof shares_above_split(self, at, threshold)
     total += entry.value.capacity(threshold)
-    proof shares_above_split(
-      self,
-      @by_priority.entries().size - _rest.entries().size - 1,
-      threshold,
-    )
     if total >= all_work { return entry.key }
   }
 
@@ -556,11 +554,9 @@ spec fn Tiers.shares_above(self, priority: Int, threshold: Int) -> Int {
     .sum(entry => if entry.key < priority { entry.value.share(threshold) } else { 0 })
 }
 
-spec fn total_share_of<Id: Key + Copy + Owned>(
-  entries: [Entry<Int, Tier<Id>>],
-  threshold: Int,
-) -> Int {
-  entries.sum(entry => entry.value.share(threshold))
+spec fn Tiers.shares_of_first(self, count: Int, threshold: Int) -> Int {
+  opaque
+  @by_priority.entries().first_items(count).sum(entry => entry.value.share(threshold))
 }
 
 // The generator's next number below `count`, each of which is equally likely.

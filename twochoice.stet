@@ -567,7 +567,6 @@ fn Balancer.eject_if_earned(edit self, id: Id, now: MonotonicTime) -> Bool {
   @roster.readmit_due(now)
   if @roster.ejected >= @roster.ejection_cap(@settings) { return false }
   spec pool_size = @roster.members.size - @roster.draining
-  prove (@roster.ejected + 1) * 100 <= pool_size * @settings.max_ejected_percent
   @roster.eject(id, @settings, now, @next_job)
 
   // Without this, the proof of the cap takes a long search, which fails for some types of id.

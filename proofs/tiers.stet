@@ -72,14 +72,14 @@ proof fn probes_above_come_before<Id: Key + Copy + Owned>(
 proof fn shares_above_split<Id: Key + Copy + Owned>(tiers: Tiers<Id>, at: Int, threshold: Int) {
   require 0 <= at < tiers.by_priority.entries().size
 
+  spec entry = tiers.by_priority.entries()[at]
+  spec before = tiers.shares_of_first(at, threshold)
+  spec after = tiers.shares_of_first(at + 1, threshold)
+
+  claim after == before + entry.value.share(threshold)
   claim every priority: Int {
-    if priority <= tiers.by_priority.entries()[at].key {
-      tiers.shares_above(priority, threshold)
-        <= total_share_of(tiers.by_priority.entries()[..at], threshold)
-    } else {
-      tiers.shares_above(priority, threshold)
-        >= total_share_of(tiers.by_priority.entries()[..at + 1], threshold)
-    }
+    above = tiers.shares_above(priority, threshold)
+    if priority <= entry.key { above <= before } else { above >= after }
   } by {
     shares_above_one(tiers, at, priority, threshold)
   }
@@ -96,9 +96,9 @@ proof fn shares_above_one<Id: Key + Copy + Owned>(
   spec entries = tiers.by_priority.entries()
 
   claim if priority <= entries[at].key {
-    tiers.shares_above(priority, threshold) <= total_share_of(entries[..at], threshold)
+    tiers.shares_above(priority, threshold) <= tiers.shares_of_first(at, threshold)
   } else {
-    tiers.shares_above(priority, threshold) >= total_share_of(entries[..at + 1], threshold)
+    tiers.shares_above(priority, threshold) >= tiers.shares_of_first(at + 1, threshold)
   }
 
   if priority <= entries[at].key {
@@ -108,11 +108,6 @@ proof fn shares_above_one<Id: Key + Copy + Owned>(
     prove every entry in entries[..at + 1] { entry.key < priority }
     prove identical(entries, entries[..at + 1] + entries[at + 1..])
   }
-}
-
-proof fn shares_add_up<Id: Key + Copy + Owned>(entries: [Entry<Int, Tier<Id>>], threshold: Int) {
-  claim total_share_of(entries, threshold)
-    == healthy_share_of(entries, threshold) + failing_count_of(entries) * 10_000
 }
 
 proof fn rolls_add_up<Id: Key + Copy + Owned>(
@@ -160,14 +155,11 @@ internal proof fn chance_ends_with_the_work<Id: Key + Copy + Owned>(
 
   entries = tiers.by_priority.entries()
   tiers_take_all_rolls(tiers, threshold)
-  shares_add_up(entries, threshold)
   prove tiers.shares_above(priority, threshold) <= tiers.total_share(threshold)
   if not tiers.is_stretched(threshold) {
     prove every entry in entries {
       tiers.rolls_of(entry.value, threshold) == entry.value.share(threshold)
     }
-
-    prove tiers.rolls_above(priority, threshold) == tiers.shares_above(priority, threshold)
   }
 
   if tiers.eligible_weight(priority) > 0 { tier_in_service_takes_rolls(tiers, priority, threshold) }
@@ -191,12 +183,9 @@ proof fn tier_in_service_takes_rolls<Id: Key + Copy + Owned>(
   }
 
   found = entries.find_where(entry => entry.key == priority)
-  prove found is not none
   if found is some(at) {
     above_means_before(tiers, at, threshold)
-    prove entries[at].value.eligible() > 0
     prove entries[at..].sum(entry => tiers.rolls_of(entry.value, threshold)) > 0
-    prove identical(entries, entries[..at] + entries[at..])
   }
 }
 
@@ -235,10 +224,6 @@ proof fn overflow_passes_all<Id: Key + Copy + Owned>(tiers: Tiers<Id>, threshold
   require tiers.first_pass_on(tiers.open.entries().size, threshold, roll)
 
   claim tiers.refuses_overflow(threshold, roll)
-
-  prove every priority: Int { tiers.passes_on(priority, threshold, roll) } by {
-    prove tiers.open.get(priority) == tiers.best_candidate(priority)
-  }
 }
 
 proof fn one_more_tier<Id: Key + Copy + Owned>(tiers: Tiers<Id>, at: Int, threshold: Int) {
@@ -264,7 +249,4 @@ proof fn rolls_are_fair<Id: Key + Copy + Owned>(tiers: Tiers<Id>, at: Int, thres
   prove if any priority: Int { tiers.weight(priority, :healthy) > 0 } {
     tiers.healthy_share(threshold) > 0
   }
-
-  prove if tier.healthy == 0 and tier.failing > 0 { tiers.failing_count() > 0 }
-  prove if tier.healthy > 0 { tiers.healthy_share(threshold) >= tier.share(threshold) }
 }

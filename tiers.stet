@@ -600,7 +600,9 @@ pub spec fn Tiers.healthy_with_room(self, priority: Int) -> Int {
 }
 
 spec fn Tiers.best_candidate(self, priority: Int) -> Standing? {
-  (try @by_priority.get(priority)).best_candidate()
+  tier = @by_priority.get(priority) else return none
+  if tier.healthy_with_room > 0 { return :healthy }
+  if tier.candidates.weights.size > 0 { :failing } else { none }
 }
 
 // This is none unless the endpoint is among that tier's candidates.

@@ -140,11 +140,13 @@ proof fn tiers_take_all_rolls<Id: Key + Copy + Owned>(tiers: Tiers<Id>, threshol
 }
 
 // A tier in service has a chance just when those above it can't carry everything.
-internal proof fn chance_ends_with_the_work<Id: Key + Copy + Owned>(
+pub proof fn chance_ends_with_the_work<Id: Key + Copy + Owned>(
   tiers: Tiers<Id>,
   priority: Int,
   threshold: Int,
 ) {
+  require Int.min_value() <= priority <= Int.max_value()
+
   claim if tiers.is_probed(priority, threshold) { not tiers.can_be_drawn(priority, threshold) }
   claim if tiers.eligible_weight(priority) > 0
       and tiers.healthy_with_room(priority) == 0

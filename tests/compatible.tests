@@ -2,7 +2,7 @@
 
 import random
 import twochoice { Balancer, Job, Outcome, Positive, Settings }
-import ./helpers { pool, start, status }
+import ./helpers { pool, start }
 
 // An operation doesn't get its method's defaults, so any new parameter would break its callers.
 shared port Servers = Balancer<Int> {
@@ -48,73 +48,49 @@ test "a port's other calls take just these arguments" {
   }
 }
 
-// What a caller can tell of an endpoint. It may be failing once three of its jobs have failed.
-data Seen { weight: Int, is_active: Bool, is_full: Bool, may_be_failing: Bool }
-
-fn seen_in(balancer: Balancer<Int>, failures: Map<Int, Int>, priority: Int) -> List<Seen> {
-  balancer.endpoints().filter(id => status(balancer, id).priority == priority).map(id => {
-    endpoint = status(balancer, id)
-    Seen {
-      weight: endpoint.weight,
-      is_active: endpoint.state is :active(_),
-      is_full: endpoint.limit is some(limit) and endpoint.outstanding >= limit,
-      may_be_failing: failures[id] >= 3,
-    }
-  })
-}
-
-fn healthy_weight(tier: [Seen]) -> Int {
-  tier.sum(seen => if seen.is_active and not seen.may_be_failing { seen.weight } else { 0 })
-}
-
-// The rules have changed since the recording, where every tier is short and one is all failing, and
-// where the primaries are full and only failing standbys have room.
-fn may_have_new_rule(tiers: [List<Seen>]) -> Bool {
-  are_short = tiers.all(tier => healthy_weight(tier) * 100 <= tier.sum(seen => seen.weight) * 70)
-  has_failing = tiers.any(tier => healthy_weight(tier) == 0 and tier.any(seen => seen.is_active))
-  open = tiers.map(tier => tier.filter(seen => seen.is_active and not seen.is_full))
-  (are_short and has_failing)
-    or (open[0].is_empty() and not open[1].is_empty() and healthy_weight(open[1]) == 0)
-}
-
 // Hashes the choices of 20,000 steps, among endpoints that keep filling up, failing, leaving and
-// warming up.
-fn hash_of_choices(size: Int, heaviest: Int) -> u64 {
+// warming up. A retry avoids an endpoint that's drawn at random.
+fn hash_of_choices(size: Int, heaviest: Int, tier_count: Int = 2, retries: Bool = false) -> u64 {
   var balancer = Balancer<Int>.new(Settings { failures_to_eject: 3 }), rng = random.new(1)
-  var running = List<Job<Int>>(), failures = Map<Int, Int>(), hash: u64 = 0
+  var running = List<Job<Int>>(), hash: u64 = 0
   for n in 0..20_000 {
     now = start + n * 1s
     id = rng.below(size)
     if balancer.status(id) is none {
-      balancer.add(id, now, id % 2, rng.between(1, heaviest), Positive.of(rng.below(4)))
-      failures[id] = 0
+      balancer.add(id, now, id % tier_count, rng.between(1, heaviest), Positive.of(rng.below(4)))
     } else if rng.below(20) == 0 {
       balancer.remove(id, now)
     }
 
-    var ready = copy balancer
-    ready.readmit_due(now)
-    if not may_have_new_rule([0, 1].map(priority => seen_in(ready, failures, priority))) {
-      picked = balancer.pick(now, rng.next())
-      hash = hash *% 1_000_003 +% u64(picked?.endpoint else size)
-      if picked is some(job) { running.push(job) }
+    picked = if retries {
+      balancer.pick_avoiding(rng.below(size), now, rng.next())
+    } else {
+      balancer.pick(now, rng.next())
     }
+
+    hash = hash *% 1_000_003 +% u64(picked?.endpoint else size)
+    if picked is some(job) { running.push(job) }
 
     if running.size > rng.below(size * 3) {
       job = running.swap_remove(rng.below(running.size))
-      outcome = Outcome.all[rng.below(3)]
-      if balancer.finish(job, outcome, now) is :ignored { continue }
-      if outcome is :succeeded { failures[job.endpoint] = 0 }
-      if outcome is :failed { failures.increment(job.endpoint) }
+      balancer.finish(job, Outcome.all[rng.below(3)], now)
     }
   }
 
   hash
 }
 
-test "picks make the choices that were recorded before an endpoint could be avoided" {
-  expect hash_of_choices(4, heaviest: 1) == 14662655389898792875
-  expect hash_of_choices(4, heaviest: 1000) == 1201588832199956701
+test "picks make the choices that were recorded" {
+  expect hash_of_choices(4, heaviest: 1) == 12691756611289992760
+  expect hash_of_choices(4, heaviest: 1000) == 144557907558930349
   expect hash_of_choices(50, heaviest: 1) == 10376278409127772805
   expect hash_of_choices(50, heaviest: 1000) == 8372193534225163615
+}
+
+// With many small tiers, more of them are short, failing or full.
+test "picks and retries among many tiers make the choices that were recorded" {
+  expect hash_of_choices(6, heaviest: 1, tier_count: 6) == 674128551230097909
+  expect hash_of_choices(12, heaviest: 1000, tier_count: 4) == 824173527028202978
+  expect hash_of_choices(12, heaviest: 1, tier_count: 4, retries: true) == 6246250018084488742
+  expect hash_of_choices(50, heaviest: 1000, tier_count: 25, retries: true) == 16773067357324316837
 }

@@ -1,20 +1,7 @@
 import random
 import twochoice { Balancer, Settings }
 import ./helpers {
-  is_near, job_for, pool, run_on, shares, start, start_jobs, status, weighted_pool,
-}
-
-// Warm endpoints, numbered from 0, each with this many jobs outstanding.
-fn loaded_pool(loads: [Int]) -> Balancer<Int> {
-  var balancer = pool(0)
-  for id, load in loads {
-    balancer.add(id, start - 1h)
-    _ = start_jobs(edit balancer, load, start - 1h)
-    _ = balancer.drain(id, start - 1h)
-  }
-
-  for id in 0..loads.size { balancer.resume(id, start - 1h) }
-  balancer
+  fail_jobs, is_near, job_for, pool, run_on, set_loads, shares, start, status, weighted_pool,
 }
 
 test "the others share the work by weight" {
@@ -30,7 +17,8 @@ test "the others share the work by weight" {
 }
 
 test "avoiding lasts for one pick, whose job is an ordinary one" {
-  var balancer = loaded_pool([0, 5])
+  var balancer = pool(2)
+  set_loads(edit balancer, [0, 5])
   number = u64(each(0..10))
   retry = balancer.pick_avoiding(0, start, number) else panic("both are eligible")
   expect retry.endpoint == 1 and status(balancer, 1).outstanding == 6
@@ -42,7 +30,9 @@ test "avoiding lasts for one pick, whose job is an ordinary one" {
 }
 
 test "both candidates come from the others, and are compared as usual" {
-  counts = shares(loaded_pool([0, 1, 2, 3]), avoid: 0)
+  var balancer = pool(4)
+  set_loads(edit balancer, [0, 1, 2, 3])
+  counts = shares(balancer, avoid: 0)
   expect counts[0] == 0 and is_near(counts[1], 6667) and is_near(counts[2], 3333) and counts[3] == 0
 }
 
@@ -64,7 +54,7 @@ test "naming an endpoint that couldn't get the job is the same as naming none" {
   var balancer = pool(3)
   match each(Absence.all) {
     :draining => _ = balancer.drain(2, start)
-    :ejected => for _ in 0..5 { _ = run_on(edit balancer, 2, :failed) }
+    :ejected => fail_jobs(edit balancer, [2])
     :removed => balancer.remove(2, start)
     :full => {
       balancer.set_limit(2, 1)
@@ -91,7 +81,7 @@ test "a newcomer warms up as usual, whichever endpoint is avoided" {
 
 test "avoiding an endpoint neither adds to its run of failures nor ends it" {
   var balancer = pool(2)
-  for _ in 0..4 { _ = run_on(edit balancer, 0, :failed) }
+  fail_jobs(edit balancer, [0], count: 4)
   before = status(balancer, 0)
   for n in 0..10 {
     job = balancer.pick_avoiding(0, start, u64(n)) else panic("both are eligible")
@@ -131,7 +121,8 @@ test "an endpoint that's avoided gets the job if no other in its tier can take i
 }
 
 test "a pick that avoids an endpoint is refused for the usual reasons" {
-  var balancer = loaded_pool([1])
+  var balancer = pool(1)
+  set_loads(edit balancer, [1])
   balancer.set_limit(0, 1)
   expect balancer.assign_avoiding(0, start, 1) is :busy
   _ = balancer.drain(0, start)
@@ -152,7 +143,7 @@ test "an endpoint is avoided in the tier that takes overflow, even for a failing
 
 test "an ejection that has run out ends before an endpoint is passed over" {
   var balancer = pool(2)
-  for _ in 0..5 { _ = run_on(edit balancer, 0, :failed) }
+  fail_jobs(edit balancer, [0])
   avoid = each(0, 1)
   expect balancer.pick_avoiding(avoid, start + 30s, u64(each(0..100)))?.endpoint == 1 - avoid
   expect status(balancer, 0).state == :active(start + 30s)

@@ -1,5 +1,5 @@
 import twochoice { Balancer, Status }
-import ./helpers { is_near, pool, shares, start, start_jobs, status }
+import ./helpers { is_near, pool, set_loads, shares, start, start_jobs, status }
 
 test "an empty balancer assigns nothing" {
   var balancer = pool(0)
@@ -25,13 +25,7 @@ test "idle endpoints share the work evenly" {
 test "each endpoint's share is that of the pairs in which it's the less loaded" {
   loads = each([0, 1, 2, 3, 4], [4, 3, 2, 1, 0], [2, 4, 0, 3, 1])
   var balancer = pool(5)
-  jobs = start_jobs(edit balancer, 100)
-  for job in jobs {
-    if status(balancer, job.endpoint).outstanding > loads[job.endpoint] {
-      balancer.finish(job, :canceled, start)
-    }
-  }
-
+  set_loads(edit balancer, loads)
   expect shares(balancer).all((id, count) => is_near(count, (4 - loads[id]) * 1000))
 }
 

@@ -1,5 +1,5 @@
 import twochoice { Balancer, Outcome, Settings }
-import ./helpers { is_near, job_for, pool, run_on, shares, start, start_jobs, status }
+import ./helpers { fail_jobs, is_near, job_for, pool, run_on, shares, start, start_jobs, status }
 
 const strict = Settings { failures_to_eject: 1 }
 
@@ -42,13 +42,13 @@ test "with everything ejected, the balancer says when to try again" {
 test "the cap is rounded down" {
   (size, percent, cap) = each((1, 50, 0), (3, 50, 1), (4, 50, 2), (10, 29, 2), (4, 0, 0))
   var balancer = pool(size, Settings { ..strict, max_ejected_percent: percent })
-  for id in 0..size { _ = run_on(edit balancer, id, :failed) }
+  fail_jobs(edit balancer, List.filled_by(size, id => id), count: 1)
   expect ejected(balancer).size == cap
 }
 
 test "an endpoint that the cap spared is ejected by its next failure, once there's room" {
   var balancer = pool(2, Settings { failures_to_eject: 2 })
-  for id in [0, 0, 1, 1] { _ = run_on(edit balancer, id, :failed) }
+  fail_jobs(edit balancer, [0, 1], count: 2)
   expect ejected(balancer) == [0]
   job = job_for(edit balancer, 1)
   expect balancer.finish(job, :failed, start + 30s) == :ejected

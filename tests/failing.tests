@@ -2,7 +2,7 @@
 
 import random
 import twochoice { Balancer, Job, Percent, Settings }
-import ./helpers { is_near, pool, run_on, shares, start, start_jobs, status }
+import ./helpers { fail_jobs, is_near, pool, run_on, set_loads, shares, start, status }
 
 type Few = Int where 1 <= it <= 8
 
@@ -51,12 +51,6 @@ test "dead primaries get at most 1% of the work while the standbys are good" (
 const web_1 = 0
 const web_2 = 1
 const standby = 2
-
-fn fail_jobs(edit balancer: Balancer<Int>, ids: [Int], count: Int = 5) {
-  for id in ids {
-    for _ in 0..count { _ = run_on(edit balancer, id, :failed) }
-  }
-}
 
 // web-1 is ejected, and that leaves no room to eject web-2.
 fn outage() -> Balancer<Int> {
@@ -247,20 +241,9 @@ test "an endpoint that the cap brings back early is failing, but gets every job 
   expect is_near(shares(balancer, now)[web_1], 100)
 }
 
-// Leaves this many jobs running on web-1, and none on web-2.
-fn keep_web_1_busy(edit balancer: Balancer<Int>, count: Int) -> List<Job<Int>> {
-  jobs = start_jobs(edit balancer, count * 2)
-  for job in jobs {
-    if job.endpoint == web_2 { balancer.finish(job, :canceled, start) }
-  }
-
-  expect status(balancer, web_1).outstanding == count
-  jobs.filter(job => job.endpoint == web_1)
-}
-
 test "failures aren't in a row if a drain full of successes comes between them" {
   var balancer = with_standbys(2, 1)
-  jobs = keep_web_1_busy(edit balancer, 100)
+  jobs = set_loads(edit balancer, [100, 0])
   for job in jobs[..4] { balancer.finish(job, :failed, start) }
   _ = balancer.drain(web_1, start)
   for job in jobs[4..] { balancer.finish(job, :succeeded, start) }
@@ -270,7 +253,7 @@ test "failures aren't in a row if a drain full of successes comes between them" 
 
 test "the success that ends a drain ends a run too, and reporting it again doesn't" {
   var balancer = with_standbys(2, 1)
-  jobs = keep_web_1_busy(edit balancer, 5)
+  jobs = set_loads(edit balancer, [5, 0])
   for job in jobs[..4] { balancer.finish(job, :failed, start) }
   _ = balancer.drain(web_1, start)
   expect balancer.finish(jobs[4], :succeeded, start) == :drained
@@ -283,7 +266,7 @@ test "the success that ends a drain ends a run too, and reporting it again doesn
 
 test "a job from before an ejection can make its endpoint healthy, but can't eject it" {
   var balancer = with_standbys(2, 1)
-  jobs = keep_web_1_busy(edit balancer, 7)
+  jobs = set_loads(edit balancer, [7, 0])
   for job in jobs[..5] { balancer.finish(job, :failed, start) }
   back = start + 30s
   balancer.readmit_due(back)
@@ -297,7 +280,7 @@ test "a job from before an ejection can make its endpoint healthy, but can't eje
 
 test "a success during an ejection doesn't shorten it, but the endpoint comes back healthy" {
   var balancer = with_standbys(2, 1)
-  jobs = keep_web_1_busy(edit balancer, 6)
+  jobs = set_loads(edit balancer, [6, 0])
   for job in jobs[..5] { balancer.finish(job, :failed, start) }
   back = start + 30s
   expect balancer.finish(jobs[5], :succeeded, start + 10s) == :recorded

@@ -36,6 +36,26 @@ pub fn start_jobs(
   jobs
 }
 
+// Leaves each endpoint, counting from 0, with this many jobs outstanding, and returns those jobs.
+// The endpoints have to be idle, alike and warm at `now`.
+pub fn set_loads(
+  edit balancer: Balancer<Int>,
+  loads: [Int],
+  now: MonotonicTime = start,
+) -> ignorable List<Job<Int>> {
+  var kept = List<Job<Int>>()
+  for job in start_jobs(edit balancer, loads.sum() * loads.size, now) {
+    if status(balancer, job.endpoint).outstanding > loads[job.endpoint] {
+      balancer.finish(job, :canceled, now)
+    } else {
+      kept.push(job)
+    }
+  }
+
+  for id, load in loads { expect status(balancer, id).outstanding == load }
+  kept
+}
+
 // Runs 10,000 jobs one after another, and returns how many each endpoint got. They're canceled, so
 // that no endpoint's health changes along the way.
 pub fn shares(
@@ -89,4 +109,11 @@ pub fn run_on(
 ) -> Report {
   job = job_for(edit balancer, id, now)
   balancer.finish(job, outcome, now)
+}
+
+// Fails some jobs in a row on each of these endpoints. By default, five earn an ejection.
+pub fn fail_jobs(edit balancer: Balancer<Int>, ids: [Int], count: Int = 5) {
+  for id in ids {
+    for _ in 0..count { _ = run_on(edit balancer, id, :failed) }
+  }
 }

@@ -1,6 +1,6 @@
 import twochoice { Balancer, Positive, Settings, Status }
 import ./helpers {
-  is_near, job_for, pool, run_on, shares, shares_of_picks, start, start_jobs, status,
+  fail_jobs, is_near, job_for, pool, run_on, shares, shares_of_picks, start, start_jobs, status,
 }
 
 // Warm endpoints, numbered from 0, each with a priority and a limit.
@@ -59,7 +59,7 @@ test "a lower limit takes no job away, and a limit can be lifted" {
 
 test "overflow never pours into a dead tier" {
   var balancer = limited([(0, none), (1, 1)])
-  for _ in 0..5 { _ = run_on(edit balancer, 0, :failed) }
+  fail_jobs(edit balancer, [0])
   expect balancer.pick(start, 1)?.endpoint == 1
   expect_busy(edit balancer, start + 10s)
 

@@ -2,15 +2,11 @@
 
 import random
 import twochoice { Balancer, Job, Outcome, Settings }
-import ./helpers { is_near, job_for, pool, run_on, shares, shares_of_picks, start }
+import ./helpers { fail_jobs, is_near, job_for, pool, run_on, shares, shares_of_picks, start }
 
 const local = 0
 const cloud = 1
 const spare = 2
-
-fn fail_five_jobs(edit balancer: Balancer<Int>, id: Int) {
-  for _ in 0..5 { _ = run_on(edit balancer, id, :failed) }
-}
 
 // Whether the endpoints get about this many of 10,000 picks each, and the rest are busy.
 fn is_split(balancer: Balancer<Int>, expected: [Int], now: MonotonicTime = start) -> Bool {
@@ -22,7 +18,7 @@ test "a standby that comes back failing gets 1% of the overflow, and all of it a
   balancer.add(local, start - 1h, limit: 1)
   balancer.add(cloud, start - 1h, priority: 1, limit: 100)
   job = job_for(edit balancer, local)
-  fail_five_jobs(edit balancer, cloud)
+  fail_jobs(edit balancer, [cloud])
   for n in 0..1000 { expect balancer.assign(start + 10s, u64(n)) is :busy }
 
   now = start + 30s
@@ -45,20 +41,20 @@ test "each failing standby with room takes 1% of the overflow, even if it's avoi
   balancer.add(cloud, start - 1h, priority: 1, limit: 1)
   balancer.add(spare, start - 1h, priority: 2)
   _ = job_for(edit balancer, local)
-  fail_five_jobs(edit balancer, cloud)
+  fail_jobs(edit balancer, [cloud])
   expect is_split(balancer, [0, 100, 9900])
   expect shares(balancer, avoid: cloud) == shares(balancer)
 
   job = job_for(edit balancer, cloud)
   expect shares(balancer)[spare] == 10_000
   balancer.finish(job, :canceled, start)
-  fail_five_jobs(edit balancer, spare)
+  fail_jobs(edit balancer, [spare])
   expect is_split(balancer, [0, 100, 100])
 }
 
 test "a failing tier that can be drawn gets no overflow" {
   var balancer = pool(1, Settings { max_ejected_percent: 0 })
-  fail_five_jobs(edit balancer, local)
+  fail_jobs(edit balancer, [local])
   balancer.add(cloud, start - 1h, priority: 1, limit: 1)
   _ = job_for(edit balancer, cloud)
   expect is_split(balancer, [100, 0])
@@ -67,7 +63,7 @@ test "a failing tier that can be drawn gets no overflow" {
 test "a failing standby below one that's healthy and has room gets no overflow" {
   var balancer = pool(0, Settings { max_ejected_percent: 0 })
   balancer.add(spare, start - 1h, priority: 2)
-  fail_five_jobs(edit balancer, spare)
+  fail_jobs(edit balancer, [spare])
   balancer.add(local, start - 1h, limit: 1)
   balancer.add(cloud, start - 1h, priority: 1)
   _ = job_for(edit balancer, local)

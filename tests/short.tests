@@ -1,14 +1,9 @@
 // Tiers that together can't carry all of the work.
 
 import twochoice { Balancer, Settings, Weight }
-import ./helpers { is_near, job_for, pool, run_on, shares, shares_of_picks, start }
+import ./helpers { fail_jobs, is_near, job_for, pool, shares, shares_of_picks, start }
 
 const no_ejections = Settings { max_ejected_percent: 0 }
-
-fn add_failing(edit balancer: Balancer<Int>, id: Int, priority: Int) {
-  balancer.add(id, start - 1h, priority)
-  for _ in 0..5 { _ = run_on(edit balancer, id, :failed) }
-}
 
 fn add_drained(edit balancer: Balancer<Int>, id: Int, priority: Int, weight: Weight) {
   balancer.add(id, start - 1h, priority, weight)
@@ -18,7 +13,8 @@ fn add_drained(edit balancer: Balancer<Int>, id: Int, priority: Int, weight: Wei
 test "a dead standby gets just 1% beside a good primary whose tier is mostly drained" {
   (good, big, standby) = (0, 1, 2)
   var balancer = pool(0, no_ejections)
-  add_failing(edit balancer, standby, priority: 1)
+  balancer.add(standby, start - 1h, priority: 1)
+  fail_jobs(edit balancer, [standby])
   balancer.add(good, start - 1h, limit: 1)
   add_drained(edit balancer, big, priority: 0, weight: 1000)
   expect is_near(shares(balancer)[standby], 100) and is_near(shares(balancer)[good], 9900)
@@ -34,7 +30,8 @@ test "a dead standby gets just 1% beside a good primary whose tier is mostly dra
 test "short tiers with a healthy member divide what a failing one leaves" {
   (a, b, c) = (0, 1, 2)
   var balancer = pool(0, no_ejections)
-  add_failing(edit balancer, c, priority: 2)
+  balancer.add(c, start - 1h, priority: 2)
+  fail_jobs(edit balancer, [c])
   balancer.add(a, start - 1h)
   add_drained(edit balancer, 3, priority: 0, weight: 3)
   balancer.add(b, start - 1h, priority: 1)

@@ -1,5 +1,5 @@
 import twochoice { Settings }
-import ./helpers { is_near, pool, shares, start, start_jobs, status }
+import ./helpers { is_near, pool, set_loads, shares, start, start_jobs, status }
 
 // A full share of 10,000 jobs is 2,500.
 test "in an idle pool, a newcomer's share follows its warmth" {
@@ -54,11 +54,7 @@ test "a newcomer's chance against a busy endpoint of the same weight doesn't dep
     each((1, 0, 0s, 1500), (1, 0, 20s, 9357), (1, 1, 20s, 1143), (3, 1, 10s, 4000), (0, 1, 29s, 0))
   var balancer = pool(1)
   balancer.add(1, start)
-  for job in start_jobs(edit balancer, 10, start + 1h) {
-    if status(balancer, job.endpoint).outstanding > [warm_jobs, cold_jobs][job.endpoint] {
-      balancer.finish(job, :canceled, start)
-    }
-  }
+  set_loads(edit balancer, [warm_jobs, cold_jobs], start + 1h)
 
   weight = each(1, 7, 1000)
   for id in 0..2 { balancer.set_weight(id, weight) }

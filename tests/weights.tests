@@ -1,5 +1,7 @@
 import twochoice { Status, Weight }
-import ./helpers { is_near, pool, run_on, shares, start, start_jobs, status, weighted_pool }
+import ./helpers {
+  fail_jobs, is_near, pool, run_on, shares, start, start_jobs, status, weighted_pool,
+}
 
 test "a weight is from 1 to 1,000, and is 1 unless it's given" {
   expect Weight.of(each(-1, 0, 1001)) is none
@@ -57,7 +59,7 @@ test "a tier's health is its healthy weight over its whole weight" {
   for id in 1..=3 { _ = without_small.drain(id, start) }
   expect shares(without_small)[5] == 0
 
-  for _ in 0..5 { _ = run_on(edit balancer, 0, :failed) }
+  fail_jobs(edit balancer, [0])
   expect is_near(shares(balancer)[5], 10_000 * 3 / 7)
 
   // A new weight counts at once, and leaves the ejection and the run of failures alone.

@@ -2,7 +2,9 @@
 
 import random
 import twochoice { Balancer, Job, Percent, Settings }
-import ./helpers { fail_jobs, is_near, pool, run_on, set_loads, shares, start, status }
+import ./helpers {
+  fail_jobs, is_near, is_split, pool, run_on, set_loads, shares, start, status, tier_shares,
+}
 
 type Few = Int where 1 <= it <= 8
 
@@ -43,8 +45,7 @@ test "dead primaries get at most 1% of the work while the standbys are good" (
     balancer.finish(job, if job.endpoint < primaries { :failed } else { :succeeded }, start)
   }
 
-  lost =
-    shares(balancer).entry_list().sum(share => if share.key < primaries { share.value } else { 0 })
+  lost = tier_shares(balancer)[0]
   expect lost <= 100 or is_near(lost, 100)
 }
 
@@ -59,70 +60,65 @@ fn outage() -> Balancer<Int> {
   balancer
 }
 
-// Whether the endpoints get about this many of 10,000 jobs each.
-fn is_split(balancer: Balancer<Int>, expected: [Int]) -> Bool {
-  shares(balancer).all((id, count) => is_near(count, expected[id]))
-}
-
 test "a primary that the cap spares stays active, but drops to 1% at its fifth failure" {
   var balancer = with_standbys(2, 1)
   fail_jobs(edit balancer, [web_1])
   expect status(balancer, web_1).state is :ejected(_)
   fail_jobs(edit balancer, [web_2], count: 4)
-  expect is_split(balancer, [0, 7143, 2857])
+  expect is_split(shares(balancer), [0, 7143, 2857])
 
   expect run_on(edit balancer, web_2, :failed) == :recorded
   expect status(balancer, web_2).state == :active(start - 1h)
-  expect is_split(balancer, [0, 100, 9900])
+  expect is_split(shares(balancer), [0, 100, 9900])
 }
 
 test "one success makes a failing endpoint healthy and no colder, and a canceled job doesn't" {
   var balancer = outage()
   _ = run_on(edit balancer, web_2, :canceled)
-  expect is_split(balancer, [0, 100, 9900])
+  expect is_split(shares(balancer), [0, 100, 9900])
   _ = run_on(edit balancer, web_2, :succeeded)
-  expect is_split(balancer, [0, 7143, 2857])
+  expect is_split(shares(balancer), [0, 7143, 2857])
   expect status(balancer, web_2).state == :active(start - 1h)
 }
 
 test "a failing endpoint gets nothing while it drains, and is still failing when it resumes" {
   var balancer = outage()
   _ = balancer.drain(web_2, start)
-  expect is_split(balancer, [0, 0, 10_000])
+  expect is_split(shares(balancer), [0, 0, 10_000])
   balancer.resume(web_2, start)
-  expect is_split(balancer, [0, 100, 9900])
+  expect is_split(shares(balancer), [0, 100, 9900])
 }
 
 test "a failing endpoint gets every job when nothing else is eligible" {
   var balancer = outage()
   _ = balancer.drain(standby, start)
   expect status(balancer, web_1).state is :ejected(_)
-  expect is_split(balancer, [0, 10_000, 0])
+  expect is_split(shares(balancer), [0, 10_000, 0])
 }
 
 test "a failing endpoint that's removed and added again is healthy" {
   var balancer = outage()
   balancer.remove(web_2, start)
   balancer.add(web_2, start)
-  expect is_split(balancer, [0, 7143, 2857])
+  expect is_split(shares(balancer), [0, 7143, 2857])
 }
 
 test "failing members count as missing from their tier, but share its work equally" {
   var balancer = with_standbys(10, 10, Settings { max_ejected_percent: 0 })
   fail_jobs(edit balancer, [0, 1, 2])
-  expect is_split(balancer, List.filled(10, 1000) + List.filled(10, 0))
+  expect is_split(shares(balancer), List.filled(10, 1000) + List.filled(10, 0))
   fail_jobs(edit balancer, [3])
-  expect is_split(balancer, List.filled(10, 857) + List.filled(10, 143))
+  expect is_split(shares(balancer), List.filled(10, 857) + List.filled(10, 143))
 }
 
 test "a tier of failing members can carry 1%, even with a threshold of 0" {
   var balancer = with_standbys(2, 1, Settings { failover_percent: 0, max_ejected_percent: 0 })
   fail_jobs(edit balancer, [web_1])
-  expect is_split(balancer, [5000, 5000, 0])
+  expect is_split(shares(balancer), [5000, 5000, 0])
   fail_jobs(edit balancer, [web_2])
-  expect is_split(balancer, [50, 50, 9900])
+  expect is_split(shares(balancer), [50, 50, 9900])
   fail_jobs(edit balancer, [standby])
-  expect is_split(balancer, [2500, 2500, 5000])
+  expect is_split(shares(balancer), [2500, 2500, 5000])
 }
 
 test "each tier of failing members takes its own 1% from a good tier below" {
@@ -131,13 +127,6 @@ test "each tier of failing members takes its own 1% from a good tier below" {
   for id in 0..=dead { balancer.add(id, start, priority: id) }
   for id in 0..dead { fail_jobs(edit balancer, [id]) }
   expect is_near(shares(balancer)[dead], 10_000 - dead * 100)
-}
-
-// How many of 10,000 jobs the endpoints at priority 0 get, with the clock standing still.
-fn primaries_share(balancer: Balancer<Int>, now: MonotonicTime) -> Int {
-  shares(balancer, now)
-    .entry_list()
-    .sum(share => if status(balancer, share.key).priority == 0 { share.value } else { 0 })
 }
 
 // The share of two primaries, if just one is healthy.
@@ -161,7 +150,7 @@ test "at a request a second, dead primaries get under 3%, and win it all back on
     now += 1s
   }
 
-  expect primaries_share(balancer, now) == 10_000
+  expect tier_shares(balancer, now)[0] == 10_000
 }
 
 // How long 1,000 primaries that are all failing take to win their work back, at a request a second.
@@ -181,7 +170,7 @@ fn time_to_recover(seed: Int) -> Duration {
     now += 1s
   }
 
-  expect primaries_share(balancer, now) == 10_000
+  expect tier_shares(balancer, now)[0] == 10_000
   now - start
 }
 
@@ -198,11 +187,11 @@ test "an endpoint comes back from an ejection failing, until a job succeeds" {
 
   balancer.readmit_due(back)
   expect status(balancer, web_1).state == :active(back)
-  expect is_near(primaries_share(balancer, back), five_sevenths)
+  expect is_near(tier_shares(balancer, back)[0], five_sevenths)
   _ = run_on(edit balancer, web_1, :canceled, back)
-  expect is_near(primaries_share(balancer, back), five_sevenths)
+  expect is_near(tier_shares(balancer, back)[0], five_sevenths)
   _ = run_on(edit balancer, web_1, :succeeded, back)
-  expect primaries_share(balancer, back) == 10_000
+  expect tier_shares(balancer, back)[0] == 10_000
 }
 
 test "an endpoint that comes back failing is ejected by its next failure" {
@@ -219,14 +208,14 @@ test "an ejected endpoint that's drained and resumed is failing, until it's remo
   _ = balancer.drain(web_1, now)
   balancer.resume(web_1, now)
   expect status(balancer, web_1).state == :active(now)
-  expect is_near(primaries_share(balancer, now), five_sevenths)
+  expect is_near(tier_shares(balancer, now)[0], five_sevenths)
 
   expect run_on(edit balancer, web_1, :failed, now) == :ejected
   expect status(balancer, web_1).state == :ejected(start + 70s)
 
   balancer.remove(web_1, now)
   balancer.add(web_1, now)
-  expect primaries_share(balancer, now) == 10_000
+  expect tier_shares(balancer, now)[0] == 10_000
 }
 
 test "an endpoint that the cap brings back early is failing, but gets every job if it's alone" {
@@ -273,9 +262,9 @@ test "a job from before an ejection can make its endpoint healthy, but can't eje
 
   expect balancer.finish(jobs[5], :failed, back) == :recorded
   expect status(balancer, web_1).state == :active(back)
-  expect is_near(primaries_share(balancer, back), five_sevenths)
+  expect is_near(tier_shares(balancer, back)[0], five_sevenths)
   expect balancer.finish(jobs[6], :succeeded, back) == :recorded
-  expect primaries_share(balancer, back) == 10_000
+  expect tier_shares(balancer, back)[0] == 10_000
 }
 
 test "a success during an ejection doesn't shorten it, but the endpoint comes back healthy" {
@@ -285,7 +274,7 @@ test "a success during an ejection doesn't shorten it, but the endpoint comes ba
   back = start + 30s
   expect balancer.finish(jobs[5], :succeeded, start + 10s) == :recorded
   expect status(balancer, web_1).state == :ejected(back)
-  expect primaries_share(balancer, back) == 10_000
+  expect tier_shares(balancer, back)[0] == 10_000
 
   for _ in 0..4 {
     expect run_on(edit balancer, web_1, :failed, back) == :recorded

@@ -1,8 +1,8 @@
 import twochoice { Balancer, Settings }
-import ./helpers { is_near, pool, shares, start }
+import ./helpers { is_split, pool, start, tier_shares }
 
-// Each tier has ten endpoints, and all but the given number of them are draining. Endpoints 0 to 9
-// have the best priority, and are added last.
+// Each tier has ten endpoints, and all but the given number of them are draining. The priorities
+// are -5, 0 and so on. Endpoints 0 to 9 have the best, and are added last.
 fn tiers(healthy: [Int], failover_percent: Int) -> Balancer<Int> {
   var balancer = pool(0, Settings { failover_percent })
   for id in reverse 0..healthy.size * 10 {
@@ -13,44 +13,38 @@ fn tiers(healthy: [Int], failover_percent: Int) -> Balancer<Int> {
   balancer
 }
 
-fn is_split(balancer: Balancer<Int>, expected: [Int]) -> Bool {
-  var counts = List.filled(expected.size, 0)
-  for id, count in shares(balancer) { counts[id / 10] += count }
-  every tier, count in counts { is_near(count, expected[tier]) }
-}
-
 test "a tier keeps all of the work down to the threshold" {
-  expect is_split(tiers([each(10, 7), 10], 70), [10_000, 0])
+  expect is_split(tier_shares(tiers([each(10, 7), 10], 70)), [10_000, 0])
 }
 
 test "below the threshold, work spills over in step with the losses" {
   (healthy, kept) = each((7, 8750), (4, 5000), (1, 1250), (0, 0))
-  expect is_split(tiers([healthy, 10, 10], 80), [kept, 10_000 - kept, 0])
+  expect is_split(tier_shares(tiers([healthy, 10, 10], 80)), [kept, 10_000 - kept, 0])
 }
 
 test "what the second tier can't carry goes to the third" {
-  expect is_split(tiers([2, 4, 10], 80), [2500, 5000, 2500])
+  expect is_split(tier_shares(tiers([2, 4, 10], 80)), [2500, 5000, 2500])
 }
 
 test "when every tier is short, they share the work by what they can carry" {
-  expect is_split(tiers([1, 0, 3], 80), [2500, 0, 7500])
+  expect is_split(tier_shares(tiers([1, 0, 3], 80)), [2500, 0, 7500])
 }
 
 test "a threshold of 0 fails over only from a tier with nobody left" {
-  expect is_split(tiers([1, 10], 0), [10_000, 0])
-  expect is_split(tiers([0, 10], 0), [0, 10_000])
+  expect is_split(tier_shares(tiers([1, 10], 0)), [10_000, 0])
+  expect is_split(tier_shares(tiers([0, 10], 0)), [0, 10_000])
 }
 
 test "a tier takes its work back when its members return" {
   var balancer = tiers([0, 10], 70)
   for id in 0..7 { balancer.resume(id, start) }
-  expect is_split(balancer, [10_000, 0])
+  expect is_split(tier_shares(balancer), [10_000, 0])
 }
 
 test "a removed endpoint no longer counts against its tier" {
   var balancer = tiers([2, 10], 70)
   for id in 2..10 { balancer.remove(id, start) }
-  expect is_split(balancer, [10_000, 0])
+  expect is_split(tier_shares(balancer), [10_000, 0])
   for id in 0..2 { balancer.remove(id, start) }
-  expect is_split(balancer, [0, 10_000])
+  expect tier_shares(balancer)[0] == 10_000
 }

@@ -84,9 +84,30 @@ pub fn shares_of_picks(
   counts
 }
 
+// Adds up the endpoints' counts for each priority.
+pub fn by_tier(balancer: Balancer<Int>, counts: Map<Int, Int>) -> Map<Int, Int> {
+  var totals = Map<Int, Int>()
+  for id, count in counts {
+    totals.get_or_insert(status(balancer, id).priority, 0) += count
+  }
+
+  totals
+}
+
+// How many of 10,000 jobs go to each priority.
+pub fn tier_shares(balancer: Balancer<Int>, now: MonotonicTime = start) -> Map<Int, Int> {
+  by_tier(balancer, shares(balancer, now))
+}
+
 // Whether a count from `shares` is within a few standard deviations of what's expected.
 pub fn is_near(count: Int, expected: Int, deviations: Int = 3) -> Bool {
   (count - expected).pow(2) * 10_000 <= deviations.pow(2) * expected * (10_000 - expected)
+}
+
+// Whether each count is near what's expected, in the order of their ids or priorities.
+pub fn is_split(counts: Map<Int, Int>, expected: [Int]) -> Bool {
+  keys = counts.keys().sorted()
+  keys.size == expected.size and every at, key in keys { is_near(counts[key], expected[at]) }
 }
 
 // Gets one job for this endpoint, by canceling any that go elsewhere.

@@ -3,7 +3,7 @@
 
 import random
 import twochoice { Balancer, Job, Outcome, Positive, Report, Settings, State, Status, Weight }
-import ./helpers { is_near, shares_of_picks, start }
+import ./helpers { by_tier, is_near, shares_of_picks, start }
 
 const tier_count = 4
 
@@ -294,6 +294,9 @@ fn take_step(edit balancer: Balancer<Int>, edit model: Model, step: Step) {
     }
     :wait(seconds) => model.now += seconds * 1s
   }
+
+  for id in 0..6 { expect balancer.status(id) == model.status(id) }
+  expect balancer.next_readmission() == model.ejected().first()?.1
 }
 
 // A retry is compared with the pick that would have been made in its place.
@@ -321,12 +324,7 @@ fn retry(edit balancer: Balancer<Int>, edit model: Model, avoid: Int, number: u6
 // Returns the endpoints that were chosen, in order.
 fn run(settings: Settings, steps: [Step]) -> List<Int> {
   var balancer = Balancer<Int>.new(settings), model = Model { settings }
-  for step in steps {
-    take_step(edit balancer, edit model, step)
-    for id in 0..6 { expect balancer.status(id) == model.status(id) }
-    expect balancer.next_readmission() == model.ejected().first()?.1
-  }
-
+  for step in steps { take_step(edit balancer, edit model, step) }
   model.ledger.map(entry => entry.job.endpoint)
 }
 
@@ -417,13 +415,8 @@ test "at any point in a storm, each tier gets the share that the model gives it"
 }
 
 // How many of 10,000 picks each tier gets.
-fn tier_counts(balancer: Balancer<Int>, model: Model) -> List<Int> {
-  var counts = List.filled(tier_count, 0)
-  for id, count in shares_of_picks(balancer, model.now) {
-    counts[model.endpoints[id].priority] += count
-  }
-
-  counts
+fn tier_counts(balancer: Balancer<Int>, model: Model) -> Map<Int, Int> {
+  by_tier(balancer, shares_of_picks(balancer, model.now))
 }
 
 fn expect_shares(balancer: Balancer<Int>, model: Model) {
@@ -473,7 +466,7 @@ test "while any endpoint is healthy, a tier with no healthy member gets at most 
 test "while a tenth of the picks are refused, every tier that has room gets some" {
   (balancer, model) = troubled_pool(each(0..200))
   counts = tier_counts(balancer, model)
-  if counts.sum() > 9000 { return }
+  if counts.values().sum() > 9000 { return }
   for priority, count in counts { expect count > 0 or model.candidates_in(priority).is_empty() }
 }
 

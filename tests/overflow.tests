@@ -2,16 +2,13 @@
 
 import random
 import twochoice { Balancer, Job, Outcome, Settings }
-import ./helpers { fail_jobs, is_near, job_for, pool, run_on, shares, shares_of_picks, start }
+import ./helpers {
+  fail_jobs, is_near, is_split, job_for, pool, run_on, shares, shares_of_picks, start,
+}
 
 const local = 0
 const cloud = 1
 const spare = 2
-
-// Whether the endpoints get about this many of 10,000 picks each, and the rest are busy.
-fn is_split(balancer: Balancer<Int>, expected: [Int], now: MonotonicTime = start) -> Bool {
-  shares_of_picks(balancer, now).all((id, count) => is_near(count, expected[id]))
-}
 
 test "a standby that comes back failing gets 1% of the overflow, and all of it after a success" {
   var balancer = pool(0)
@@ -22,7 +19,7 @@ test "a standby that comes back failing gets 1% of the overflow, and all of it a
   for n in 0..1000 { expect balancer.assign(start + 10s, u64(n)) is :busy }
 
   now = start + 30s
-  expect is_split(balancer, [0, 100], now)
+  expect is_split(shares_of_picks(balancer, now), [0, 100])
   for n in 0..1000 {
     var trial = copy balancer
     expect trial.assign(now, u64(n)) is not :nothing_eligible
@@ -42,14 +39,14 @@ test "each failing standby with room takes 1% of the overflow, even if it's avoi
   balancer.add(spare, start - 1h, priority: 2)
   _ = job_for(edit balancer, local)
   fail_jobs(edit balancer, [cloud])
-  expect is_split(balancer, [0, 100, 9900])
+  expect is_split(shares_of_picks(balancer), [0, 100, 9900])
   expect shares(balancer, avoid: cloud) == shares(balancer)
 
   job = job_for(edit balancer, cloud)
   expect shares(balancer)[spare] == 10_000
   balancer.finish(job, :canceled, start)
   fail_jobs(edit balancer, [spare])
-  expect is_split(balancer, [0, 100, 100])
+  expect is_split(shares_of_picks(balancer), [0, 100, 100])
 }
 
 test "a failing tier that can be drawn gets no overflow" {
@@ -57,7 +54,7 @@ test "a failing tier that can be drawn gets no overflow" {
   fail_jobs(edit balancer, [local])
   balancer.add(cloud, start - 1h, priority: 1, limit: 1)
   _ = job_for(edit balancer, cloud)
-  expect is_split(balancer, [100, 0])
+  expect is_split(shares_of_picks(balancer), [100, 0])
 }
 
 test "a failing standby below one that's healthy and has room gets no overflow" {

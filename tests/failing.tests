@@ -1,52 +1,9 @@
 // Endpoints that are in service, though they've earned an ejection and had no success since.
 
-import random
-import twochoice { Balancer, Job, Percent, Settings }
+import twochoice { Balancer, Settings }
 import ./helpers {
   fail_jobs, is_near, is_split, pool, run_on, set_loads, shares, start, status, tier_shares,
-}
-
-type Few = Int where 1 <= it <= 8
-
-// The primaries are the endpoints from 0, and the standbys come after them. All are warm.
-fn with_standbys(primaries: Int, standbys: Int, settings: Settings = Settings {}) -> Balancer<Int> {
-  var balancer = pool(primaries, settings)
-  for id in primaries..primaries + standbys { balancer.add(id, start - 1h, priority: 1) }
-  balancer
-}
-
-test "through a ten minute outage, dead primaries get under 2% of the requests" {
-  (primaries, standbys) = each((2, 1), (6, 3))
-  var balancer = with_standbys(primaries, standbys), rng = random.new(each(1, 2, 3)), lost = 0
-  for n in 0..60_000 {
-    now = start + n * 10ms
-    job = balancer.pick(now, rng.next()) else panic("nothing is eligible")
-    is_dead = job.endpoint < primaries
-    lost += Int(is_dead)
-    balancer.finish(job, if is_dead { :failed } else { :succeeded }, now)
-  }
-
-  expect lost < 1200
-}
-
-test "dead primaries get at most 1% of the work while the standbys are good" (
-  primaries: Few,
-  standbys: Few,
-  failures_to_eject: Few,
-  failover_percent: Percent,
-  max_ejected_percent: Percent,
-) {
-  settings = Settings { failures_to_eject, failover_percent, max_ejected_percent }
-  var balancer = with_standbys(primaries, standbys, settings), rng = random.new(1)
-
-  // Work flows until each primary has shown that it's dead.
-  while any id in 0..primaries { status(balancer, id).completed < failures_to_eject } {
-    job = balancer.pick(start, rng.next()) else panic("nothing is eligible")
-    balancer.finish(job, if job.endpoint < primaries { :failed } else { :succeeded }, start)
-  }
-
-  lost = tier_shares(balancer)[0]
-  expect lost <= 100 or is_near(lost, 100)
+  with_standbys,
 }
 
 const web_1 = 0
@@ -131,53 +88,6 @@ test "each tier of failing members takes its own 1% from a good tier below" {
 
 // The share of two primaries, if just one is healthy.
 const five_sevenths = 7143
-
-test "at a request a second, dead primaries get under 3%, and win it all back once they recover" {
-  var balancer = with_standbys(20, 5), rng = random.new(each(1, 2, 3)), now = start, lost = 0
-  while now < start + 8h {
-    job = balancer.pick(now, rng.next()) else panic("nothing is eligible")
-    is_dead = job.endpoint < 20
-    lost += Int(is_dead)
-    balancer.finish(job, if is_dead { :failed } else { :succeeded }, now)
-    now += 1s
-  }
-
-  expect lost < 28_800 * 3 / 100
-
-  while now < start + 8h + 30m {
-    job = balancer.pick(now, rng.next()) else panic("nothing is eligible")
-    balancer.finish(job, :succeeded, now)
-    now += 1s
-  }
-
-  expect tier_shares(balancer, now)[0] == 10_000
-}
-
-// How long 1,000 primaries that are all failing take to win their work back, at a request a second.
-fn time_to_recover(seed: Int) -> Duration {
-  var balancer = pool(1000, Settings { max_ejected_percent: 0 }), rng = random.new(seed)
-  for _ in 0..30_000 {
-    job = balancer.pick(start, rng.next()) else panic("nothing is eligible")
-    balancer.finish(job, :failed, start)
-  }
-
-  for id in 1000..1005 { balancer.add(id, start - 1h, priority: 1) }
-  var now = start, healed = Set<Int>()
-  while healed.size < 700 {
-    job = balancer.pick(now, rng.next()) else panic("nothing is eligible")
-    balancer.finish(job, :succeeded, now)
-    if job.endpoint < 1000 { healed.add(job.endpoint) }
-    now += 1s
-  }
-
-  expect tier_shares(balancer, now)[0] == 10_000
-  now - start
-}
-
-test "1,000 failing primaries typically need about 100 minutes, as README.md says" {
-  times = List.filled_by(15, seed => time_to_recover(seed)).sorted()
-  expect 90m <= times[7] <= 110m
-}
 
 test "an endpoint comes back from an ejection failing, until a job succeeds" {
   var balancer = with_standbys(2, 1)

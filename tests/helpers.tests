@@ -18,6 +18,17 @@ pub fn weighted_pool(weights: [Weight]) -> Balancer<Int> {
   balancer
 }
 
+// The primaries are the endpoints from 0, and the standbys come after them. All are warm.
+pub fn with_standbys(
+  primaries: Int,
+  standbys: Int,
+  settings: Settings = Settings {},
+) -> Balancer<Int> {
+  var balancer = pool(primaries, settings)
+  for id in primaries..primaries + standbys { balancer.add(id, start - 1h, priority: 1) }
+  balancer
+}
+
 pub fn status(balancer: Balancer<Int>, id: Int) -> Status {
   balancer.status(id) else panic("no endpoint {id}")
 }

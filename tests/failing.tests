@@ -2,8 +2,8 @@
 
 import twochoice { Balancer, Settings }
 import ./helpers {
-  fail_jobs, is_near, is_split, pool, run_on, set_loads, shares, start, status, tier_shares,
-  with_standbys,
+  fail_jobs, is_near, is_split, no_ejections, pool, run_on, set_loads, shares, start, status,
+  tier_shares, with_standbys,
 }
 
 const web_1 = 0
@@ -61,7 +61,7 @@ test "a failing endpoint that's removed and added again is healthy" {
 }
 
 test "failing members count as missing from their tier, but share its work equally" {
-  var balancer = with_standbys(10, 10, Settings { max_ejected_percent: 0 })
+  var balancer = with_standbys(10, 10, no_ejections)
   fail_jobs(edit balancer, [0, 1, 2])
   expect is_split(shares(balancer), List.filled(10, 1000) + List.filled(10, 0))
   fail_jobs(edit balancer, [3])
@@ -80,7 +80,7 @@ test "a tier of failing members can carry 1%, even with a threshold of 0" {
 
 test "each tier of failing members takes its own 1% from a good tier below" {
   dead = each(10, 100)
-  var balancer = pool(0, Settings { max_ejected_percent: 0 })
+  var balancer = pool(0, no_ejections)
   for id in 0..=dead { balancer.add(id, start, priority: id) }
   for id in 0..dead { fail_jobs(edit balancer, [id]) }
   expect is_near(shares(balancer)[dead], 10_000 - dead * 100)

@@ -1,7 +1,9 @@
-import twochoice { Balancer, Job, Outcome, Report, Settings, Status, Weight }
+import twochoice { Balancer, Job, Outcome, Positive, Report, Settings, Status, Weight }
 
 // Any reading of the clock would do, since only differences matter.
 pub const start = MonotonicTime.distant_past() + 24h
+
+pub const no_ejections = Settings { max_ejected_percent: 0 }
 
 // A balancer whose endpoints are the numbers below `size`, added long enough ago to be warm at
 // `start`.
@@ -27,6 +29,21 @@ pub fn with_standbys(
   var balancer = pool(primaries, settings)
   for id in primaries..primaries + standbys { balancer.add(id, start - 1h, priority: 1) }
   balancer
+}
+
+// Warm endpoints, numbered from 0, each with a priority and a limit.
+pub fn limited_pool(
+  endpoints: [(Int, Positive?)],
+  settings: Settings = Settings {},
+) -> Balancer<Int> {
+  var balancer = pool(0, settings)
+  for id, (priority, limit) in endpoints { balancer.add(id, start - 1h, priority, limit: limit) }
+  balancer
+}
+
+pub fn add_drained(edit balancer: Balancer<Int>, id: Int, priority: Int, weight: Weight) {
+  balancer.add(id, start - 1h, priority, weight)
+  _ = balancer.drain(id, start)
 }
 
 pub fn status(balancer: Balancer<Int>, id: Int) -> Status {
@@ -119,6 +136,14 @@ pub fn is_near(count: Int, expected: Int, deviations: Int = 3) -> Bool {
 pub fn is_split(counts: Map<Int, Int>, expected: [Int]) -> Bool {
   keys = counts.keys().sorted()
   keys.size == expected.size and every at, key in keys { is_near(counts[key], expected[at]) }
+}
+
+// Every pick is refused as busy, and no count changes.
+pub fn expect_busy(edit balancer: Balancer<Int>, now: MonotonicTime = start) {
+  before = copy balancer
+  for n in 0..1000 { expect balancer.assign(now, u64(n)) is :busy }
+  expect balancer.pick(now, 1) is none
+  for id in before.endpoints() { expect balancer.status(id) == before.status(id) }
 }
 
 // Gets one job for this endpoint, by canceling any that go elsewhere.

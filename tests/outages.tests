@@ -2,7 +2,7 @@
 
 import random
 import twochoice { Balancer, Percent, Settings }
-import ./helpers { is_near, pool, start, status, tier_shares, with_standbys }
+import ./helpers { is_near, no_ejections, pool, start, status, tier_shares, with_standbys }
 
 // Runs one job, and returns its endpoint. It fails if that's one of the first `dead`.
 fn send_request(
@@ -75,7 +75,7 @@ test "at a request a second, dead primaries get under 3%, and win it all back on
 
 // How long 1,000 primaries that are all failing take to win their work back, at a request a second.
 fn time_to_recover(seed: Int) -> Duration {
-  var balancer = pool(1000, Settings { max_ejected_percent: 0 }), rng = random.new(seed)
+  var balancer = pool(1000, no_ejections), rng = random.new(seed)
   run_outage(edit balancer, edit rng, dead: 1000, requests: 30_000, interval: 0s)
 
   for id in 1000..1005 { balancer.add(id, start - 1h, priority: 1) }

@@ -1,9 +1,69 @@
-// Standbys that are only sent overflow, and have failed.
+// Where a job goes when every eligible member of the tier that was drawn is full.
 
 import random
 import twochoice { Balancer, Job, Outcome, Settings }
 import ./helpers {
-  fail_jobs, is_near, is_split, job_for, pool, run_on, shares, shares_of_picks, start,
+  expect_busy, fail_jobs, is_near, is_split, job_for, limited_pool, no_ejections, pool, run_on,
+  shares, shares_of_picks, start, start_jobs,
+}
+
+test "full primaries overflow to the standby, and then picks are refused" {
+  var balancer = limited_pool([(0, 2), (0, 1), (1, 1)])
+  jobs = start_jobs(edit balancer, 3).sorted_by(job => job.endpoint)
+  expect jobs.map(job => job.endpoint) == [0, 0, 1]
+  expect balancer.pick(start, 3)?.endpoint == 2
+  expect_busy(edit balancer)
+
+  expect balancer.finish(jobs[0], :canceled, start) == :recorded
+  expect balancer.pick(start, 4)?.endpoint == 0
+  expect balancer.finish(jobs[0], :canceled, start) == :ignored
+  expect_busy(edit balancer)
+
+  for id in 0..3 { _ = balancer.drain(id, start) }
+  expect balancer.assign(start, 5) is :nothing_eligible
+}
+
+test "overflow never pours into a dead tier" {
+  var balancer = limited_pool([(0, none), (1, 1)])
+  fail_jobs(edit balancer, [0])
+  expect balancer.pick(start, 1)?.endpoint == 1
+  expect_busy(edit balancer, start + 10s)
+
+  counts = shares_of_picks(balancer, start + 30s)
+  expect is_near(counts[0], 100) and counts[1] == 0
+  _ = run_on(edit balancer, 0, :succeeded, start + 30s)
+  expect shares(balancer, start + 30s)[0] == 10_000
+}
+
+test "a full standby's share overflows back to the primaries" {
+  var balancer = limited_pool([(0, none), (0, none), (1, 1)])
+  _ = balancer.drain(1, start)
+  expect is_near(shares(balancer)[0], 10_000 * 5 / 7)
+  job = job_for(edit balancer, 2)
+  expect shares(balancer)[0] == 10_000
+  balancer.finish(job, :succeeded, start)
+  expect is_near(shares(balancer)[0], 10_000 * 5 / 7)
+}
+
+test "failing endpoints get more than 1% of the overflow only beside a healthy one that has room" {
+  settings = Settings { failures_to_eject: 1, max_ejected_percent: 0 }
+  var balancer = limited_pool([(0, 1), (1, none), (1, 1), (2, none), (3, none)], settings)
+  _ = job_for(edit balancer, 0)
+  _ = run_on(edit balancer, 1, :failed)
+  counts = shares(balancer)
+  expect is_near(counts[1], 5000) and counts[1] + counts[2] == 10_000
+
+  _ = job_for(edit balancer, 2)
+  probed = shares(balancer)
+  expect is_near(probed[1], 100) and probed[1] + probed[3] == 10_000
+}
+
+test "a tier doesn't overflow while a failing member has room" {
+  settings = Settings { failures_to_eject: 1, max_ejected_percent: 0, failover_percent: 50 }
+  var balancer = limited_pool([(0, 1), (0, none), (1, none)], settings)
+  _ = run_on(edit balancer, 1, :failed)
+  _ = job_for(edit balancer, 0)
+  expect shares(balancer)[1] == 10_000
 }
 
 const local = 0
@@ -33,7 +93,7 @@ test "a standby that comes back failing gets 1% of the overflow, and all of it a
 }
 
 test "each failing standby with room takes 1% of the overflow, even if it's avoided" {
-  var balancer = pool(0, Settings { max_ejected_percent: 0 })
+  var balancer = pool(0, no_ejections)
   balancer.add(local, start - 1h, limit: 1)
   balancer.add(cloud, start - 1h, priority: 1, limit: 1)
   balancer.add(spare, start - 1h, priority: 2)
@@ -50,7 +110,7 @@ test "each failing standby with room takes 1% of the overflow, even if it's avoi
 }
 
 test "a failing tier that can be drawn gets no overflow" {
-  var balancer = pool(1, Settings { max_ejected_percent: 0 })
+  var balancer = pool(1, no_ejections)
   fail_jobs(edit balancer, [local])
   balancer.add(cloud, start - 1h, priority: 1, limit: 1)
   _ = job_for(edit balancer, cloud)
@@ -58,7 +118,7 @@ test "a failing tier that can be drawn gets no overflow" {
 }
 
 test "a failing standby below one that's healthy and has room gets no overflow" {
-  var balancer = pool(0, Settings { max_ejected_percent: 0 })
+  var balancer = pool(0, no_ejections)
   balancer.add(spare, start - 1h, priority: 2)
   fail_jobs(edit balancer, [spare])
   balancer.add(local, start - 1h, limit: 1)

@@ -2,6 +2,7 @@
 
 import tasks
 import twochoice { Assignment, Balancer, Job, Outcome, Report, Settings }
+import ./helpers { no_ejections }
 
 shared port Servers = ServerPool { pick, pick_avoiding, assign, finish, drain, counts }
 
@@ -111,7 +112,7 @@ fn fail_request(number: Int) -> List<Int> {
 }
 
 test "tasks that retry at the same time each avoid their own server" {
-  var balancer = Balancer<Int>.new(Settings { max_ejected_percent: 0 })
+  var balancer = Balancer<Int>.new(no_ejections)
   for id in 0..2 { balancer.add(id, Clock.monotonic()) }
 
   with Servers = ServerPool { balancer } {

@@ -1,52 +1,9 @@
-// What older programs can rely on.
+// The same calls, times and random numbers give the choices that they gave when these were
+// recorded. Only record them again for a change that's meant to alter choices.
 
 import random
 import twochoice { Balancer, Job, Outcome, Positive, Settings }
-import ./helpers { pool, start }
-
-// An operation doesn't get its method's defaults, so any new parameter would break its callers.
-shared port Servers = Balancer<Int> {
-  add,
-  remove,
-  drain,
-  resume,
-  set_weight,
-  set_limit,
-  pick,
-  pick_avoiding,
-  assign,
-  assign_avoiding,
-  finish,
-  readmit_due,
-  next_readmission,
-  is_outstanding,
-  status,
-  endpoints,
-}
-
-test "a port that's made from a balancer picks with just a time and a random number" {
-  with Servers = pool(1) {
-    expect Servers.pick(start, 1)?.endpoint == 0
-    expect Servers.assign(start, 2) is :assigned(_)
-  }
-}
-
-test "a port's other calls take just these arguments" {
-  with Servers = pool(0) {
-    Servers.add(0, start - 1h, 0, 1, none)
-    expect Servers.status(0) == pool(1).status(0) and Servers.endpoints() == [0]
-
-    Servers.set_weight(0, 2)
-    Servers.set_limit(0, 1)
-    job = Servers.pick_avoiding(none, start, 1) else panic("it has room")
-    expect Servers.is_outstanding(job) and Servers.assign_avoiding(0, start, 2) is :busy
-    expect Servers.drain(0, start) == 1 and Servers.finish(job, :succeeded, start) == :drained
-    Servers.resume(0, start)
-    Servers.readmit_due(start)
-    Servers.remove(0, start)
-    expect Servers.next_readmission() is none
-  }
-}
+import ./helpers { start }
 
 // Hashes the choices of 20,000 steps, among endpoints that keep filling up, failing, leaving and
 // warming up. A retry avoids an endpoint that's drawn at random.

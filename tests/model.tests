@@ -274,20 +274,8 @@ fn take_step(edit balancer: Balancer<Int>, edit model: Model, step: Step) {
     } else {
       expect balancer.set_limit(id, limit) fails :unknown_endpoint
     }
-    :pick(number) => {
-      model.readmit_due()
-      var twin = copy balancer
-      picked = twin.pick(now, number)
-      match balancer.assign(now, number) {
-        :assigned(job) => {
-          expect picked == job and model.may_choose(job.endpoint)
-          model.ledger.push(Entry { job })
-        }
-        :busy => expect picked is none and model.may_be_busy()
-        :nothing_eligible => expect picked is none and not model.has_eligible()
-      }
-    }
-    :retry(avoid, number) => retry(edit balancer, edit model, avoid, number)
+    :pick(number) => check_pick(edit balancer, edit model, none, number)
+    :retry(avoid, number) => check_pick(edit balancer, edit model, avoid, number)
     :finish(back, outcome) => if not model.ledger.is_empty() {
       at = model.ledger.size - 1 - Int(back) % model.ledger.size
       expect balancer.finish(model.ledger[at].job, outcome, now) == model.finish(at, outcome)
@@ -299,25 +287,35 @@ fn take_step(edit balancer: Balancer<Int>, edit model: Model, step: Step) {
   expect balancer.next_readmission() == model.ejected().first()?.1
 }
 
-// A retry is compared with the pick that would have been made in its place.
-fn retry(edit balancer: Balancer<Int>, edit model: Model, avoid: Int, number: u64) {
+// Makes a pick or a retry, and compares it with the plain pick that could have been made instead.
+fn check_pick(edit balancer: Balancer<Int>, edit model: Model, avoid: Int?, number: u64) {
+  now = model.now
   model.readmit_due()
   var plain = copy balancer, twin = copy balancer
-  usual = plain.pick(model.now, number)
-  picked = twin.pick_avoiding(avoid, model.now, number)
-  if not (model.endpoints.has(avoid) and model.is_candidate(avoid)) { expect picked == usual }
+  usual = plain.pick(now, number)
+  picked = twin.pick_avoiding(avoid, now, number)
+  assignment = if avoid is none {
+    balancer.assign(now, number)
+  } else {
+    balancer.assign_avoiding(avoid, now, number)
+  }
 
-  match balancer.assign_avoiding(avoid, model.now, number) {
+  match assignment {
     :assigned(job) => {
       expect picked == job and model.may_choose(job.endpoint)
-      expect job.endpoint != avoid or not model.has_stand_in(avoid)
+      expect avoid != job.endpoint or not model.has_stand_in(job.endpoint)
       priority = model.endpoints[job.endpoint].priority
       expect usual is some(other) and model.endpoints[other.endpoint].priority == priority
-      if model.endpoints.get(avoid)?.priority != priority { expect picked == usual }
+
+      // Avoiding an endpoint only matters if it's a candidate in the tier that gets the job.
+      is_passed_over = avoid is some(id)
+        and model.endpoints.get(id)?.priority == priority
+        and model.is_candidate(id)
+      expect is_passed_over or usual == job
       model.ledger.push(Entry { job })
     }
     :busy => expect picked is none and usual is none and model.may_be_busy()
-    :nothing_eligible => expect picked is none and not model.has_eligible()
+    :nothing_eligible => expect picked is none and usual is none and not model.has_eligible()
   }
 }
 

@@ -69,6 +69,14 @@ test "adding an endpoint twice, or removing a stranger, is refused" {
   expect balancer.remove(7, start) fails :unknown_endpoint
 }
 
+test "a problem prints as a sentence" {
+  var balancer = pool(1), printed = List<Text>()
+  balancer.add(0, start) catch problem { printed.push("{problem}") }
+  balancer.remove(7, start) catch problem { printed.push("{problem}") }
+  expect printed
+    == ["the balancer already has that endpoint", "the balancer doesn't have that endpoint"]
+}
+
 data Address { host: Text, port: u16 }
 
 test "an endpoint's id can be a record" {

@@ -66,6 +66,16 @@ test "short tiers with a healthy member divide what a failing one leaves" {
   expect is_near(shares(balancer)[a], 6667) and is_near(shares(balancer)[b], 3333)
 }
 
+test "a tier with one healthy member can get less than it does once that's failing" {
+  (good, big, standby) = (0, 1, 2)
+  var balancer = pool(1, no_ejections)
+  add_drained(edit balancer, big, priority: 0, weight: 1000)
+  balancer.add(standby, start - 1h, priority: 1)
+  expect is_near(shares(balancer)[good], 14)
+  fail_jobs(edit balancer, [good])
+  expect is_near(shares(balancer)[good], 100)
+}
+
 test "a threshold of 0 fails over only from a tier with nobody left" {
   expect is_split(tier_shares(tiers([1, 10], 0)), [10_000, 0])
   expect is_split(tier_shares(tiers([0, 10], 0)), [0, 10_000])

@@ -1,5 +1,5 @@
 import twochoice { Positive, Settings, Status }
-import ./helpers { expect_busy, limited_pool, pool, start, start_jobs, status }
+import ./helpers { expect_busy, fail_jobs, job_for, limited_pool, pool, start, start_jobs, status }
 
 test "a limit is 1 or more, and there's none unless it's given" {
   expect Positive.of(each(-1, 0)) is none
@@ -39,4 +39,15 @@ test "jobs from before an ejection or a drain count toward the limit" {
   expect_busy(edit balancer, later)
   balancer.finish(jobs[1], :canceled, later)
   expect balancer.pick(later, 1)?.endpoint == 0
+}
+
+test "a pick that's refused as busy still ends an ejection that has run out" {
+  var balancer = pool(1, Settings { max_ejected_percent: 100 })
+  _ = job_for(edit balancer, 0)
+  fail_jobs(edit balancer, [0])
+  balancer.set_limit(0, 1)
+  expect balancer.assign(start + 29s, 1) is :nothing_eligible
+  expect balancer.assign(start + 40s, 2) is :busy
+  expect status(balancer, 0).state == :active(start + 40s)
+  expect balancer.next_readmission() is none
 }

@@ -3,8 +3,19 @@
 import random
 import twochoice { Balancer, Job, Outcome, Settings }
 import ./helpers {
-  expect_busy, fail_jobs, is_near, is_split, job_for, limited_pool, no_ejections, pool, run_on,
-  shares, shares_of_picks, start, start_jobs,
+  add_drained, expect_busy, fail_jobs, is_near, is_split, job_for, limited_pool, no_ejections, pool,
+  run_on, shares, shares_of_picks, start, start_jobs,
+}
+
+// How many of 10,000 picks are refused as busy, if each is the next one.
+fn count_busy(balancer: Balancer<Int>) -> Int {
+  var busy = 0
+  for n in 0..10_000 {
+    var trial = copy balancer
+    busy += Int(trial.assign(start, u64(n)) is :busy)
+  }
+
+  busy
 }
 
 test "full primaries overflow to the standby, and then picks are refused" {
@@ -115,6 +126,38 @@ test "a failing tier that can be drawn gets no overflow" {
   balancer.add(cloud, start - 1h, priority: 1, limit: 1)
   _ = job_for(edit balancer, cloud)
   expect is_split(shares_of_picks(balancer), [100, 0])
+}
+
+test "a failing standby with only a tiny chance of being drawn gets no overflow" {
+  (a, x, standby) = (0, 1, 2)
+  var balancer = pool(0, Settings { ..no_ejections, failover_percent: 100 })
+  balancer.add(standby, start - 1h, priority: 1)
+  fail_jobs(edit balancer, [standby])
+  balancer.add(a, start - 1h, weight: 999, limit: 1)
+  add_drained(edit balancer, x, priority: 0, weight: 1)
+  _ = job_for(edit balancer, a)
+  expect is_split(shares_of_picks(balancer), [0, 0, 10])
+  expect is_near(count_busy(balancer), 9990)
+
+  balancer.remove(x, start)
+  expect is_split(shares_of_picks(balancer), [0, 100])
+  expect is_near(count_busy(balancer), 9900)
+}
+
+test "when every tier is short, a failing one keeps just its 1% as the others overflow" {
+  (a, b, c) = (0, 1, 2)
+  var balancer = pool(0, no_ejections)
+  balancer.add(c, start - 1h, priority: 2, limit: 1)
+  fail_jobs(edit balancer, [c])
+  balancer.add(a, start - 1h, limit: 1)
+  add_drained(edit balancer, 3, priority: 0, weight: 3)
+  balancer.add(b, start - 1h, priority: 1)
+  add_drained(edit balancer, 4, priority: 1, weight: 7)
+  _ = job_for(edit balancer, a)
+  expect is_split(shares(balancer, avoid: each(none, some(b))), [0, 9900, 100, 0, 0])
+
+  _ = job_for(edit balancer, c)
+  expect shares(balancer)[b] == 10_000
 }
 
 test "a failing standby below one that's healthy and has room gets no overflow" {

@@ -44,6 +44,7 @@ test "a port's other calls take just these arguments" {
     Servers.resume(0, start)
     Servers.readmit_due(start)
     Servers.remove(0, start)
+    expect Servers.drain(0, start) fails :unknown_endpoint
     expect Servers.next_readmission() is none
   }
 }

@@ -9,6 +9,21 @@ test "in an idle pool, a newcomer's share follows its warmth" {
   expect is_near(shares(balancer, start + age)[3], expected)
 }
 
+test "warmth goes by each pick's own time, even one from before the newcomer was added" {
+  var balancer = pool(3)
+  balancer.add(3, start + 100s)
+  for (now, expected) in [(start, 250), (start + 115s, 1375), (start, 250)] {
+    var count = 0
+    for n in 0..10_000 {
+      job = balancer.pick(now, u64(n)) else panic("all are eligible")
+      count += Int(job.endpoint == 3)
+      balancer.finish(job, :canceled, now)
+    }
+
+    expect is_near(count, expected)
+  }
+}
+
 // Each of the others ends up with about 1,000 jobs.
 test "in a busy pool, a newcomer's load follows its warmth" {
   (age, expected) = each((0s, 100), (10s, 400), (20s, 700), (30s, 1000))

@@ -1,0 +1,137 @@
+// Finds a tier for a job, when the one that was drawn has no room.
+
+part of tiers
+
+// Offers a job to the tiers in order. Each that can't be drawn, and only has room on failing
+// members, takes 1% as a probe, since it has no other way to recover. The first that has a healthy
+// member with room takes the rest.
+pub fn Tiers.overflow(self, threshold: Percent, random_number: u64) -> (Int, read Tier<Id>)? {
+  claim if result is some((priority, tier)) {
+    identical(@tier(priority), some(tier))
+      and @takes_overflow(priority, threshold, overflow_roll(random_number))
+  }
+
+  claim if result is none { @refuses_overflow(threshold, overflow_roll(random_number)) }
+
+  first = try @open.first()
+  priority = if first.value is :healthy {
+    first.key
+  } else {
+    try @probe(threshold, overflow_roll(random_number))
+  }
+
+  (priority, @by_priority.get(priority) else never)
+}
+
+fn Tiers.probe(self, threshold: Percent, roll: Percent) -> Int? {
+  claim if result is some(priority) { @takes_overflow(priority, threshold, roll) }
+  claim if result is none { @refuses_overflow(threshold, roll) }
+
+  last_drawn = @last_drawn(threshold)
+  var probes = 0
+  for entry in @open.iter() {
+    invariant probes == @probes_among_first(@open.entries().size - _rest.entries().size, threshold)
+    invariant 0 <= probes <= roll
+
+    // None of the tiers so far takes this roll.
+    invariant @first_pass_on(@open.entries().size - _rest.entries().size, threshold, roll)
+
+    spec at = @open.entries().size - _rest.entries().size - 1
+    proof overflow_reaches(self, at, threshold, roll)
+    if entry.value is :healthy { return entry.key }
+    if entry.key > last_drawn {
+      if probes == roll { return entry.key }
+      probes += 1
+    }
+  }
+
+  proof overflow_passes_all(self, threshold, roll)
+  none
+}
+
+// This has a generator of its own, so that it doesn't change which candidates are drawn.
+pub fn overflow_roll(random_number: u64) -> Percent {
+  claim result < 100
+
+  var rng = random.stream(random_number, 1)
+  rng.below(100)
+}
+
+// The tiers down to this priority carry all of the work, so none below it has a chance.
+fn Tiers.last_drawn(self, threshold: Percent) -> Int {
+  claim every priority: Int {
+    (priority <= result) == (@shares_above(priority, threshold) < all_work)
+  }
+
+  var total = 0
+  for entry in @by_priority.iter() {
+    invariant total
+      == @shares_of_first(@by_priority.entries().size - _rest.entries().size, threshold)
+
+    spec at = @by_priority.entries().size - _rest.entries().size - 1
+    prove identical(entry, @by_priority.entries()[at])
+    proof shares_above_split(self, at, threshold)
+    total += entry.value.capacity(threshold)
+    if total >= all_work { return entry.key }
+  }
+
+  Int.max_value()
+}
+
+// The claims above are written in terms of these definitions.
+
+// Whether a tier has a failing member with room but no healthy one, and those above it can carry
+// everything.
+pub spec fn Tiers.is_probed(self, priority: Int, threshold: Int) -> Bool {
+  opaque
+  @best_candidate(priority) is some(:failing) and @shares_above(priority, threshold) >= 1_000_000
+}
+
+// Each such tier takes one of the hundred rolls for overflow, in order.
+pub spec fn Tiers.probes_above(self, priority: Int, threshold: Int) -> Int {
+  opaque
+  @open.entries().count(entry => entry.key < priority and @is_probed(entry.key, threshold))
+}
+
+// Whether the tiers above this one leave it the roll, and it takes that.
+pub spec fn Tiers.takes_overflow(self, priority: Int, threshold: Int, roll: Int) -> Bool {
+  opaque
+  (every above: Int { above >= priority or @healthy_with_room(above) == 0 })
+    and if @healthy_with_room(priority) > 0 {
+      roll >= @probes_above(priority, threshold)
+    } else {
+      @is_probed(priority, threshold) and roll == @probes_above(priority, threshold)
+    }
+}
+
+// Whether a tier has no healthy member with room, and any roll that it takes comes before this one.
+spec fn Tiers.passes_on(self, priority: Int, threshold: Int, roll: Int) -> Bool {
+  @healthy_with_room(priority) == 0
+    and if @is_probed(priority, threshold) { @probes_above(priority, threshold) < roll }
+}
+
+pub spec fn Tiers.refuses_overflow(self, threshold: Int, roll: Int) -> Bool {
+  opaque
+  every priority: Int { @passes_on(priority, threshold, roll) }
+}
+
+spec fn Tiers.first_pass_on(self, count: Int, threshold: Int, roll: Int) -> Bool {
+  opaque
+  every entry in @open.entries().first_items(count) { @passes_on(entry.key, threshold, roll) }
+}
+
+spec fn Tiers.probes_among_first(self, count: Int, threshold: Int) -> Int {
+  opaque
+  @open.entries().first_items(count).count(entry => @is_probed(entry.key, threshold))
+}
+
+spec fn Tiers.shares_above(self, priority: Int, threshold: Int) -> Int {
+  opaque
+  @by_priority.entries()
+    .sum(entry => if entry.key < priority { entry.value.share(threshold) } else { 0 })
+}
+
+spec fn Tiers.shares_of_first(self, count: Int, threshold: Int) -> Int {
+  opaque
+  @by_priority.entries().first_items(count).sum(entry => entry.value.share(threshold))
+}

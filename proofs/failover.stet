@@ -1,0 +1,107 @@
+// Lemmas about how the tiers divide the rolls.
+
+part of tiers
+
+pub proof fn first_tier_takes_first_rolls<Id: Key + Copy + Owned>(
+  tiers: Tiers<Id>,
+  priority: Int,
+  threshold: Int,
+) {
+  claim if every above: Int { above >= priority or tiers.eligible_weight(above) == 0 } {
+    tiers.rolls_above(priority, threshold) == 0
+  } by {
+    prove every entry in tiers.by_priority.entries() {
+      tiers.eligible_weight(entry.key) == entry.value.eligible()
+    }
+  }
+}
+
+pub proof fn full_tier_takes_all_rolls<Id: Key + Copy + Owned>(
+  tiers: Tiers<Id>,
+  threshold: Percent,
+) {
+  claim if any priority: Int { not tiers.is_short(priority, threshold) } {
+    tiers.roll_count(threshold) == 1_000_000 and every share: Int {
+      every healthy: Int {
+        tiers.rolls_for(share, healthy, threshold)
+          == if healthy > 0 { share } else if share > 0 { 10_000 } else { 0 }
+      }
+    }
+  }
+}
+
+pub proof fn share_is_in_step(active: Int, healthy: Int, size: Int, threshold: Int, roll: Int) {
+  require size >= 0, threshold >= 0
+
+  claim if 10_000 <= roll < share_for(active, healthy, size, threshold) {
+    roll * size * threshold < 1_000_000 * healthy * 100
+  }
+}
+
+// The tiers are kept in order, so those above one are the ones that come before it.
+proof fn above_means_before<Id: Key + Copy + Owned>(tiers: Tiers<Id>, at: Int, threshold: Int) {
+  require 0 <= at < tiers.by_priority.entries().size
+
+  claim tiers.rolls_above(tiers.by_priority.entries()[at].key, threshold)
+    == tiers.rolls_of_first(at, threshold)
+
+  entries = tiers.by_priority.entries()
+  priority = entries[at].key
+  prove every entry in entries[..at] { entry.key < priority }
+  prove every entry in entries[at..] { entry.key >= priority }
+  prove identical(entries, entries[..at] + entries[at..])
+}
+
+proof fn rolls_add_up<Id: Key + Copy + Owned>(
+  entries: [Entry<Int, Tier<Id>>],
+  threshold: Int,
+  per_millionth: Int,
+  per_failing_tier: Int,
+) {
+  claim entries.sum(entry => entry.value.rolls_at(threshold, per_millionth, per_failing_tier))
+    == healthy_share_of(entries, threshold) * per_millionth
+      + failing_count_of(entries) * per_failing_tier
+}
+
+proof fn tiers_take_all_rolls<Id: Key + Copy + Owned>(tiers: Tiers<Id>, threshold: Int) {
+  spec taken = tiers.by_priority.entries().sum(entry => tiers.rolls_of(entry.value, threshold))
+
+  claim taken
+    == if tiers.is_stretched(threshold) {
+      tiers.roll_count(threshold)
+    } else {
+      tiers.total_share(threshold)
+    }
+
+  rolls_add_up(
+    tiers.by_priority.entries(),
+    threshold,
+    tiers.per_millionth(threshold),
+    tiers.per_failing_tier(threshold),
+  )
+}
+
+proof fn one_more_tier<Id: Key + Copy + Owned>(tiers: Tiers<Id>, at: Int, threshold: Int) {
+  require 0 <= at < tiers.by_priority.entries().size
+
+  claim tiers.rolls_of_first(at + 1, threshold)
+    == tiers.rolls_of_first(at, threshold)
+      + tiers.rolls_of(tiers.by_priority.entries()[at].value, threshold)
+}
+
+proof fn rolls_are_fair<Id: Key + Copy + Owned>(tiers: Tiers<Id>, at: Int, threshold: Percent) {
+  require 0 <= at < tiers.by_priority.entries().size
+
+  spec tier = tiers.by_priority.entries()[at].value
+  spec rolls = tiers.rolls_of(tier, threshold)
+
+  claim rolls == 0 or tier.eligible() > 0
+  claim tier.is_short(threshold) or rolls >= tiers.roll_count(threshold)
+  claim if tier.healthy == 0 and any priority: Int { tiers.weight(priority, :healthy) > 0 } {
+    rolls <= tiers.roll_count(threshold) / 100
+  }
+
+  prove if any priority: Int { tiers.weight(priority, :healthy) > 0 } {
+    tiers.healthy_share(threshold) > 0
+  }
+}

@@ -84,11 +84,14 @@ pub fn Tiers.draw(self, threshold: Percent, edit rng: random.Rng) -> read Entry<
 data Odds {
   roll_count: RollCount,
   // One with a healthy member takes this many for each millionth of the work that it can carry.
-  per_millionth: Percent = 1,
+  per_millionth: RollCount = 1,
   per_failing_tier: RollCount = trickle,
 }
 
-type RollCount = Int where 0 <= it <= all_work * 100
+// There are never more than a hundred rolls to each millionth of the work (see `Tiers.odds`).
+const most_rolls = all_work * 100
+
+type RollCount = Int where 0 <= it <= most_rolls
 
 // If together the tiers can't carry everything, each failing one keeps just its 1%, and those with
 // a healthy member divide the rest by what they can carry. If there are none, failing ones do.
@@ -129,8 +132,6 @@ fn Tiers.odds(self, threshold: Percent) -> Odds {
 }
 
 fn Tier.rolls(self, threshold: Percent, odds: Odds) -> Int {
-  claim result == @rolls_at(threshold, odds.per_millionth, odds.per_failing_tier)
-
   if @healthy > 0 { return @capacity(threshold) * odds.per_millionth }
   if @failing > 0 { odds.per_failing_tier } else { 0 }
 }
@@ -228,20 +229,15 @@ spec fn Tiers.per_failing_tier(self, threshold: Int) -> Int {
   if @is_stretched(threshold) { @roll_count(threshold) / 100 } else { 10_000 }
 }
 
-spec fn Tier.rolls_at(self, threshold: Int, per_millionth: Int, per_failing_tier: Int) -> Int {
-  if @healthy > 0 { return @share(threshold) * per_millionth }
-  if @failing > 0 { per_failing_tier } else { 0 }
-}
-
-pub spec fn Tiers.rolls_of(self, tier: Tier<Id>, threshold: Int) -> Int {
-  opaque
-  tier.rolls_at(threshold, @per_millionth(threshold), @per_failing_tier(threshold))
-}
-
 // How many rolls a tier takes, if it can carry this share and has this much healthy weight.
 pub spec fn Tiers.rolls_for(self, share: Int, healthy: Int, threshold: Int) -> Int {
   if healthy > 0 { return share * @per_millionth(threshold) }
   if share > 0 { @per_failing_tier(threshold) } else { 0 }
+}
+
+pub spec fn Tiers.rolls_of(self, tier: Tier<Id>, threshold: Int) -> Int {
+  opaque
+  @rolls_for(tier.share(threshold), tier.healthy, threshold)
 }
 
 // The tiers divide the rolls among them in order. This is how many are taken before a tier's turn.
@@ -267,15 +263,17 @@ pub spec fn Tiers.can_be_drawn(self, priority: Int, threshold: Int) -> Bool {
   @rolls_above(priority, threshold) < @roll_count(threshold)
 }
 
-// The generator's next number below `count`, each of which is equally likely.
+// The generator's next number below `count`, each of which is equally likely. A term needs a value
+// for any `count`, so it's clamped. That never alters the count of a real draw.
 pub spec fn next_roll(rng: random.Rng, count: Int) -> Int {
   var next = rng
-  next.below(count.clamp(1, 100_000_000))
+  next.below(count.clamp(1, most_rolls))
 }
 
+// The generator once it has given that number.
 pub spec fn after_roll(rng: random.Rng, count: Int) -> random.Rng {
   var next = rng
-  _ = next.below(count.clamp(1, 100_000_000))
+  _ = next.below(count.clamp(1, most_rolls))
   next
 }
 

@@ -53,14 +53,13 @@ proof fn above_means_before<Id: Key + Copy + Owned>(tiers: Tiers<Id>, at: Int, t
 }
 
 proof fn rolls_add_up<Id: Key + Copy + Owned>(
+  tiers: Tiers<Id>,
   entries: [Entry<Int, Tier<Id>>],
   threshold: Int,
-  per_millionth: Int,
-  per_failing_tier: Int,
 ) {
-  claim entries.sum(entry => entry.value.rolls_at(threshold, per_millionth, per_failing_tier))
-    == healthy_share_of(entries, threshold) * per_millionth
-      + failing_count_of(entries) * per_failing_tier
+  claim entries.sum(entry => tiers.rolls_of(entry.value, threshold))
+    == healthy_share_of(entries, threshold) * tiers.per_millionth(threshold)
+      + failing_count_of(entries) * tiers.per_failing_tier(threshold)
 }
 
 proof fn tiers_take_all_rolls<Id: Key + Copy + Owned>(tiers: Tiers<Id>, threshold: Int) {
@@ -73,12 +72,7 @@ proof fn tiers_take_all_rolls<Id: Key + Copy + Owned>(tiers: Tiers<Id>, threshol
       tiers.total_share(threshold)
     }
 
-  rolls_add_up(
-    tiers.by_priority.entries(),
-    threshold,
-    tiers.per_millionth(threshold),
-    tiers.per_failing_tier(threshold),
-  )
+  rolls_add_up(tiers, tiers.by_priority.entries(), threshold)
 }
 
 proof fn one_more_tier<Id: Key + Copy + Owned>(tiers: Tiers<Id>, at: Int, threshold: Int) {

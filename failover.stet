@@ -50,19 +50,16 @@ pub fn Tiers.draw(self, threshold: Percent, edit rng: random.Rng) -> read Entry<
   var roll = rng.below(odds.roll_count)
   spec first_roll = roll
   for entry in @by_priority.iter() {
-    invariant roll
-      == first_roll - @rolls_of_first(@by_priority.entries().size - _rest.entries().size, threshold)
+    invariant roll == first_roll - @rolls_of_first(reached(@by_priority, _rest), threshold)
     invariant 0 <= roll < odds.roll_count
 
     // A tier that can carry everything takes any roll, so those that were passed are short.
-    invariant every passed in @by_priority.entries()[
-      ..@by_priority.entries().size - _rest.entries().size
-    ] {
+    invariant every passed in @first_tiers(reached(@by_priority, _rest)) {
       passed.value.is_short(threshold)
     }
 
     rolls = entry.value.rolls(threshold, odds)
-    spec at = @by_priority.entries().size - _rest.entries().size - 1
+    spec at = reached(@by_priority, _rest) - 1
     prove identical(entry, @by_priority.entries()[at])
     prove rolls == @rolls_of(entry.value, threshold) and rolls >= 0
     proof rolls_are_fair(self, at, threshold)
@@ -105,10 +102,16 @@ fn Tiers.odds(self, threshold: Percent) -> Odds {
 
   var healthy_share = 0, failing_tiers = 0
   for entry in @by_priority.iter() {
-    invariant healthy_share == healthy_share_of(@first_tiers(_rest.entries().size), threshold)
-    invariant failing_tiers == failing_count_of(@first_tiers(_rest.entries().size))
+    invariant healthy_share
+      == healthy_share_of(@first_tiers(reached(@by_priority, _rest)), threshold)
+    invariant failing_tiers == failing_count_of(@first_tiers(reached(@by_priority, _rest)))
     invariant healthy_share >= 0 and failing_tiers >= 0
     invariant healthy_share + failing_tiers * trickle < all_work
+
+    // Without these steps, the first invariant takes a long search.
+    spec at = reached(@by_priority, _rest) - 1
+    prove identical(entry, @by_priority.entries()[at])
+    prove identical(@first_tiers(at + 1), @first_tiers(at) + [entry])
 
     if entry.value.healthy > 0 {
       healthy_share += entry.value.capacity(threshold)
@@ -278,10 +281,5 @@ pub spec fn after_roll(rng: random.Rng, count: Int) -> random.Rng {
 }
 
 spec fn Tiers.rolls_of_first(self, count: Int, threshold: Int) -> Int {
-  @by_priority.entries().first_items(count).sum(entry => @rolls_of(entry.value, threshold))
-}
-
-// All of the tiers but the last few.
-spec fn Tiers.first_tiers(self, left: Int) -> [Entry<Int, Tier<Id>>] {
-  @by_priority.entries().first_items(@by_priority.entries().size - left)
+  @first_tiers(count).sum(entry => @rolls_of(entry.value, threshold))
 }

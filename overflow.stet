@@ -30,13 +30,13 @@ fn Tiers.probe(self, threshold: Percent, roll: Percent) -> Int? {
   last_drawn = @last_drawn(threshold)
   var probes = 0
   for entry in @open.iter() {
-    invariant probes == @probes_among_first(@open.entries().size - _rest.entries().size, threshold)
+    invariant probes == @probes_among_first(reached(@open, _rest), threshold)
     invariant 0 <= probes <= roll
 
     // None of the tiers so far takes this roll.
-    invariant @first_pass_on(@open.entries().size - _rest.entries().size, threshold, roll)
+    invariant @first_pass_on(reached(@open, _rest), threshold, roll)
 
-    spec at = @open.entries().size - _rest.entries().size - 1
+    spec at = reached(@open, _rest) - 1
     proof overflow_reaches(self, at, threshold, roll)
     if entry.value is :healthy { return entry.key }
     if entry.key > last_drawn {
@@ -65,10 +65,9 @@ fn Tiers.last_drawn(self, threshold: Percent) -> Int {
 
   var total = 0
   for entry in @by_priority.iter() {
-    invariant total
-      == @shares_of_first(@by_priority.entries().size - _rest.entries().size, threshold)
+    invariant total == @shares_of_first(reached(@by_priority, _rest), threshold)
 
-    spec at = @by_priority.entries().size - _rest.entries().size - 1
+    spec at = reached(@by_priority, _rest) - 1
     prove identical(entry, @by_priority.entries()[at])
     proof shares_above_split(self, at, threshold)
     total += entry.value.capacity(threshold)
@@ -133,5 +132,5 @@ spec fn Tiers.shares_above(self, priority: Int, threshold: Int) -> Int {
 
 spec fn Tiers.shares_of_first(self, count: Int, threshold: Int) -> Int {
   opaque
-  @by_priority.entries().first_items(count).sum(entry => entry.value.share(threshold))
+  @first_tiers(count).sum(entry => entry.value.share(threshold))
 }

@@ -4,7 +4,7 @@
 part failover, overflow, proofs/failover, proofs/overflow
 
 import random
-import sorted { Entry, SortedMap }
+import sorted { Entry, Iter, SortedMap }
 import ./settings { Percent, Weight }
 import ./urn { Urn }
 
@@ -194,4 +194,13 @@ spec fn Tiers.best_candidate(self, priority: Int) -> Standing? {
 pub spec fn Tiers.drawing_weight(self, priority: Int, id: Id) -> Weight? {
   tier = @by_priority.get(priority) else return none
   tier.candidates.weights.get(id)
+}
+
+// How many of a map's entries a loop over it has reached, given its iterator for the rest.
+spec fn reached<V: Any>(map: SortedMap<Int, V>, rest: Iter<Int, V>) -> Int {
+  map.entries().size - rest.entries().size
+}
+
+spec fn Tiers.first_tiers(self, count: Int) -> [Entry<Int, Tier<Id>>] {
+  @by_priority.entries().first_items(count)
 }

@@ -13,36 +13,42 @@ pub fn Tiers.overflow(self, threshold: Percent, random_number: u64) -> (Int, rea
 
   claim if result is none { @refuses_overflow(threshold, overflow_roll(random_number)) }
 
-  first = try @open.first()
-  priority = if first.value is :healthy {
-    first.key
+  // Most overflow meets no failing tier, so it's spared the cost of a roll and a walk.
+  first = try @with_room.first()
+  priority = if first.value is not :healthy {
+    try @pass_failing_tiers(threshold, overflow_roll(random_number))
   } else {
-    try @probe(threshold, overflow_roll(random_number))
+    first.key
   }
 
   (priority, @by_priority.get(priority) else never)
 }
 
-fn Tiers.probe(self, threshold: Percent, roll: Percent) -> Int? {
+// Passes the failing tiers that can be drawn, and `roll` of those that can't. Returns the tier at
+// which that stops, or none if it passes all of those that have room.
+fn Tiers.pass_failing_tiers(self, threshold: Percent, roll: Percent) -> Int? {
   claim if result is some(priority) { @takes_overflow(priority, threshold, roll) }
   claim if result is none { @refuses_overflow(threshold, roll) }
 
   last_drawn = @last_drawn(threshold)
-  var probes = 0
-  for entry in @open.iter() {
-    invariant probes == @probes_among_first(reached(@open, _rest), threshold)
-    invariant 0 <= probes <= roll
+  var to_pass = roll
+  for entry in @with_room.iter() {
+    invariant roll - to_pass == @probes_among_first(reached(@with_room, _rest), threshold)
+    invariant 0 <= to_pass <= roll
 
     // None of the tiers so far takes this roll.
-    invariant @first_pass_on(reached(@open, _rest), threshold, roll)
+    invariant @first_pass_on(reached(@with_room, _rest), threshold, roll)
 
-    spec at = reached(@open, _rest) - 1
-    proof overflow_reaches(self, at, threshold, roll)
-    if entry.value is :healthy { return entry.key }
-    if entry.key > last_drawn {
-      if probes == roll { return entry.key }
-      probes += 1
+    proof overflow_reaches(self, reached(@with_room, _rest) - 1, threshold, roll)
+    if entry.value is not :healthy {
+      if entry.key <= last_drawn { continue }
+      if to_pass > 0 {
+        to_pass -= 1
+        continue
+      }
     }
+
+    return entry.key
   }
 
   proof overflow_passes_all(self, threshold, roll)
@@ -89,7 +95,7 @@ pub spec fn Tiers.is_probed(self, priority: Int, threshold: Int) -> Bool {
 // Each such tier takes one of the hundred rolls for overflow, in order.
 pub spec fn Tiers.probes_above(self, priority: Int, threshold: Int) -> Int {
   opaque
-  @open.entries().count(entry => entry.key < priority and @is_probed(entry.key, threshold))
+  @with_room.entries().count(entry => entry.key < priority and @is_probed(entry.key, threshold))
 }
 
 // Whether the tiers above this one leave it the roll, and it takes that.
@@ -116,12 +122,12 @@ pub spec fn Tiers.refuses_overflow(self, threshold: Int, roll: Int) -> Bool {
 
 spec fn Tiers.first_pass_on(self, count: Int, threshold: Int, roll: Int) -> Bool {
   opaque
-  every entry in @open.entries().first_items(count) { @passes_on(entry.key, threshold, roll) }
+  every entry in @with_room.entries().first_items(count) { @passes_on(entry.key, threshold, roll) }
 }
 
 spec fn Tiers.probes_among_first(self, count: Int, threshold: Int) -> Int {
   opaque
-  @open.entries().first_items(count).count(entry => @is_probed(entry.key, threshold))
+  @with_room.entries().first_items(count).count(entry => @is_probed(entry.key, threshold))
 }
 
 spec fn Tiers.shares_above(self, priority: Int, threshold: Int) -> Int {

@@ -311,7 +311,7 @@ pub spec fn Balancer.overflows_to(self, id: Id, random_number: u64) -> Bool {
   opaque
   member = @roster.members.get(id) else return false
   roll = tiers.overflow_roll(random_number)
-  is_open = any other: Id {
+  has_healthy_with_room = any other: Id {
     @roster.is_in_tier(other, member.priority) and @is_healthy_with_room(other)
   }
 
@@ -319,7 +319,7 @@ pub spec fn Balancer.overflows_to(self, id: Id, random_number: u64) -> Bool {
     and (every other: Id {
       if @is_healthy_with_room(other) { @roster.members[other].priority >= member.priority }
     })
-    and if is_open {
+    and if has_healthy_with_room {
       roll >= @probes_above(member.priority)
     } else {
       not @can_draw(member.priority) and roll == @probes_above(member.priority)

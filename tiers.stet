@@ -27,16 +27,17 @@ pub type Tier<Id: Key + Copy + Owned> {
 
 pub type Tiers<Id: Key + Copy + Owned> {
   by_priority: SortedMap<Int, Tier<Id>>,
-  // The best standing of each tier's candidates, so that overflow needn't search the full tiers.
-  open: SortedMap<Int, Standing>,
+  // Each tier that has a candidate, healthy or failing, and the best standing among those. With
+  // this, overflow needn't search the full tiers.
+  with_room: SortedMap<Int, Standing>,
 }
-  claim @by_priority.is_valid() and @open.is_valid()
-  claim every priority: Int { @open.get(priority) == @best_candidate(priority) }
+  claim @by_priority.is_valid() and @with_room.is_valid()
+  claim every priority: Int { @with_room.get(priority) == @best_candidate(priority) }
 
 pub fn Tiers.new() -> Tiers<Id> {
   claim every priority: Int { result.tier(priority) is none }
 
-  Tiers { by_priority: SortedMap.new(), open: SortedMap.new() }
+  Tiers { by_priority: SortedMap.new(), with_room: SortedMap.new() }
 }
 
 // Changes an endpoint's seat in its tier. It has none before it's added, or after it's removed.
@@ -97,18 +98,22 @@ internal fn Tiers.reseat(edit self, priority: Int, id: Id, from: Seat?, to: Seat
     at == priority or identical(@by_priority.get(at), (old @by_priority).get(at))
   }
 
-  if best != was_best { set_open(edit @open, priority, best) }
+  if best != was_best { set_best(edit @with_room, priority, best) }
 }
 
-fn set_open(edit open: SortedMap<Int, Standing>, priority: Int, best: Standing?) {
-  proved require open.is_valid()
+fn set_best(edit with_room: SortedMap<Int, Standing>, priority: Int, best: Standing?) {
+  proved require with_room.is_valid()
 
-  claim open.is_valid()
+  claim with_room.is_valid()
   claim every at: Int {
-    open.get(at) == if at == priority { best } else { (old open).get(at) }
+    with_room.get(at) == if at == priority { best } else { (old with_room).get(at) }
   }
 
-  _ = if best is some(standing) { open.put(priority, standing) } else { open.remove(priority) }
+  _ = if best is some(standing) {
+    with_room.put(priority, standing)
+  } else {
+    with_room.remove(priority)
+  }
 }
 
 fn Tier.best_candidate(self) -> Standing? {

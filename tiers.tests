@@ -3,7 +3,7 @@ test "a tier is dropped with its last member" {
   seat = Seat { standing: each(Standing.all), weight: each(1, 7), has_room: each(false, true) }
   tiers.reseat(3, 1, none, seat)
   tiers.reseat(3, 1, seat, none)
-  expect tiers.by_priority.is_empty() and tiers.open.is_empty()
+  expect tiers.by_priority.is_empty() and tiers.with_room.is_empty()
 }
 
 test "the last eligible member of a huge tier is still found" {

@@ -7,12 +7,12 @@ proof fn probes_above_come_before<Id: Key + Copy + Owned>(
   at: Int,
   threshold: Int,
 ) {
-  require 0 <= at < tiers.open.entries().size
+  require 0 <= at < tiers.with_room.entries().size
 
-  claim tiers.probes_above(tiers.open.entries()[at].key, threshold)
+  claim tiers.probes_above(tiers.with_room.entries()[at].key, threshold)
     == tiers.probes_among_first(at, threshold)
 
-  entries = tiers.open.entries()
+  entries = tiers.with_room.entries()
   priority = entries[at].key
   prove every entry in entries[..at] { entry.key < priority }
   prove every entry in entries[at..] { entry.key >= priority }
@@ -119,10 +119,10 @@ proof fn overflow_reaches<Id: Key + Copy + Owned>(
   threshold: Int,
   roll: Int,
 ) {
-  require 0 <= at < tiers.open.entries().size
+  require 0 <= at < tiers.with_room.entries().size
   require tiers.first_pass_on(at, threshold, roll)
 
-  spec entry = tiers.open.entries()[at]
+  spec entry = tiers.with_room.entries()[at]
   spec probes = tiers.probes_among_first(at, threshold)
   spec is_probed = tiers.is_probed(entry.key, threshold)
 
@@ -137,14 +137,14 @@ proof fn overflow_reaches<Id: Key + Copy + Owned>(
   }
 
   probes_above_come_before(tiers, at, threshold)
-  prove tiers.open.get(entry.key) == entry.value
+  prove tiers.with_room.get(entry.key) == entry.value
   prove every above: Int { above >= entry.key or tiers.healthy_with_room(above) == 0 } by {
-    prove tiers.open.get(above) == tiers.best_candidate(above)
+    prove tiers.with_room.get(above) == tiers.best_candidate(above)
   }
 }
 
 proof fn overflow_passes_all<Id: Key + Copy + Owned>(tiers: Tiers<Id>, threshold: Int, roll: Int) {
-  require tiers.first_pass_on(tiers.open.entries().size, threshold, roll)
+  require tiers.first_pass_on(tiers.with_room.entries().size, threshold, roll)
 
   claim tiers.refuses_overflow(threshold, roll)
 }

@@ -61,7 +61,7 @@ proof fn active_member_adds_weight<Id: Key + Copy + Owned>(balancer: Balancer<Id
   }
 }
 
-proof fn healthy_member_opens_tier<Id: Key + Copy + Owned>(balancer: Balancer<Id>, id: Id) {
+proof fn healthy_room_is_counted<Id: Key + Copy + Owned>(balancer: Balancer<Id>, id: Id) {
   claim if balancer.is_healthy_with_room(id) {
     balancer.roster.tiers.healthy_with_room(balancer.roster.members[id].priority) > 0
   }
@@ -142,7 +142,7 @@ proof fn tier_takes_overflow<Id: Key + Copy + Owned>(
       balancer.roster.members[id].priority >= priority + Int(found is none)
     }
   } by {
-    healthy_member_opens_tier(balancer, id)
+    healthy_room_is_counted(balancer, id)
   }
 
   prove (found is not none) == any other: Id {
@@ -183,7 +183,7 @@ proof fn refusal_leaves_chances<Id: Key + Copy + Owned>(
   )
 
   claim every id: Id { not balancer.is_healthy_with_room(id) } by {
-    healthy_member_opens_tier(balancer, id)
+    healthy_room_is_counted(balancer, id)
   }
 
   claim balancer.shuts_out_no_tier(random_number)

@@ -64,7 +64,12 @@ pub fn Tiers.draw(self, threshold: Percent, edit rng: random.Rng) -> read Entry<
     prove rolls == @rolls_of(entry.value, threshold) and rolls >= 0
     proof rolls_are_fair(self, at, threshold)
     if roll < rolls {
-      proof above_means_before(self, at, threshold)
+      proof above_means_before(
+        @by_priority,
+        at,
+        entry.key,
+        other => @rolls_of(other.value, threshold),
+      )
       return entry
     }
 
@@ -245,8 +250,7 @@ pub spec fn Tiers.rolls_of(self, tier: Tier<Id>, threshold: Int) -> Int {
 
 // The tiers divide the rolls among them in order. This is how many are taken before a tier's turn.
 pub spec fn Tiers.rolls_above(self, priority: Int, threshold: Int) -> Int {
-  @by_priority.entries()
-    .sum(entry => if entry.key < priority { @rolls_of(entry.value, threshold) } else { 0 })
+  sum_above(@by_priority, priority, entry => @rolls_of(entry.value, threshold))
 }
 
 // Whether the generator's next roll is among the hundredth of all rolls that come just after those

@@ -95,7 +95,7 @@ pub spec fn Tiers.is_probed(self, priority: Int, threshold: Int) -> Bool {
 // Each such tier takes one of the hundred rolls for overflow, in order.
 pub spec fn Tiers.probes_above(self, priority: Int, threshold: Int) -> Int {
   opaque
-  @with_room.entries().count(entry => entry.key < priority and @is_probed(entry.key, threshold))
+  sum_above(@with_room, priority, entry => Int(@is_probed(entry.key, threshold)))
 }
 
 // Whether the tiers above this one leave it the roll, and it takes that.
@@ -127,13 +127,12 @@ spec fn Tiers.first_pass_on(self, count: Int, threshold: Int, roll: Int) -> Bool
 
 spec fn Tiers.probes_among_first(self, count: Int, threshold: Int) -> Int {
   opaque
-  @with_room.entries().first_items(count).count(entry => @is_probed(entry.key, threshold))
+  @with_room.entries().first_items(count).sum(entry => Int(@is_probed(entry.key, threshold)))
 }
 
 spec fn Tiers.shares_above(self, priority: Int, threshold: Int) -> Int {
   opaque
-  @by_priority.entries()
-    .sum(entry => if entry.key < priority { entry.value.share(threshold) } else { 0 })
+  sum_above(@by_priority, priority, entry => entry.value.share(threshold))
 }
 
 spec fn Tiers.shares_of_first(self, count: Int, threshold: Int) -> Int {

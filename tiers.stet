@@ -1,7 +1,7 @@
 // Groups endpoints by priority. This file keeps each tier's seats. failover.stet draws a tier for a
 // job, and overflow.stet finds another if that one is full.
 
-part failover, overflow, proofs/failover, proofs/overflow
+part failover, overflow, proofs/tiers, proofs/failover, proofs/overflow
 
 import random
 import sorted { Entry, Iter, SortedMap }
@@ -208,4 +208,13 @@ spec fn reached<V: Any>(map: SortedMap<Int, V>, rest: Iter<Int, V>) -> Int {
 
 spec fn Tiers.first_tiers(self, count: Int) -> [Entry<Int, Tier<Id>>] {
   @by_priority.entries().first_items(count)
+}
+
+// The total of some amount, over the tiers above this priority.
+spec fn sum_above<V: Any>(
+  map: SortedMap<Int, V>,
+  priority: Int,
+  amount: fn(Entry<Int, V>) -> Int,
+) -> Int {
+  map.entries().sum(entry => if entry.key < priority { amount(entry) } else { 0 })
 }

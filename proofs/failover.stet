@@ -38,20 +38,6 @@ pub proof fn share_is_in_step(active: Int, healthy: Int, size: Int, threshold: I
   }
 }
 
-// The tiers are kept in order, so those above one are the ones that come before it.
-proof fn above_means_before<Id: Key + Copy + Owned>(tiers: Tiers<Id>, at: Int, threshold: Int) {
-  require 0 <= at < tiers.by_priority.entries().size
-
-  claim tiers.rolls_above(tiers.by_priority.entries()[at].key, threshold)
-    == tiers.rolls_of_first(at, threshold)
-
-  entries = tiers.by_priority.entries()
-  priority = entries[at].key
-  prove every entry in entries[..at] { entry.key < priority }
-  prove every entry in entries[at..] { entry.key >= priority }
-  prove identical(entries, entries[..at] + entries[at..])
-}
-
 proof fn rolls_add_up<Id: Key + Copy + Owned>(
   tiers: Tiers<Id>,
   entries: [Entry<Int, Tier<Id>>],

@@ -2,23 +2,6 @@
 
 part of tiers
 
-proof fn probes_above_come_before<Id: Key + Copy + Owned>(
-  tiers: Tiers<Id>,
-  at: Int,
-  threshold: Int,
-) {
-  require 0 <= at < tiers.with_room.entries().size
-
-  claim tiers.probes_above(tiers.with_room.entries()[at].key, threshold)
-    == tiers.probes_among_first(at, threshold)
-
-  entries = tiers.with_room.entries()
-  priority = entries[at].key
-  prove every entry in entries[..at] { entry.key < priority }
-  prove every entry in entries[at..] { entry.key >= priority }
-  prove identical(entries, entries[..at] + entries[at..])
-}
-
 proof fn shares_above_split<Id: Key + Copy + Owned>(tiers: Tiers<Id>, at: Int, threshold: Int) {
   require 0 <= at < tiers.by_priority.entries().size
 
@@ -31,32 +14,7 @@ proof fn shares_above_split<Id: Key + Copy + Owned>(tiers: Tiers<Id>, at: Int, t
     above = tiers.shares_above(priority, threshold)
     if priority <= entry.key { above <= before } else { above >= after }
   } by {
-    shares_above_one(tiers, at, priority, threshold)
-  }
-}
-
-proof fn shares_above_one<Id: Key + Copy + Owned>(
-  tiers: Tiers<Id>,
-  at: Int,
-  priority: Int,
-  threshold: Int,
-) {
-  require 0 <= at < tiers.by_priority.entries().size
-
-  spec entries = tiers.by_priority.entries()
-
-  claim if priority <= entries[at].key {
-    tiers.shares_above(priority, threshold) <= tiers.shares_of_first(at, threshold)
-  } else {
-    tiers.shares_above(priority, threshold) >= tiers.shares_of_first(at + 1, threshold)
-  }
-
-  if priority <= entries[at].key {
-    prove every entry in entries[at..] { entry.key >= priority }
-    prove identical(entries, entries[..at] + entries[at..])
-  } else {
-    prove every entry in entries[..at + 1] { entry.key < priority }
-    prove identical(entries, entries[..at + 1] + entries[at + 1..])
+    above_means_before(tiers.by_priority, at, priority, other => other.value.share(threshold))
   }
 }
 
@@ -107,7 +65,12 @@ proof fn tier_in_service_takes_rolls<Id: Key + Copy + Owned>(
 
   found = entries.find_where(entry => entry.key == priority)
   if found is some(at) {
-    above_means_before(tiers, at, threshold)
+    above_means_before(
+      tiers.by_priority,
+      at,
+      priority,
+      entry => tiers.rolls_of(entry.value, threshold),
+    )
     prove entries[at..].sum(entry => tiers.rolls_of(entry.value, threshold)) > 0
   }
 }
@@ -136,7 +99,12 @@ proof fn overflow_reaches<Id: Key + Copy + Owned>(
     tiers.first_pass_on(at + 1, threshold, roll)
   }
 
-  probes_above_come_before(tiers, at, threshold)
+  above_means_before(
+    tiers.with_room,
+    at,
+    entry.key,
+    other => Int(tiers.is_probed(other.key, threshold)),
+  )
   prove tiers.with_room.get(entry.key) == entry.value
   prove every above: Int { above >= entry.key or tiers.healthy_with_room(above) == 0 } by {
     prove tiers.with_room.get(above) == tiers.best_candidate(above)

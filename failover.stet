@@ -62,7 +62,7 @@ pub fn Tiers.draw(self, threshold: Percent, edit rng: random.Rng) -> read Entry<
     spec at = reached(@by_priority, _rest) - 1
     prove identical(entry, @by_priority.entries()[at])
     prove rolls == @rolls_of(entry.value, threshold) and rolls >= 0
-    proof rolls_are_fair(self, at, threshold)
+    proof rolls_follow_health(self, at, threshold)
     if roll < rolls {
       proof above_means_before(
         @by_priority,

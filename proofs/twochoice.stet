@@ -1,7 +1,9 @@
-// Lemmas for the balancer's claims.
+// Lemmas for the balancer's claims. Most of them take what the tiers know, which is in terms of
+// running totals, and restate it in terms of endpoints.
 
 part of twochoice
 
+// Drawing each tier by its share never overloads the first one's survivors.
 proof fn rolls_spare_first_tier<Id: Key + Copy + Owned>(
   balancer: Balancer<Id>,
   id: Id,
@@ -17,7 +19,7 @@ proof fn rolls_spare_first_tier<Id: Key + Copy + Owned>(
       balancer.is_short(priority) == balancer.roster.tiers.is_short(priority, threshold)
     }
 
-    tiers.full_tier_takes_all_rolls(balancer.roster.tiers, threshold)
+    tiers.each_roll_is_a_millionth(balancer.roster.tiers, threshold)
     tiers.first_tier_takes_first_rolls(balancer.roster.tiers, member.priority, threshold)
     tiers.share_is_in_step(
       balancer.eligible_in_tier(member.priority),
@@ -29,6 +31,8 @@ proof fn rolls_spare_first_tier<Id: Key + Copy + Owned>(
   }
 }
 
+// A tier's totals give the same health and rolls as adding up its members does. So the claims of
+// `Tiers.draw` carry over to a pick.
 proof fn tier_agrees_with_members<Id: Key + Copy + Owned>(balancer: Balancer<Id>, priority: Int) {
   spec threshold = balancer.settings.failover_percent
 
@@ -51,6 +55,7 @@ proof fn tier_agrees_with_members<Id: Key + Copy + Owned>(balancer: Balancer<Id>
   }
 }
 
+// An active endpoint keeps its tier in service. So if no tier can be drawn, none is active.
 proof fn active_member_adds_weight<Id: Key + Copy + Owned>(balancer: Balancer<Id>, id: Id) {
   claim if balancer.roster.is_active(id) {
     balancer.roster.tiers.eligible_weight(balancer.roster.members[id].priority) > 0
@@ -61,12 +66,15 @@ proof fn active_member_adds_weight<Id: Key + Copy + Owned>(balancer: Balancer<Id
   }
 }
 
+// A healthy endpoint with room shows in its tier's count, so overflow can't pass it by.
 proof fn healthy_room_is_counted<Id: Key + Copy + Owned>(balancer: Balancer<Id>, id: Id) {
   claim if balancer.is_healthy_with_room(id) {
     balancer.roster.tiers.healthy_with_room(balancer.roster.members[id].priority) > 0
   }
 }
 
+// If the drawn tier has no candidate, it has active members and all are full. That's what allows a
+// pick to overflow, or to be refused as busy.
 proof fn tier_with_no_candidate_is_full<Id: Key + Copy + Owned>(
   balancer: Balancer<Id>,
   priority: Int,
@@ -98,6 +106,8 @@ proof fn tier_with_no_candidate_is_full<Id: Key + Copy + Owned>(
   }
 }
 
+// The tier that `Tiers.overflow` returns has a candidate, and giving the job to any of its members
+// keeps the rules on overflow and on the 1%.
 proof fn tier_takes_overflow<Id: Key + Copy + Owned>(
   balancer: Balancer<Id>,
   priority: Int,
@@ -156,6 +166,7 @@ proof fn tier_takes_overflow<Id: Key + Copy + Owned>(
   }
 }
 
+// Whether a pick is refused is settled before it looks at the endpoint to avoid.
 proof fn avoiding_causes_no_refusal<Id: Key + Copy + Owned>(
   balancer: Balancer<Id>,
   avoid: Id?,
@@ -165,6 +176,7 @@ proof fn avoiding_causes_no_refusal<Id: Key + Copy + Owned>(
   claim (balancer.choose(avoid, now, random_number) is none) == balancer.refuses(now, random_number)
 }
 
+// The cap that the roster's running counts keep is the one that the balancer claims of its members.
 proof fn counts_keep_cap<Id: Key + Copy + Owned>(roster: Roster<Id>, pool_size: Int, percent: Int) {
   require pool_size == roster.members.size - roster.draining
   require roster.ejected * 100 <= pool_size * percent
@@ -173,6 +185,8 @@ proof fn counts_keep_cap<Id: Key + Copy + Owned>(roster: Roster<Id>, pool_size: 
     <= roster.members.values().count(member => member.state is not :draining) * percent
 }
 
+// If no tier takes the overflow, no healthy endpoint has room, and each tier with room had a chance
+// of the job. That's what a refusal as busy promises.
 proof fn refusal_leaves_chances<Id: Key + Copy + Owned>(
   balancer: Balancer<Id>,
   random_number: u64,

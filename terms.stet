@@ -1,6 +1,12 @@
-// The definitions that the balancer's claims are written in. None of this is compiled.
+// The definitions that the balancer's claims are written in. None of this is compiled. Callers' own
+// claims may use those that are `pub`.
+//
+// Sections 1 to 4 are about endpoints and jobs, and 5 names the balancer that a call leaves. The
+// rest follow a pick in order.
 
 part of twochoice
+
+// ---- 1. An endpoint's state ----
 
 // Whether an endpoint is active, or has served its ejection.
 pub spec fn Balancer.is_eligible(self, id: Id, now: MonotonicTime) -> Bool {
@@ -26,85 +32,13 @@ pub spec fn Balancer.state_at(self, id: Id, now: MonotonicTime) -> State? {
   }
 }
 
-// The balancer that a pick at `now` chooses from.
-pub spec fn Balancer.after_readmissions(self, now: MonotonicTime) -> Balancer<Id> {
-  var ready = self
-  ready.readmit_due(now)
-  ready
-}
-
-// The balancer that a pick leaves, and what it returns.
-pub spec fn Balancer.after_pick_avoiding(
-  self,
-  avoid: Id?,
-  now: MonotonicTime,
-  random_number: u64,
-) -> (Balancer<Id>, Job<Id>?) {
-  var after = self
-  job = after.pick_avoiding(avoid, now, random_number)
-  (after, job)
-}
-
-// Whether each endpoint that's ejected in `other` is ejected here, until the same time.
-pub spec fn Balancer.has_every_ejection_of(self, other: Balancer<Id>) -> Bool {
+pub spec fn Balancer.ends_no_drain_of(self, before: Balancer<Id>) -> Bool {
   every id: Id {
-    if other.state_of(id) is some(:ejected(_)) { @state_of(id) == other.state_of(id) }
+    if before.is_draining(id) { @is_draining(id) }
   }
 }
 
-// Whether one more ejection would exceed the configured fraction.
-pub spec fn Balancer.is_at_cap(self) -> Bool {
-  ejected = @roster.members.values().count(member => member.state is :ejected(_))
-  pool = @roster.members.values().count(member => member.state is not :draining)
-  (ejected + 1) * 100 > pool * @settings.max_ejected_percent
-}
-
-// Whether an endpoint's state is as it was, or else it was readmitted early because the cap has no
-// room for it, and none that's still ejected was due back sooner.
-pub spec fn Balancer.keeps_state_unless_capped(
-  self,
-  id: Id,
-  before: Balancer<Id>,
-  now: MonotonicTime,
-) -> Bool {
-  @state_of(id) == before.state_of(id)
-    or (before.state_of(id) is some(:ejected(due))
-      and @state_of(id) == State.active(now)
-      and @is_at_cap()
-      and every other: Id {
-        if @state_of(other) is some(:ejected(until)) { due <= until }
-      })
-}
-
-// Whether this report would count as a failure, and bring its endpoint's run to the limit or
-// beyond.
-pub spec fn Balancer.earns_ejection(self, job: Job<Id>, outcome: Outcome) -> Bool {
-  outcome is :failed
-    and @is_outstanding(job)
-    and @is_judged(job)
-    and @run_of_failures(job.endpoint) is some(run)
-    and run + 1 >= @settings.failures_to_eject
-}
-
-// Whether an endpoint is out from `now`, for the period that its record called for.
-pub spec fn Balancer.was_just_ejected(
-  self,
-  id: Id,
-  before: Balancer<Id>,
-  now: MonotonicTime,
-) -> Bool {
-  was = before.roster.members.get(id) else return false
-  period = was.next_ejection(@settings, now)
-  @state_of(id) == State.ejected(now + period) and @last_ejection(id) == period
-}
-
-// Whether an endpoint isn't ejected, and an ejection at `now` would only be as long as a first one.
-// That's true of one that has been removed.
-pub spec fn Balancer.is_forgiven(self, id: Id, now: MonotonicTime) -> Bool {
-  member = @roster.members.get(id) else return true
-  member.state is not :ejected(_)
-    and member.next_ejection(@settings, now) == @settings.first_ejection
-}
+// ---- 2. Jobs and counts ----
 
 // Whether a job's number has been given out, and it's no longer outstanding.
 pub spec fn Balancer.is_over(self, job: Job<Id>) -> Bool {
@@ -124,12 +58,6 @@ pub spec fn Balancer.gains_no_job_since(self, before: Balancer<Id>) -> Bool {
 pub spec fn Balancer.revives_no_job_of(self, before: Balancer<Id>) -> Bool {
   every job: Job<Id> {
     if before.is_over(job) { @is_over(job) }
-  }
-}
-
-pub spec fn Balancer.ends_no_drain_of(self, before: Balancer<Id>) -> Bool {
-  every id: Id {
-    if before.is_draining(id) { @is_draining(id) }
   }
 }
 
@@ -163,6 +91,8 @@ pub spec fn Balancer.counts_rose(
     and member.completed == was.completed + completed
 }
 
+// ---- 3. Runs of failures, and records ----
+
 pub spec fn Balancer.run_of_failures(self, id: Id) -> Int? {
   @roster.members.get(id)?.failures_in_a_row
 }
@@ -177,9 +107,8 @@ pub spec fn Balancer.counts_as_healthy(self, id: Id) -> Bool {
   @roster.members.get(id) is some(member) and member.stands_as(:healthy, @roster.failures_to_eject)
 }
 
-// How long an endpoint's latest ejection was for, or 0s if it has had none.
-pub spec fn Balancer.last_ejection(self, id: Id) -> Period? {
-  @roster.members.get(id)?.last_ejection
+pub spec fn Balancer.is_healthy_with_room(self, id: Id) -> Bool {
+  @counts_as_healthy(id) and not @is_full(id)
 }
 
 // Whether a job's endpoint is active, and hasn't been ejected since it was given the job.
@@ -191,12 +120,9 @@ pub spec fn Balancer.run_after(self, job: Job<Id>, outcome: Outcome) -> Int? {
   @roster.members.get(job.endpoint)?.run_after(job.number, outcome)
 }
 
-// Whether an endpoint has no time in service, and only jobs that are yet to come can be held
-// against it.
-pub spec fn Balancer.was_just_sentenced(self, id: Id) -> Bool {
-  @roster.members.get(id) is some(member)
-    and member.earlier_service == 0s
-    and member.first_judged_job == @next_job
+// How long an endpoint's latest ejection was for, or 0s if it has had none.
+pub spec fn Balancer.last_ejection(self, id: Id) -> Period? {
+  @roster.members.get(id)?.last_ejection
 }
 
 pub spec fn Balancer.keeps_all_records_of(self, before: Balancer<Id>) -> Bool {
@@ -230,16 +156,137 @@ pub spec fn Balancer.keeps_service_of(
     and member.has_drained_record_of(was, now)
 }
 
-// Whether every tier above an endpoint's has no healthy weight, or too little.
-pub spec fn Balancer.is_short_above(self, id: Id) -> Bool {
-  @roster.members.get(id) is some(member) and every priority: Int {
-    if priority < member.priority { @is_short(priority) }
+// ---- 4. Ejections ----
+
+// Whether this report would count as a failure, and bring its endpoint's run to the limit or
+// beyond.
+pub spec fn Balancer.earns_ejection(self, job: Job<Id>, outcome: Outcome) -> Bool {
+  outcome is :failed
+    and @is_outstanding(job)
+    and @is_judged(job)
+    and @run_of_failures(job.endpoint) is some(run)
+    and run + 1 >= @settings.failures_to_eject
+}
+
+// Whether one more ejection would exceed the configured fraction.
+pub spec fn Balancer.is_at_cap(self) -> Bool {
+  ejected = @roster.members.values().count(member => member.state is :ejected(_))
+  pool = @roster.members.values().count(member => member.state is not :draining)
+  (ejected + 1) * 100 > pool * @settings.max_ejected_percent
+}
+
+// Whether an endpoint is out from `now`, for the period that its record called for.
+pub spec fn Balancer.was_just_ejected(
+  self,
+  id: Id,
+  before: Balancer<Id>,
+  now: MonotonicTime,
+) -> Bool {
+  was = before.roster.members.get(id) else return false
+  period = was.next_ejection(@settings, now)
+  @state_of(id) == State.ejected(now + period) and @last_ejection(id) == period
+}
+
+// Whether an endpoint has no time in service, and only jobs that are yet to come can be held
+// against it.
+pub spec fn Balancer.was_just_sentenced(self, id: Id) -> Bool {
+  @roster.members.get(id) is some(member)
+    and member.earlier_service == 0s
+    and member.first_judged_job == @next_job
+}
+
+// Whether an endpoint isn't ejected, and an ejection at `now` would only be as long as a first one.
+// That's true of one that has been removed.
+pub spec fn Balancer.is_forgiven(self, id: Id, now: MonotonicTime) -> Bool {
+  member = @roster.members.get(id) else return true
+  member.state is not :ejected(_)
+    and member.next_ejection(@settings, now) == @settings.first_ejection
+}
+
+// Whether each endpoint that's ejected in `other` is ejected here, until the same time.
+pub spec fn Balancer.has_every_ejection_of(self, other: Balancer<Id>) -> Bool {
+  every id: Id {
+    if other.state_of(id) is some(:ejected(_)) { @state_of(id) == other.state_of(id) }
   }
+}
+
+// Whether an endpoint's state is as it was, or else it was readmitted early because the cap has no
+// room for it, and none that's still ejected was due back sooner.
+pub spec fn Balancer.keeps_state_unless_capped(
+  self,
+  id: Id,
+  before: Balancer<Id>,
+  now: MonotonicTime,
+) -> Bool {
+  @state_of(id) == before.state_of(id)
+    or (before.state_of(id) is some(:ejected(due))
+      and @state_of(id) == State.active(now)
+      and @is_at_cap()
+      and every other: Id {
+        if @state_of(other) is some(:ejected(until)) { due <= until }
+      })
+}
+
+// ---- 5. What a call leaves ----
+
+// The balancer that a pick at `now` chooses from.
+pub spec fn Balancer.after_readmissions(self, now: MonotonicTime) -> Balancer<Id> {
+  var ready = self
+  ready.readmit_due(now)
+  ready
+}
+
+// The balancer that a pick leaves, and what it returns.
+pub spec fn Balancer.after_pick_avoiding(
+  self,
+  avoid: Id?,
+  now: MonotonicTime,
+  random_number: u64,
+) -> (Balancer<Id>, Job<Id>?) {
+  var after = self
+  job = after.pick_avoiding(avoid, now, random_number)
+  (after, job)
+}
+
+// The same, for a pick that avoids no endpoint.
+pub spec fn Balancer.after_pick(
+  self,
+  now: MonotonicTime,
+  random_number: u64,
+) -> (Balancer<Id>, Job<Id>?) {
+  @after_pick_avoiding(none, now, random_number)
+}
+
+// Whether a pick that names none finds no endpoint.
+pub spec fn Balancer.refuses(self, now: MonotonicTime, random_number: u64) -> Bool {
+  opaque
+  @choose(none, now, random_number) is none
+}
+
+// ---- 6. A tier's health ----
+
+pub spec fn Balancer.healthy_in_tier(self, priority: Int) -> Int {
+  @roster.weight(priority, :healthy)
+}
+
+pub spec fn Balancer.eligible_in_tier(self, priority: Int) -> Int {
+  @healthy_in_tier(priority) + @roster.weight(priority, :failing)
+}
+
+pub spec fn Balancer.weight_of_tier(self, priority: Int) -> Int {
+  @eligible_in_tier(priority) + @roster.weight(priority, :sidelined)
 }
 
 pub spec fn Balancer.is_short(self, priority: Int) -> Bool {
   healthy = @healthy_in_tier(priority)
   healthy == 0 or healthy * 100 < @weight_of_tier(priority) * @settings.failover_percent
+}
+
+// Whether every tier above an endpoint's has no healthy weight, or too little.
+pub spec fn Balancer.is_short_above(self, id: Id) -> Bool {
+  @roster.members.get(id) is some(member) and every priority: Int {
+    if priority < member.priority { @is_short(priority) }
+  }
 }
 
 // The millionths of the work that a tier can carry.
@@ -250,6 +297,13 @@ pub spec fn Balancer.share_of(self, priority: Int) -> Int {
     @weight_of_tier(priority),
     @settings.failover_percent,
   )
+}
+
+// ---- 7. Drawing a tier ----
+
+// Whether the tiers above this one leave it a chance of being drawn.
+pub spec fn Balancer.can_draw(self, priority: Int) -> Bool {
+  @roster.tiers.can_be_drawn(priority, @settings.failover_percent)
 }
 
 // Whether the random number's first roll is one of those that a tier takes.
@@ -266,6 +320,24 @@ pub spec fn Balancer.rolls_tier_of(self, id: Id, random_number: u64) -> Bool {
   @roster.members.get(id) is some(member) and @rolls_tier(member.priority, random_number)
 }
 
+// While some tier could carry everything, the first tier's survivors mustn't be overloaded. So an
+// endpoint that's in it is only chosen by the first 1% of the rolls, or by as many as leave each
+// healthy member with the load that it would have at the threshold.
+pub spec fn Balancer.spares_first_tier(self, id: Id, random_number: u64) -> Bool {
+  opaque
+  member = @roster.members.get(id) else return false
+  is_first = every above: Int { above >= member.priority or @eligible_in_tier(above) == 0 }
+
+  roll = tiers.next_roll(random.new(random_number), 1_000_000)
+  if is_first and any priority: Int { not @is_short(priority) } {
+    roll < 10_000
+      or roll * @weight_of_tier(member.priority) * @settings.failover_percent
+        < 1_000_000 * @healthy_in_tier(member.priority) * 100
+  } else {
+    true
+  }
+}
+
 // Whether the random number draws an endpoint's tier, by all of the rules on tiers' shares.
 pub spec fn Balancer.draws_tier_of(self, id: Id, random_number: u64) -> Bool {
   opaque
@@ -280,6 +352,8 @@ pub spec fn Balancer.draws_tier_of(self, id: Id, random_number: u64) -> Bool {
     and @may_draw_tier_of(id, random_number)
 }
 
+// ---- 8. Overflow and refusal ----
+
 // Whether the random number draws a tier that has eligible members, all of which are full.
 pub spec fn Balancer.draws_full_tier(self, random_number: u64) -> Bool {
   opaque
@@ -288,15 +362,6 @@ pub spec fn Balancer.draws_full_tier(self, random_number: u64) -> Bool {
       if @roster.is_in_tier(id, drawn) and @roster.is_active(id) { @is_full(id) }
     }
   }
-}
-
-pub spec fn Balancer.is_healthy_with_room(self, id: Id) -> Bool {
-  @counts_as_healthy(id) and not @is_full(id)
-}
-
-// Whether the tiers above this one leave it a chance of being drawn.
-pub spec fn Balancer.can_draw(self, priority: Int) -> Bool {
-  @roster.tiers.can_be_drawn(priority, @settings.failover_percent)
 }
 
 // How many of the tiers above this one take 1% of the overflow.
@@ -345,6 +410,8 @@ pub spec fn Balancer.shuts_out_no_tier(self, random_number: u64) -> Bool {
   }
 }
 
+// ---- 9. The 1% rule ----
+
 // Whether an endpoint's tier has a healthy member, or no tier has, or else the random number gave
 // one of the 1% of rolls that are set aside for that tier. Those are in the draw if it has a chance
 // there, and otherwise in overflow.
@@ -354,30 +421,6 @@ pub spec fn Balancer.limits_failing_tier_of(self, id: Id, random_number: u64) ->
   if @can_draw(member.priority) { return @may_draw_tier_of(id, random_number) }
   @healthy_in_tier(member.priority) > 0
     or tiers.overflow_roll(random_number) == @probes_above(member.priority)
-}
-
-// Whether a pick that names none finds no endpoint.
-pub spec fn Balancer.refuses(self, now: MonotonicTime, random_number: u64) -> Bool {
-  opaque
-  @choose(none, now, random_number) is none
-}
-
-// While some tier could carry everything, the first tier's survivors mustn't be overloaded. So an
-// endpoint that's in it is only chosen by the first 1% of the rolls, or by as many as leave each
-// healthy member with the load that it would have at the threshold.
-pub spec fn Balancer.spares_first_tier(self, id: Id, random_number: u64) -> Bool {
-  opaque
-  member = @roster.members.get(id) else return false
-  is_first = every above: Int { above >= member.priority or @eligible_in_tier(above) == 0 }
-
-  roll = tiers.next_roll(random.new(random_number), 1_000_000)
-  if is_first and any priority: Int { not @is_short(priority) } {
-    roll < 10_000
-      or roll * @weight_of_tier(member.priority) * @settings.failover_percent
-        < 1_000_000 * @healthy_in_tier(member.priority) * 100
-  } else {
-    true
-  }
 }
 
 // Whether an endpoint's tier has a healthy member, or no tier has, or else the random number
@@ -393,17 +436,7 @@ pub spec fn Balancer.may_draw_tier_of(self, id: Id, random_number: u64) -> Bool 
       ))
 }
 
-pub spec fn Balancer.weight_of_tier(self, priority: Int) -> Int {
-  @eligible_in_tier(priority) + @roster.weight(priority, :sidelined)
-}
-
-pub spec fn Balancer.eligible_in_tier(self, priority: Int) -> Int {
-  @healthy_in_tier(priority) + @roster.weight(priority, :failing)
-}
-
-pub spec fn Balancer.healthy_in_tier(self, priority: Int) -> Int {
-  @roster.weight(priority, :healthy)
-}
+// ---- 10. The two candidates ----
 
 // The generator that the candidates are drawn with, once the random number has drawn a tier.
 pub spec fn Balancer.after_tier_roll(self, random_number: u64) -> random.Rng {
@@ -422,6 +455,11 @@ pub spec fn Balancer.draws_avoiding(
 ) -> Bool {
   opaque
   @roster.tiers.tier(priority) is some(tier) and tier.candidates.draws(avoid, rng, first, second)
+}
+
+// The same, for a pick that avoids no endpoint.
+pub spec fn Balancer.draws(self, priority: Int, rng: random.Rng, first: Id, second: Id) -> Bool {
+  @draws_avoiding(none, priority, rng, first, second)
 }
 
 // Whether every other member of an endpoint's tier is out of service or full.
@@ -443,6 +481,11 @@ pub spec fn Balancer.won_its_draw_avoiding(
   @wins_draw_avoiding(avoid, id, now, @after_tier_roll(random_number))
 }
 
+// The same, for a pick that avoids no endpoint.
+pub spec fn Balancer.won_its_draw(self, id: Id, now: MonotonicTime, random_number: u64) -> Bool {
+  @won_its_draw_avoiding(none, id, now, random_number)
+}
+
 // Whether an endpoint is one of the two that a generator draws, and beats the other. They're the
 // same only if it's its tier's one candidate, or the one besides `avoid`.
 pub spec fn Balancer.wins_draw_avoiding(
@@ -459,6 +502,11 @@ pub spec fn Balancer.wins_draw_avoiding(
       or (@draws_avoiding(avoid, member.priority, rng, rival, id)
         and @may_beat(id, rival, now, false))
   }
+}
+
+// The same, for a pick that avoids no endpoint.
+pub spec fn Balancer.wins_draw(self, id: Id, now: MonotonicTime, rng: random.Rng) -> Bool {
+  @wins_draw_avoiding(none, id, now, rng)
 }
 
 spec fn Balancer.may_beat(self, id: Id, rival: Id, now: MonotonicTime, was_first: Bool) -> Bool {
@@ -481,26 +529,4 @@ spec fn Balancer.may_beat(self, id: Id, rival: Id, now: MonotonicTime, was_first
       },
       was_first,
     )
-}
-
-// The same terms, for a pick that avoids no endpoint. Callers' own claims may use these.
-
-pub spec fn Balancer.after_pick(
-  self,
-  now: MonotonicTime,
-  random_number: u64,
-) -> (Balancer<Id>, Job<Id>?) {
-  @after_pick_avoiding(none, now, random_number)
-}
-
-pub spec fn Balancer.draws(self, priority: Int, rng: random.Rng, first: Id, second: Id) -> Bool {
-  @draws_avoiding(none, priority, rng, first, second)
-}
-
-pub spec fn Balancer.won_its_draw(self, id: Id, now: MonotonicTime, random_number: u64) -> Bool {
-  @won_its_draw_avoiding(none, id, now, random_number)
-}
-
-pub spec fn Balancer.wins_draw(self, id: Id, now: MonotonicTime, rng: random.Rng) -> Bool {
-  @wins_draw_avoiding(none, id, now, rng)
 }

@@ -190,6 +190,24 @@ pub fn avoiding_does_no_harm(
   (retry is none) == (usual is none)
 }
 
+// A caller can still claim these of a pick, in the words of older_terms.stet.
+pub fn older_terms_hold(
+  edit balancer: Balancer<Id>,
+  avoid: Id?,
+  now: MonotonicTime,
+  random_number: u64,
+) -> Job<Id>? {
+  spec ready = (old balancer).after_readmissions(now)
+
+  claim if result is some(job) { ready.limits_failing_tier_of(job.endpoint, random_number) }
+  claim if result is some(job) {
+    ready.draws_tier_of(job.endpoint, random_number)
+      or ready.overflows_to(job.endpoint, random_number)
+  }
+
+  balancer.pick_avoiding(avoid, now, random_number)
+}
+
 // The same settings and calls always give the same choices.
 pub proof fn choices_repeat(a: Settings, b: Settings, calls: [Call]) {
   require a == b

@@ -2,11 +2,13 @@
 // claims may use those that are `pub`.
 //
 // Sections 1 to 4 are about endpoints and jobs, and 5 names the balancer that a call leaves. The
-// rest follow a pick in order.
+// rest follow a pick in order. Its first roll draws a tier (7), and a second places the job if that
+// tier is full (8). So `draws_by_health` or `overflows_to` holds of each job's endpoint, and either
+// way `keeps_one_percent_rule` does (9). Two candidates from that tier then compete for it (10).
 
 part of twochoice
 
-// ---- 1. An endpoint's state ----
+// ## 1. An endpoint's state
 
 // Whether an endpoint is active, or has served its ejection.
 pub spec fn Balancer.is_eligible(self, id: Id, now: MonotonicTime) -> Bool {
@@ -38,7 +40,7 @@ pub spec fn Balancer.ends_no_drain_of(self, before: Balancer<Id>) -> Bool {
   }
 }
 
-// ---- 2. Jobs and counts ----
+// ## 2. Jobs and counts
 
 // Whether a job's number has been given out, and it's no longer outstanding.
 pub spec fn Balancer.is_over(self, job: Job<Id>) -> Bool {
@@ -91,7 +93,7 @@ pub spec fn Balancer.counts_rose(
     and member.completed == was.completed + completed
 }
 
-// ---- 3. Runs of failures, and records ----
+// ## 3. Runs of failures, and records
 
 pub spec fn Balancer.run_of_failures(self, id: Id) -> Int? {
   @roster.members.get(id)?.failures_in_a_row
@@ -156,7 +158,7 @@ pub spec fn Balancer.keeps_service_of(
     and member.has_drained_record_of(was, now)
 }
 
-// ---- 4. Ejections ----
+// ## 4. Ejections
 
 // Whether this report would count as a failure, and bring its endpoint's run to the limit or
 // beyond.
@@ -227,7 +229,7 @@ pub spec fn Balancer.keeps_state_unless_capped(
       })
 }
 
-// ---- 5. What a call leaves ----
+// ## 5. What a call leaves
 
 // The balancer that a pick at `now` chooses from.
 pub spec fn Balancer.after_readmissions(self, now: MonotonicTime) -> Balancer<Id> {
@@ -263,7 +265,7 @@ pub spec fn Balancer.refuses(self, now: MonotonicTime, random_number: u64) -> Bo
   @choose(none, now, random_number) is none
 }
 
-// ---- 6. A tier's health ----
+// ## 6. A tier's health
 
 pub spec fn Balancer.healthy_in_tier(self, priority: Int) -> Int {
   @roster.weight(priority, :healthy)
@@ -299,14 +301,14 @@ pub spec fn Balancer.share_of(self, priority: Int) -> Int {
   )
 }
 
-// ---- 7. Drawing a tier ----
+// ## 7. Drawing a tier
 
-// Whether the tiers above this one leave it a chance of being drawn.
-pub spec fn Balancer.can_draw(self, priority: Int) -> Bool {
+// Whether the tiers above this one leave it any chance of being drawn, whatever the random number.
+pub spec fn Balancer.has_chance(self, priority: Int) -> Bool {
   @roster.tiers.can_be_drawn(priority, @settings.failover_percent)
 }
 
-// Whether the random number's first roll is one of those that a tier takes.
+// Whether this random number's first roll is one of those that a tier takes.
 pub spec fn Balancer.rolls_tier(self, priority: Int, random_number: u64) -> Bool {
   opaque
   threshold = @settings.failover_percent
@@ -314,10 +316,6 @@ pub spec fn Balancer.rolls_tier(self, priority: Int, random_number: u64) -> Bool
   0
     <= roll - @roster.tiers.rolls_above(priority, threshold)
     < @roster.tiers.rolls_for(@share_of(priority), @healthy_in_tier(priority), threshold)
-}
-
-pub spec fn Balancer.rolls_tier_of(self, id: Id, random_number: u64) -> Bool {
-  @roster.members.get(id) is some(member) and @rolls_tier(member.priority, random_number)
 }
 
 // While some tier could carry everything, the first tier's survivors mustn't be overloaded. So an
@@ -338,21 +336,21 @@ pub spec fn Balancer.spares_first_tier(self, id: Id, random_number: u64) -> Bool
   }
 }
 
-// Whether the random number draws an endpoint's tier, by all of the rules on tiers' shares.
-pub spec fn Balancer.draws_tier_of(self, id: Id, random_number: u64) -> Bool {
+// Whether the random number draws an endpoint's tier, and that's as the tiers' health calls for.
+pub spec fn Balancer.draws_by_health(self, id: Id, random_number: u64) -> Bool {
   opaque
+  member = @roster.members.get(id) else return false
 
   // A lower tier is only drawn while all of those above it are short of healthy weight.
   @is_short_above(id)
+    and @has_chance(member.priority)
     // Each tier gets exactly its share of the rolls, so a lower one does take over from one that's
     // short.
-    and @rolls_tier_of(id, random_number)
+    and @rolls_tier(member.priority, random_number)
     and @spares_first_tier(id, random_number)
-    // A tier with no healthy member gets at most 1% of the rolls while another has one.
-    and @may_draw_tier_of(id, random_number)
 }
 
-// ---- 8. Overflow and refusal ----
+// ## 8. Overflow and refusal
 
 // Whether the random number draws a tier that has eligible members, all of which are full.
 pub spec fn Balancer.draws_full_tier(self, random_number: u64) -> Bool {
@@ -387,7 +385,7 @@ pub spec fn Balancer.overflows_to(self, id: Id, random_number: u64) -> Bool {
     and if has_healthy_with_room {
       roll >= @probes_above(member.priority)
     } else {
-      not @can_draw(member.priority) and roll == @probes_above(member.priority)
+      not @has_chance(member.priority) and roll == @probes_above(member.priority)
     }
 }
 
@@ -405,38 +403,40 @@ pub spec fn Balancer.shuts_out_no_tier(self, random_number: u64) -> Bool {
   every id: Id {
     if @roster.is_active(id) and not @is_full(id) {
       priority = @roster.members[id].priority
-      @can_draw(priority) or @probes_above(priority) < tiers.overflow_roll(random_number)
+      @has_chance(priority) or @probes_above(priority) < tiers.overflow_roll(random_number)
     }
   }
 }
 
-// ---- 9. The 1% rule ----
+// ## 9. The 1% rule
 
 // Whether an endpoint's tier has a healthy member, or no tier has, or else the random number gave
 // one of the 1% of rolls that are set aside for that tier. Those are in the draw if it has a chance
 // there, and otherwise in overflow.
-pub spec fn Balancer.limits_failing_tier_of(self, id: Id, random_number: u64) -> Bool {
+pub spec fn Balancer.keeps_one_percent_rule(self, id: Id, random_number: u64) -> Bool {
   opaque
   member = @roster.members.get(id) else return false
-  if @can_draw(member.priority) { return @may_draw_tier_of(id, random_number) }
+  if @has_chance(member.priority) {
+    return @keeps_one_percent_of_draw(member.priority, random_number)
+  }
+
   @healthy_in_tier(member.priority) > 0
     or tiers.overflow_roll(random_number) == @probes_above(member.priority)
 }
 
-// Whether an endpoint's tier has a healthy member, or no tier has, or else the random number
-// drew one of the 1% of rolls that are set aside for that tier.
-pub spec fn Balancer.may_draw_tier_of(self, id: Id, random_number: u64) -> Bool {
-  @roster.members.get(id) is some(member)
-    and (@healthy_in_tier(member.priority) > 0
-      or (every priority: Int { @healthy_in_tier(priority) == 0 })
-      or @roster.tiers.is_one_in_a_hundred(
-        random.new(random_number),
-        member.priority,
-        @settings.failover_percent,
-      ))
+// The rule's half for the draw: a tier has a healthy member, or no tier has, or else the first roll
+// is among the 1% that are set aside for this one.
+spec fn Balancer.keeps_one_percent_of_draw(self, priority: Int, random_number: u64) -> Bool {
+  @healthy_in_tier(priority) > 0
+    or (every other: Int { @healthy_in_tier(other) == 0 })
+    or @roster.tiers.is_one_in_a_hundred(
+      random.new(random_number),
+      priority,
+      @settings.failover_percent,
+    )
 }
 
-// ---- 10. The two candidates ----
+// ## 10. The two candidates
 
 // The generator that the candidates are drawn with, once the random number has drawn a tier.
 pub spec fn Balancer.after_tier_roll(self, random_number: u64) -> random.Rng {

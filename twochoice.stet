@@ -6,7 +6,7 @@
 pub module
 
 // The definitions that the claims are written in, and their lemmas.
-part terms, proofs/twochoice
+part terms, older_terms, proofs/twochoice
 
 import random
 import ./choice
@@ -299,14 +299,14 @@ pub fn Balancer.pick_avoiding(
   claim if result is none { ready.shuts_out_no_tier(random_number) }
 
   // While any endpoint is healthy, a tier with no healthy member gets at most 1% of all picks.
-  claim if result is some(job) { ready.limits_failing_tier_of(job.endpoint, random_number) }
+  claim if result is some(job) { ready.keeps_one_percent_rule(job.endpoint, random_number) }
 
   // The ejections that have run out end, and no other endpoint's state changes.
   claim every id: Id { @state_of(id) == (old self).state_at(id, now) }
 
   // Work goes to the tier that was drawn by health, unless it overflows from there.
   claim if result is some(job) {
-    ready.draws_tier_of(job.endpoint, random_number)
+    ready.draws_by_health(job.endpoint, random_number)
       or ready.overflows_to(job.endpoint, random_number)
   }
 
@@ -392,10 +392,10 @@ pub fn Balancer.assign_avoiding(
 fn Balancer.choose(self, avoid: Id?, now: MonotonicTime, random_number: u64) -> Id? {
   claim if result is some(id) { @roster.is_active(id) and not @is_full(id) }
   claim if result is some(id) {
-    @draws_tier_of(id, random_number) or @overflows_to(id, random_number)
+    @draws_by_health(id, random_number) or @overflows_to(id, random_number)
   }
 
-  claim if result is some(id) { @limits_failing_tier_of(id, random_number) }
+  claim if result is some(id) { @keeps_one_percent_rule(id, random_number) }
   claim if result is none { @shuts_out_no_tier(random_number) }
   claim if result is some(id) { @won_its_draw_avoiding(avoid, id, now, random_number) }
   claim if result is some(id) and avoid == id { @is_only_candidate(id) }

@@ -9,7 +9,8 @@ proof fn rolls_spare_first_tier<Id: Key + Copy + Owned>(
   id: Id,
   random_number: u64,
 ) {
-  require balancer.rolls_tier_of(id, random_number)
+  require balancer.roster.members.get(id) is some(chosen)
+    and balancer.rolls_tier(chosen.priority, random_number)
 
   claim balancer.spares_first_tier(id, random_number)
 
@@ -125,7 +126,7 @@ proof fn tier_takes_overflow<Id: Key + Copy + Owned>(
   claim every id: Id {
     if balancer.roster.is_in_tier(id, priority) {
       balancer.overflows_to(id, random_number)
-        and balancer.limits_failing_tier_of(id, random_number)
+        and balancer.keeps_one_percent_rule(id, random_number)
     }
   }
 
@@ -205,7 +206,7 @@ proof fn refusal_leaves_chances<Id: Key + Copy + Owned>(
   prove every id: Id {
     if balancer.roster.is_active(id) and not balancer.is_full(id) {
       priority = balancer.roster.members[id].priority
-      balancer.can_draw(priority)
+      balancer.has_chance(priority)
         or balancer.probes_above(priority) < tiers.overflow_roll(random_number)
     }
   } by {

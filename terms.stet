@@ -259,6 +259,18 @@ pub spec fn Balancer.after_pick(
   @after_pick_avoiding(none, now, random_number)
 }
 
+// The balancer that `assign_avoiding` leaves, and what it returns.
+pub spec fn Balancer.after_assign_avoiding(
+  self,
+  avoid: Id?,
+  now: MonotonicTime,
+  random_number: u64,
+) -> (Balancer<Id>, Assignment<Id>) {
+  var after = self
+  assignment = after.assign_avoiding(avoid, now, random_number)
+  (after, assignment)
+}
+
 // Whether a pick that names none finds no endpoint.
 pub spec fn Balancer.refuses(self, now: MonotonicTime, random_number: u64) -> Bool {
   opaque

@@ -361,12 +361,10 @@ pub fn Balancer.pick_avoiding(
 
 // The same as `pick`, but it says why when it refuses.
 pub fn Balancer.assign(edit self, now: MonotonicTime, random_number: u64) -> Assignment<Id> {
-  spec picked = (old self).after_pick(now, random_number)
+  spec assigned = (old self).after_assign_avoiding(none, now, random_number)
 
-  claim identical(self, picked.0)
-  claim if result is :assigned(job) { picked.1 == job } else { picked.1 is none }
-  claim (result is :nothing_eligible) == every id: Id { not (old self).is_eligible(id, now) }
-  claim if result is :busy { @is_busy(random_number) }
+  // So all of the claims of `assign_avoiding` hold here too.
+  claim identical(self, assigned.0) and result == assigned.1
 
   @assign_avoiding(none, now, random_number)
 }

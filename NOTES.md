@@ -40,10 +40,13 @@
 - Draining a draining endpoint, or resuming one that isn't draining, changes nothing.
 - Times may arrive out of order. One from before an endpoint entered service counts as that moment.
 - Only the ratios of weights matter, so doubling all of them changes no endpoint's chance.
+- A limit counts jobs from before an ejection or a drain, and lowering it takes no job away. A full
+  endpoint's health, warm-up and forgiveness go on as usual.
 - Draining and ejected endpoints count as missing members of their tier, even once they're idle.
   Removed ones don't count at all.
-- A tier with any healthy member has no 1% floor. So above a tier that can carry everything, a large
-  one with very few of them can get less than one whose members are all failing.
+- A failing tier can carry 1% whatever the threshold, but one with any healthy member has no such
+  floor. So above a tier that can carry everything, a large one with very few of them can get less
+  than one whose members are all failing.
 - A run of failures goes by the order of the reports, and not by when the jobs were assigned or the
   times that you pass. So one late success of an old job makes a dead endpoint healthy, until it has
   failed a whole run again.
@@ -52,8 +55,9 @@
   endpoint. It also ends at `readmit_due`, or when another endpoint earns one. Warm-up starts then,
   and until then `status` still says that it's ejected.
 - Draining an ejected endpoint keeps its record of ejections. Only removal wipes that.
-- A failing endpoint is still in service, so that time counts toward `forgive_after`. A dead one
-  that waits that long for its next job is ejected for `first_ejection` again.
+- A failing endpoint is still in service. Its status is active, it doesn't count against the cap,
+  and that time counts toward `forgive_after`. So a dead one that waits that long for its next job
+  is ejected for `first_ejection` again.
 - If `max_ejection` is shorter than `first_ejection`, every ejection lasts `first_ejection`.
 - No call takes a further parameter, even one with a default. A port that's made from a balancer's
   methods doesn't get their defaults, so its callers would stop building.

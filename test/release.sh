@@ -48,6 +48,7 @@ END
 
 example 'fn send_request' | check "README.md's first example" 5 'sent to web-[12]'
 example 'type Farm' | check "README.md's farm" 30 'frame [0-9]+ goes to (big|small)'
+example 'pick_avoiding' | check "README.md's retry" 10 'served by web-2'
 one_job Int 1 | check 'A program with whole numbers as ids' 1 'true recorded'
 one_job Address '(Address { host: "web-1", port: 80 })' 'data Address { host: Text, port: u16 }' |
   check 'A program with records as ids' 1 'true recorded'

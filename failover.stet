@@ -113,10 +113,9 @@ fn Tiers.odds(self, threshold: Percent) -> Odds {
     invariant healthy_share >= 0 and failing_tiers >= 0
     invariant healthy_share + failing_tiers * trickle < all_work
 
-    // Without these steps, the first invariant takes a long search.
+    // Without this step, the first invariant takes a long search.
     spec at = reached(@by_priority, _rest) - 1
     prove identical(entry, @by_priority.entries()[at])
-    prove identical(@first_tiers(at + 1), @first_tiers(at) + [entry])
 
     if entry.value.healthy > 0 {
       healthy_share += entry.value.capacity(threshold)
